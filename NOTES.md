@@ -1,0 +1,17 @@
+# Notes
+
+## Open questions about the spec
+- **Is the error limit absolute or relative?** It's taken as absolute, in the measurements' own unit.
+- **What is a missing value?** A NaN. An infinity is a stray extreme, and comes back exactly.
+- **What if sixteen bits fail too?** The block keeps its floats as they are, so the limit still holds.
+- **How many extremes are "stray"?** Up to one in ten of a block's values, rounded down. A stray takes
+  ten bytes, so any more would make an eight-bit block larger than a sixteen-bit one.
+
+## Rules that must always hold
+1. Every number comes back within the error that I asked for, in the place where I put it.
+2. My zeros come back exactly, with their signs. My missing values come back missing, and nothing
+   else does.
+3. A block is only stored in a wider form if each narrower one failed its check.
+4. The SIMD and plain versions produce the same integers.
+5. What I save loads back the same, and damaged bytes are refused without a crash.
+6. The report tells me the space that my data really takes.

@@ -1,0 +1,2 @@
+# fewerbits
+Stores lists of measurements as small integers, within an error limit that you choose.
