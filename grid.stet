@@ -1,0 +1,41 @@
+// Evenly spaced steps between a low and a high value, and the integer codes that stand for them.
+//
+// Codes 0 and 1 stand for 0.0 and -0.0, so zeros are exact wherever the steps lie. Code 2 is the
+// low value, and the width's last code is the high one.
+
+const first_step_code = 2
+
+// Two codes go to the zeros, and there is one more level than there are steps between levels.
+pub table Width | bits: u8 | steps: F64 {
+  eight         | 8        | 253.0
+  sixteen       | 16       | 65_533.0
+}
+
+pub data Bounds { low: F64, high: F64 }
+
+pub type Grid { low: F64, step: F64, scale: F64, steps: F64 }
+
+pub fn Grid.new(bounds: Bounds, width: Width) -> Grid {
+  step = (bounds.high - bounds.low) / width.steps
+  Grid { low: bounds.low, step, scale: 1.0 / step, steps: width.steps }
+}
+
+// Returns the code that's nearest to a value. Any value gets one, however poorly it fits, so the
+// caller has to restore the code and check it.
+pub inline fn Grid.code(self, value: F64) -> u16 {
+  scaled = (value - @low) * @scale
+
+  // A NaN, from a missing value or a step of zero, goes to the low end.
+  above_low = if scaled > 0.0 { scaled } else { 0.0 }
+  level = if above_low < @steps { above_low } else { @steps }
+  zero_code = 0.5 - F64(0.5).copysign(value)
+  code = if value == 0.0 { zero_code } else { level.round_half_even() + first_step_code }
+  u16(code.to_int_clamped(0, 0xffff))
+}
+
+// Saved codes were checked against this formula, so a change to how it rounds needs a new format.
+pub inline fn Grid.restore(self, code: u16) -> F64 {
+  level = F64(code) - first_step_code
+  zero = if level < -1.0 { 0.0 } else { -0.0 }
+  if level < 0.0 { zero } else { @low + level * @step }
+}
