@@ -1,0 +1,26 @@
+// Records which of a block's values are missing.
+
+pub const group_size = 64
+
+// Each group of 64 positions has a mask, whose lowest bit is the group's first position. The list
+// ends at the last group with a missing value, so it's empty for most blocks.
+pub data Missing { masks: List<u64> = [] }
+
+pub fn Missing.has(self, position: Size) -> Bool {
+  mask = @masks.get(position / group_size) else return false
+  (mask >> (position % group_size)) & 1 == 1
+}
+
+pub fn Missing.add(edit self, position: Size) {
+  claim every other: Size { @has(other) == (other == position or (old self).has(other)) }
+
+  @add_group(position / group_size, u64(1) << (position % group_size))
+}
+
+pub fn Missing.add_group(edit self, group: Size, mask: u64) {
+  if mask == 0 { return }
+  @masks.grow_to(group + 1, 0)
+  @masks[group] |= mask
+}
+
+pub fn Missing.count(self) -> Int { @masks.sum(mask => Int(mask.count_ones())) }
