@@ -1,0 +1,51 @@
+// The forms in which a run of measurements is stored.
+import ./grid { Bounds, Grid, Width }
+import ./missing { Missing }
+
+pub const block_size = 1024
+
+pub type Codes = eight(List<u8>) | sixteen(List<u16>)
+
+// A value that its code doesn't restore well enough, and that's kept as it is.
+pub data Stray { position: u16, value: F64 }
+
+// Every position has a code, so that any one can be read directly. The code means nothing if the
+// value is missing or a stray.
+pub data Coded { bounds: Bounds, codes: Codes, missing: Missing, strays: List<Stray> }
+
+// A saved stray takes ten bytes, so with any more, eight-bit codes would be larger than
+// sixteen-bit.
+pub fn max_strays(size: Size) -> Size { size / 10 }
+
+pub fn Codes.size(self) -> Size {
+  match self {
+    :eight(codes) => codes.size
+    :sixteen(codes) => codes.size
+  }
+}
+
+pub fn Codes.width(self) -> Width {
+  match self {
+    :eight(_) => :eight
+    :sixteen(_) => :sixteen
+  }
+}
+
+pub fn Codes.at(self, position: Size) -> u16 {
+  require position < @size()
+
+  match self {
+    :eight(codes) => u16(codes[position])
+    :sixteen(codes) => codes[position]
+  }
+}
+
+pub fn Coded.grid(self) -> Grid { Grid(@bounds, @codes.width()) }
+
+pub fn Coded.at(self, position: Size) -> F64 {
+  require position < @codes.size()
+
+  if @missing.has(position) { return F64.nan() }
+  if @strays.first_where(stray => stray.position == position) is some(stray) { return stray.value }
+  @grid().restore(@codes.at(position))
+}
