@@ -13,6 +13,9 @@ pub data Stray { position: u16, value: F64 }
 // value is missing or a stray.
 pub data Coded { bounds: Bounds, codes: Codes, missing: Missing, strays: List<Stray> }
 
+// A block is exact if neither width passed its check.
+pub type Block = coded(Coded) | exact(List<F64>)
+
 // A saved stray takes ten bytes, so with any more, eight-bit codes would be larger than
 // sixteen-bit.
 pub fn max_strays(size: Size) -> Size { size / 10 }
@@ -48,4 +51,28 @@ pub fn Coded.at(self, position: Size) -> F64 {
   if @missing.has(position) { return F64.nan() }
   if @strays.first_where(stray => stray.position == position) is some(stray) { return stray.value }
   @grid().restore(@codes.at(position))
+}
+
+pub fn Block.size(self) -> Size {
+  match self {
+    :coded(coded) => coded.codes.size()
+    :exact(values) => values.size
+  }
+}
+
+// The bits that each value takes: 8, 16 or 64.
+pub fn Block.bits(self) -> u8 {
+  match self {
+    :coded(coded) => coded.codes.width().bits
+    :exact(_) => 64
+  }
+}
+
+pub fn Block.at(self, position: Size) -> F64 {
+  require position < @size()
+
+  match self {
+    :coded(coded) => coded.at(position)
+    :exact(values) => values[position]
+  }
 }

@@ -13,6 +13,13 @@ pub table Width | bits: u8 | steps: F64 {
 
 pub data Bounds { low: F64, high: F64 }
 
+// The farthest apart that bounds can be, if every number between them is to be near enough to a
+// step.
+pub fn Width.reach(self, max_error: F64) -> F64 { 2.0 * max_error * @steps }
+
+// Zeros have codes of their own, and no step is near an infinity or a missing value.
+pub inline fn needs_step(value: F64) -> Bool { (value != 0.0) & (value.abs() < F64.infinity()) }
+
 pub type Grid { low: F64, step: F64, scale: F64, steps: F64 }
 
 pub fn Grid.new(bounds: Bounds, width: Width) -> Grid {

@@ -1,8 +1,54 @@
 // Packs a block one value at a time, as simply as possible.
 import ./accuracy { ErrorLimit, is_faithful }
-import ./block { Coded, Codes, Stray, block_size, max_strays }
-import ./grid { Bounds, Grid, Width }
+import ./block { Block, Coded, Codes, Stray, block_size, max_strays }
+import ./grid { Bounds, Grid, Width, needs_step }
 import ./missing { Missing }
+
+pub fn pack_block(values: [F64], max_error: ErrorLimit) -> Block {
+  require values.size <= block_size
+
+  claim result.size() == values.size
+  claim every i, value in values { is_faithful(result.at(i), value, max_error) }
+
+  // A form is used exactly when it's the narrowest that passes its check.
+  claim result.bits()
+    == if try_width(values, :eight, max_error) is not none {
+      8
+    } else if try_width(values, :sixteen, max_error) is not none {
+      16
+    } else {
+      64
+    }
+
+  if try_width(values, :eight, max_error) is some(coded) { return :coded(coded) }
+  if try_width(values, :sixteen, max_error) is some(coded) { return :coded(coded) }
+  :exact(values)
+}
+
+fn try_width(values: [F64], width: Width, max_error: ErrorLimit) -> Coded? {
+  require values.size <= block_size
+
+  encode(values, choose_bounds(values, width.reach(max_error)), width, max_error)
+}
+
+// Returns the bounds within reach that hold the most values, or the lowest such bounds in a tie. If
+// those leave out too many, it returns the least and greatest values, which may still pass the
+// check if the rest happen to fall on steps.
+pub fn choose_bounds(values: [F64], reach: F64) -> Bounds {
+  sorted = values.filter(needs_step).sorted()
+  if sorted.is_empty() { return Bounds { low: 0.0, high: 0.0 } }
+
+  for left_out in 0..=min(max_strays(values.size), sorted.size - 1) {
+    for first in 0..=left_out {
+      last = first + sorted.size - 1 - left_out
+      if sorted[last] - sorted[first] <= reach {
+        return Bounds { low: sorted[first], high: sorted[last] }
+      }
+    }
+  }
+
+  Bounds { low: sorted[0], high: sorted[sorted.size - 1] }
+}
 
 // Gives each value a code, restores it and checks it. Returns none if too many fail the check.
 pub fn encode(values: [F64], bounds: Bounds, width: Width, max_error: ErrorLimit) -> Coded? {

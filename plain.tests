@@ -20,3 +20,36 @@ test "the check fails once more than one value in ten is a stray" {
 test "missing values and zeros never count as strays" {
   expect encode([F64.nan(), 0.0, -0.0], whole_numbers, :eight, 0.0)?.strays.size == 0
 }
+
+test "bounds leave out zeros, infinities and missing values" {
+  values = [0.0, 7.0, F64.nan(), -F64.infinity(), 5.0, -0.0]
+  expect choose_bounds(values, 10.0) == Bounds { low: 5.0, high: 7.0 }
+  expect choose_bounds([0.0, F64.nan()], 10.0) == Bounds { low: 0.0, high: 0.0 }
+}
+
+test "bounds leave out as few extremes as they can, from either end" {
+  values = [-9999.0, 500.0] + List.filled_by(28, i => F64(i + 1))
+  expect choose_bounds(values, 1e5) == Bounds { low: -9999.0, high: 500.0 }
+  expect choose_bounds(values, 499.0) == Bounds { low: 1.0, high: 500.0 }
+  expect choose_bounds(values, 27.0) == Bounds { low: 1.0, high: 28.0 }
+  expect choose_bounds(values, 26.0) == Bounds { low: 1.0, high: 27.0 }
+
+  // This would leave out four of the thirty.
+  expect choose_bounds(values, 25.0) == Bounds { low: -9999.0, high: 500.0 }
+}
+
+test "a block widens as the limit tightens" {
+  values = List.filled_by(100, i => F64(i + 1).sqrt())
+  expect [0.1, 1e-3, 1e-7, 0.0].map(limit => pack_block(values, limit).bits()) == [8, 16, 64, 64]
+}
+
+test "values that fall on steps stay narrow, even with no error allowed" {
+  expect pack_block(List.filled_by(254, i => F64(i + 1)), 0.0).bits() == 8
+  expect pack_block(List.filled_by(50, i => if i % 2 == 0 { 3.0 } else { 509.0 }), 0.0).bits() == 8
+}
+
+test "an error of exactly the limit passes the check" {
+  // The steps are 2 apart, so every even number is halfway between two of them.
+  block = pack_block(List.filled_by(507, i => F64(i + 1)), 1.0)
+  expect block is :coded(coded) and block.bits() == 8 and coded.strays.is_empty()
+}
