@@ -27,7 +27,7 @@ pub fn Codes.size(self) -> Size {
   }
 }
 
-pub fn Codes.width(self) -> Width {
+internal fn Codes.width(self) -> Width {
   match self {
     :eight(_) => :eight
     :sixteen(_) => :sixteen
@@ -43,7 +43,7 @@ pub fn Codes.at(self, position: Size) -> u16 {
   }
 }
 
-pub fn Coded.grid(self) -> Grid { Grid(@bounds, @codes.width()) }
+internal fn Coded.grid(self) -> Grid { Grid(@bounds, @codes.width()) }
 
 pub fn Coded.at(self, position: Size) -> F64 {
   require position < @codes.size()

@@ -1,3 +1,85 @@
 // Stores lists of measurements as small integers, within an error limit that the caller chooses.
+//
+//     packed = fewerbits.pack(temperatures, max_error: 0.05)
+//     restored = packed.unpack()
+//
+// A missing value is a NaN. Missing values, zeros and infinities come back exactly.
 
 pub module
+
+import ./accuracy { is_faithful }
+import ./block
+import ./grid
+import ./missing
+import ./plain
+
+// How many values each block holds, apart from the last.
+pub const block_size = block.block_size
+
+pub type ErrorLimit = accuracy.ErrorLimit
+
+// A caller only needs these to look inside a block.
+pub type Block = block.Block
+pub type Coded = block.Coded
+pub type Codes = block.Codes
+pub type Bounds = grid.Bounds
+pub type Missing = missing.Missing
+pub type Stray = block.Stray
+
+pub type Packed {
+  pub readonly size: Size,
+  pub readonly max_error: ErrorLimit,
+  pub readonly blocks: List<Block>,
+}
+  claim @blocks.size == @size.ceil_div(block_size)
+  claim every i, each in @blocks { each.size() == min(block_size, @size - i * block_size) }
+
+pub data BadErrorLimit { max_error: F64 }
+
+BadErrorLimit is Shown {
+  fn text(self) -> Text {
+    "the error limit has to be finite and at least 0, but is {@max_error}"
+  }
+}
+
+// Packs the values so that each comes back within `max_error`, which is in the values' own unit.
+pub fn pack(values: [F64], max_error: F64) -> Packed fails BadErrorLimit {
+  claim succeeds == (max_error >= 0.0 and max_error.is_finite())
+  claim if succeeds {
+    result.size == values.size and every i, value in values {
+      result.get(i) is some(restored) and is_faithful(restored, value, max_error)
+    }
+  }
+
+  limit = ErrorLimit.of(max_error) else fail BadErrorLimit { max_error }
+  blocks = List.filled_by(values.size.ceil_div(block_size), i => {
+    plain.pack_block(values[i * block_size..min((i + 1) * block_size, values.size)], limit)
+  })
+
+  Packed { size: values.size, max_error: limit, blocks }
+}
+
+// Restores one value, without unpacking the rest of its block.
+pub fn Packed.get(self, index: Int) -> F64? {
+  claim (result is not none) == (0 <= index < @size)
+
+  if not (0 <= index < @size) { return none }
+  @blocks[index / block_size].at(index % block_size)
+}
+
+// Restores all the values.
+pub fn Packed.unpack(self) -> List<F64> {
+  claim result.size == @size
+  claim every i, value in result { identical(@get(i), some(value)) }
+
+  var values = List<F64>()
+  values.reserve(@size)
+  for done, each in @blocks {
+    invariant values.size == min(done * block_size, @size)
+    invariant every i, value in values { identical(@get(i), some(value)) }
+
+    plain.unpack_block(each, edit values)
+  }
+
+  values
+}

@@ -1,5 +1,6 @@
 // Judges results from the spec's words alone, with none of the package's code.
 import big
+import random
 
 // Whether a value came back as promised, going by arithmetic that doesn't round.
 pub fn came_back(restored: F64, original: F64, max_error: F64) -> Bool {
@@ -19,3 +20,48 @@ fn exactly(number: F64) -> big.Integer {
   big.Integer.from_int(if number < 0.0 { -significand } else { significand })
     .shl(max(exponent - 1, 0))
 }
+
+pub data Sample { values: List<F64>, max_error: F64 }
+
+// Makes measurements that are hard to pack: their spread is often just about what a width can
+// reach, their odd values just about as many as may be strays, and the limit may be near their last
+// digit.
+pub fn sample(seed: Int) -> Sample {
+  var rng = random.new(seed)
+  size = pick(edit rng, [rng.below(140), rng.below(140), 1023 + rng.below(3), rng.below(2200)])
+  unit = F64(1).ldexp(pick(edit rng, [0, 0, -7, rng.between(-1074, 1000)]))
+  center = unit * pick(edit rng, [0.0, 1e3, -1e6, 1e15])
+  spread = unit * pick(edit rng, [0.0, 30.0, 506.0, 540.0, 2e3, 131_066.0, 14e4, 1e9])
+  odd_share = pick(edit rng, [0.0, 0.002, 0.05, 0.1, 0.3, 0.95])
+  odd_values = rng.sample(
+    [
+      0.0,
+      -0.0,
+      F64.nan(),
+      F64.infinity(),
+      -F64.infinity(),
+      F64.max_value(),
+      F64.min_value(),
+      5e-324,
+      center - spread,
+      center + 1.5 * spread,
+      center + 1e4 * unit,
+    ],
+    1 + rng.below(4),
+  )
+
+  shape = rng.below(4)
+  values = List.filled_by(size, i => {
+    if rng.chance(odd_share) { return pick(edit rng, odd_values) }
+    center + match shape {
+      0 => spread * rng.float()
+      1 => spread * rng.normal() / 5.0
+      2 => spread * F64(i) / F64(size)
+      else => unit * (spread / unit * rng.float()).round()
+    }
+  })
+
+  Sample { values, max_error: pick(edit rng, [unit, unit, unit, unit, 0.0]) }
+}
+
+fn pick<T: Copy>(edit rng: random.Rng, choices: [T]) -> T { choices[rng.below(choices.size)] }

@@ -11,13 +11,13 @@ pub fn Missing.has(self, position: Size) -> Bool {
   (mask >> (position % group_size)) & 1 == 1
 }
 
-pub fn Missing.add(edit self, position: Size) {
+internal fn Missing.add(edit self, position: Size) {
   claim every other: Size { @has(other) == (other == position or (old self).has(other)) }
 
   @add_group(position / group_size, u64(1) << (position % group_size))
 }
 
-pub fn Missing.add_group(edit self, group: Size, mask: u64) {
+internal fn Missing.add_group(edit self, group: Size, mask: u64) {
   if mask == 0 { return }
   @masks.grow_to(group + 1, 0)
   @masks[group] |= mask

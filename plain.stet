@@ -89,3 +89,8 @@ pub fn encode(values: [F64], bounds: Bounds, width: Width, max_error: ErrorLimit
   if strays.size > max_strays(values.size) { return none }
   Coded { bounds, codes, missing, strays }
 }
+
+// Adds a block's restored values to the end of `out`.
+pub fn unpack_block(block: Block, edit out: List<F64>) {
+  out.extend(List.filled_by(block.size(), position => block.at(position)))
+}

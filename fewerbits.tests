@@ -1,0 +1,65 @@
+import random
+import ./helpers { came_back, sample }
+
+fn expect_round_trip(values: [F64], max_error: F64) {
+  packed = pack(values, max_error)
+  restored = packed.unpack()
+  expect restored.size == values.size
+  for i, value in values {
+    expect came_back(restored[i], value, max_error)
+    expect packed.get(i)?.bits() == restored[i].bits()
+  }
+}
+
+test "any floats come back as promised" (values: List<F64>, max_error: ErrorLimit) {
+  expect_round_trip(values, max_error)
+}
+
+test "awkward measurements come back as promised" (seed: u32) {
+  measured = sample(seed)
+  expect_round_trip(measured.values, measured.max_error)
+}
+
+test "the largest and smallest floats come back as promised" {
+  extremes = [F64.max_value(), F64.min_value(), 5e-324, -5e-324, 1.0, 0.0, -0.0, F64.nan()]
+  values = List.filled_by(80, i => extremes[i % 8])
+  expect_round_trip(values, each(0.0, 5e-324, 1.0, 1e306, F64.max_value()))
+}
+
+test "a list is cut into full blocks and a last one" {
+  expect pack([], 0.1).blocks.is_empty() and pack([], 0.1).unpack().is_empty()
+  expect pack(List.filled(1024, 1.0), 0.1).blocks.map(it => it.size()) == [1024]
+  expect pack(List.filled(2049, 1.0), 0.1).blocks.map(it => it.size()) == [1024, 1024, 1]
+}
+
+test "each block gets its own width" {
+  var rng = random.new(1)
+  spreads = [1e6, 1.0, 100.0]
+  values = List.filled_by(3 * block_size, i => spreads[i / block_size] * rng.float())
+  expect pack(values, 0.01).blocks.map(it => it.bits()) == [64, 8, 16]
+  expect_round_trip(values, 0.01)
+}
+
+// This goes by the data alone, and knows nothing of how the bounds are chosen.
+test "odd values don't widen a block whose others are close together" (seed: u32, is_wide: Bool) {
+  var rng = random.new(seed)
+  size = 1 + rng.below(block_size)
+  low = 1e4 * rng.normal()
+  spread = 0.01 * if is_wide { 131_000.0 } else { 505.0 }
+  var values = List.filled_by(size, i => {
+    if i < size / 10 { return low + spread * rng.normal().ldexp(rng.below(30)) }
+    rng.choice([0.0, -0.0, F64.nan()] + List.filled(9, low + spread * rng.float())) else 0.0
+  })
+
+  rng.shuffle(edit values)
+  expect pack(values, 0.01).blocks[0].bits() <= if is_wide { 16 } else { 8 }
+}
+
+test "there's no value outside the list" {
+  packed = pack([1.0, 2.0], 0.1)
+  expect packed.get(each(-1, 2, 1024, Int.min_value(), Int.max_value())) is none
+}
+
+test "a limit that's negative or not finite is refused" {
+  expect pack([1.0], each(-5e-324, F64.nan(), F64.infinity())) fails BadErrorLimit { .. }
+}
