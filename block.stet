@@ -12,6 +12,7 @@ pub data Stray { position: u16, value: F64 }
 // Every position has a code, so that any one can be read directly. The code means nothing if the
 // value is missing or a stray.
 pub data Coded { bounds: Bounds, codes: Codes, missing: Missing, strays: List<Stray> }
+  where is_well_formed(codes.size(), missing, strays)
 
 // A block is exact if neither width passed its check.
 pub type Block = coded(Coded) | exact(List<F64>)
@@ -19,6 +20,20 @@ pub type Block = coded(Coded) | exact(List<F64>)
 // A saved stray takes ten bytes, so with any more, eight-bit codes would be larger than
 // sixteen-bit.
 pub fn max_strays(size: Size) -> Size { size / 10 }
+
+pub fn is_well_formed(size: Size, missing: Missing, strays: [Stray]) -> Bool {
+  size <= block_size
+    and missing.is_within(size)
+    and strays.size <= max_strays(size)
+    and (strays.all(stray => stray.position < size))
+    and every i in 1..strays.size { strays[i - 1].position < strays[i].position }
+}
+
+// Whether these blocks hold `size` values, and all but the last are full.
+pub spec fn is_cut_into_blocks(size: Int, blocks: [Block]) -> Bool {
+  blocks.size == size.ceil_div(block_size)
+    and every i, block in blocks { block.size() == min(block_size, size - i * block_size) }
+}
 
 pub fn Codes.size(self) -> Size {
   match self {

@@ -9,6 +9,7 @@ pub module
 
 import ./accuracy { is_faithful }
 import ./block
+import ./format
 import ./grid
 import ./missing
 import ./plain
@@ -17,6 +18,7 @@ import ./plain
 pub const block_size = block.block_size
 
 pub type ErrorLimit = accuracy.ErrorLimit
+pub type Unreadable = format.Unreadable
 
 // A caller only needs these to look inside a block.
 pub type Block = block.Block
@@ -31,8 +33,7 @@ pub type Packed {
   pub readonly max_error: ErrorLimit,
   pub readonly blocks: List<Block>,
 }
-  claim @blocks.size == @size.ceil_div(block_size)
-  claim every i, each in @blocks { each.size() == min(block_size, @size - i * block_size) }
+  claim block.is_cut_into_blocks(@size, @blocks)
 
 pub data BadErrorLimit { max_error: F64 }
 
@@ -82,4 +83,13 @@ pub fn Packed.unpack(self) -> List<F64> {
   }
 
   values
+}
+
+// Returns bytes to save or send, in the format that format.stet describes.
+pub fn Packed.to_bytes(self) -> List<u8> { format.write(@size, @max_error, @blocks) }
+
+// Reads what `to_bytes` returned, and refuses bytes that have been damaged since.
+pub fn Packed.from_bytes(bytes: [u8]) -> Packed fails Unreadable {
+  format.Contents { size, max_error, blocks } = format.read(bytes)
+  Packed { size, max_error, blocks }
 }

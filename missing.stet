@@ -23,4 +23,10 @@ internal fn Missing.add_group(edit self, group: Size, mask: u64) {
   @masks[group] |= mask
 }
 
+// Whether every missing position is less than `size`.
+internal fn Missing.is_within(self, size: Size) -> Bool {
+  last = @masks.last() else return true
+  last != 0 and (@masks.size - 1) * group_size + last.bit_width() <= size
+}
+
 pub fn Missing.count(self) -> Int { @masks.sum(mask => Int(mask.count_ones())) }

@@ -1,0 +1,80 @@
+import codec
+import ./fewerbits { Packed, pack }
+import ./helpers { sample }
+
+// An eight-bit block with both zeros, a missing value and a stray.
+fn example() -> List<u8> {
+  pack([10.0, 11.2, 0.0, -0.0, F64.nan(), 263.0, 1e9, 12.75, 10.0, 20.0], 0.5).to_bytes()
+}
+
+fn with_checksum(body: [u8]) -> List<u8> { concat([body, crc.crc32c(0, body).le_bytes()]) }
+fn body_of(bytes: [u8]) -> List<u8> { bytes[..bytes.size - 4] }
+
+// Saved data depends on these bytes, so they may only change along with the version.
+test "each form of block, worked by hand" {
+  expect codec.hex(body_of(example()))
+    == [
+      "46574201" + "0a00000000000000" + "000000000000e03f",
+      "08" + "0000000000002440" + "0000000000707040" + "0203000102ffff05020c",
+      "0100" + "1000000000000000",
+      "01" + "0600" + "0000000065cdcd41",
+    ].join("")
+
+  expect example() == with_checksum(body_of(example()))
+  expect codec.hex(body_of(pack([1.0, 3.0, 65_534.0], 0.5).to_bytes())[20..])
+    == "10" + "000000000000f03f" + "00000000c0ffef40" + "02000400ffff" + "0000" + "00"
+
+  expect codec.hex(body_of(pack([F64.infinity()], 0.5).to_bytes())[20..]) == "40000000000000f07f"
+}
+
+test "what's saved loads back the same" (seed: u32) {
+  measured = sample(seed)
+  packed = pack(measured.values, measured.max_error)
+  loaded = Packed.from_bytes(packed.to_bytes())
+  expect loaded.max_error == packed.max_error and loaded.to_bytes() == packed.to_bytes()
+  expect loaded.unpack().map(value => value.bits()) == packed.unpack().map(value => value.bits())
+}
+
+test "an empty list loads back" { expect Packed.from_bytes(pack([], 0.0).to_bytes()).size == 0 }
+
+test "bytes that are cut short, or have any bit flipped, are refused" {
+  bytes = example()
+  for size in 0..bytes.size { expect read(bytes[..size]) fails _ }
+  for bit in 0..8 * bytes.size {
+    var damaged = copy bytes
+    damaged[bit / 8] ^= u8(1) << (bit % 8)
+    expect read(damaged) fails _
+  }
+}
+
+test "a refusal says why" {
+  expect read("time,celsius") fails :not_packed
+  expect read(concat(["FWB", [u8(2)]])) fails :unknown_version(2)
+  expect read(body_of(example())) fails :bad_checksum
+}
+
+test "a valid checksum doesn't excuse impossible contents" {
+  (offset, byte) = each(
+    (4, 11),     // More values than there are codes for.
+    (10, 0xff),  // Far more values than memory could hold.
+    (11, 0xff),  // More values than a list can have.
+    (19, 0xbf),  // A negative limit.
+    (20, 32),    // An unknown width.
+    (50, 4),     // A missing value past the end.
+    (58, 10),    // A stray past the end.
+    (57, 0),     // Bytes after the last block.
+  )
+
+  var body = body_of(example())
+  body[offset] = u8(byte)
+  expect read(with_checksum(body)) fails :malformed
+}
+
+test "forged bytes are either refused or safe to use" (seed: u32, changes: List<(u16, u8)>) {
+  measured = sample(seed)
+  var body = body_of(pack(measured.values.first_items(70), measured.max_error).to_bytes())
+  for (at, byte) in changes.first_items(3) { body[Int(at) % body.size] = byte }
+  packed = Packed.from_bytes(with_checksum(body)) catch _ { return }
+  for i, value in packed.unpack() { expect packed.get(i)?.bits() == value.bits() }
+  expect Packed.from_bytes(packed.to_bytes()).size == packed.size
+}
