@@ -13,11 +13,13 @@ import ./format
 import ./grid
 import ./missing
 import ./plain
+import ./report
 
 // How many values each block holds, apart from the last.
 pub const block_size = block.block_size
 
 pub type ErrorLimit = accuracy.ErrorLimit
+pub type Report = report.Report
 pub type Unreadable = format.Unreadable
 
 // A caller only needs these to look inside a block.
@@ -83,6 +85,13 @@ pub fn Packed.unpack(self) -> List<F64> {
   }
 
   values
+}
+
+// Says how much space was saved, and which forms the blocks took.
+pub fn Packed.report(self) -> Report {
+  claim result.packed_bytes == @to_bytes().size
+
+  Report.of(@blocks)
 }
 
 // Returns bytes to save or send, in the format that format.stet describes.

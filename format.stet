@@ -16,8 +16,6 @@
 //   1         how many strays there are
 //   10        for each stray in order, its position (2) and its value (8)
 
-must only panic explicitly
-
 import crc
 import cursor { Cursor }
 import ./accuracy { ErrorLimit }
@@ -30,7 +28,7 @@ const version = 1
 const checksum_size = 4
 
 // The bytes that aren't in any block.
-pub const frame_size = 20 + checksum_size
+const frame_size = 20 + checksum_size
 
 pub type Unreadable = not_packed | unknown_version(u8) | bad_checksum | malformed
 
@@ -48,16 +46,41 @@ Unreadable is Shown {
 
 pub data Contents { size: Size, max_error: ErrorLimit, blocks: List<Block> }
 
+pub fn written_size(blocks: [Block]) -> Int { frame_size + blocks.sum(written_block_size) }
+
+fn written_block_size(block: Block) -> Int {
+  match block {
+    :exact(values) => 1 + 8 * values.size
+    :coded(coded) => 1 + written_coded_size(coded)
+  }
+}
+
+fn written_coded_size(coded: Coded) -> Int {
+  code_bytes = coded.codes.size() * (coded.codes.width().bits / 8)
+  groups = coded.missing.masks.count(mask => mask != 0)
+  16 + code_bytes + 2 + 8 * groups + 1 + 10 * coded.strays.size
+}
+
 pub fn write(size: Size, max_error: ErrorLimit, blocks: [Block]) -> List<u8> {
+  claim result.size == written_size(blocks)
+
   var out = concat([magic, [version]])
+  out.reserve(written_size(blocks))
   out.put_le_i64(size)
   out.put_le64(max_error.bits())
-  for block in blocks { write_block(block, edit out) }
+  for done, block in blocks {
+    invariant out.size == 20 + blocks[..done].sum(written_block_size)
+
+    write_block(block, edit out)
+  }
+
   out.put_le32(crc.crc32c(0, out))
   out
 }
 
 fn write_block(block: Block, edit out: List<u8>) {
+  claim out.size == old out.size + written_block_size(block)
+
   out.push(block.bits())
   match block {
     :exact(values) => out.put_le64s(values, value => value.bits())
@@ -66,6 +89,8 @@ fn write_block(block: Block, edit out: List<u8>) {
 }
 
 fn write_coded(coded: Coded, edit out: List<u8>) {
+  claim out.size == old out.size + written_coded_size(coded)
+
   out.put_le64(coded.bounds.low.bits())
   out.put_le64(coded.bounds.high.bits())
   match coded.codes {
@@ -91,6 +116,7 @@ fn write_coded(coded: Coded, edit out: List<u8>) {
 }
 
 pub fn read(bytes: [u8]) -> Contents fails Unreadable {
+  claim never panics
   claim if succeeds { is_cut_into_blocks(result.size, result.blocks) }
 
   [found, ..] = bytes.strip_prefix(magic) else fail :not_packed

@@ -1,0 +1,63 @@
+// Says how much space packing saved, and where the rest went.
+import ./block { Block }
+import ./format
+
+pub data Report {
+  values: Int,
+  original_bytes: Int,  // As 64-bit floats.
+  packed_bytes: Int,    // Everything that `to_bytes` returns.
+  eight_bit_blocks: Int,
+  sixteen_bit_blocks: Int,
+  exact_blocks: Int,
+  strays: Int,
+  missing: Int,
+}
+
+internal fn Report.of(blocks: [Block]) -> Report {
+  values = blocks.sum(block => block.size())
+  Report {
+    values,
+    original_bytes: 8 * values,
+    packed_bytes: format.written_size(blocks),
+    eight_bit_blocks: blocks.count(block => block.bits() == 8),
+    sixteen_bit_blocks: blocks.count(block => block.bits() == 16),
+    exact_blocks: blocks.count(block => block.bits() == 64),
+    strays: blocks.sum(count_strays),
+    missing: blocks.sum(count_missing),
+  }
+}
+
+// This is negative if packing took more space, as it does for a very short list.
+pub fn Report.saved_bytes(self) -> Int { @original_bytes - @packed_bytes }
+
+// How many times smaller the packed form is.
+pub fn Report.ratio(self) -> F64 { F64(@original_bytes) / F64(@packed_bytes) }
+
+Report is Shown {
+  fn text(self) -> Text {
+    odd = "{@missing.with_commas()} missing, {@strays.with_commas()} stray"
+    sizes = "{@original_bytes.with_commas()} -> {@packed_bytes.with_commas()}"
+    direction = if @saved_bytes() < 0 { "more" } else { "saved" }
+    change = "{@saved_bytes().abs().with_commas()} {direction}, ratio {@ratio().to_fixed(2)}"
+    coded = "{@eight_bit_blocks} eight-bit, {@sixteen_bit_blocks} sixteen-bit"
+    """
+      values: {@values.with_commas()} ({odd})
+      bytes:  {sizes} ({change})
+      blocks: {coded}, {@exact_blocks} exact
+      """
+  }
+}
+
+fn count_strays(block: Block) -> Int {
+  match block {
+    :coded(coded) => coded.strays.size
+    :exact(_) => 0
+  }
+}
+
+fn count_missing(block: Block) -> Int {
+  match block {
+    :coded(coded) => coded.missing.count()
+    :exact(values) => values.count(value => value.is_nan())
+  }
+}

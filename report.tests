@@ -1,0 +1,31 @@
+import ./fewerbits { pack }
+import ./helpers { sample }
+
+test "a report on one block of each form" {
+  var values = List.filled_by(3000, i => F64(i + 1).sqrt() * [1.0, 100.0, 1e6][i / 1024])
+  values[5] = F64.nan()
+  values[6] = -9999.0
+  values[2999] = F64.nan()
+
+  // The frame takes 24 bytes, and the blocks 1,044 + 8 + 10, 2,068 and 1 + 8 * 952.
+  expect "{pack(values, 0.1).report()}" == """
+    values: 3,000 (2 missing, 1 stray)
+    bytes:  24,000 -> 10,771 (13,229 saved, ratio 2.23)
+    blocks: 1 eight-bit, 1 sixteen-bit, 1 exact
+    """
+}
+
+test "a report admits that a short list grew" {
+  report = pack([1.5], 0.1).report()
+  expect report.saved_bytes() == -37 and "{report}".contains("8 -> 45 (37 more, ratio 0.18)")
+  expect pack([], 0.1).report().ratio() == 0.0
+}
+
+test "a report agrees with the data and its bytes" (seed: u32) {
+  measured = sample(seed)
+  packed = pack(measured.values, measured.max_error)
+  report = packed.report()
+  expect report.values == measured.values.size
+  expect report.missing == measured.values.count(value => value.is_nan())
+  expect report.saved_bytes() == 8 * measured.values.size - packed.to_bytes().size
+}
