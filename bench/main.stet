@@ -1,0 +1,67 @@
+// Times the package on millions of values of several kinds, and checks every one that comes back.
+// Its argument is how many values to use.
+import fewerbits { Packed }
+import random
+
+const max_error = 0.01
+const rounds = 5
+
+type Kind = narrow | gaps | spikes | long_tails | wide | noise
+
+data Usage {}
+data WrongValue { index: Int }
+
+fn measurement(kind: Kind, edit rng: random.Rng) -> F64 {
+  match kind {
+    :narrow => 20.0 + rng.float()
+    :gaps => if rng.chance(0.1) { F64.nan() } else if rng.chance(0.3) { 0.0 } else { rng.float() }
+    :spikes => if rng.chance(0.005) { -9999.0 } else { 20.0 + rng.float() }
+    :long_tails => 20.0 + rng.normal()
+    :wide => 1000.0 * rng.float()
+    :noise => 1e9 * rng.float()
+  }
+}
+
+// Returns the best of several times, in nanoseconds for each value.
+fn time_each<T: Owned, E>(size: Size, edit result: T, work: fn() -> T fails E) -> Text fails E {
+  var best = 24h
+  for _ in 0..rounds {
+    start = Clock.monotonic()
+    made = work()
+    best = min(best, Clock.monotonic() - start)
+    result = made
+  }
+
+  (1e9 * best.float_seconds() / F64(size)).to_fixed(2).pad_start(8)
+}
+
+fn check(values: [F64], restored: [F64]) {
+  for index, value in values {
+    is_exact = restored[index].bits() == value.bits()
+    is_near = value != 0.0 and (restored[index] - value).abs() <= max_error
+    if not (is_exact or is_near) { fail WrongValue { index } }
+  }
+}
+
+fn main() {
+  size = (Env.args().first() else "10000000").to_int() else fail Usage {}
+  if not (1 <= size <= 1 << 40) { fail Usage {} }
+
+  Console.print("ns a value     pack  unpack    save    load   ratio")
+  for kind in Kind.all {
+    var rng = random.new(1)
+    values = List.filled_by(size, _ => measurement(kind, edit rng))
+    var packed = fewerbits.pack([], max_error), bytes = List<u8>(), restored = List<F64>()
+    pack = time_each(size, edit packed, () => fewerbits.pack(values, max_error))
+    save = time_each(size, edit bytes, () => packed.to_bytes())
+    load = time_each(size, edit packed, () => Packed.from_bytes(bytes))
+    unpack = time_each(size, edit restored, () => packed.unpack())
+    check(values, restored)
+    ratio = packed.report().ratio().to_fixed(2).pad_start(8)
+    Console.print("{kind.name.pad_end(11)}{pack}{unpack}{save}{load}{ratio}")
+  }
+}
+
+Usage is Shown {
+  fn text(self) -> Text { "the argument is how many values to use, such as 10000000" }
+}
