@@ -9,6 +9,7 @@ pub module
 
 import ./accuracy { is_faithful }
 import ./block
+import ./fast
 import ./format
 import ./grid
 import ./missing
@@ -56,7 +57,7 @@ pub fn pack(values: [F64], max_error: F64) -> Packed fails BadErrorLimit {
 
   limit = ErrorLimit.of(max_error) else fail BadErrorLimit { max_error }
   blocks = List.filled_by(values.size.ceil_div(block_size), i => {
-    plain.pack_block(values[i * block_size..min((i + 1) * block_size, values.size)], limit)
+    fast.pack_block(values[i * block_size..min((i + 1) * block_size, values.size)], limit)
   })
 
   Packed { size: values.size, max_error: limit, blocks }

@@ -1,0 +1,33 @@
+import ./format
+import ./helpers { sample }
+
+// Blocks are compared by their bytes, since `==` can't tell zeros apart, and fails on a NaN.
+fn bytes_of(block: Block) -> List<u8> { format.write(block.size(), 0.0, [block]) }
+
+fn expect_same_as_plain(values: [F64], max_error: ErrorLimit) {
+  expect bytes_of(pack_block(values, max_error)) == bytes_of(plain.pack_block(values, max_error))
+}
+
+test "awkward measurements get the plain version's integers" (seed: u32) {
+  measured = sample(seed)
+  expect_same_as_plain(measured.values.first_items(block_size), measured.max_error)
+}
+
+test "an odd value is noticed in every lane, and in a short last group" {
+  odd = each(F64.nan(), -0.0, F64.infinity(), 1e6)
+  for position in 0..70 {
+    expect_same_as_plain(
+      List.filled_by(70, i => if i == position { odd } else { F64(i).sqrt() }),
+      0.1,
+    )
+  }
+}
+
+test "both versions give up at the same number of strays" {
+  for (strays, bits) in [(102, 8), (103, 16)] {
+    values =
+      List.filled_by(block_size, i => F64(i + 1).sqrt() * if i < strays { -99.0 } else { 1.0 })
+    expect pack_block(values, 0.1).bits() == bits
+    expect_same_as_plain(values, 0.1)
+  }
+}
