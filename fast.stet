@@ -5,14 +5,16 @@ import ./block { Block, Coded, Codes, Stray, block_size, max_strays }
 import ./grid { Bounds, Grid, Width }
 import ./missing { Missing, group_size }
 import ./plain
+import ./survey { Survey }
 
 pub fn pack_block(values: [F64], max_error: ErrorLimit) -> Block {
   require values.size <= block_size
 
   tested claim same as plain.pack_block
 
+  survey = Survey.of(values)
   for width in Width.all {
-    bounds = plain.choose_bounds(values, width.reach(max_error))
+    bounds = survey.choose_bounds(values, width.reach(max_error))
     if encode(values, bounds, width, max_error) is some(coded) { return :coded(coded) }
   }
 

@@ -1,0 +1,36 @@
+import random
+import ./block { block_size }
+import ./helpers { sample }
+import ./plain
+
+fn expect_same_as_plain(values: [F64], reach: F64) {
+  expect Survey.of(values).choose_bounds(values, reach) == plain.choose_bounds(values, reach)
+}
+
+test "any floats get the plain version's bounds" (values: List<F64>, reach: F64) {
+  expect_same_as_plain(values, reach.abs().max_ignoring_nan(0.0))
+}
+
+test "awkward measurements get the plain version's bounds" (seed: u32) {
+  measured = sample(seed)
+  for steps in [100.0, 480.0, 506.0, 131_066.0] {
+    expect_same_as_plain(measured.values.first_items(block_size), steps * measured.max_error)
+  }
+}
+
+test "ties go the same way, however many values are left out" (seed: u32) {
+  var rng = random.new(seed)
+  spread = F64(1 + rng.below(30))
+  values = List.filled_by(rng.below(400), _ => (spread * rng.normal()).round())
+  for reach in [0.0, 3.0, 4.0, 5.0, 6.0] { expect_same_as_plain(values, reach * spread) }
+}
+
+test "a ramp is trimmed by each amount up to the limit, and no more" {
+  values = List.filled_by(320, i => F64(i + 1))
+  for left_out in 0..=34 { expect_same_as_plain(values, F64(319 - left_out)) }
+}
+
+test "as many distant pairs as strays doesn't rule out trimming" {
+  values = List.filled_by(100, i => if i < 10 { 1e6 } else { 7.0 })
+  expect Survey.of(values).choose_bounds(values, 1.0) == Bounds { low: 7.0, high: 7.0 }
+}
