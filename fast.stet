@@ -77,3 +77,31 @@ inline fn to_width(codes: [u16], width: Width) -> Codes {
     :sixteen => :sixteen(codes)
   }
 }
+
+// Adds a block's restored values to the end of `out`.
+pub fn unpack_block(block: Block, edit out: List<F64>) {
+  tested claim same as plain.unpack_block
+
+  match block {
+    :coded(coded) => unpack_coded(coded, edit out)
+    :exact(values) => out.extend(values)
+  }
+}
+
+simd fn unpack_coded(coded: Coded, edit out: List<F64>) {
+  start = out.size
+  grid = coded.grid()
+  match coded.codes {
+    :eight(codes) => for code in codes { out.push(grid.restore(code)) }
+    :sixteen(codes) => for code in codes { out.push(grid.restore(code)) }
+  }
+
+  for stray in coded.strays { out[start + stray.position] = stray.value }
+  for group, mask in coded.missing.masks {
+    var left = mask
+    while left != 0 {
+      out[start + group * group_size + masks.first_set_bit(left)] = F64.nan()
+      left = masks.clear_first_set_bit(left)
+    }
+  }
+}

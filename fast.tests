@@ -31,3 +31,12 @@ test "both versions give up at the same number of strays" {
     expect_same_as_plain(values, 0.1)
   }
 }
+
+test "unpacking gives the plain version's values, after whatever was there" (seed: u32) {
+  measured = sample(seed)
+  block = pack_block(measured.values.first_items(block_size), measured.max_error)
+  var unpacked: List<F64> = [1.5], expected: List<F64> = [1.5]
+  unpack_block(block, edit unpacked)
+  plain.unpack_block(block, edit expected)
+  expect unpacked.map(value => value.bits()) == expected.map(value => value.bits())
+}

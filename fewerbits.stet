@@ -13,7 +13,6 @@ import ./fast
 import ./format
 import ./grid
 import ./missing
-import ./plain
 import ./report
 
 // How many values each block holds, apart from the last.
@@ -82,7 +81,7 @@ pub fn Packed.unpack(self) -> List<F64> {
     invariant values.size == min(done * block_size, @size)
     invariant every i, value in values { identical(@get(i), some(value)) }
 
-    plain.unpack_block(each, edit values)
+    fast.unpack_block(each, edit values)
   }
 
   values
