@@ -7,6 +7,8 @@ import ./missing { Missing, group_size }
 import ./plain
 import ./survey { Survey }
 
+const smallest_float = 5e-324
+
 pub fn pack_block(values: [F64], max_error: ErrorLimit) -> Block {
   require values.size <= block_size
 
@@ -21,36 +23,87 @@ pub fn pack_block(values: [F64], max_error: ErrorLimit) -> Block {
   :exact(values)
 }
 
-// Vectors pass nearly every value. The few that they leave in doubt get the full check, one at a
-// time, and a width that won't do is given up as soon as it has too many strays.
+// Vectors pass nearly every value, and rule out a width that won't do within a few groups. The
+// values that they leave in doubt get the full check afterward, one at a time.
 simd fn encode(values: [F64], bounds: Bounds, width: Width, max_error: ErrorLimit) -> Coded? {
   require values.size <= block_size
 
   tested claim same as plain.encode
 
   grid = Grid(bounds, width)
-  var codes = [u16(0); block_size], missing = Missing {}, strays = List<Stray>()
+  var codes = [u16(0); block_size], doubts = [u64(0); block_size / group_size]
+  var missing = Missing {}, failures = 0
   for group in 0..values.size.ceil_div(group_size) {
     start = group * group_size
-    row = load_group(values, start)
-    missing.add_group(group, masks.bitmask_x64(k => row[k].is_nan()))
-    for k in 0..group_size { codes[start + k] = grid.code(row[k]) }
 
-    var doubtful = masks.bitmask_x64(k => {
-      is_doubtful(grid.restore(codes[start + k]), row[k], max_error)
-    })
+    // The caller's next block follows this one in memory, and can be loading meanwhile.
+    for k in 0..group_size by 8 { values.prefetch(block_size + start + k) }
 
-    while doubtful != 0 {
-      position = start + masks.first_set_bit(doubtful)
-      doubtful = masks.clear_first_set_bit(doubtful)
+    found =
+      encode_group(load_group(values, start), grid, max_error, edit codes[start..][..group_size])
+    failures += found.failures
+    if failures > max_strays(values.size) { return none }
+    missing.add_group(group, found.missing)
+    doubts[group] = found.doubtful
+  }
+
+  strays = find_strays(values, codes, doubts, grid, max_error)
+  if strays.size > max_strays(values.size) { return none }
+
+  // allow(slow-guard): the check only loops over the strays.
+  Coded { bounds, codes: to_width(codes[..values.size], width), missing, strays }
+}
+
+// The masks have a bit for each value. `failures` counts the doubtful ones that are sure to be
+// strays.
+data Findings { missing: u64 = 0, doubtful: u64 = 0, failures: Int = 0 }
+
+inline fn encode_group(
+  row: [F64; group_size],
+  grid: Grid,
+  max_error: ErrorLimit,
+  edit codes: [u16],
+) -> Findings {
+  require codes.size == group_size
+
+  var errors = [0.0; group_size]
+  for k in 0..group_size {
+    code = grid.code(row[k])
+    codes[k] = code
+    errors[k] = (grid.restore(code) - row[k]).abs()
+  }
+
+  // An error that's rounded to the limit itself may be on either side of it, unless it's zero.
+  passing = max(max_error, smallest_float)
+  unclear = masks.bitmask_x64(k => not (errors[k] < passing))
+  if unclear == 0 { return Findings {} }
+
+  missing = masks.bitmask_x64(k => row[k].is_nan())
+  failures = masks.bitmask_x64(k => errors[k] > max_error).count_ones()
+  Findings { missing, doubtful: unclear & ~missing, failures }
+}
+
+fn find_strays(
+  values: [F64],
+  codes: [u16],
+  doubts: [u64],
+  grid: Grid,
+  max_error: ErrorLimit,
+) -> List<Stray> {
+  var strays = List<Stray>()
+  for group, doubtful in doubts {
+    var left = doubtful
+    while left != 0 {
+      position = group * group_size + masks.first_set_bit(left)
+      left = masks.clear_first_set_bit(left)
       value = values[position]
-      if is_faithful(grid.restore(codes[position]), value, max_error) { continue }
-      if strays.size == max_strays(values.size) { return none }
-      strays.push(Stray { position: u16(position), value })
+      if not is_faithful(grid.restore(codes[position]), value, max_error) {
+        strays.push(Stray { position: u16(position), value })
+      }
     }
   }
 
-  Coded { bounds, codes: to_width(codes[..values.size], width), missing, strays }
+  strays
 }
 
 // A short last group is padded with zeros, which are never missing or in doubt.
@@ -67,13 +120,9 @@ inline fn load_group(values: [F64], start: Size) -> [F64; group_size] {
   row
 }
 
-inline fn is_doubtful(restored: F64, value: F64, max_error: ErrorLimit) -> Bool {
-  not (((restored - value).abs() < max_error) | (restored == value) | value.is_nan())
-}
-
 inline fn to_width(codes: [u16], width: Width) -> Codes {
   match width {
-    :eight => :eight(codes.map(code => u8.wrap(code)))
+    :eight => :eight(codes.map(code => u8(code)))
     :sixteen => :sixteen(codes)
   }
 }
