@@ -12,6 +12,8 @@ const smallest_float = 5e-324
 pub fn pack_block(values: [F64], max_error: ErrorLimit) -> Block {
   require values.size <= block_size
 
+  claim result.size() == values.size
+  claim every i, value in values { is_faithful(result.at(i), value, max_error) }
   tested claim same as plain.pack_block
 
   survey = Survey.of(values)
@@ -28,12 +30,27 @@ pub fn pack_block(values: [F64], max_error: ErrorLimit) -> Block {
 simd fn encode(values: [F64], bounds: Bounds, width: Width, max_error: ErrorLimit) -> Coded? {
   require values.size <= block_size
 
+  claim if result is some(coded) {
+    coded.codes.size() == values.size
+      and every i, value in values { is_faithful(coded.at(i), value, max_error) }
+  }
+
   tested claim same as plain.encode
 
   grid = Grid(bounds, width)
   var codes = [u16(0); block_size], doubts = [u64(0); block_size / group_size]
   var missing = Missing {}, failures = 0
   for group in 0..values.size.ceil_div(group_size) {
+    invariant every i: Size {
+      missing.has(i) == (i < min(group * group_size, values.size) and values[i].is_nan())
+    }
+
+    invariant every i in 0..min(group * group_size, values.size) {
+      is_marked(doubts, i)
+        or values[i].is_nan()
+        or is_faithful(grid.restore(codes[i]), values[i], max_error)
+    }
+
     start = group * group_size
 
     // The caller's next block follows this one in memory, and can be loading meanwhile.
@@ -66,6 +83,13 @@ inline fn encode_group(
 ) -> Findings {
   require codes.size == group_size
 
+  claim every k in 0..group_size { has_bit(result.missing, k) == row[k].is_nan() }
+  claim every k in 0..group_size {
+    has_bit(result.doubtful, k)
+      or row[k].is_nan()
+      or is_faithful(grid.restore(codes[k]), row[k], max_error)
+  }
+
   var errors = [0.0; group_size]
   for k in 0..group_size {
     code = grid.code(row[k])
@@ -90,10 +114,36 @@ fn find_strays(
   grid: Grid,
   max_error: ErrorLimit,
 ) -> List<Stray> {
+  claim every stray in result {
+    stray.position < values.size and identical(stray.value, values[stray.position])
+  }
+
+  claim every i in 0..values.size {
+    if is_marked(doubts, i) { is_settled(values, codes, result, grid, max_error, i) }
+  }
+
   var strays = List<Stray>()
   for group, doubtful in doubts {
+    invariant every stray in strays {
+      stray.position < values.size and identical(stray.value, values[stray.position])
+    }
+
+    invariant every i in 0..min(group * group_size, values.size) {
+      if is_marked(doubts, i) { is_settled(values, codes, strays, grid, max_error, i) }
+    }
+
     var left = doubtful
     while left != 0 {
+      invariant every stray in strays {
+        stray.position < values.size and identical(stray.value, values[stray.position])
+      }
+
+      invariant every i in 0..min((group + 1) * group_size, values.size) {
+        if is_marked(doubts, i) and not has_bit(left, i - group * group_size) {
+          is_settled(values, codes, strays, grid, max_error, i)
+        }
+      }
+
       position = group * group_size + masks.first_set_bit(left)
       left = masks.clear_first_set_bit(left)
       value = values[position]
@@ -106,9 +156,29 @@ fn find_strays(
   strays
 }
 
+spec fn is_marked(marks: [u64], position: Int) -> Bool {
+  0 <= position / group_size < marks.size
+    and has_bit(marks[position / group_size], position % group_size)
+}
+
+spec fn is_settled(
+  values: [F64],
+  codes: [u16],
+  strays: [Stray],
+  grid: Grid,
+  max_error: ErrorLimit,
+  i: Int,
+) -> Bool {
+  0 <= i < min(values.size, codes.size)
+    and (is_faithful(grid.restore(codes[i]), values[i], max_error)
+      or strays.any(stray => stray.position == i))
+}
+
 // A short last group is padded with zeros, which are never missing or in doubt.
 inline fn load_group(values: [F64], start: Size) -> [F64; group_size] {
   require start < values.size
+
+  claim every k in 0..group_size { identical(result[k], values.get(start + k) else 0.0) }
 
   var row = [0.0; group_size]
   if start + group_size <= values.size {
@@ -129,6 +199,8 @@ inline fn to_width(codes: [u16], width: Width) -> Codes {
 
 // Adds a block's restored values to the end of `out`.
 pub fn unpack_block(block: Block, edit out: List<F64>) {
+  claim out.size == old out.size + block.size() and identical(out[..old out.size], old out)
+  claim every i in 0..block.size() { identical(out[old out.size + i], block.at(i)) }
   tested claim same as plain.unpack_block
 
   match block {
@@ -138,6 +210,9 @@ pub fn unpack_block(block: Block, edit out: List<F64>) {
 }
 
 simd fn unpack_coded(coded: Coded, edit out: List<F64>) {
+  claim out.size == old out.size + coded.codes.size() and identical(out[..old out.size], old out)
+  claim every i in 0..coded.codes.size() { identical(out[old out.size + i], coded.at(i)) }
+
   start = out.size
   grid = coded.grid()
   match coded.codes {
@@ -145,11 +220,47 @@ simd fn unpack_coded(coded: Coded, edit out: List<F64>) {
     :sixteen(codes) => for code in codes { out.push(grid.restore(code)) }
   }
 
-  for stray in coded.strays { out[start + stray.position] = stray.value }
-  for group, mask in coded.missing.masks {
+  put_strays(coded.strays, edit out[start..])
+  put_missing(coded.missing, edit out[start..])
+}
+
+fn put_strays(strays: [Stray], edit values: [F64]) {
+  claim every i, value in values {
+    identical(value, strays.first_where(stray => stray.position == i)?.value else (old values)[i])
+  }
+
+  // Going backward, the first stray at a position wins, as in `Coded.at`.
+  for at, stray in reverse strays {
+    invariant every i, value in values {
+      identical(value, strays[at..].first_where(it => it.position == i)?.value else (old values)[i])
+    }
+
+    values[stray.position] = stray.value
+  }
+}
+
+inline fn put_missing(missing: Missing, edit values: [F64]) {
+  claim every i, value in values {
+    identical(value, if missing.has(i) { F64.nan() } else { (old values)[i] })
+  }
+
+  for group, mask in missing.masks {
+    invariant every i, value in values {
+      identical(
+        value,
+        if i < group * group_size and missing.has(i) { F64.nan() } else { (old values)[i] },
+      )
+    }
+
     var left = mask
     while left != 0 {
-      out[start + group * group_size + masks.first_set_bit(left)] = F64.nan()
+      invariant every k in 0..group_size { has_bit(mask, k) or not has_bit(left, k) }
+      invariant every i, value in values {
+        is_done = i < (group + 1) * group_size and not has_bit(left, i - group * group_size)
+        identical(value, if is_done and missing.has(i) { F64.nan() } else { (old values)[i] })
+      }
+
+      values[group * group_size + masks.first_set_bit(left)] = F64.nan()
       left = masks.clear_first_set_bit(left)
     }
   }

@@ -30,12 +30,14 @@ pub fn Grid.new(bounds: Bounds, width: Width) -> Grid {
 // Returns the code that's nearest to a value. Any value gets one, however poorly it fits, so the
 // caller has to restore the code and check it.
 pub inline fn Grid.code(self, value: F64) -> u16 {
+  claim if value == 0.0 { @restore(result).bits() == value.bits() }
+
   scaled = (value - @low) * @scale
 
   // A NaN, from a missing value or a step of zero, goes to the low end.
   above_low = if scaled > 0.0 { scaled } else { 0.0 }
   level = if above_low < @steps { above_low } else { @steps }
-  zero_code = 0.5 - F64(0.5).copysign(value)
+  zero_code = if value.bits() == 0 { 0.0 } else { 1.0 }
   code = if value == 0.0 { zero_code } else { level.round_half_even() + first_step_code }
   u16(code.to_int_clamped(0, 0xffff))
 }

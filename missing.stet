@@ -18,6 +18,10 @@ internal fn Missing.add(edit self, position: Size) {
 }
 
 internal fn Missing.add_group(edit self, group: Size, mask: u64) {
+  claim every position: Size {
+    @has(position) == ((old self).has(position) or has_bit(mask, position - group * group_size))
+  }
+
   if mask == 0 { return }
   @masks.grow_to(group + 1, 0)
   @masks[group] |= mask
