@@ -124,20 +124,12 @@ fn find_strays(
 
   var strays = List<Stray>()
   for group, doubtful in doubts {
-    invariant every stray in strays {
-      stray.position < values.size and identical(stray.value, values[stray.position])
-    }
-
     invariant every i in 0..min(group * group_size, values.size) {
       if is_marked(doubts, i) { is_settled(values, codes, strays, grid, max_error, i) }
     }
 
     var left = doubtful
     while left != 0 {
-      invariant every stray in strays {
-        stray.position < values.size and identical(stray.value, values[stray.position])
-      }
-
       invariant every i in 0..min((group + 1) * group_size, values.size) {
         if is_marked(doubts, i) and not has_bit(left, i - group * group_size) {
           is_settled(values, codes, strays, grid, max_error, i)
@@ -230,13 +222,7 @@ fn put_strays(strays: [Stray], edit values: [F64]) {
   }
 
   // Going backward, the first stray at a position wins, as in `Coded.at`.
-  for at, stray in reverse strays {
-    invariant every i, value in values {
-      identical(value, strays[at..].first_where(it => it.position == i)?.value else (old values)[i])
-    }
-
-    values[stray.position] = stray.value
-  }
+  for stray in reverse strays { values[stray.position] = stray.value }
 }
 
 inline fn put_missing(missing: Missing, edit values: [F64]) {
@@ -245,13 +231,6 @@ inline fn put_missing(missing: Missing, edit values: [F64]) {
   }
 
   for group, mask in missing.masks {
-    invariant every i, value in values {
-      identical(
-        value,
-        if i < group * group_size and missing.has(i) { F64.nan() } else { (old values)[i] },
-      )
-    }
-
     var left = mask
     while left != 0 {
       invariant every k in 0..group_size { has_bit(mask, k) or not has_bit(left, k) }

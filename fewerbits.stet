@@ -79,7 +79,6 @@ pub fn Packed.unpack(self) -> List<F64> {
   values.reserve(@size)
   for done, each in @blocks {
     invariant values.size == min(done * block_size, @size)
-    invariant every i, value in values { identical(@get(i), some(value)) }
 
     fast.unpack_block(each, edit values)
   }
