@@ -60,6 +60,10 @@ pub fn encode(values: [F64], bounds: Bounds, width: Width, max_error: ErrorLimit
       and every i, value in values { is_faithful(coded.at(i), value, max_error) }
   }
 
+  // The check only fails if more than a tenth of the values don't come back from their codes.
+  claim (result is none)
+    == (10 * count_misfits(values, Grid(bounds, width), max_error) > values.size)
+
   grid = Grid(bounds, width)
   codes: Codes = match width {
     :eight => :eight(values.map(value => u8(grid.code(value))))
@@ -68,6 +72,7 @@ pub fn encode(values: [F64], bounds: Bounds, width: Width, max_error: ErrorLimit
 
   var missing = Missing {}, strays = List<Stray>()
   for position, value in values {
+    invariant strays.size == count_misfits(values[..position], grid, max_error)
     invariant every i: Size { missing.has(i) == (i < position and values[i].is_nan()) }
     invariant every stray in strays {
       stray.position < position and identical(stray.value, values[stray.position])
@@ -88,6 +93,12 @@ pub fn encode(values: [F64], bounds: Bounds, width: Width, max_error: ErrorLimit
 
   if strays.size > max_strays(values.size) { return none }
   Coded { bounds, codes, missing, strays }
+}
+
+spec fn count_misfits(values: [F64], grid: Grid, max_error: ErrorLimit) -> Int {
+  values.count(value => {
+    not value.is_nan() and not is_faithful(grid.restore(grid.code(value)), value, max_error)
+  })
 }
 
 // Adds a block's restored values to the end of `out`.
