@@ -13,6 +13,7 @@ import ./fast
 import ./format
 import ./grid
 import ./missing
+import ./plain
 import ./report
 
 // How many values each block holds, apart from the last.
@@ -37,6 +38,9 @@ pub type Packed {
 }
   claim block.is_cut_into_blocks(@size, @blocks)
 
+// Both give the same result. The plain one is far slower, and is there to check the other against.
+pub type Packer = vector | plain
+
 pub data BadErrorLimit { max_error: F64 }
 
 BadErrorLimit is Shown {
@@ -46,7 +50,7 @@ BadErrorLimit is Shown {
 }
 
 // Packs the values so that each comes back within `max_error`, which is in the values' own unit.
-pub fn pack(values: [F64], max_error: F64) -> Packed fails BadErrorLimit {
+pub fn pack(values: [F64], max_error: F64, packer: Packer = :vector) -> Packed fails BadErrorLimit {
   claim succeeds == (max_error >= 0.0 and max_error.is_finite())
   claim if succeeds {
     result.size == values.size and every i, value in values {
@@ -55,9 +59,19 @@ pub fn pack(values: [F64], max_error: F64) -> Packed fails BadErrorLimit {
   }
 
   limit = ErrorLimit.of(max_error) else fail BadErrorLimit { max_error }
-  blocks = List.filled_by(values.size.ceil_div(block_size), i => {
-    fast.pack_block(values[i * block_size..min((i + 1) * block_size, values.size)], limit)
-  })
+  var blocks = List<Block>()
+  for done in 0..values.size.ceil_div(block_size) {
+    invariant block.is_cut_into_blocks(min(done * block_size, values.size), blocks)
+    invariant every i in 0..min(done * block_size, values.size) {
+      is_faithful(blocks[i / block_size].at(i % block_size), values[i], limit)
+    }
+
+    part = values[done * block_size..min((done + 1) * block_size, values.size)]
+    blocks.push(match packer {
+      :vector => fast.pack_block(part, limit)
+      :plain => plain.pack_block(part, limit)
+    })
+  }
 
   Packed { size: values.size, max_error: limit, blocks }
 }

@@ -63,3 +63,9 @@ test "there's no value outside the list" {
 test "a limit that's negative or not finite is refused" {
   expect pack([1.0], each(-5e-324, F64.nan(), F64.infinity())) fails BadErrorLimit { .. }
 }
+
+test "both packers write the same bytes" (seed: u32) {
+  measured = sample(seed)
+  expect pack(measured.values, measured.max_error, :vector).to_bytes()
+    == pack(measured.values, measured.max_error, :plain).to_bytes()
+}

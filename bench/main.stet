@@ -1,15 +1,17 @@
-// Times the package on millions of values of several kinds, and checks every one that comes back.
+// Times the package on millions of values of several kinds. It checks every one that comes back,
+// and that the plain version writes the same bytes.
 // Its argument is how many values to use.
 import fewerbits { Packed }
 import random
 
 const max_error = 0.01
-const rounds = 5
+const rounds = 3
 
 type Kind = narrow | gaps | spikes | long_tails | wide | noise
 
 data Usage {}
 data WrongValue { index: Int }
+data DiffersFromPlain { kind: Kind }
 
 fn measurement(kind: Kind, edit rng: random.Rng) -> F64 {
   match kind {
@@ -47,7 +49,7 @@ fn main() {
   size = (Env.args().first() else "10000000").to_int() else fail Usage {}
   if not (1 <= size <= 1 << 40) { fail Usage {} }
 
-  Console.print("ns a value     pack  unpack    save    load   ratio")
+  Console.print("ns a value    plain    pack  unpack    save    load   ratio")
   for kind in Kind.all {
     var rng = random.new(1)
     values = List.filled_by(size, _ => measurement(kind, edit rng))
@@ -57,8 +59,12 @@ fn main() {
     load = time_each(size, edit packed, () => Packed.from_bytes(bytes))
     unpack = time_each(size, edit restored, () => packed.unpack())
     check(values, restored)
+
+    plain_pack = time_each(size, edit packed, () => fewerbits.pack(values, max_error, :plain))
+    if packed.to_bytes() != bytes { fail DiffersFromPlain { kind } }
+
     ratio = packed.report().ratio().to_fixed(2).pad_start(8)
-    Console.print("{kind.name.pad_end(11)}{pack}{unpack}{save}{load}{ratio}")
+    Console.print("{kind.name.pad_end(11)}{plain_pack}{pack}{unpack}{save}{load}{ratio}")
   }
 }
 
