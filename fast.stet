@@ -124,10 +124,6 @@ fn find_strays(
 
   var strays = List<Stray>()
   for group, doubtful in doubts {
-    invariant every i in 0..min(group * group_size, values.size) {
-      if is_marked(doubts, i) { is_settled(values, codes, strays, grid, max_error, i) }
-    }
-
     var left = doubtful
     while left != 0 {
       invariant every i in 0..min((group + 1) * group_size, values.size) {
