@@ -69,3 +69,20 @@ test "both packers write the same bytes" (seed: u32) {
   expect pack(measured.values, measured.max_error, :vector).to_bytes()
     == pack(measured.values, measured.max_error, :plain).to_bytes()
 }
+
+test "a refusal names what was wrong" {
+  expect "{BadErrorLimit { max_error: -0.5 }}".ends_with("at least 0, but is -0.5")
+  expect "{Unreadable.unknown_version(7)}".contains("format 7")
+}
+
+// The generated tests would show little if their samples all took one path.
+test "the awkward measurements reach every form of block" {
+  reports = List.filled_by(60, seed => {
+    measured = sample(seed)
+    pack(measured.values.first_items(140), measured.max_error).report()
+  })
+
+  expect reports.any(it => it.eight_bit_blocks > 0 and it.strays > 0)
+  expect reports.any(it => it.sixteen_bit_blocks > 0 and it.strays > 0)
+  expect reports.any(it => it.exact_blocks > 0) and reports.any(it => it.missing > 0)
+}
