@@ -15,3 +15,11 @@
 4. The SIMD and plain versions produce the same integers.
 5. What I save loads back the same, and damaged bytes are refused without a crash.
 6. The report tells me the space that my data really takes.
+
+## Other rules
+- An error of exactly the limit is within it.
+- Among bounds that leave out equally few extremes, the lowest are used.
+- A block of fewer than ten values can have no strays, so one infinity makes it exact.
+- An exact block keeps its missing values in place. The report counts them all the same.
+- A missing value comes back as a NaN, but its payload bits aren't promised.
+- Packing can take more space than it saves, as for a very short list. The report then says so.
