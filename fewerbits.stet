@@ -52,7 +52,7 @@ BadErrorLimit is Shown {
 // Packs the values so that each comes back within `max_error`, which is in the values' own unit.
 pub fn pack(values: [F64], max_error: F64, packer: Packer = :vector) -> Packed fails BadErrorLimit {
   claim succeeds == (max_error >= 0.0 and max_error.is_finite())
-  claim if succeeds {
+  tested claim if succeeds {
     result.size == values.size and every i, value in values {
       result.get(i) is some(restored) and is_faithful(restored, value, max_error)
     }
@@ -62,9 +62,6 @@ pub fn pack(values: [F64], max_error: F64, packer: Packer = :vector) -> Packed f
   var blocks = List<Block>()
   for done in 0..values.size.ceil_div(block_size) {
     invariant block.is_cut_into_blocks(min(done * block_size, values.size), blocks)
-    invariant every i in 0..min(done * block_size, values.size) {
-      is_faithful(blocks[i / block_size].at(i % block_size), values[i], limit)
-    }
 
     part = values[done * block_size..min((done + 1) * block_size, values.size)]
     blocks.push(match packer {

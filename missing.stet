@@ -1,10 +1,17 @@
 // Records which of a block's values are missing.
 
+import masks
+
 pub const group_size = 64
 
 // Each group of 64 positions has a mask, whose lowest bit is the group's first position. The list
 // ends at the last group with a missing value, so it's empty for most blocks.
 pub data Missing { masks: List<u64> = [] }
+
+// Takes a mask for each of a block's groups.
+internal inline fn Missing.of(all: [u64; 16]) -> Missing {
+  Missing { masks: all[..masks.bitmask_x16(group => all[group] != 0).bit_width()] }
+}
 
 pub fn Missing.has(self, position: Size) -> Bool {
   mask = @masks.get(position / group_size) else return false
