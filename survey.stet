@@ -4,31 +4,69 @@ import sorted/numbers
 import ./block { max_strays }
 import ./grid { Bounds, needs_step }
 
-const lanes = 16
+const lanes = 32
+const sample_size = 64
 
-// The least and greatest value in each lane, where a block is dealt out to the lanes in turn. A
-// lane with no value that needs a step has infinities.
-pub type Survey { lows: [F64; lanes], highs: [F64; lanes] }
+// With spikes in more lanes than this, it's quicker to sort the block's ends.
+const max_spiked_lanes = 12
+
+type Row = [F64; lanes]
+
+// The least and greatest value in each lane, where a block is dealt out to the lanes in turn, and
+// in all of them. Only values that need a step count, and a lane with none has infinities.
+pub type Survey { lows: Row, highs: Row, all: Bounds }
 
 pub simd fn Survey.of(values: [F64]) -> Survey {
+  // Infinities are rare, so the first pass doesn't look for them.
+  quick = survey_where(values, value => value != 0.0)
+  if quick.all.low > -F64.infinity() and quick.all.high < F64.infinity() { return quick }
+  survey_where(values, needs_step)
+}
+
+inline fn survey_where(values: [F64], counts: fn(F64) -> Bool) -> Survey {
   var lows = [F64.infinity(); lanes], highs = [-F64.infinity(); lanes]
   whole = values.size / lanes * lanes
   for start in 0..whole by lanes {
-    for k in 0..lanes { include(values[start + k], edit lows[k], edit highs[k]) }
+    for k in 0..lanes {
+      value = values[start + k]
+      include(if counts(value) { value } else { F64.nan() }, edit lows[k], edit highs[k])
+    }
   }
 
-  var survey = Survey { lows, highs }
-  for k in 0..values.size - whole {
-    include(values[whole + k], edit survey.lows[k], edit survey.highs[k])
+  var survey = Survey { lows, highs, all: Bounds { low: 0.0, high: 0.0 } }
+  for k, value in values[whole..] {
+    include(or_nan(value), edit survey.lows[k], edit survey.highs[k])
   }
 
+  survey.all = Bounds { low: least(survey.lows), high: greatest(survey.highs) }
   survey
 }
 
 inline fn include(value: F64, edit low: F64, edit high: F64) {
-  kept = or_nan(value)
-  low = if kept < low { kept } else { low }
-  high = if kept > high { kept } else { high }
+  low = lesser(value, low)
+  high = greater(value, high)
+}
+
+// These return `b` if `a` is a NaN.
+inline fn lesser(a: F64, b: F64) -> F64 {
+  if a < b { a } else { b }
+}
+
+inline fn greater(a: F64, b: F64) -> F64 {
+  if a > b { a } else { b }
+}
+
+inline fn least(row: Row) -> F64 { fold(row, lesser) }
+inline fn greatest(row: Row) -> F64 { fold(row, greater) }
+
+// Joins the lanes in pairs, so that few of the steps wait for each other.
+inline fn fold(row: Row, join: fn(F64, F64) -> F64) -> F64 {
+  var r = [0.0; 8]
+  for k in 0..8 {
+    r[k] = join(join(row[k], row[8 + k]), join(row[16 + k], row[24 + k]))
+  }
+
+  join(join(join(r[0], r[1]), join(r[2], r[3])), join(join(r[4], r[5]), join(r[6], r[7])))
 }
 
 // Hides a value that needs no step, since every comparison with a NaN is false.
@@ -38,78 +76,165 @@ inline fn or_nan(value: F64) -> F64 {
 
 // `values` has to be what was surveyed.
 pub fn Survey.choose_bounds(self, values: [F64], reach: F64) -> Bounds {
-  all = Bounds { low: least(@lows), high: greatest(@highs) }
-  if all.low > all.high { return Bounds { low: 0.0, high: 0.0 } }
-  if all.high - all.low <= reach { return all }
+  if @all.low > @all.high { return Bounds { low: 0.0, high: 0.0 } }
+  if @all.high - @all.low <= reach { return @all }
 
   allowed = max_strays(values.size)
-  if count_distant_pairs(values, reach) > allowed { return all }
-
-  // A few spikes can be found by sorting just the two ends.
-  inner = Bounds { low: greatest(@lows), high: least(@highs) }
-  if inner.low.is_finite() {
-    (lowest, highest) = sorted_ends(values, inner)
-    if trim(lowest, highest, reach, allowed) is some(bounds) { return bounds }
-    if min(lowest.size, highest.size) > allowed { return all }
-  }
-
-  var sorted = values.filter(needs_step)
-  numbers.sort_floats(edit sorted)
-  trim(sorted, sorted.last_items(allowed + 1), reach, allowed) else all
+  if allowed == 0 { return @all }
+  if @without_spikes(values, reach, allowed) is some(bounds) { return bounds }
+  if is_too_scattered(values, reach, allowed) { return @all }
+  @trimmed(values, reach, allowed) else @all
 }
 
-fn least(row: [F64; lanes]) -> F64 {
-  var found = row[0]
-  for value in row {
-    found = if value < found { value } else { found }
+// Returns the bounds of the rest, if a few values are so far from all the rest that no bounds
+// within reach could hold one of each. Only the lanes that have such a spike are read again.
+simd fn Survey.without_spikes(self, values: [F64], reach: F64, allowed: Size) -> Bounds? {
+  var lows = @lows, highs = @highs, used_lows = [0.0; lanes]
+  for k in 0..lanes {
+    used_lows[k] = if lows[k] <= highs[k] { lows[k] } else { -F64.infinity() }
   }
 
-  found
-}
+  // This is one of the values, and seldom a spike. If the rest are within reach of each other, then
+  // two reaches from it would be far enough, and the third is for rounding.
+  anchor = greatest(used_lows)
+  far = 3.0 * reach
+  spiked = masks.bitmask_x32(k => (anchor - lows[k] > far) | (highs[k] - anchor > far))
+  if spiked == 0 or spiked.count_ones() > max_spiked_lanes { return none }
+  clean = masks.bitmask_x32(k => lows[k] <= highs[k]) & ~spiked
 
-fn greatest(row: [F64; lanes]) -> F64 {
-  var found = row[0]
-  for value in row {
-    found = if value > found { value } else { found }
+  for k in 0..lanes {
+    is_spiked = (anchor - lows[k] > far) | (highs[k] - anchor > far)
+    lows[k] = if is_spiked { anchor } else { lows[k] }
+    highs[k] = if is_spiked { anchor } else { highs[k] }
   }
 
-  found
+  var low = least(lows), high = greatest(highs), spikes = 0, left = u64(spiked)
+  while left != 0 and high - low <= reach {
+    for i in masks.first_set_bit(left)..values.size by lanes {
+      value = values[i]
+      distance = (value - anchor).abs()
+      spikes += Int((distance > far) & (value != 0.0))
+      include(if (distance <= far) & (value != 0.0) { value } else { anchor }, edit low, edit high)
+    }
+
+    left = masks.clear_first_set_bit(left)
+  }
+
+  // The spikes have to be outnumbered, or bounds around them might do as well.
+  if high - low <= reach and spikes <= allowed and spikes < clean.count_ones() {
+    Bounds { low, high }
+  } else {
+    none
+  }
 }
 
-// Pairs each value in the first half with one in the second. Any bounds within reach have to leave
-// out a value from each pair that's farther apart than that.
-simd fn count_distant_pairs(values: [F64], reach: F64) -> Int {
+// Pairs values in the first half with ones in the second. Any bounds within reach have to leave out
+// a value from each pair that's farther apart than that. If it returns false, there may still be no
+// such bounds.
+simd fn is_too_scattered(values: [F64], reach: F64, allowed: Size) -> Bool {
   half = values.size / 2
-  var count = 0
-  for i in 0..half {
-    count += Int((or_nan(values[i]) - or_nan(values[half + i])).abs() > reach)
+  var distant = 0
+  for row in 0..half / 16 {
+    distant += masks
+      .bitmask_x16(k => {
+        (or_nan(values[16 * row + k]) - or_nan(values[half + 16 * row + k])).abs() > reach
+      })
+      .count_ones()
+
+    if distant > allowed { return true }
+
+    // At this rate, there won't be enough.
+    if distant < 2 * (row - 4) { return false }
   }
 
-  count
+  false
 }
 
-// Returns the start and the end of what sorting the block would give, with at least `lanes` values
-// in each. Every lane has to have a value at or below `inner.low`, and one at or above
-// `inner.high`.
-simd fn sorted_ends(values: [F64], inner: Bounds) -> (List<F64>, List<F64>) {
-  var lowest = matching(values, value => or_nan(value) < inner.low)
-  var highest = matching(values, value => or_nan(value) > inner.high)
+// Finds the bounds within reach that leave out the fewest values, by sorting just the block's ends.
+// It returns none if that's more than are allowed.
+simd fn Survey.trimmed(self, values: [F64], reach: F64, allowed: Size) -> Bounds? {
+  sample = sorted_sample(values)
 
-  // If there are too few beyond an inner bound, the rest are equal to it.
-  lowest.grow_to(lanes, inner.low)
-  highest.grow_to(lanes, inner.high)
-  numbers.sort_floats(edit lowest)
-  numbers.sort_floats(edit highest)
-  (lowest, highest)
+  // The best bounds leave out no more than a guess does, so no more values than that matter.
+  middle = sample.get(sample.size / 2) else @all.low
+  low = greater(lesser(middle - reach / 2.0, @all.high - reach), @all.low)
+  left_out = count_where(values, value => (value < low) | (value - low > reach))
+  wanted = min(left_out, allowed) + 1
+
+  lowest = sorted_end(values, sample, wanted, :low)
+  highest = sorted_end(values, sample, wanted, :high)
+  trim(lowest, highest, reach, wanted - 1)
 }
 
-// This is `filter`, for a test that few values pass.
-inline fn matching(values: [F64], matches: fn(F64) -> Bool) -> List<F64> {
+inline fn sorted_sample(values: [F64]) -> List<F64> {
+  stride = values.size.ceil_div(sample_size)
+  var sample = List.filled(sample_size, 0.0), size = 0
+  for i in stride / 2..values.size by max(stride, 1) {
+    sample[size] = values[i]
+    size += Int(needs_step(values[i]))
+  }
+
+  sample.truncate(size)
+  numbers.sort_floats(edit sample)
+  sample
+}
+
+type End = low | high
+
+inline fn End.is_beyond(self, a: F64, b: F64) -> Bool {
+  if self is :low { a < b } else { a > b }
+}
+
+// Returns one end of what sorting the block would give. That has at least `wanted` values, or else
+// it's all of them.
+inline fn sorted_end(values: [F64], sample: [F64], wanted: Size, end: End) -> List<F64> {
+  // Move in along the sample, until enough of the block is at or beyond one of its values.
+  stride = max(values.size / sample_size, 1)
+  var edge = 0.0, count = 0, rank = -1
+  while count < wanted and rank < sample.size {
+    rank += (wanted - count).ceil_div(stride)
+    edge = match end {
+      :low => sample.get(rank) else F64.infinity()
+      :high => sample.get(sample.size - 1 - rank) else -F64.infinity()
+    }
+
+    count = count_where(values, value => end.is_beyond(value, edge) | (value == edge))
+  }
+
+  // If there are too few beyond the edge, the rest are equal to it.
+  var found = matching(values, count, value => end.is_beyond(value, edge))
+  found.grow_to(min(count, wanted), edge)
+  numbers.sort_floats(edit found)
+  found
+}
+
+// Counts the values that need a step and pass a test.
+inline fn count_where(values: [F64], matches: fn(F64) -> Bool) -> Int {
+  var counts = [u64(0); 16]
+  whole = values.size / 16 * 16
+  for start in 0..whole by 16 {
+    for k in 0..16 {
+      counts[k] += u64(needs_step(values[start + k]) & matches(values[start + k]))
+    }
+  }
+
+  Int(counts.sum()) + values[whole..].count(value => needs_step(value) & matches(value))
+}
+
+// Returns the values that need a step and pass a test, of which there are at most `room`.
+inline fn matching(values: [F64], room: Size, matches: fn(F64) -> Bool) -> List<F64> {
   var found = List<F64>()
-  found.reserve(8 * lanes)
+  found.reserve(room)
   whole = values.size / 64 * 64
   for start in 0..whole by 64 {
-    var mask = masks.bitmask_x64(k => matches(values[start + k]))
+    var mask = u64(0)
+    for row in 0..4 {
+      mask |= u64(masks.bitmask_x16(k => {
+        value = values[start + 16 * row + k]
+        needs_step(value) & matches(value)
+      })) << (16 * row)
+    }
+
     while mask != 0 {
       found.push(values[start + masks.first_set_bit(mask)])
       mask = masks.clear_first_set_bit(mask)
@@ -117,7 +242,7 @@ inline fn matching(values: [F64], matches: fn(F64) -> Bool) -> List<F64> {
   }
 
   for value in values[whole..] {
-    if matches(value) { found.push(value) }
+    if needs_step(value) & matches(value) { found.push(value) }
   }
 
   found

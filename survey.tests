@@ -34,3 +34,24 @@ test "as many distant pairs as strays doesn't rule out trimming" {
   values = List.filled_by(100, i => if i < 10 { 1e6 } else { 7.0 })
   expect Survey.of(values).choose_bounds(values, 1.0) == Bounds { low: 7.0, high: 7.0 }
 }
+
+test "spikes at any distance are left out only if the plain version does so" (seed: u32) {
+  var rng = random.new(seed)
+  zeros = rng.choice([0.0, 0.0, 0.9, 0.99]) else 0.0
+  var values = List.filled_by(10 + rng.below(400), _ => {
+    if rng.chance(zeros) { 0.0 } else { F64(100 + rng.below(11)) }
+  })
+
+  spike = F64(105 + rng.between(-50, 50))
+  for _ in 0..rng.below(16) {
+    values[rng.below(values.size)] = rng.choice([spike, spike, -9999.0, F64.infinity()]) else 0.0
+  }
+
+  for reach in [0.0, 9.0, 10.0, 15.0] { expect_same_as_plain(values, reach) }
+}
+
+test "spikes that outnumber the rest are kept" {
+  // The four spikes share a lane, and the other lanes have only three values between them.
+  values = List.filled_by(128, i => if i % 32 == 0 { -9999.0 } else if i < 4 { 5.0 } else { 0.0 })
+  expect Survey.of(values).choose_bounds(values, 1.0) == Bounds { low: -9999.0, high: -9999.0 }
+}
