@@ -200,12 +200,24 @@ simd fn unpack_coded(coded: Coded, edit out: List<F64>) {
   start = out.size
   grid = coded.grid()
   match coded.codes {
-    :eight(codes) => for code in codes { out.push(grid.restore(code)) }
-    :sixteen(codes) => for code in codes { out.push(grid.restore(code)) }
+    :eight(codes) => push_restored(codes, code => grid.restore(code), edit out)
+    :sixteen(codes) => push_restored(codes, code => grid.restore(code), edit out)
   }
 
   put_strays(coded.strays, edit out[start..])
   put_missing(coded.missing, edit out[start..])
+}
+
+// The time goes in waiting for the memory that's written, so that's fetched well ahead.
+inline fn push_restored<Code: Plain + Copy>(
+  codes: [Code],
+  restore: fn(Code) -> F64,
+  edit out: List<F64>,
+) {
+  for piece in codes.chunks(128) {
+    for k in 0..128 by 8 { out.prefetch(out.size + 512 + k) }
+    for code in piece { out.push(restore(code)) }
+  }
 }
 
 fn put_strays(strays: [Stray], edit values: [F64]) {

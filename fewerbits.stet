@@ -7,6 +7,7 @@
 
 pub module
 
+import parallel
 import ./accuracy { is_faithful }
 import ./block
 import ./fast
@@ -18,6 +19,9 @@ import ./report
 
 // How many values each block holds, apart from the last.
 pub const block_size = block.block_size
+
+// Fewer blocks than this are packed sooner than other cores could be woken.
+const min_parallel_blocks = 32
 
 pub type ErrorLimit = accuracy.ErrorLimit
 pub type Report = report.Report
@@ -59,18 +63,22 @@ pub fn pack(values: [F64], max_error: F64, packer: Packer = :vector) -> Packed f
   }
 
   limit = ErrorLimit.of(max_error) else fail BadErrorLimit { max_error }
-  var blocks = List<Block>()
-  for done in 0..values.size.ceil_div(block_size) {
-    invariant block.is_cut_into_blocks(min(done * block_size, values.size), blocks)
-
-    part = values[done * block_size..min((done + 1) * block_size, values.size)]
-    blocks.push(match packer {
-      :vector => fast.pack_block(part, limit)
-      :plain => plain.pack_block(part, limit)
-    })
+  count = values.size.ceil_div(block_size)
+  blocks = if count < min_parallel_blocks {
+    List.filled_by(count, i => pack_block(values, i, limit, packer))
+  } else {
+    parallel.filled_by(count, i => pack_block(values, i, limit, packer))
   }
 
   Packed { size: values.size, max_error: limit, blocks }
+}
+
+fn pack_block(values: [F64], index: Size, max_error: ErrorLimit, packer: Packer) -> Block {
+  part = values[index * block_size..min((index + 1) * block_size, values.size)]
+  match packer {
+    :vector => fast.pack_block(part, max_error)
+    :plain => plain.pack_block(part, max_error)
+  }
 }
 
 // Restores one value, without unpacking the rest of its block.

@@ -86,3 +86,11 @@ test "the awkward measurements reach every form of block" {
   expect reports.any(it => it.sixteen_bit_blocks > 0 and it.strays > 0)
   expect reports.any(it => it.exact_blocks > 0) and reports.any(it => it.missing > 0)
 }
+
+test "a list that's long enough for several cores keeps its blocks in order" {
+  set_time_limit(120s)
+  size = min_parallel_blocks * block_size + 1
+  packed = pack(List.filled_by(size, i => F64(i / block_size + 1)), 0.0)
+  expect packed.size == size and packed.blocks.size == min_parallel_blocks + 1
+  for i, each_block in packed.blocks { expect each_block.at(0) == F64(i + 1) }
+}
