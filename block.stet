@@ -91,3 +91,20 @@ pub fn Block.at(self, position: Size) -> F64 {
     :exact(values) => values[position]
   }
 }
+
+// Starts loading a block's contents, which lie apart from it in memory. An exact block has too much
+// to load at once, so that's just its start.
+internal inline fn Block.prefetch(self) {
+  match self {
+    :coded(coded) => {
+      match coded.codes {
+        :eight(codes) => for at in 0..codes.size by 64 { codes.prefetch(at) }
+        :sixteen(codes) => for at in 0..codes.size by 32 { codes.prefetch(at) }
+      }
+
+      for at in 0..coded.missing.masks.size by 8 { coded.missing.masks.prefetch(at) }
+      for at in 0..coded.strays.size by 4 { coded.strays.prefetch(at) }
+    }
+    :exact(values) => for at in 0..256 by 8 { values.prefetch(at) }
+  }
+}

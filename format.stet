@@ -18,6 +18,7 @@
 
 import crc
 import cursor { Cursor }
+import masks
 import ./accuracy { ErrorLimit }
 import ./block { Block, Coded, Codes, Stray, block_size, is_cut_into_blocks, is_well_formed }
 import ./grid { Bounds }
@@ -26,6 +27,7 @@ import ./missing { Missing, group_size }
 const magic = "FWB"
 const version = 1
 const checksum_size = 4
+const stray_size = 10
 
 // The bytes that aren't in any block.
 const frame_size = 20 + checksum_size
@@ -58,23 +60,33 @@ fn written_block_size(block: Block) -> Int {
 fn written_coded_size(coded: Coded) -> Int {
   code_bytes = coded.codes.size() * (coded.codes.width().bits / 8)
   groups = coded.missing.masks.count(mask => mask != 0)
-  16 + code_bytes + 2 + 8 * groups + 1 + 10 * coded.strays.size
+  16 + code_bytes + 2 + 8 * groups + 1 + stray_size * coded.strays.size
 }
 
 pub fn write(size: Size, max_error: ErrorLimit, blocks: [Block]) -> List<u8> {
   claim result.size == written_size(blocks)
 
-  var out = concat([magic, [version]])
-  out.reserve(written_size(blocks))
+  var out = List<u8>()
+  out.reserve_exact(written_size(blocks))
+  out.extend(magic)
+  out.push(version)
   out.put_le_i64(size)
   out.put_le64(max_error.bits())
+  var checksum = u32(0), summed: Size = 0
   for done, block in blocks {
     invariant out.size == 20 + blocks[..done].sum(written_block_size)
 
+    if blocks.get(done + 2) is some(later) { later.prefetch() }
     write_block(block, edit out)
+
+    // Bytes are added to the checksum while they're still in the nearest cache.
+    if out.size - summed >= 16 * 1024 {
+      checksum = crc.crc32c(checksum, out[summed..])
+      summed = out.size
+    }
   }
 
-  out.put_le32(crc.crc32c(0, out))
+  out.put_le32(crc.crc32c(checksum, out[summed..]))
   out
 }
 
@@ -83,13 +95,32 @@ fn write_block(block: Block, edit out: List<u8>) {
 
   out.push(block.bits())
   match block {
-    :exact(values) => out.put_le64s(values, value => value.bits())
+    :exact(values) => write_floats(values, edit out)
     :coded(coded) => write_coded(coded, edit out)
+  }
+}
+
+fn write_floats(values: [F64], edit out: List<u8>) {
+  claim out.size == old out.size + 8 * values.size
+
+  for start in 0..values.size by 64 {
+    invariant out.size == old out.size + 8 * start
+
+    for k in 0..64 by 8 {
+      values.prefetch(start + k + 256)
+      out.prefetch(out.size + 8 * k + 2048)
+    }
+
+    out.put_le64s(values[start..min(start + 64, values.size)], value => value.bits())
   }
 }
 
 fn write_coded(coded: Coded, edit out: List<u8>) {
   claim out.size == old out.size + written_coded_size(coded)
+
+  for at in 0..coded.codes.size() * (coded.codes.width().bits / 8) by 64 {
+    out.prefetch(out.size + 2048 + at)
+  }
 
   out.put_le64(coded.bounds.low.bits())
   out.put_le64(coded.bounds.high.bits())
@@ -98,20 +129,23 @@ fn write_coded(coded: Coded, edit out: List<u8>) {
     :sixteen(codes) => out.put_le16s(codes, code => code)
   }
 
-  var groups = u16(0)
+  // Every mask is stored, and one that's zero is then overwritten, which needs no branch.
+  var tail = [u8(0); 2 + 8 * block_size / group_size + 8], size = 2, groups = u16(0)
   for group, mask in coded.missing.masks {
-    if mask != 0 { groups |= u16(1) << group }
+    tail.store_le64(size, mask)
+    size += 8 * Int(mask != 0)
+    groups |= u16(mask != 0) << group
   }
 
-  out.put_le16(groups)
-  for mask in coded.missing.masks {
-    if mask != 0 { out.put_le64(mask) }
-  }
+  tail.store_le16(0, groups)
+  tail[size] = u8(coded.strays.size)
+  out.extend(tail[..size + 1])
 
-  out.push(u8(coded.strays.size))
-  for stray in coded.strays {
-    out.put_le16(stray.position)
-    out.put_le64(stray.value.bits())
+  start = out.size
+  out.grow_by(stray_size * coded.strays.size, 0)
+  for i, stray in coded.strays {
+    out.store_le16(start + stray_size * i, stray.position)
+    out.store_le64(start + stray_size * i + 2, stray.value.bits())
   }
 }
 
@@ -128,13 +162,14 @@ pub fn read(bytes: [u8]) -> Contents fails Unreadable {
   read_contents(bytes[magic.size + 1..end]) catch _ { fail :malformed }
 }
 
-// The size isn't trusted, so memory is only set aside for blocks that have been read.
+// The size isn't trusted, so memory is only set aside for blocks that there are bytes for.
 fn read_contents(bytes: [u8]) -> Contents {
   claim if succeeds { is_cut_into_blocks(result.size, result.blocks) }
 
   var input = cursor.new(bytes), blocks = List<Block>()
   size = Size.of(input.le64()) else fail Unreadable.malformed
   max_error = ErrorLimit.of(read_float(edit input)) else fail Unreadable.malformed
+  blocks.reserve(min(size, bytes.size).ceil_div(block_size))
   for i in 0..size.ceil_div(block_size) {
     blocks.push(read_block(edit input, min(block_size, size - i * block_size)))
   }
@@ -160,14 +195,20 @@ fn read_block(edit input: Cursor, size: Size) -> Block {
     else => fail Unreadable.malformed
   }
 
-  var missing = Missing {}
-  groups = input.le16()
-  for group in 0..block_size / group_size {
-    if (groups >> group) & 1 == 1 { missing.add_group(group, input.le64()) }
+  var gaps = [u64(0); block_size / group_size], groups = u64(input.le16()), used = 0
+  while groups != 0 {
+    group = masks.first_set_bit(groups)
+    groups = masks.clear_first_set_bit(groups)
+    gaps[group] = input.le64()
+    if gaps[group] != 0 { used = group + 1 }
   }
 
-  strays = List.filled_by(input.u8(), _ => {
-    Stray { position: input.le16(), value: read_float(edit input) }
+  missing = Missing { masks: gaps[..used] }
+  count = Int(input.u8())
+  saved = input.bytes(stray_size * count)
+  strays = List.filled_by(count, i => {
+    value = F64.from_bits(saved.load_le64(stray_size * i + 2))
+    Stray { position: saved.load_le16(stray_size * i), value }
   })
 
   if not is_well_formed(size, missing, strays) { fail Unreadable.malformed }

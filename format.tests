@@ -78,3 +78,15 @@ test "forged bytes are either refused or safe to use" (seed: u32, changes: List<
   for i, value in packed.unpack() { expect packed.get(i)?.bits() == value.bits() }
   expect Packed.from_bytes(packed.to_bytes()).size == packed.size
 }
+
+test "the checksum covers bytes that were summed in several pieces" {
+  bytes = pack(List.filled_by(5000, i => F64(i + 1).sqrt()), 0.0).to_bytes()
+  expect bytes.size > 40_000 and bytes == with_checksum(body_of(bytes))
+}
+
+test "a saved mask with nothing missing is the same as no mask" {
+  var body = body_of(example())
+  body[49] = 0
+  expect Packed.from_bytes(with_checksum(body)).blocks[0] is :coded(coded)
+    and coded.missing.masks.is_empty()
+}
