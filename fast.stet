@@ -13,6 +13,9 @@ const groups = block_size / group_size
 // A group is worked on as four rows, since a row's comparisons become a mask in few instructions.
 const row_size = 16
 
+// How many values are unpacked between one prefetch and the next.
+const piece_size = 128
+
 pub fn pack_block(values: [F64], max_error: ErrorLimit) -> Block {
   require values.size <= block_size
 
@@ -189,8 +192,15 @@ pub fn unpack_block(block: Block, edit out: List<F64>) {
 
   match block {
     :coded(coded) => unpack_coded(coded, edit out)
-    :exact(values) => out.extend(values)
+    :exact(values) => unpack_exact(values, edit out)
   }
+}
+
+simd fn unpack_exact(values: [F64], edit out: List<F64>) {
+  claim out.size == old out.size + values.size and identical(out[..old out.size], old out)
+  claim every i, value in values { identical(out[old out.size + i], value) }
+
+  push_restored(values, value => value, edit out)
 }
 
 simd fn unpack_coded(coded: Coded, edit out: List<F64>) {
@@ -214,9 +224,24 @@ inline fn push_restored<Code: Plain + Copy>(
   restore: fn(Code) -> F64,
   edit out: List<F64>,
 ) {
-  for piece in codes.chunks(128) {
-    for k in 0..128 by 8 { out.prefetch(out.size + 512 + k) }
-    for code in piece { out.push(restore(code)) }
+  claim out.size == old out.size + codes.size and identical(out[..old out.size], old out)
+  claim every i in 0..codes.size { identical(out[old out.size + i], restore(codes[i])) }
+
+  for piece in 0..codes.size.ceil_div(piece_size) {
+    invariant out.size == old out.size + min(piece * piece_size, codes.size)
+    invariant identical(out[..old out.size], old out)
+    invariant every i in 0..out.size - old out.size {
+      identical(out[old out.size + i], restore(codes[i]))
+    }
+
+    start = piece * piece_size
+    for k in 0..piece_size by 8 { out.prefetch(out.size + 4 * piece_size + k) }
+    for i in start..min(start + piece_size, codes.size) {
+      invariant out.size == old out.size + i and identical(out[..old out.size], old out)
+      invariant every j in 0..i { identical(out[old out.size + j], restore(codes[j])) }
+
+      out.push(restore(codes[i]))
+    }
   }
 }
 

@@ -95,10 +95,11 @@ pub fn Packed.unpack(self) -> List<F64> {
   claim every i, value in result { identical(@get(i), some(value)) }
 
   var values = List<F64>()
-  values.reserve(@size)
+  values.reserve_exact(@size)
   for done, each in @blocks {
     invariant values.size == min(done * block_size, @size)
 
+    if @blocks.get(done + 1) is some(next) { next.prefetch() }
     fast.unpack_block(each, edit values)
   }
 
