@@ -4,6 +4,9 @@ import ./missing { Missing }
 
 pub const block_size = 1024
 
+// One core gets through fewer blocks than this before others would be much help.
+pub const min_parallel_blocks = 32
+
 pub type Codes = eight(List<u8>) | sixteen(List<u16>)
 
 // A value that its code doesn't restore well enough, and that's kept as it is.

@@ -20,9 +20,6 @@ import ./report
 // How many values each block holds, apart from the last.
 pub const block_size = block.block_size
 
-// Fewer blocks than this are packed sooner than other cores could be woken.
-const min_parallel_blocks = 32
-
 pub type ErrorLimit = accuracy.ErrorLimit
 pub type Report = report.Report
 pub type Unreadable = format.Unreadable
@@ -64,7 +61,7 @@ pub fn pack(values: [F64], max_error: F64, packer: Packer = :vector) -> Packed f
 
   limit = ErrorLimit.of(max_error) else fail BadErrorLimit { max_error }
   count = values.size.ceil_div(block_size)
-  blocks = if count < min_parallel_blocks {
+  blocks = if count < block.min_parallel_blocks {
     List.filled_by(count, i => pack_block(values, i, limit, packer))
   } else {
     parallel.filled_by(count, i => pack_block(values, i, limit, packer))

@@ -1,4 +1,5 @@
 import random
+import ./block { min_parallel_blocks }
 import ./helpers { came_back, sample }
 
 fn expect_round_trip(values: [F64], max_error: F64) {

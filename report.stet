@@ -1,5 +1,6 @@
 // Says how much space packing saved, and where the rest went.
-import ./block { Block }
+import parallel
+import ./block { Block, min_parallel_blocks }
 import ./format
 
 pub data Report {
@@ -15,15 +16,16 @@ pub data Report {
 
 internal fn Report.of(blocks: [Block]) -> Report {
   values = blocks.sum(block => block.size())
+  exact_blocks = blocks.count(block => block.bits() == 64)
   Report {
     values,
     original_bytes: 8 * values,
     packed_bytes: format.written_size(blocks),
     eight_bit_blocks: blocks.count(block => block.bits() == 8),
     sixteen_bit_blocks: blocks.count(block => block.bits() == 16),
-    exact_blocks: blocks.count(block => block.bits() == 64),
+    exact_blocks,
     strays: blocks.sum(count_strays),
-    missing: blocks.sum(count_missing),
+    missing: count_all_missing(blocks, exact_blocks),
   }
 }
 
@@ -53,6 +55,12 @@ fn count_strays(block: Block) -> Int {
     :coded(coded) => coded.strays.size
     :exact(_) => 0
   }
+}
+
+// Only an exact block has to be read in full, so only those are worth sharing among cores.
+fn count_all_missing(blocks: [Block], exact_blocks: Int) -> Int {
+  if exact_blocks < min_parallel_blocks { return blocks.sum(count_missing) }
+  parallel.map(blocks, count_missing).sum()
 }
 
 fn count_missing(block: Block) -> Int {

@@ -1,3 +1,4 @@
+import ./block { block_size, min_parallel_blocks }
 import ./fewerbits { pack }
 import ./helpers { sample }
 
@@ -28,4 +29,12 @@ test "a report agrees with the data and its bytes" (seed: u32) {
   expect report.values == measured.values.size
   expect report.missing == measured.values.count(value => value.is_nan())
   expect report.saved_bytes() == 8 * measured.values.size - packed.to_bytes().size
+}
+
+test "missing values are counted in many exact blocks" {
+  blocks = List.filled_by(each(min_parallel_blocks - 1, min_parallel_blocks), i => {
+    Block.exact(List.filled_by(block_size, k => if k <= i { F64.nan() } else { 1.5 }))
+  })
+
+  expect Report.of(blocks).missing == blocks.size * (blocks.size + 1) / 2
 }
