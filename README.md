@@ -59,17 +59,15 @@ These are nanoseconds a value, for ten million values on one core of a 2.1 GHz X
 | Fits neither | 62 | 3.3 | 2.1 | 1.00 |
 
 ## What's proved
-These hold for every call that returns.
+These hold for every call that returns, and for both packers unless they say otherwise.
 - `pack` refuses only a limit that's negative or not finite.
-- In a block that the plain packer made, every number is in its place, and its difference from the original, as a float, is within the limit. Zeros come back exactly, with their signs. A value comes back missing exactly if it was.
-- `unpack` gives as many values as the packed list holds, and at each place the one that `get` gives.
+- Every number that `get` or `unpack` restores is in its place, and its difference from the original, as a float, is within the limit. Zeros come back exactly, with their signs. A value comes back missing exactly if it was.
 - The plain packer uses a wider form only when each narrower one failed its check, and a check fails only if more than a tenth of the values are strays. Choosing the low and high values, and rounding to the nearest level, are only tested.
 - The report's packed size is the size of what `to_bytes` returns.
 
 It's also proved that no bytes can make the reader behind `from_bytes` panic.
 
 ## What's only tested
-- The SIMD packer, which `pack` uses unless told otherwise, keeps to the limit, the zeros and the missing values as the plain one does. That `pack` puts each block in its place is only tested too.
 - The SIMD packer writes the same bytes as the plain one, and so chooses the same widths. test/millions.sh checks that on millions of values, with the processor's real vector instructions.
 - The limit holds in exact arithmetic too, where even the difference isn't rounded.
 - What's saved loads back the same, and bytes that were changed or cut short are refused. The checksum is against accidents, and doesn't stop a forger.

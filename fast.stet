@@ -10,7 +10,7 @@ import ./survey { Survey }
 const smallest_float = 5e-324
 const groups = block_size / group_size
 
-// A group is worked on as four rows, since a row's comparisons become a mask in few instructions.
+// This many comparisons become a mask in very few instructions.
 const row_size = 16
 
 // How many values are unpacked between one prefetch and the next.
@@ -20,7 +20,7 @@ pub fn pack_block(values: [F64], max_error: ErrorLimit) -> Block {
   require values.size <= block_size
 
   claim result.size() == values.size
-  tested claim every i, value in values { is_faithful(result.at(i), value, max_error) }
+  claim every i, value in values { is_faithful(result.at(i), value, max_error) }
   tested claim same as plain.pack_block
 
   survey = Survey.of(values)
@@ -46,7 +46,7 @@ simd fn is_sure_to_fail(values: [F64], grid: Grid, max_error: ErrorLimit) -> Boo
       failures += masks
         .bitmask_x16(k => {
           value = values[start + k]
-          (value != 0.0) & (grid.error(grid.level(value), value) > max_error)
+          (grid.restore(grid.code(value)) - value).abs() > max_error
         })
         .count_ones()
     }
@@ -62,126 +62,157 @@ inline fn prefetch_next_block(values: [F64], group: Size) {
   for k in 0..group_size by 8 { values.prefetch(block_size + group * group_size + k) }
 }
 
-// A bit for each of a block's values.
-type Marks = [u64; groups]
-
 // Vectors pass nearly every value. Those that they leave in doubt get the full check afterward, one
 // at a time.
 simd fn encode(values: [F64], bounds: Bounds, width: Width, max_error: ErrorLimit) -> Coded? {
   require values.size <= block_size
 
-  claim if result is some(coded) { coded.codes.size() == values.size }
-  tested claim if result is some(coded) {
-    every i, value in values { is_faithful(coded.at(i), value, max_error) }
+  claim if result is some(coded) {
+    coded.codes.size() == values.size
+      and every i, value in values { is_faithful(coded.at(i), value, max_error) }
   }
 
   tested claim same as plain.encode
 
   grid = Grid(bounds, width)
-  var gaps: Marks = [0; groups], doubts: Marks = [0; groups]
-  codes: Codes = match width {
-    :eight => :eight(encode_all(values, grid, max_error, edit gaps, edit doubts, n => u8.wrap(n)))
-    :sixteen =>
-      :sixteen(encode_all(values, grid, max_error, edit gaps, edit doubts, n => u16.wrap(n)))
+  var codes = [u16(0); block_size], gaps = [u64(0); groups], doubts = [u64(0); groups]
+  for group in 0..values.size.ceil_div(group_size) {
+    invariant every i: Size {
+      is_marked(gaps, i) == (i < min(group * group_size, values.size) and values[i].is_nan())
+    }
+
+    invariant every i in 0..min(group * group_size, values.size) {
+      is_marked(doubts, i)
+        or values[i].is_nan()
+        or is_faithful(grid.restore(codes[i]), values[i], max_error)
+    }
+
+    start = group * group_size
+    prefetch_next_block(values, group)
+    found =
+      encode_group(load_group(values, start), grid, max_error, edit codes[start..][..group_size])
+    gaps[group] = found.missing
+    doubts[group] = found.doubtful
   }
 
   strays = find_strays(values, codes, doubts, grid, max_error)
   if strays.size > max_strays(values.size) { return none }
 
   // allow(slow-guard): the check only loops over the strays.
-  Coded { bounds, codes, missing: Missing.of(gaps), strays }
+  Coded { bounds, codes: to_width(codes[..values.size], width), missing: Missing.of(gaps), strays }
 }
 
-inline fn encode_all<Code: Plain + Copy>(
-  values: [F64],
+// The masks have a bit for each value.
+data Findings { missing: u64 = 0, doubtful: u64 = 0 }
+
+inline fn encode_group(
+  row: [F64; group_size],
   grid: Grid,
   max_error: ErrorLimit,
-  edit gaps: Marks,
-  edit doubts: Marks,
-  narrow: fn(u64) -> Code,
-) -> List<Code> {
-  require values.size <= block_size
+  edit codes: [u16],
+) -> Findings {
+  require codes.size == group_size
+
+  claim every k in 0..group_size { has_bit(result.missing, k) == row[k].is_nan() }
+  claim every k in 0..group_size {
+    has_bit(result.doubtful, k)
+      or row[k].is_nan()
+      or is_faithful(grid.restore(codes[k]), row[k], max_error)
+  }
+
+  var errors = [0.0; group_size]
+  for k in 0..group_size {
+    code = grid.code(row[k])
+    codes[k] = code
+    errors[k] = (grid.restore(code) - row[k]).abs()
+  }
 
   // An error that's rounded to the limit itself may be on either side of it, unless it's zero.
   passing = max(max_error, smallest_float)
-  var codes = List.filled(values.size.round_up(group_size), narrow(0))
-  whole = values.size / group_size
-  for group in 0..whole {
-    prefetch_next_block(values, group)
-    (gaps[group], doubts[group]) = encode_group(
-      values.chunk(group, group_size),
-      grid,
-      passing,
-      edit codes.chunk(group, group_size),
-      narrow,
-    )
-  }
+  unclear = masks.bitmask_x64(k => not (errors[k] < passing))
+  if unclear == 0 { return Findings {} }
 
-  // A short last group is padded with zeros, which are never missing or in doubt.
-  if whole * group_size < values.size {
-    var padded = [0.0; group_size]
-    padded[..values.size % group_size].copy_from(values[whole * group_size..])
-    (gaps[whole], doubts[whole]) =
-      encode_group(padded, grid, passing, edit codes.chunk(whole, group_size), narrow)
-    codes.truncate(values.size)
-  }
-
-  codes
-}
-
-// Returns a mask of the values that are missing, and one of those that are in doubt.
-inline fn encode_group<Code: Plain + Copy>(
-  values: [F64],
-  grid: Grid,
-  passing: F64,
-  edit codes: [Code],
-  narrow: fn(u64) -> Code,
-) -> (u64, u64) {
-  require values.size == group_size, codes.size == group_size
-
-  var gaps = u64(0), unclear = u64(0)
-  for part in 0..group_size / row_size {
-    start = part * row_size
-    var row = [0.0; row_size], errors = [0.0; row_size]
-    for k in 0..row_size { row[k] = values[start + k] }
-    for k in 0..row_size {
-      level = grid.level(row[k])
-      errors[k] = grid.error(level, row[k])
-      codes[start + k] = narrow(level.code(row[k]))
-    }
-
-    gaps |= u64(masks.bitmask_x16(k => row[k].is_nan())) << start
-    unclear |= u64(masks.bitmask_x16(k => (row[k] != 0.0) & (not (errors[k] < passing)))) << start
-  }
-
-  (gaps, unclear & ~gaps)
+  missing = masks.bitmask_x64(k => row[k].is_nan())
+  Findings { missing, doubtful: unclear & ~missing }
 }
 
 fn find_strays(
   values: [F64],
-  codes: Codes,
-  doubts: Marks,
+  codes: [u16],
+  doubts: [u64],
   grid: Grid,
   max_error: ErrorLimit,
 ) -> List<Stray> {
+  claim every stray in result {
+    stray.position < values.size and identical(stray.value, values[stray.position])
+  }
+
+  claim every i in 0..values.size {
+    if is_marked(doubts, i) { is_settled(values, codes, result, grid, max_error, i) }
+  }
+
   var strays = List<Stray>()
   strays.reserve_exact(doubts.sum(mask => Int(mask.count_ones())))
-  var marked = u64(masks.bitmask_x16(group => doubts[group] != 0))
-  while marked != 0 {
-    group = masks.first_set_bit(marked)
-    marked = masks.clear_first_set_bit(marked)
-    var left = doubts[group]
+  for group, doubtful in doubts {
+    var left = doubtful
     while left != 0 {
+      invariant every i in 0..min((group + 1) * group_size, values.size) {
+        if is_marked(doubts, i) and not has_bit(left, i - group * group_size) {
+          is_settled(values, codes, strays, grid, max_error, i)
+        }
+      }
+
       position = group * group_size + masks.first_set_bit(left)
       left = masks.clear_first_set_bit(left)
       value = values[position]
-      if not is_faithful(grid.restore(codes.at(position)), value, max_error) {
+      if not is_faithful(grid.restore(codes[position]), value, max_error) {
         strays.push(Stray { position: u16(position), value })
       }
     }
   }
 
   strays
+}
+
+spec fn is_marked(marks: [u64], position: Int) -> Bool {
+  0 <= position / group_size < marks.size
+    and has_bit(marks[position / group_size], position % group_size)
+}
+
+spec fn is_settled(
+  values: [F64],
+  codes: [u16],
+  strays: [Stray],
+  grid: Grid,
+  max_error: ErrorLimit,
+  i: Int,
+) -> Bool {
+  0 <= i < min(values.size, codes.size)
+    and (is_faithful(grid.restore(codes[i]), values[i], max_error)
+      or strays.any(stray => stray.position == i))
+}
+
+// A short last group is padded with zeros, which are never missing or in doubt.
+inline fn load_group(values: [F64], start: Size) -> [F64; group_size] {
+  require start < values.size
+
+  claim every k in 0..group_size { identical(result[k], values.get(start + k) else 0.0) }
+
+  var row = [0.0; group_size]
+  if start + group_size <= values.size {
+    for k in 0..group_size { row[k] = values[start + k] }
+  } else {
+    row[..values.size - start].copy_from(values[start..])
+  }
+
+  row
+}
+
+inline fn to_width(codes: [u16], width: Width) -> Codes {
+  match width {
+    :eight => :eight(codes.map(code => u8(code)))
+    :sixteen => :sixteen(codes)
+  }
 }
 
 // Adds a block's restored values to the end of `out`.

@@ -53,7 +53,7 @@ BadErrorLimit is Shown {
 // Packs the values so that each comes back within `max_error`, which is in the values' own unit.
 pub fn pack(values: [F64], max_error: F64, packer: Packer = :vector) -> Packed fails BadErrorLimit {
   claim succeeds == (max_error >= 0.0 and max_error.is_finite())
-  tested claim if succeeds {
+  claim if succeeds {
     result.size == values.size and every i, value in values {
       result.get(i) is some(restored) and is_faithful(restored, value, max_error)
     }

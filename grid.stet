@@ -48,27 +48,3 @@ pub inline fn Grid.restore(self, code: u16) -> F64 {
   zero = if level < -1.0 { 0.0 } else { -0.0 }
   if level < 0.0 { zero } else { @low + level * @step }
 }
-
-// Floats from 2^52 to 2^53 are whole numbers, and hold what they have over 2^52 in their low bits.
-// So adding this to a number rounds it to a step, ties to even, and leaves the step's code there.
-const code_offset = 4_503_599_627_370_496.0 + first_step_code
-
-// The step that's nearest to a value, in the form that's quickest for vectors.
-pub type Level { offset: F64 }
-
-pub inline fn Grid.level(self, value: F64) -> Level {
-  scaled = (value - @low) * @scale
-  above_low = if scaled > 0.0 { scaled } else { 0.0 }
-  Level { offset: (if above_low < @steps { above_low } else { @steps }) + code_offset }
-}
-
-// How far a value is from what its level restores.
-pub inline fn Grid.error(self, level: Level, value: F64) -> F64 {
-  (@low + (level.offset - code_offset) * @step - value).abs()
-}
-
-// The low sixteen bits are what `Grid.code` returns for the value.
-pub inline fn Level.code(self, value: F64) -> u64 {
-  zero = (code_offset - 1.0) - max(1.0.copysign(value), 0.0)
-  (if value == 0.0 { zero } else { @offset }).bits()
-}

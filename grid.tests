@@ -28,19 +28,3 @@ test "zeros keep their signs on any grid" (bounds: Bounds, width: Width) {
 test "a code fits its width" (bounds: Bounds, value: F64) {
   expect Grid(bounds, :eight).code(value) <= 255
 }
-
-test "a level has the plain code, and that code's error" (
-  bounds: Bounds,
-  value: F64,
-  width: Width,
-) {
-  grid = Grid(bounds, width)
-  for each_value in [value, bounds.low / 2.0 + bounds.high / 2.0, 0.0, -0.0, F64.nan()] {
-    level = grid.level(each_value)
-    code = grid.code(each_value)
-    expect u16.wrap(level.code(each_value)) == code
-    if each_value != 0.0 {
-      expect grid.error(level, each_value).bits() == (grid.restore(code) - each_value).abs().bits()
-    }
-  }
-}

@@ -10,6 +10,11 @@ pub data Missing { masks: List<u64> = [] }
 
 // Takes a mask for each of a block's groups.
 internal inline fn Missing.of(all: [u64; 16]) -> Missing {
+  claim every position: Size {
+    result.has(position)
+      == (position / group_size < 16 and has_bit(all[position / group_size], position % group_size))
+  }
+
   Missing { masks: all[..masks.bitmask_x16(group => all[group] != 0).bit_width()] }
 }
 
