@@ -154,6 +154,7 @@ simd fn is_too_scattered(values: [F64], reach: F64, allowed: Size) -> Bool {
 // It returns none if that's more than are allowed.
 simd fn Survey.trimmed(self, values: [F64], reach: F64, allowed: Size) -> Bounds? {
   sample = sorted_sample(values)
+  if values.size <= sample_size { return trim(sample, sample, reach, allowed) }
 
   // The best bounds leave out no more than a guess does, so no more values than that matter.
   middle = sample.get(sample.size / 2) else @all.low
@@ -166,10 +167,12 @@ simd fn Survey.trimmed(self, values: [F64], reach: F64, allowed: Size) -> Bounds
   trim(lowest, highest, reach, wanted - 1)
 }
 
+// A block that's no larger than a sample is taken whole.
 inline fn sorted_sample(values: [F64]) -> List<F64> {
-  stride = values.size.ceil_div(sample_size)
+  // An odd stride doesn't fall into step with data whose period is a power of two.
+  stride = values.size.ceil_div(sample_size) | 1
   var sample = List.filled(sample_size, 0.0), size = 0
-  for i in stride / 2..values.size by max(stride, 1) {
+  for i in stride / 2..values.size by stride {
     sample[size] = values[i]
     size += Int(needs_step(values[i]))
   }
