@@ -48,15 +48,20 @@ The limit is on one trip: if you pack restored values again, or narrow them to F
 So eight bits cover a spread of about 500 times your limit, and sixteen about 131,000 times.
 
 ## Speed
-These are nanoseconds a value, for ten million values on one core of a 2.1 GHz Xeon with AVX-512. With only AVX2, packing takes up to twice as long. To time your own machine, run `stet build bench/main.stet -o tmp/bench && tmp/bench`.
+A list of 32 blocks or more is packed on all the cores that are idle, with the same result as on one. The threads take about 8 MB, and `STET_CORES=1` keeps a program to one core. Saving, loading and unpacking use one.
+
+These are nanoseconds a value, for ten million values on four cores of a shared 2 GHz Xeon with AVX-512, where times vary by up to half from run to run. With only AVX2, packing takes up to twice as long. To time your own machine, run `stet build bench/main.stet -o tmp/bench && tmp/bench`.
 
 | Data | Plain pack | SIMD pack | Unpack | Times smaller |
 |-|-:|-:|-:|-:|
-| Fits eight bits | 27 | 1.3 | 1.8 | 7.85 |
-| With many zeros and missing values | 32 | 1.6 | 1.7 | 6.99 |
-| With spikes | 29 | 3.6 | 1.3 | 7.48 |
-| Needs sixteen bits | 59 | 1.9 | 1.9 | 3.96 |
-| Fits neither | 62 | 3.3 | 2.1 | 1.00 |
+| Fits eight bits | 10 | 0.9 | 3.2 | 7.85 |
+| With many zeros and missing values | 12 | 0.7 | 3.3 | 6.99 |
+| With spikes | 11 | 1.0 | 4.3 | 7.48 |
+| With long tails | 11 | 1.7 | 3.8 | 7.17 |
+| Needs sixteen bits | 22 | 1.0 | 3.6 | 3.96 |
+| Fits neither | 26 | 1.7 | 5.2 | 1.00 |
+
+Shorter lists unpack faster, at about 1.2 ns a value for 250,000. bench/archive.stet packs, reports on, saves, loads, reads and unpacks 200 such lists 20 times over, which is a billion values, in about 4.5 seconds.
 
 ## What's proved
 These hold for every call that returns, and for both packers unless they say otherwise.
@@ -69,6 +74,7 @@ It's also proved that no bytes can make the reader behind `from_bytes` panic.
 
 ## What's only tested
 - The SIMD packer writes the same bytes as the plain one, and so chooses the same widths. test/millions.sh checks that on millions of values, with the processor's real vector instructions.
+- The answers are the same on any number of cores. The proofs take that from the standard library, and test/archive.sh checks it on real threads.
 - The limit holds in exact arithmetic too, where even the difference isn't rounded.
 - What's saved loads back the same, and bytes that were changed or cut short are refused. The checksum is against accidents, and doesn't stop a forger.
 - The report's other numbers are right.
