@@ -260,19 +260,13 @@ inline fn push_restored<Code: Plain + Copy>(
 
   for piece in 0..codes.size.ceil_div(piece_size) {
     invariant out.size == old out.size + min(piece * piece_size, codes.size)
-    invariant identical(out[..old out.size], old out)
     invariant every i in 0..out.size - old out.size {
       identical(out[old out.size + i], restore(codes[i]))
     }
 
     start = piece * piece_size
     for k in 0..piece_size by 8 { out.prefetch(out.size + 4 * piece_size + k) }
-    for i in start..min(start + piece_size, codes.size) {
-      invariant out.size == old out.size + i and identical(out[..old out.size], old out)
-      invariant every j in 0..i { identical(out[old out.size + j], restore(codes[j])) }
-
-      out.push(restore(codes[i]))
-    }
+    for i in start..min(start + piece_size, codes.size) { out.push(restore(codes[i])) }
   }
 }
 

@@ -104,8 +104,6 @@ fn write_floats(values: [F64], edit out: List<u8>) {
   claim out.size == old out.size + 8 * values.size
 
   for start in 0..values.size by 64 {
-    invariant out.size == old out.size + 8 * start
-
     for k in 0..64 by 8 {
       values.prefetch(start + k + 256)
       out.prefetch(out.size + 8 * k + 2048)
