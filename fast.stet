@@ -2,8 +2,9 @@
 import masks
 import ./accuracy { ErrorLimit, is_faithful }
 import ./block { Block, Coded, Codes, Stray, block_size, max_strays }
-import ./grid { Bounds, Grid, Width }
-import ./missing { Missing, group_size }
+import ./encoding { fails_check, is_encoding, is_misfit, strays_before }
+import ./grid { Bounds, Grid, Width, eight_bit_codes_fit }
+import ./missing { Missing, group_size, lies_within }
 import ./plain
 import ./survey { Survey }
 
@@ -72,7 +73,10 @@ simd fn encode(values: [F64], bounds: Bounds, width: Width, max_error: ErrorLimi
       and every i, value in values { is_faithful(coded.at(i), value, max_error) }
   }
 
-  tested claim same as plain.encode
+  claim (result is none) == fails_check(values, Grid(bounds, width), max_error)
+  claim if result is some(coded) { is_encoding(coded, values, bounds, width, max_error) }
+  claim never panics
+  claim same as plain.encode
 
   grid = Grid(bounds, width)
   var codes = [u16(0); block_size], gaps = [u64(0); groups], doubts = [u64(0); groups]
@@ -82,9 +86,15 @@ simd fn encode(values: [F64], bounds: Bounds, width: Width, max_error: ErrorLimi
     }
 
     invariant every i in 0..min(group * group_size, values.size) {
-      is_marked(doubts, i)
-        or values[i].is_nan()
-        or is_faithful(grid.restore(codes[i]), values[i], max_error)
+      codes[i] == grid.code(values[i])
+    }
+
+    invariant every i in 0..min(group * group_size, values.size) {
+      if is_misfit(values[i], grid, max_error) { is_marked(doubts, i) }
+    }
+
+    invariant every i: Size {
+      if is_marked(doubts, i) { i < values.size and not values[i].is_nan() }
     }
 
     start = group * group_size
@@ -98,8 +108,17 @@ simd fn encode(values: [F64], bounds: Bounds, width: Width, max_error: ErrorLimi
   strays = find_strays(values, codes, doubts, grid, max_error)
   if strays.size > max_strays(values.size) { return none }
 
+  missing = Missing.of(gaps)
+  proof lies_within(missing, values.size)
+  proof eight_bit_codes_fit(bounds)
+
   // allow(slow-guard): the check only loops over the strays.
-  Coded { bounds, codes: to_width(codes[..values.size], width), missing: Missing.of(gaps), strays }
+  coded = Coded { bounds, codes: to_width(codes[..values.size], width), missing, strays }
+  proof if plain.encode(values, bounds, width, max_error) is some(expected) {
+    encoding.only_one_encoding(coded, expected, values, bounds, width, max_error)
+  }
+
+  coded
 }
 
 // The masks have a bit for each value.
@@ -114,14 +133,20 @@ inline fn encode_group(
   require codes.size == group_size
 
   claim every k in 0..group_size { has_bit(result.missing, k) == row[k].is_nan() }
+  claim every k in 0..group_size { codes[k] == grid.code(row[k]) }
   claim every k in 0..group_size {
-    has_bit(result.doubtful, k)
-      or row[k].is_nan()
-      or is_faithful(grid.restore(codes[k]), row[k], max_error)
+    if is_misfit(row[k], grid, max_error) { has_bit(result.doubtful, k) }
+  }
+
+  claim every k in 0..group_size {
+    if has_bit(result.doubtful, k) { row[k] != 0.0 and not row[k].is_nan() }
   }
 
   var errors = [0.0; group_size]
   for k in 0..group_size {
+    invariant every j in 0..k { codes[j] == grid.code(row[j]) }
+    invariant every j in 0..k { is_error_of(errors[j], row[j], grid, max_error) }
+
     code = grid.code(row[k])
     codes[k] = code
     errors[k] = (grid.restore(code) - row[k]).abs()
@@ -136,6 +161,15 @@ inline fn encode_group(
   Findings { missing, doubtful: unclear & ~missing }
 }
 
+// Whether an error lets through no misfit, and every zero.
+spec fn is_error_of(error: F64, value: F64, grid: Grid, max_error: ErrorLimit) -> Bool {
+  if error < max(max_error, smallest_float) {
+    not value.is_nan() and not is_misfit(value, grid, max_error)
+  } else {
+    value != 0.0
+  }
+}
+
 fn find_strays(
   values: [F64],
   codes: [u16],
@@ -143,32 +177,63 @@ fn find_strays(
   grid: Grid,
   max_error: ErrorLimit,
 ) -> List<Stray> {
-  claim every stray in result {
-    stray.position < values.size and identical(stray.value, values[stray.position])
+  proved require values.size <= codes.size, codes.size == block_size, doubts.size == groups
+  proved require every i, value in values { codes[i] == grid.code(value) }
+  proved require every i, value in values {
+    if is_misfit(value, grid, max_error) { is_marked(doubts, i) }
   }
 
-  claim every i in 0..values.size {
-    if is_marked(doubts, i) { is_settled(values, codes, result, grid, max_error, i) }
+  proved require every i: Size {
+    if is_marked(doubts, i) { i < values.size and not values[i].is_nan() }
   }
+
+  claim identical(result, strays_before(values, grid, max_error, values.size))
+  claim never panics
 
   var strays = List<Stray>()
   strays.reserve_exact(doubts.sum(mask => Int(mask.count_ones())))
   for group, doubtful in doubts {
+    invariant identical(
+      strays,
+      strays_before(values, grid, max_error, min(group * group_size, values.size)),
+    )
+
     var left = doubtful
+    spec var from = group * group_size
     while left != 0 {
-      invariant every i in 0..min((group + 1) * group_size, values.size) {
-        if is_marked(doubts, i) and not has_bit(left, i - group * group_size) {
-          is_settled(values, codes, strays, grid, max_error, i)
-        }
+      invariant group * group_size <= from <= (group + 1) * group_size
+      invariant every k in 0..group_size {
+        has_bit(left, k) == (has_bit(doubtful, k) and group * group_size + k >= from)
       }
 
+      invariant identical(strays, strays_before(values, grid, max_error, min(from, values.size)))
+
       position = group * group_size + masks.first_set_bit(left)
+      prove is_marked(doubts, position)
+      prove every i in from..position { not is_marked(doubts, i) } by {
+        prove not has_bit(left, i - group * group_size)
+      }
+
+      proof encoding.no_strays_between(values, grid, max_error, from, position)
+      spec from = position + 1
       left = masks.clear_first_set_bit(left)
       value = values[position]
       if not is_faithful(grid.restore(codes[position]), value, max_error) {
         strays.push(Stray { position: u16(position), value })
       }
     }
+
+    prove every i in from..(group + 1) * group_size { not is_marked(doubts, i) } by {
+      prove not has_bit(left, i - group * group_size)
+    }
+
+    proof encoding.no_strays_between(
+      values,
+      grid,
+      max_error,
+      min(from, values.size),
+      min((group + 1) * group_size, values.size),
+    )
   }
 
   strays
@@ -177,19 +242,6 @@ fn find_strays(
 spec fn is_marked(marks: [u64], position: Int) -> Bool {
   0 <= position / group_size < marks.size
     and has_bit(marks[position / group_size], position % group_size)
-}
-
-spec fn is_settled(
-  values: [F64],
-  codes: [u16],
-  strays: [Stray],
-  grid: Grid,
-  max_error: ErrorLimit,
-  i: Int,
-) -> Bool {
-  0 <= i < min(values.size, codes.size)
-    and (is_faithful(grid.restore(codes[i]), values[i], max_error)
-      or strays.any(stray => stray.position == i))
 }
 
 // A short last group is padded with zeros, which are never missing or in doubt.
@@ -219,7 +271,7 @@ inline fn to_width(codes: [u16], width: Width) -> Codes {
 pub fn unpack_block(block: Block, edit out: List<F64>) {
   claim out.size == old out.size + block.size() and identical(out[..old out.size], old out)
   claim every i in 0..block.size() { identical(out[old out.size + i], block.at(i)) }
-  tested claim same as plain.unpack_block
+  claim same as plain.unpack_block
 
   match block {
     :coded(coded) => unpack_coded(coded, edit out)

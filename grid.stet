@@ -48,3 +48,7 @@ pub inline fn Grid.restore(self, code: u16) -> F64 {
   zero = if level < -1.0 { 0.0 } else { -0.0 }
   if level < 0.0 { zero } else { @low + level * @step }
 }
+
+pub proof fn eight_bit_codes_fit(bounds: Bounds) {
+  claim every value: F64 { Grid(bounds, :eight).code(value) <= 0xff }
+}

@@ -1,5 +1,6 @@
 // Records which of a block's values are missing.
 
+import lemmas
 import masks
 
 pub const group_size = 64
@@ -10,6 +11,7 @@ pub data Missing { masks: List<u64> = [] }
 
 // Takes a mask for each of a block's groups.
 internal inline fn Missing.of(all: [u64; 16]) -> Missing {
+  claim result.is_trimmed()
   claim every position: Size {
     result.has(position)
       == (position / group_size < 16 and has_bit(all[position / group_size], position % group_size))
@@ -25,11 +27,13 @@ pub fn Missing.has(self, position: Size) -> Bool {
 
 internal fn Missing.add(edit self, position: Size) {
   claim every other: Size { @has(other) == (other == position or (old self).has(other)) }
+  claim if (old self).is_trimmed() { @is_trimmed() }
 
   @add_group(position / group_size, u64(1) << (position % group_size))
 }
 
 internal fn Missing.add_group(edit self, group: Size, mask: u64) {
+  claim if (old self).is_trimmed() { @is_trimmed() }
   claim every position: Size {
     @has(position) == ((old self).has(position) or has_bit(mask, position - group * group_size))
   }
@@ -46,3 +50,38 @@ internal fn Missing.is_within(self, size: Size) -> Bool {
 }
 
 pub fn Missing.count(self) -> Int { @masks.sum(mask => Int(mask.count_ones())) }
+
+internal proof fn same_positions_mean_same_masks(a: Missing, b: Missing, size: Size) {
+  require a.is_within(size), b.is_within(size), every i: Size { a.has(i) == b.has(i) }
+
+  claim a == b
+
+  prove every group in 0..max(a.masks.size, b.masks.size) {
+    (a.masks.get(group) else 0) == (b.masks.get(group) else 0)
+  } by {
+    x = a.masks.get(group) else 0
+    y = b.masks.get(group) else 0
+    prove every k in 0..64 { has_bit(x, k) == has_bit(y, k) } by {
+      prove a.has(group * group_size + k) == b.has(group * group_size + k)
+    }
+
+    lemmas.same_bits_are_equal(x, y)
+  }
+}
+
+// Whether the list ends at the last group with a missing value.
+internal spec fn Missing.is_trimmed(self) -> Bool { @masks.last() != 0 }
+
+internal proof fn lies_within(missing: Missing, size: Size) {
+  require missing.is_trimmed(),
+    every i: Size {
+      if missing.has(i) { i < size }
+    }
+
+  claim missing.is_within(size)
+
+  if missing.masks.last() is some(last) {
+    prove has_bit(last, last.bit_width() - 1)
+    prove missing.has((missing.masks.size - 1) * group_size + last.bit_width() - 1)
+  }
+}

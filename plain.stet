@@ -1,8 +1,9 @@
 // Packs a block one value at a time, as simply as possible.
 import ./accuracy { ErrorLimit, is_faithful }
 import ./block { Block, Coded, Codes, Stray, block_size, max_strays }
-import ./grid { Bounds, Grid, Width, needs_step }
-import ./missing { Missing }
+import ./encoding { fails_check, is_encoding, strays_before }
+import ./grid { Bounds, Grid, Width, eight_bit_codes_fit, needs_step }
+import ./missing { Missing, lies_within }
 
 pub fn pack_block(values: [F64], max_error: ErrorLimit) -> Block {
   require values.size <= block_size
@@ -60,11 +61,12 @@ pub fn encode(values: [F64], bounds: Bounds, width: Width, max_error: ErrorLimit
       and every i, value in values { is_faithful(coded.at(i), value, max_error) }
   }
 
-  // The check only fails if more than a tenth of the values don't come back from their codes.
-  claim (result is none)
-    == (10 * count_misfits(values, Grid(bounds, width), max_error) > values.size)
+  claim (result is none) == fails_check(values, Grid(bounds, width), max_error)
+  claim if result is some(coded) { is_encoding(coded, values, bounds, width, max_error) }
+  claim never panics
 
   grid = Grid(bounds, width)
+  proof eight_bit_codes_fit(bounds)
   codes: Codes = match width {
     :eight => :eight(values.map(value => u8(grid.code(value))))
     :sixteen => :sixteen(values.map(value => grid.code(value)))
@@ -72,7 +74,8 @@ pub fn encode(values: [F64], bounds: Bounds, width: Width, max_error: ErrorLimit
 
   var missing = Missing {}, strays = List<Stray>()
   for position, value in values {
-    invariant strays.size == count_misfits(values[..position], grid, max_error)
+    invariant identical(strays, strays_before(values, grid, max_error, position))
+    invariant missing.is_trimmed()
     invariant every i: Size { missing.has(i) == (i < position and values[i].is_nan()) }
     invariant every stray in strays {
       stray.position < position and identical(stray.value, values[stray.position])
@@ -92,13 +95,8 @@ pub fn encode(values: [F64], bounds: Bounds, width: Width, max_error: ErrorLimit
   }
 
   if strays.size > max_strays(values.size) { return none }
+  proof lies_within(missing, values.size)
   Coded { bounds, codes, missing, strays }
-}
-
-spec fn count_misfits(values: [F64], grid: Grid, max_error: ErrorLimit) -> Int {
-  values.count(value => {
-    not value.is_nan() and not is_faithful(grid.restore(grid.code(value)), value, max_error)
-  })
 }
 
 // Adds a block's restored values to the end of `out`.

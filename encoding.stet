@@ -1,0 +1,95 @@
+// Says, for proofs, when a width passes its check and what the block then holds. Both packers are
+// proved to meet this, and it allows only one answer.
+import ./accuracy { ErrorLimit, is_faithful }
+import ./block { Coded, Stray, block_size }
+import ./grid { Bounds, Grid, Width }
+import ./missing
+
+// Whether a value fails to come back from its code.
+pub spec fn is_misfit(value: F64, grid: Grid, max_error: ErrorLimit) -> Bool {
+  not value.is_nan() and not is_faithful(grid.restore(grid.code(value)), value, max_error)
+}
+
+pub spec fn count_misfits(values: [F64], grid: Grid, max_error: ErrorLimit) -> Int {
+  values.count(value => is_misfit(value, grid, max_error))
+}
+
+// The check only fails if more than a tenth of the values don't come back from their codes.
+pub spec fn fails_check(values: [F64], grid: Grid, max_error: ErrorLimit) -> Bool {
+  10 * count_misfits(values, grid, max_error) > values.size
+}
+
+// The misfits that come before position `end`, in order.
+pub spec fn strays_before(values: [F64], grid: Grid, max_error: ErrorLimit, end: Int) -> [Stray] {
+  require 0 <= end <= values.size <= block_size
+
+  claim result.size == count_misfits(values[..end], grid, max_error)
+  claim every stray in result {
+    stray.position < end and identical(stray.value, values[stray.position])
+  }
+
+  claim every i in 0..end {
+    if is_misfit(values[i], grid, max_error) { result.any(stray => stray.position == i) }
+  }
+
+  claim every i in 1..result.size { result[i - 1].position < result[i].position }
+
+  if end == 0 { return [] }
+  earlier = strays_before(values, grid, max_error, end - 1)
+  if not is_misfit(values[end - 1], grid, max_error) { return earlier }
+  earlier + [Stray { position: u16(end - 1), value: values[end - 1] }]
+}
+
+pub proof fn no_strays_between(
+  values: [F64],
+  grid: Grid,
+  max_error: ErrorLimit,
+  from: Int,
+  to: Int,
+) {
+  require 0 <= from <= to <= values.size <= block_size
+  require every i in from..to { not is_misfit(values[i], grid, max_error) }
+
+  claim identical(
+    strays_before(values, grid, max_error, to),
+    strays_before(values, grid, max_error, from),
+  )
+
+  if from < to { no_strays_between(values, grid, max_error, from, to - 1) }
+}
+
+pub spec fn is_encoding(
+  coded: Coded,
+  values: [F64],
+  bounds: Bounds,
+  width: Width,
+  max_error: ErrorLimit,
+) -> Bool {
+  grid = Grid(bounds, width)
+  identical(coded.bounds, bounds)
+    and coded.codes.width() == width
+    and coded.codes.size() == values.size
+    and (every i, value in values { coded.codes.at(i) == grid.code(value) })
+    and (every i: Size {
+      coded.missing.has(i) == (i < values.size and values[i].is_nan())
+    })
+    and identical(coded.strays, strays_before(values, grid, max_error, values.size))
+}
+
+pub proof fn only_one_encoding(
+  a: Coded,
+  b: Coded,
+  values: [F64],
+  bounds: Bounds,
+  width: Width,
+  max_error: ErrorLimit,
+) {
+  require is_encoding(a, values, bounds, width, max_error)
+  require is_encoding(b, values, bounds, width, max_error)
+
+  claim identical(a, b)
+
+  missing.same_positions_mean_same_masks(a.missing, b.missing, values.size)
+  prove every i in 0..values.size { a.codes.at(i) == b.codes.at(i) }
+  prove a.codes == b.codes
+}
