@@ -13,6 +13,12 @@ pub table Width | bits: u8 | steps: F64 {
 
 pub data Bounds { low: F64, high: F64 }
 
+pub type End = low | high
+
+pub inline fn End.is_beyond(self, a: F64, b: F64) -> Bool {
+  if self is :low { a < b } else { a > b }
+}
+
 // The farthest apart that bounds can be, if every number between them is to be near enough to a
 // step.
 pub fn Width.reach(self, max_error: F64) -> F64 { 2.0 * max_error * @steps }

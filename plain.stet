@@ -1,8 +1,9 @@
 // Packs a block one value at a time, as simply as possible.
 import ./accuracy { ErrorLimit, is_faithful }
 import ./block { Block, Coded, Codes, Stray, block_size, max_strays }
+import ./choice { is_choice, none_before }
 import ./encoding { fails_check, is_encoding, strays_before }
-import ./grid { Bounds, Grid, Width, eight_bit_codes_fit, needs_step }
+import ./grid { Bounds, End, Grid, Width, eight_bit_codes_fit, needs_step }
 import ./missing { Missing, lies_within }
 
 pub fn pack_block(values: [F64], max_error: ErrorLimit) -> Block {
@@ -36,18 +37,36 @@ fn try_width(values: [F64], width: Width, max_error: ErrorLimit) -> Coded? {
 // those leave out too many, it returns the least and greatest values, which may still pass the
 // check if the rest happen to fall on steps.
 pub fn choose_bounds(values: [F64], reach: F64) -> Bounds {
+  proved require reach >= 0.0
+
+  claim is_choice(values, reach, result)
+  claim never panics
+
   sorted = values.filter(needs_step).sorted()
   if sorted.is_empty() { return Bounds { low: 0.0, high: 0.0 } }
 
-  for left_out in 0..=min(max_strays(values.size), sorted.size - 1) {
-    for first in 0..=left_out {
+  prove every end: End { choice.is_sorted_end(values, end, sorted) } by {
+    choice.whole_is_either_end(values, end)
+    choice.sorting_gives_ranks(values, end, values.filter(needs_step), sorted)
+  }
+
+  tries = min(max_strays(values.size) + 1, sorted.size)
+  for left_out in 0..tries {
+    invariant none_before(sorted, sorted, reach, left_out, 0)
+
+    for first in 0..left_out + 1 {
+      invariant none_before(sorted, sorted, reach, left_out, first)
+
       last = first + sorted.size - 1 - left_out
       if sorted[last] - sorted[first] <= reach {
+        proof choice.first_trim_is_best(values, sorted, sorted, reach, first, left_out - first)
         return Bounds { low: sorted[first], high: sorted[last] }
       }
     }
   }
 
+  proof choice.no_trim_means_none_will_do(values, sorted, sorted, reach, tries)
+  proof choice.outermost_are_extent(values, sorted[0], sorted[sorted.size - 1])
   Bounds { low: sorted[0], high: sorted[sorted.size - 1] }
 }
 

@@ -2,7 +2,7 @@
 import masks
 import sorted/numbers
 import ./block { max_strays }
-import ./grid { Bounds, needs_step }
+import ./grid { Bounds, End, needs_step }
 
 const lanes = 32
 const sample_size = 64
@@ -180,12 +180,6 @@ inline fn sorted_sample(values: [F64]) -> List<F64> {
   sample.truncate(size)
   numbers.sort_floats(edit sample)
   sample
-}
-
-type End = low | high
-
-inline fn End.is_beyond(self, a: F64, b: F64) -> Bool {
-  if self is :low { a < b } else { a > b }
 }
 
 // Returns one end of what sorting the block would give. That has at least `wanted` values, or else
