@@ -1,7 +1,10 @@
 // Chooses the same bounds as plain.choose_bounds, and usually without sorting the block.
+part proofs/survey
+
 import masks
 import sorted/numbers
 import ./block { max_strays }
+import ./choice { is_extent }
 import ./grid { Bounds, End, needs_step }
 
 const lanes = 32
@@ -16,7 +19,15 @@ type Row = [F64; lanes]
 // in all of them. Only values that need a step count, and a lane with none has infinities.
 pub type Survey { lows: Row, highs: Row, all: Bounds }
 
+pub spec fn Survey.is_of(self, values: [F64]) -> Bool {
+  @has_lanes_of(values)
+    and if values.any(needs_step) { is_extent(values, @all) } else { @all.low > @all.high }
+}
+
 pub simd fn Survey.of(values: [F64]) -> Survey {
+  claim result.is_of(values)
+  claim never panics
+
   // Infinities are rare, so the first pass doesn't look for them.
   quick = survey_where(values, value => value != 0.0)
   if quick.all.low > -F64.infinity() and quick.all.high < F64.infinity() { return quick }
@@ -24,21 +35,77 @@ pub simd fn Survey.of(values: [F64]) -> Survey {
 }
 
 inline fn survey_where(values: [F64], counts: fn(F64) -> Bool) -> Survey {
+  proved require every value: F64 {
+    if value.is_finite() { counts(value) == needs_step(value) }
+  }
+
+  spec is_quick = counts(F64.infinity()) or counts(-F64.infinity())
+
+  claim if not is_quick or (result.all.low > -F64.infinity() and result.all.high < F64.infinity()) {
+    result.is_of(values)
+  }
+
   var lows = [F64.infinity(); lanes], highs = [-F64.infinity(); lanes]
   whole = values.size / lanes * lanes
-  for start in 0..whole by lanes {
+  for row in 0..values.size / lanes {
+    invariant every j in 0..lanes {
+      is_lane_so_far(values, row * lanes, j, lows[j], highs[j], is_quick)
+    }
+
+    start = row * lanes
     for k in 0..lanes {
+      invariant every j in 0..k {
+        is_lane_so_far(values, start + lanes, j, lows[j], highs[j], is_quick)
+      }
+
+      invariant every j in k..lanes {
+        is_lane_so_far(values, start, j, lows[j], highs[j], is_quick)
+      }
+
       value = values[start + k]
-      include(if counts(value) { value } else { F64.nan() }, edit lows[k], edit highs[k])
+      seen = if counts(value) { value } else { F64.nan() }
+      proof lane_takes_next_value(values, start, k, lows[k], highs[k], seen, is_quick)
+      include(seen, edit lows[k], edit highs[k])
     }
   }
 
   var survey = Survey { lows, highs, all: Bounds { low: 0.0, high: 0.0 } }
   for k, value in values[whole..] {
+    invariant every j in 0..k {
+      is_lane_so_far(values, whole + lanes, j, survey.lows[j], survey.highs[j], is_quick)
+    }
+
+    invariant every j in k..lanes {
+      is_lane_so_far(values, whole, j, survey.lows[j], survey.highs[j], is_quick)
+    }
+
+    proof lane_takes_next_value(
+      values,
+      whole,
+      k,
+      survey.lows[k],
+      survey.highs[k],
+      or_nan(value),
+      is_quick,
+    )
     include(or_nan(value), edit survey.lows[k], edit survey.highs[k])
   }
 
   survey.all = Bounds { low: least(survey.lows), high: greatest(survey.highs) }
+  prove every k in 0..lanes {
+    is_lane_so_far(values, values.size, k, survey.lows[k], survey.highs[k], is_quick)
+  } by {
+    lane_is_done(
+      values,
+      if whole + k < values.size { whole + lanes } else { whole },
+      k,
+      survey.lows[k],
+      survey.highs[k],
+      is_quick,
+    )
+  }
+
+  proof lanes_give_survey(values, survey, is_quick)
   survey
 }
 
@@ -56,8 +123,17 @@ inline fn greater(a: F64, b: F64) -> F64 {
   if a > b { a } else { b }
 }
 
-inline fn least(row: Row) -> F64 { fold(row, lesser) }
-inline fn greatest(row: Row) -> F64 { fold(row, greater) }
+inline fn least(row: Row) -> F64 {
+  claim is_row_edge(row, :low, result)
+
+  fold(row, lesser)
+}
+
+inline fn greatest(row: Row) -> F64 {
+  claim is_row_edge(row, :high, result)
+
+  fold(row, greater)
+}
 
 // Joins the lanes in pairs, so that few of the steps wait for each other.
 inline fn fold(row: Row, join: fn(F64, F64) -> F64) -> F64 {
