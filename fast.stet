@@ -2,10 +2,11 @@
 import masks
 import ./accuracy { ErrorLimit, is_faithful }
 import ./block { Block, Coded, Codes, Stray, block_size, max_strays }
-import ./encoding { fails_check, is_encoding, is_misfit, strays_before }
+import ./encoding { count_misfits, fails_check, is_encoding, is_misfit, strays_before }
 import ./grid { Bounds, Grid, Width, eight_bit_codes_fit }
 import ./missing { Missing, group_size, lies_within }
 import ./plain
+import ./proofs/bits
 import ./survey { Survey }
 
 const smallest_float = 5e-324
@@ -39,23 +40,43 @@ pub fn pack_block(values: [F64], max_error: ErrorLimit) -> Block {
 // Runs the check without keeping the codes, which rules out most widths that won't do within a few
 // groups. If it returns false, the width may still fail.
 simd fn is_sure_to_fail(values: [F64], grid: Grid, max_error: ErrorLimit) -> Bool {
+  claim if result { fails_check(values, grid, max_error) }
+  claim never panics
+
   var failures = 0
   for group in 0..values.size / group_size {
+    invariant 0 <= failures <= count_misfits(values[..group * group_size], grid, max_error)
+
     prefetch_next_block(values, group)
     for row in 0..group_size / row_size {
+      invariant 0
+        <= failures
+        <= count_misfits(values[..group * group_size + row * row_size], grid, max_error)
+
       start = group * group_size + row * row_size
-      failures += masks
-        .bitmask_x16(k => {
-          value = values[start + k]
-          (grid.restore(grid.code(value)) - value).abs() > max_error
-        })
-        .count_ones()
+      failures += count_sure_misfits(values[start..][..row_size], grid, max_error)
     }
 
     if failures > max_strays(values.size) { return true }
   }
 
   false
+}
+
+inline fn count_sure_misfits(row: [F64], grid: Grid, max_error: ErrorLimit) -> Int {
+  require row.size == row_size
+
+  claim 0 <= result <= count_misfits(row, grid, max_error)
+
+  mask = masks.bitmask_x16(k => is_sure_misfit(row[k], grid, max_error))
+  proof bits.ones_count_items(mask, row, value => is_sure_misfit(value, grid, max_error))
+  mask.count_ones()
+}
+
+inline fn is_sure_misfit(value: F64, grid: Grid, max_error: ErrorLimit) -> Bool {
+  claim if result { is_misfit(value, grid, max_error) }
+
+  (grid.restore(grid.code(value)) - value).abs() > max_error
 }
 
 // The caller's next block follows this one in memory, and can be loading meanwhile.

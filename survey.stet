@@ -1,11 +1,12 @@
 // Chooses the same bounds as plain.choose_bounds, and usually without sorting the block.
-part proofs/survey
+part proofs/pairs, proofs/survey
 
 import masks
 import sorted/numbers
 import ./block { max_strays }
-import ./choice { is_extent }
+import ./choice { is_extent, none_will_do }
 import ./grid { Bounds, End, needs_step }
+import ./proofs/bits
 
 const lanes = 32
 const sample_size = 64
@@ -208,22 +209,38 @@ simd fn Survey.without_spikes(self, values: [F64], reach: F64, allowed: Size) ->
 // a value from each pair that's farther apart than that. If it returns false, there may still be no
 // such bounds.
 simd fn is_too_scattered(values: [F64], reach: F64, allowed: Size) -> Bool {
+  proved require allowed == max_strays(values.size)
+
+  claim if result { none_will_do(values, reach) }
+  claim never panics
+
   half = values.size / 2
   var distant = 0
   for row in 0..half / 16 {
-    distant += masks
-      .bitmask_x16(k => {
-        (or_nan(values[16 * row + k]) - or_nan(values[half + 16 * row + k])).abs() > reach
-      })
-      .count_ones()
+    invariant distant == range_list(0, 16 * row).count(i => is_distant_pair(values, reach, i))
 
-    if distant > allowed { return true }
+    mask =
+      masks.bitmask_x16(k => are_distant(values[16 * row + k], values[half + 16 * row + k], reach))
+    proof bits.ones_count_items(
+      mask,
+      range_list(16 * row, 16 * row + 16),
+      i => is_distant_pair(values, reach, i),
+    )
+    distant += mask.count_ones()
+    if distant > allowed {
+      proof distant_pairs_rule_out_bounds(values, reach, 16 * row + 16)
+      return true
+    }
 
     // At this rate, there won't be enough.
     if distant < 2 * (row - 4) { return false }
   }
 
   false
+}
+
+inline fn are_distant(a: F64, b: F64, reach: F64) -> Bool {
+  needs_step(a) & needs_step(b) & (greater(a, b) - lesser(a, b) > reach)
 }
 
 // Finds the bounds within reach that leave out the fewest values, by sorting just the block's ends.
