@@ -1,10 +1,10 @@
 // Chooses the same bounds as plain.choose_bounds, and usually without sorting the block.
-part proofs/pairs, proofs/survey
+part proofs/pairs, proofs/spikes, proofs/survey
 
 import masks
 import sorted/numbers
 import ./block { max_strays }
-import ./choice { is_extent, none_will_do }
+import ./choice { is_among, is_best, is_extent, none_will_do }
 import ./grid { Bounds, End, needs_step }
 import ./proofs/bits
 
@@ -151,8 +151,9 @@ inline fn or_nan(value: F64) -> F64 {
   if needs_step(value) { value } else { F64.nan() }
 }
 
-// `values` has to be what was surveyed.
 pub fn Survey.choose_bounds(self, values: [F64], reach: F64) -> Bounds {
+  proved require @is_of(values), reach >= 0.0
+
   if @all.low > @all.high { return Bounds { low: 0.0, high: 0.0 } }
   if @all.high - @all.low <= reach { return @all }
 
@@ -166,43 +167,112 @@ pub fn Survey.choose_bounds(self, values: [F64], reach: F64) -> Bounds {
 // Returns the bounds of the rest, if a few values are so far from all the rest that no bounds
 // within reach could hold one of each. Only the lanes that have such a spike are read again.
 simd fn Survey.without_spikes(self, values: [F64], reach: F64, allowed: Size) -> Bounds? {
-  var lows = @lows, highs = @highs, used_lows = [0.0; lanes]
-  for k in 0..lanes {
-    used_lows[k] = if lows[k] <= highs[k] { lows[k] } else { -F64.infinity() }
-  }
+  proved require @is_of(values),
+    values.any(needs_step),
+    reach >= 0.0,
+    allowed == max_strays(values.size)
 
-  // This is one of the values, and seldom a spike. If the rest are within reach of each other, then
-  // two reaches from it would be far enough, and the third is for rounding.
-  anchor = greatest(used_lows)
-  far = 3.0 * reach
-  spiked = masks.bitmask_x32(k => (anchor - lows[k] > far) | (highs[k] - anchor > far))
+  claim if result is some(bounds) { is_best(values, reach, bounds) }
+  claim never panics
+
+  // If the rest are within reach of each other, then two reaches from the anchor would be far
+  // enough, and the third is for rounding.
+  anchor = @anchor()
+  fence = Bounds { low: anchor - 3.0 * reach, high: anchor + 3.0 * reach }
+  prove is_inside(anchor, fence)
+  spiked = masks.bitmask_x32(k => @is_spiked(k, fence))
   if spiked == 0 or spiked.count_ones() > max_spiked_lanes { return none }
-  clean = masks.bitmask_x32(k => lows[k] <= highs[k]) & ~spiked
+  clean = masks.bitmask_x32(k => @lows[k] <= @highs[k]) & ~spiked
+  proof each_clean_lane_has_a_value(values, self, fence, clean)
 
+  var lows = [0.0; lanes], highs = [0.0; lanes]
   for k in 0..lanes {
-    is_spiked = (anchor - lows[k] > far) | (highs[k] - anchor > far)
-    lows[k] = if is_spiked { anchor } else { lows[k] }
-    highs[k] = if is_spiked { anchor } else { highs[k] }
-  }
-
-  var low = least(lows), high = greatest(highs), spikes = 0, left = u64(spiked)
-  while left != 0 and high - low <= reach {
-    for i in masks.first_set_bit(left)..values.size by lanes {
-      value = values[i]
-      distance = (value - anchor).abs()
-      spikes += Int((distance > far) & (value != 0.0))
-      include(if (distance <= far) & (value != 0.0) { value } else { anchor }, edit low, edit high)
+    invariant every j in 0..k {
+      identical(lows[j], if @is_spiked(j, fence) { anchor } else { @lows[j] })
     }
 
+    invariant every j in 0..k {
+      identical(highs[j], if @is_spiked(j, fence) { anchor } else { @highs[j] })
+    }
+
+    lows[k] = if @is_spiked(k, fence) { anchor } else { @lows[k] }
+    highs[k] = if @is_spiked(k, fence) { anchor } else { @highs[k] }
+  }
+
+  var rest = Bounds { low: least(lows), high: greatest(highs) }, spikes = 0, left = u64(spiked)
+  proof tally_starts(values, self, fence, spiked, anchor, lows, highs, rest)
+  while left != 0 and rest.high - rest.low <= reach {
+    invariant left <= spiked and is_tally(values, fence, left, 0, rest, spikes)
+    decreases left
+
+    read_lane(values, fence, left, edit rest, edit spikes)
     left = masks.clear_first_set_bit(left)
   }
 
+  if not (rest.high - rest.low <= reach and is_clear_of(rest, fence, reach)) { return none }
+
   // The spikes have to be outnumbered, or bounds around them might do as well.
-  if high - low <= reach and spikes <= allowed and spikes < clean.count_ones() {
-    Bounds { low, high }
-  } else {
-    none
+  if spikes > allowed or spikes >= clean.count_ones() { return none }
+  proof tally_gives_best(values, reach, fence, rest, spikes)
+  rest
+}
+
+// Returns one of the values, which is seldom a spike.
+inline fn Survey.anchor(self) -> F64 {
+  claim every values: List<F64> {
+    if @is_of(values) and values.any(needs_step) { is_among(values, result) }
   }
+
+  var used_lows = [0.0; lanes]
+  for k in 0..lanes {
+    used_lows[k] = if @lows[k] <= @highs[k] { @lows[k] } else { -F64.infinity() }
+  }
+
+  anchor = greatest(used_lows)
+  prove every values: List<F64> {
+    if @is_of(values) and values.any(needs_step) { is_among(values, anchor) }
+  } by {
+    anchor_is_a_value(values, self, used_lows, anchor)
+  }
+
+  anchor
+}
+
+inline fn Survey.is_spiked(self, lane: masks.Lane32, fence: Bounds) -> Bool {
+  (@lows[lane] < fence.low) | (@highs[lane] > fence.high)
+}
+
+// Reads the first of the lanes that are left. Its spikes are counted, and `rest` takes in its other
+// values.
+inline fn read_lane(values: [F64], fence: Bounds, left: u64, edit rest: Bounds, edit spikes: Int) {
+  proved require masks.first_set_bit(left) < lanes, is_tally(values, fence, left, 0, rest, spikes)
+
+  claim is_tally(values, fence, masks.clear_first_set_bit(left), 0, rest, spikes)
+  claim never panics
+
+  var at: Size = masks.first_set_bit(left)
+  while at < values.size {
+    invariant at % lanes == masks.first_set_bit(left)
+    invariant is_tally(values, fence, left, at, rest, spikes)
+
+    spec before = rest
+    is_spike = is_outside(values[at], fence)
+    include(if is_spike { F64.nan() } else { or_nan(values[at]) }, edit rest.low, edit rest.high)
+    proof tally_takes_value(values, fence, left, at, before, spikes, rest)
+    spikes += Int(is_spike)
+    at += lanes
+  }
+
+  proof tally_ends_lane(values, fence, left, at, rest, spikes)
+}
+
+inline fn is_outside(value: F64, bounds: Bounds) -> Bool {
+  needs_step(value) & ((value < bounds.low) | (value > bounds.high))
+}
+
+// Whether all that's outside the fence is out of reach of the rest.
+inline fn is_clear_of(rest: Bounds, fence: Bounds, reach: F64) -> Bool {
+  reach == 0.0 or (rest.low - fence.low > reach and fence.high - rest.high > reach)
 }
 
 // Pairs values in the first half with ones in the second. Any bounds within reach have to leave out

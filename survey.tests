@@ -55,3 +55,29 @@ test "spikes that outnumber the rest are kept" {
   values = List.filled_by(128, i => if i % 32 == 0 { -9999.0 } else if i < 4 { 5.0 } else { 0.0 })
   expect Survey.of(values).choose_bounds(values, 1.0) == Bounds { low: -9999.0, high: -9999.0 }
 }
+
+// The proofs would allow a shortcut that never applies, which would only show as slowness.
+test "each shortcut settles the blocks that it's for" {
+  reach = each(0.0, 10.0)
+  spiky = List.filled_by(block_size, i => if i % 300 == 7 {
+    -9999.0
+  } else {
+    50.0 + reach * F64(i % 5) / 4.0
+  })
+
+  expect Survey.of(spiky).without_spikes(spiky, reach, 102)
+    == Bounds { low: 50.0, high: 50.0 + reach }
+  expect is_too_scattered(List.filled_by(block_size, i => F64(i)), reach, 102)
+}
+
+test "spikes are left out as usual where the fence around the rest is rounded or overflows" {
+  (rest, spike, reach) = each(
+    (1e16, 1e16 + 2.0, 0.25),
+    (1e16, 1e16 - 8.0, 2.0),
+    (1e308, -1e308, 5e307),
+    (-1e308, F64.infinity(), 1e308),
+    (5e-324, 2.5e-323, 5e-324),
+  )
+
+  expect_same_as_plain(List.filled_by(100, i => if i % 40 == 3 { spike } else { rest }), reach)
+}

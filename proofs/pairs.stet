@@ -51,7 +51,3 @@ proof fn one_more_left_out(values: [F64], at: Size, bounds: Bounds) {
   claim choice.left_out(values[..at + 1], bounds)
     >= choice.left_out(values[..at], bounds) + Int(is_outside(values[at], bounds))
 }
-
-spec fn is_outside(value: F64, bounds: Bounds) -> Bool {
-  needs_step(value) and (value < bounds.low or value > bounds.high)
-}
