@@ -3,7 +3,7 @@ import ./accuracy { ErrorLimit, is_faithful }
 import ./block { Block, Coded, Codes, Stray, block_size, max_strays }
 import ./choice { is_choice, none_before }
 import ./encoding { fails_check, is_encoding, strays_before }
-import ./grid { Bounds, End, Grid, Width, eight_bit_codes_fit, needs_step }
+import ./grid { Bounds, Grid, Width, eight_bit_codes_fit, needs_step }
 import ./missing { Missing, lies_within }
 
 pub fn pack_block(values: [F64], max_error: ErrorLimit) -> Block {
@@ -45,11 +45,7 @@ pub fn choose_bounds(values: [F64], reach: F64) -> Bounds {
   sorted = values.filter(needs_step).sorted()
   if sorted.is_empty() { return Bounds { low: 0.0, high: 0.0 } }
 
-  prove every end: End { choice.is_sorted_end(values, end, sorted) } by {
-    choice.whole_is_either_end(values, end)
-    choice.sorting_gives_ranks(values, end, values.filter(needs_step), sorted)
-  }
-
+  proof choice.sorting_all_gives_both_ends(values, sorted)
   tries = min(max_strays(values.size) + 1, sorted.size)
   for left_out in 0..tries {
     invariant none_before(sorted, sorted, reach, left_out, 0)

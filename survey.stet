@@ -1,10 +1,13 @@
 // Chooses the same bounds as plain.choose_bounds, and usually without sorting the block.
-part proofs/pairs, proofs/spikes, proofs/survey
+part proofs/ends, proofs/pairs, proofs/spikes, proofs/survey
 
 import masks
 import sorted/numbers
-import ./block { max_strays }
-import ./choice { is_among, is_best, is_extent, none_will_do }
+import ./block { block_size, max_strays }
+import ./choice {
+  at_or_beyond, beyond, is_among, is_best, is_choice, is_enough, is_extent, is_sorted_end,
+  none_before, none_will_do,
+}
 import ./grid { Bounds, End, needs_step }
 import ./proofs/bits
 
@@ -152,9 +155,13 @@ inline fn or_nan(value: F64) -> F64 {
 }
 
 pub fn Survey.choose_bounds(self, values: [F64], reach: F64) -> Bounds {
-  proved require @is_of(values), reach >= 0.0
+  proved require @is_of(values), values.size <= block_size, reach >= 0.0
+
+  claim is_choice(values, reach, result)
+  claim never panics
 
   if @all.low > @all.high { return Bounds { low: 0.0, high: 0.0 } }
+  proof choice.extent_leaves_none_out(values, reach, @all)
   if @all.high - @all.low <= reach { return @all }
 
   allowed = max_strays(values.size)
@@ -316,42 +323,93 @@ inline fn are_distant(a: F64, b: F64, reach: F64) -> Bool {
 // Finds the bounds within reach that leave out the fewest values, by sorting just the block's ends.
 // It returns none if that's more than are allowed.
 simd fn Survey.trimmed(self, values: [F64], reach: F64, allowed: Size) -> Bounds? {
+  proved require is_extent(values, @all), reach >= 0.0
+  proved require values.size <= block_size, allowed == max_strays(values.size)
+
+  claim if result is some(bounds) {
+    is_best(values, reach, bounds)
+  } else {
+    none_will_do(values, reach)
+  }
+
+  claim never panics
+
+  prove values.count(needs_step) > 0
   sample = sorted_sample(values)
-  if values.size <= sample_size { return trim(sample, sample, reach, allowed) }
+  if values.size <= sample_size {
+    return trim(sample, sample, reach, allowed, proof_only(values))
+  }
 
   // The best bounds leave out no more than a guess does, so no more values than that matter.
   middle = sample.get(sample.size / 2) else @all.low
   low = greater(lesser(middle - reach / 2.0, @all.high - reach), @all.low)
-  left_out = count_where(values, value => (value < low) | (value - low > reach))
+  left_out = count_where(values, value => is_off_guess(value, low, reach))
   wanted = min(left_out, allowed) + 1
 
   lowest = sorted_end(values, sample, wanted, :low)
   highest = sorted_end(values, sample, wanted, :high)
-  trim(lowest, highest, reach, wanted - 1)
+  best = trim(lowest, highest, reach, wanted - 1, proof_only(values))
+  proof if best is none {
+    guess_gives_a_trim(values, lowest, highest, reach, low, wanted)
+  }
+
+  best
+}
+
+inline fn is_off_guess(value: F64, low: F64, reach: F64) -> Bool {
+  (value < low) | (value - low > reach)
 }
 
 // A block that's no larger than a sample is taken whole.
 inline fn sorted_sample(values: [F64]) -> List<F64> {
+  claim if values.size <= sample_size {
+    result.size == values.count(needs_step)
+      and is_sorted_end(values, :low, result)
+      and is_sorted_end(values, :high, result)
+  }
+
+  claim never panics
+
   // An odd stride doesn't fall into step with data whose period is a power of two.
   stride = values.size.ceil_div(sample_size) | 1
   var sample = List.filled(sample_size, 0.0), size = 0
   for i in stride / 2..values.size by stride {
+    invariant 0 <= size and size * stride <= i and sample.size == sample_size
+    invariant if stride == 1 { identical(sample[..size], values[..i].filter(needs_step)) }
+
     sample[size] = values[i]
     size += Int(needs_step(values[i]))
   }
 
   sample.truncate(size)
+  prove if values.size <= sample_size { identical(sample, values.filter(needs_step)) }
   numbers.sort_floats(edit sample)
+  proof if values.size <= sample_size { choice.sorting_all_gives_both_ends(values, sample) }
   sample
 }
 
 // Returns one end of what sorting the block would give. That has at least `wanted` values, or else
 // it's all of them.
 inline fn sorted_end(values: [F64], sample: [F64], wanted: Size, end: End) -> List<F64> {
+  proved require wanted > 0
+
+  claim is_sorted_end(values, end, result) and result.size >= min(wanted, values.count(needs_step))
+  claim never panics
+
   // Move in along the sample, until enough of the block is at or beyond one of its values.
   stride = max(values.size / sample_size, 1)
   var edge = 0.0, count = 0, rank = -1
   while count < wanted and rank < sample.size {
+    invariant count >= 0
+      and if rank < 0 {
+        rank == -1 and count == 0
+      } else {
+        count == at_or_beyond(values, end, edge)
+      }
+
+    invariant if rank >= sample.size { count == values.count(needs_step) }
+    decreases sample.size - rank
+
     rank += (wanted - count).ceil_div(stride)
     edge = match end {
       :low => sample.get(rank) else F64.infinity()
@@ -362,18 +420,34 @@ inline fn sorted_end(values: [F64], sample: [F64], wanted: Size, end: End) -> Li
   }
 
   // If there are too few beyond the edge, the rest are equal to it.
-  var found = matching(values, count, value => end.is_beyond(value, edge))
+  var found = matching(values, count, value => needs_step(value) & end.is_beyond(value, edge))
+  spec outer = found
   found.grow_to(min(count, wanted), edge)
+  spec unsorted = found
+  proof choice.counts_at_edge(values, end, edge)
+  proof cut_is_an_end(values, end, edge, outer, unsorted)
   numbers.sort_floats(edit found)
+  proof choice.sorting_gives_ranks(values, end, unsorted, found)
   found
 }
 
 // Counts the values that need a step and pass a test.
 inline fn count_where(values: [F64], matches: fn(F64) -> Bool) -> Int {
+  claim result == values.count(value => needs_step(value) and matches(value))
+
   var counts = [u64(0); 16]
   whole = values.size / 16 * 16
-  for start in 0..whole by 16 {
+  for row in 0..values.size / 16 {
+    invariant every j in 0..16 { counts[j] <= row }
+    invariant counts.sum()
+      == values[..16 * row].count(value => needs_step(value) and matches(value))
+
+    start = 16 * row
     for k in 0..16 {
+      invariant every j in 0..16 { counts[j] <= row + Int(j < k) }
+      invariant counts.sum()
+        == values[..start + k].count(value => needs_step(value) and matches(value))
+
       counts[k] += u64(needs_step(values[start + k]) & matches(values[start + k]))
     }
   }
@@ -381,49 +455,116 @@ inline fn count_where(values: [F64], matches: fn(F64) -> Bool) -> Int {
   Int(counts.sum()) + values[whole..].count(value => needs_step(value) & matches(value))
 }
 
-// Returns the values that need a step and pass a test, of which there are at most `room`.
+// Returns the values that pass a test, of which there are at most `room`.
 inline fn matching(values: [F64], room: Size, matches: fn(F64) -> Bool) -> List<F64> {
+  claim identical(result, values.filter(matches))
+
   var found = List<F64>()
   found.reserve(room)
   whole = values.size / 64 * 64
-  for start in 0..whole by 64 {
-    var mask = u64(0)
-    for row in 0..4 {
-      mask |= u64(masks.bitmask_x16(k => {
-        value = values[start + 16 * row + k]
-        needs_step(value) & matches(value)
-      })) << (16 * row)
-    }
+  for group in 0..values.size / 64 {
+    invariant identical(found, values[..64 * group].filter(matches))
 
+    start = 64 * group
+    var mask = mask_of(values[start..][..64], matches)
+    spec var from = 0
     while mask != 0 {
-      found.push(values[start + masks.first_set_bit(mask)])
+      invariant 0 <= from <= 64
+      invariant every k in 0..64 {
+        has_bit(mask, k) == (k >= from and matches(values[start + k]))
+      }
+
+      invariant identical(found, values[..start + from].filter(matches))
+
+      at = masks.first_set_bit(mask)
+      proof filter_skips(values, start, from, at, matches)
+      spec from = at + 1
+      found.push(values[start + at])
       mask = masks.clear_first_set_bit(mask)
     }
+
+    proof filter_skips(values, start, from, 64, matches)
   }
 
-  for value in values[whole..] {
-    if needs_step(value) & matches(value) { found.push(value) }
+  for i in whole..values.size {
+    invariant identical(found, values[..i].filter(matches))
+
+    if matches(values[i]) { found.push(values[i]) }
   }
 
   found
 }
 
+inline fn mask_of(group: [F64], matches: fn(F64) -> Bool) -> u64 {
+  require group.size == 64
+
+  claim every k in 0..64 { has_bit(result, k) == matches(group[k]) }
+
+  var mask = u64(0)
+  for row in 0..4 {
+    invariant every k in 0..64 { has_bit(mask, k) == (k < 16 * row and matches(group[k])) }
+
+    mask |= u64(masks.bitmask_x16(k => matches(group[16 * row + k]))) << (16 * row)
+  }
+
+  mask
+}
+
 // Finds the bounds within reach that leave out the fewest values, given the start and the end of
 // the sorted block. It returns none if that's more than are allowed, or if the ends are too short
 // to tell.
-fn trim(lowest: [F64], highest: [F64], reach: F64, allowed: Size) -> Bounds? {
+fn trim(
+  lowest: [F64],
+  highest: [F64],
+  reach: F64,
+  allowed: Size,
+  values: ProofOnly<List<F64>>,
+) -> Bounds? {
+  proved require is_sorted_end(values, :low, lowest), is_sorted_end(values, :high, highest)
+  proved require reach >= 0.0,
+    10 * allowed <= values.size <= block_size,
+    lowest.size > 0,
+    highest.size > 0
+  spec tried = min(allowed + 1, min(lowest.size, highest.size))
+
+  claim if result is some(bounds) { is_best(values, reach, bounds) }
+  claim if result is none {
+    none_before(lowest, highest, reach, tried, 0) and tried < values.count(needs_step)
+  }
+
+  claim if result is none and 10 * tried > values.size { none_will_do(values, reach) }
+  claim never panics
+
   var best: Bounds? = none
   var to_beat = min(allowed + 1, min(lowest.size, highest.size))
   var below = 0
+  spec var best_below = 0
   while below < to_beat {
+    invariant 0 <= best_below <= below <= to_beat <= tried and (best is none) == (to_beat == tried)
+    invariant takes_at_least(lowest, highest, reach, below, to_beat)
+    invariant if best is some(found) {
+      is_enough(lowest, highest, reach, best_below, to_beat - best_below)
+        and takes_at_least(lowest, highest, reach, best_below, to_beat + 1)
+        and identical(found.low, lowest[best_below])
+        and identical(found.high, highest[highest.size - 1 - (to_beat - best_below)])
+    }
+
     // The bounds that leave out one value fewer than the best so far.
     bounds = Bounds { low: lowest[below], high: highest[highest.size - (to_beat - below)] }
     if bounds.high - bounds.low <= reach {
       best = bounds
+      spec best_below = below
       to_beat -= 1
     } else {
+      proof fewer_is_not_enough(values, lowest, highest, reach, below, to_beat - below - 1)
       below += 1
     }
+  }
+
+  proof if best is none {
+    choice.no_trim_means_none_will_do(values, lowest, highest, reach, tried)
+  } else {
+    choice.first_trim_is_best(values, lowest, highest, reach, best_below, to_beat - best_below)
   }
 
   best

@@ -201,7 +201,19 @@ proof fn position_is_rank(sorted: [F64], at: Int) {
   }
 }
 
-pub proof fn whole_is_either_end(values: [F64], end: End) {
+pub proof fn sorting_all_gives_both_ends(values: [F64], sorted: [F64]) {
+  require is_permutation(sorted, values.filter(needs_step))
+  require every i in 1..sorted.size { sorted[i - 1] <= sorted[i] or sorted[i].is_nan() }
+
+  claim is_sorted_end(values, :low, sorted) and is_sorted_end(values, :high, sorted)
+
+  prove every end: End { is_sorted_end(values, end, sorted) } by {
+    whole_is_either_end(values, end)
+    sorting_gives_ranks(values, end, values.filter(needs_step), sorted)
+  }
+}
+
+proof fn whole_is_either_end(values: [F64], end: End) {
   claim is_an_end(values, end, values.filter(needs_step))
 
   prove every edge: F64 {
@@ -220,4 +232,22 @@ pub proof fn outermost_are_extent(values: [F64], low: F64, high: F64) {
 
   counts_at_edge(values, :low, low)
   counts_at_edge(values, :high, high)
+}
+
+pub proof fn extent_leaves_none_out(values: [F64], reach: F64, all: Bounds) {
+  require is_extent(values, all)
+
+  claim if all.high - all.low <= reach {
+    is_best(values, reach, all)
+  } else if values.size < 10 {
+    none_will_do(values, reach)
+  }
+
+  prove beyond(values, :low, all.low) == 0 and beyond(values, :high, all.high) == 0
+  prove every other: Bounds {
+    if will_do(values, reach, other) and values.size < 10 { all.high - all.low <= reach }
+  } by {
+    prove beyond(values, :low, other.low) == 0 and beyond(values, :high, other.high) == 0
+    inner_is_within_reach(other, all.low, all.high, reach)
+  }
 }
