@@ -2,9 +2,11 @@
 import masks
 import ./accuracy { ErrorLimit, is_faithful }
 import ./block { Block, Coded, Codes, Stray, block_size, max_strays }
+import ./choice
 import ./encoding { count_misfits, fails_check, is_encoding, is_misfit, strays_before }
 import ./grid { Bounds, Grid, Width, eight_bit_codes_fit }
 import ./missing { Missing, group_size, lies_within }
+import ./packing { is_packing }
 import ./plain
 import ./proofs/bits
 import ./survey { Survey }
@@ -23,12 +25,15 @@ pub fn pack_block(values: [F64], max_error: ErrorLimit) -> Block {
 
   claim result.size() == values.size
   claim every i, value in values { is_faithful(result.at(i), value, max_error) }
-  tested claim same as plain.pack_block
+  claim is_packing(result, values, max_error)
+  claim never panics
+  claim same as plain.pack_block
 
   survey = Survey.of(values)
   for width in Width.all {
     reach = width.reach(max_error)
     bounds = survey.choose_bounds(values, reach)
+    proof choice.only_one_choice(values, reach, bounds, plain.choose_bounds(values, reach))
     is_doubtful = bounds.high - bounds.low > reach
     if is_doubtful and is_sure_to_fail(values, Grid(bounds, width), max_error) { continue }
     if encode(values, bounds, width, max_error) is some(coded) { return :coded(coded) }

@@ -14,6 +14,7 @@ import ./fast
 import ./format
 import ./grid
 import ./missing
+import ./packing { is_packing }
 import ./plain
 import ./report
 
@@ -59,6 +60,14 @@ pub fn pack(values: [F64], max_error: F64, packer: Packer = :vector) -> Packed f
     }
   }
 
+  // Each block has the narrowest form that passes its check, with the best bounds for that width.
+  claim if succeeds {
+    identical(result.max_error, max_error)
+      and every i, each in result.blocks { is_packing(each, values_in_block(values, i), max_error) }
+  }
+
+  claim never panics
+
   limit = ErrorLimit.of(max_error) else fail BadErrorLimit { max_error }
   count = values.size.ceil_div(block_size)
   blocks = if count < block.min_parallel_blocks {
@@ -71,11 +80,25 @@ pub fn pack(values: [F64], max_error: F64, packer: Packer = :vector) -> Packed f
 }
 
 fn pack_block(values: [F64], index: Size, max_error: ErrorLimit, packer: Packer) -> Block {
-  part = values[index * block_size..min((index + 1) * block_size, values.size)]
+  require index * block_size <= values.size
+
+  spec packed = values_in_block(values, index)
+
+  claim result.size() == packed.size and is_packing(result, packed, max_error)
+  claim every i, value in packed { is_faithful(result.at(i), value, max_error) }
+  claim never panics
+
+  part = values_in_block(values, index)
   match packer {
     :vector => fast.pack_block(part, max_error)
     :plain => plain.pack_block(part, max_error)
   }
+}
+
+internal fn values_in_block(values: [F64], index: Size) -> [F64] {
+  require index * block_size <= values.size
+
+  values[index * block_size..min((index + 1) * block_size, values.size)]
 }
 
 // Restores one value, without unpacking the rest of its block.

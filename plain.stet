@@ -5,6 +5,7 @@ import ./choice { is_choice, none_before }
 import ./encoding { fails_check, is_encoding, strays_before }
 import ./grid { Bounds, Grid, Width, eight_bit_codes_fit, needs_step }
 import ./missing { Missing, lies_within }
+import ./packing { is_packing }
 
 pub fn pack_block(values: [F64], max_error: ErrorLimit) -> Block {
   require values.size <= block_size
@@ -13,14 +14,8 @@ pub fn pack_block(values: [F64], max_error: ErrorLimit) -> Block {
   claim every i, value in values { is_faithful(result.at(i), value, max_error) }
 
   // A form is used exactly when it's the narrowest that passes its check.
-  claim result.bits()
-    == if try_width(values, :eight, max_error) is not none {
-      8
-    } else if try_width(values, :sixteen, max_error) is not none {
-      16
-    } else {
-      64
-    }
+  claim is_packing(result, values, max_error)
+  claim never panics
 
   if try_width(values, :eight, max_error) is some(coded) { return :coded(coded) }
   if try_width(values, :sixteen, max_error) is some(coded) { return :coded(coded) }
