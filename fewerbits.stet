@@ -67,6 +67,7 @@ pub fn pack(values: [F64], max_error: F64, packer: Packer = :vector) -> Packed f
   }
 
   claim never panics
+  claim terminates
 
   limit = ErrorLimit.of(max_error) else fail BadErrorLimit { max_error }
   count = values.size.ceil_div(block_size)
@@ -104,6 +105,7 @@ internal fn values_in_block(values: [F64], index: Size) -> [F64] {
 // Restores one value, without unpacking the rest of its block.
 pub fn Packed.get(self, index: Int) -> F64? {
   claim (result is not none) == (0 <= index < @size)
+  claim never panics
 
   if not (0 <= index < @size) { return none }
   @blocks[index / block_size].at(index % block_size)
@@ -113,6 +115,7 @@ pub fn Packed.get(self, index: Int) -> F64? {
 pub fn Packed.unpack(self) -> List<F64> {
   claim result.size == @size
   claim every i, value in result { identical(@get(i), some(value)) }
+  claim never panics
 
   var values = List<F64>()
   values.reserve_exact(@size)
@@ -129,15 +132,32 @@ pub fn Packed.unpack(self) -> List<F64> {
 // Says how much space was saved, and which forms the blocks took.
 pub fn Packed.report(self) -> Report {
   claim result.packed_bytes == @to_bytes().size
+  claim result.values == @size and result.original_bytes == 8 * @size
+  claim result.saved_bytes() == 8 * @size - @to_bytes().size
+  claim identical(result.ratio(), F64(8 * @size) / F64(@to_bytes().size))
+  claim result.eight_bit_blocks
+    == @blocks.count(it => it is :coded(coded) and coded.codes is :eight(_))
+  claim result.sixteen_bit_blocks
+    == @blocks.count(it => it is :coded(coded) and coded.codes is :sixteen(_))
+  claim result.exact_blocks == @blocks.count(it => it is :exact(_))
+  claim result.strays == @blocks.sum(it => if it is :coded(coded) { coded.strays.size } else { 0 })
+  claim result.missing == @blocks.sum(report.missing_in)
+  claim never panics
 
-  Report.of(@blocks)
+  Report.of(@size, @blocks)
 }
 
 // Returns bytes to save or send, in the format that format.stet describes.
-pub fn Packed.to_bytes(self) -> List<u8> { format.write(@size, @max_error, @blocks) }
+pub fn Packed.to_bytes(self) -> List<u8> {
+  claim never panics
+
+  format.write(@size, @max_error, @blocks)
+}
 
 // Reads what `to_bytes` returned, and refuses bytes that have been damaged since.
 pub fn Packed.from_bytes(bytes: [u8]) -> Packed fails Unreadable {
+  claim never panics
+
   format.Contents { size, max_error, blocks } = format.read(bytes)
   Packed { size, max_error, blocks }
 }

@@ -48,7 +48,14 @@ Unreadable is Shown {
 
 pub data Contents { size: Size, max_error: ErrorLimit, blocks: List<Block> }
 
-pub fn written_size(blocks: [Block]) -> Int { frame_size + blocks.sum(written_block_size) }
+pub fn written_size(blocks: [Block]) -> Int {
+  proved require any size: Size { is_cut_into_blocks(size, blocks) }
+
+  claim never panics
+
+  proof sum_bounds(blocks, written_block_size, 0, 1 + 8 * block_size)
+  frame_size + blocks.sum(written_block_size)
+}
 
 fn written_block_size(block: Block) -> Int {
   match block {
@@ -64,6 +71,8 @@ fn written_coded_size(coded: Coded) -> Int {
 }
 
 pub fn write(size: Size, max_error: ErrorLimit, blocks: [Block]) -> List<u8> {
+  proved require is_cut_into_blocks(size, blocks)
+
   claim result.size == written_size(blocks)
 
   var out = List<u8>()

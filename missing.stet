@@ -1,7 +1,10 @@
 // Records which of a block's values are missing.
 
+part proofs/missing
+
 import lemmas
 import masks
+import ./proofs/bits
 
 pub const group_size = 64
 
@@ -50,38 +53,3 @@ internal fn Missing.is_within(self, size: Size) -> Bool {
 }
 
 pub fn Missing.count(self) -> Int { @masks.sum(mask => Int(mask.count_ones())) }
-
-internal proof fn same_positions_mean_same_masks(a: Missing, b: Missing, size: Size) {
-  require a.is_within(size), b.is_within(size), every i: Size { a.has(i) == b.has(i) }
-
-  claim a == b
-
-  prove every group in 0..max(a.masks.size, b.masks.size) {
-    (a.masks.get(group) else 0) == (b.masks.get(group) else 0)
-  } by {
-    x = a.masks.get(group) else 0
-    y = b.masks.get(group) else 0
-    prove every k in 0..64 { has_bit(x, k) == has_bit(y, k) } by {
-      prove a.has(group * group_size + k) == b.has(group * group_size + k)
-    }
-
-    lemmas.same_bits_are_equal(x, y)
-  }
-}
-
-// Whether the list ends at the last group with a missing value.
-internal spec fn Missing.is_trimmed(self) -> Bool { @masks.last() != 0 }
-
-internal proof fn lies_within(missing: Missing, size: Size) {
-  require missing.is_trimmed(),
-    every i: Size {
-      if missing.has(i) { i < size }
-    }
-
-  claim missing.is_within(size)
-
-  if missing.masks.last() is some(last) {
-    prove has_bit(last, last.bit_width() - 1)
-    prove missing.has((missing.masks.size - 1) * group_size + last.bit_width() - 1)
-  }
-}

@@ -1,7 +1,8 @@
 // The rules that take more than one call to state. Nothing runs these, and `stet prove` proves
 // them.
-import ./fewerbits { ErrorLimit, pack, values_in_block }
-import ./packing
+import ./fewerbits { Block, ErrorLimit, block_size, pack, values_in_block }
+import ./packing { is_packing }
+import ./report { missing_in }
 
 // The SIMD and plain versions produce the same integers, bounds, strays and missing values.
 pub proof fn both_packers_agree(values: [F64], max_error: ErrorLimit) {
@@ -11,5 +12,41 @@ pub proof fn both_packers_agree(values: [F64], max_error: ErrorLimit) {
   plain = pack(values, max_error, :plain)
   prove every i, block in vector.blocks { identical(block, plain.blocks[i]) } by {
     packing.only_one_packing(block, plain.blocks[i], values_in_block(values, i), max_error)
+  }
+}
+
+// The report counts the caller's own missing values, whichever forms the blocks took.
+pub proof fn report_counts_what_was_missing(values: [F64], max_error: ErrorLimit) {
+  claim pack(values, max_error).report().missing == values.count(value => value.is_nan())
+
+  blocks_count_what_was_missing(pack(values, max_error).blocks, values, max_error)
+}
+
+proof fn blocks_count_what_was_missing(blocks: [Block], values: [F64], max_error: ErrorLimit) {
+  require blocks.size == values.size.ceil_div(block_size)
+  require every i, block in blocks { is_packing(block, values_in_block(values, i), max_error) }
+
+  claim blocks.sum(missing_in) == values.count(value => value.is_nan())
+
+  prove every n in 0..blocks.size + 1 {
+    blocks[..n].sum(missing_in)
+      == values[..min(n * block_size, values.size)].count(value => value.is_nan())
+  } by {
+    if n > 0 {
+      block_counts_what_was_missing(blocks[n - 1], values_in_block(values, n - 1), max_error)
+    }
+  }
+}
+
+proof fn block_counts_what_was_missing(block: Block, values: [F64], max_error: ErrorLimit) {
+  require is_packing(block, values, max_error)
+
+  claim missing_in(block) == values.count(value => value.is_nan())
+
+  if block is :coded(coded) {
+    prove every n in 0..values.size + 1 {
+      range_list(0, n).count(i => coded.missing.has(i))
+        == values[..n].count(value => value.is_nan())
+    }
   }
 }

@@ -1,7 +1,8 @@
 // Says how much space packing saved, and where the rest went.
 import parallel
-import ./block { Block, min_parallel_blocks }
+import ./block { Block, block_size, is_cut_into_blocks, min_parallel_blocks }
 import ./format
+import ./missing { count_is_of_positions }
 
 pub data Report {
   values: Int,
@@ -14,8 +15,9 @@ pub data Report {
   missing: Int,
 }
 
-internal fn Report.of(blocks: [Block]) -> Report {
-  values = blocks.sum(block => block.size())
+internal fn Report.of(values: Size, blocks: [Block]) -> Report {
+  proved require is_cut_into_blocks(values, blocks)
+
   exact_blocks = blocks.count(block => block.bits() == 64)
   Report {
     values,
@@ -59,13 +61,32 @@ fn count_strays(block: Block) -> Int {
 
 // Only an exact block has to be read in full, so only those are worth sharing among cores.
 fn count_all_missing(blocks: [Block], exact_blocks: Int) -> Int {
+  proved require any size: Size { is_cut_into_blocks(size, blocks) }
+
+  claim result == blocks.sum(missing_in)
+  claim never panics
+
+  prove every block in blocks { 0 <= count_missing(block) <= block_size }
   if exact_blocks < min_parallel_blocks { return blocks.sum(count_missing) }
   parallel.map(blocks, count_missing).sum()
 }
 
 fn count_missing(block: Block) -> Int {
+  claim result == missing_in(block)
+  claim never panics
+
+  proof if block is :coded(coded) { count_is_of_positions(coded.missing, coded.codes.size()) }
   match block {
     :coded(coded) => coded.missing.count()
+    :exact(values) => values.count(value => value.is_nan())
+  }
+}
+
+internal spec fn missing_in(block: Block) -> Int {
+  claim 0 <= result <= block.size()
+
+  match block {
+    :coded(coded) => range_list(0, block.size()).count(i => coded.missing.has(i))
     :exact(values) => values.count(value => value.is_nan())
   }
 }

@@ -36,5 +36,5 @@ test "missing values are counted in many exact blocks" {
     Block.exact(List.filled_by(block_size, k => if k <= i { F64.nan() } else { 1.5 }))
   })
 
-  expect Report.of(blocks).missing == blocks.size * (blocks.size + 1) / 2
+  expect Report.of(blocks.size * block_size, blocks).missing == blocks.size * (blocks.size + 1) / 2
 }
