@@ -16,6 +16,8 @@
 //   1         how many strays there are
 //   10        for each stray in order, its position (2) and its value (8)
 
+part layout, proofs/format
+
 import crc
 import cursor { Cursor }
 import masks
@@ -74,6 +76,7 @@ pub fn write(size: Size, max_error: ErrorLimit, blocks: [Block]) -> List<u8> {
   proved require is_cut_into_blocks(size, blocks)
 
   claim result.size == written_size(blocks)
+  claim result == saved_bytes(size, max_error, blocks)
 
   var out = List<u8>()
   out.reserve_exact(written_size(blocks))
@@ -81,26 +84,34 @@ pub fn write(size: Size, max_error: ErrorLimit, blocks: [Block]) -> List<u8> {
   out.push(version)
   out.put_le_i64(size)
   out.put_le64(max_error.bits())
+  spec header = out
+  prove header == magic.bytes + [u8(version)] + le64(u64(size)) + float_bytes(max_error)
   var checksum = u32(0), summed: Size = 0
   for done, block in blocks {
     invariant out.size == 20 + blocks[..done].sum(written_block_size)
+    invariant out == header + blocks[..done].flat_map(block_bytes)
+    invariant summed <= out.size and checksum == crc.crc32c_of(0, out[..summed])
 
     if blocks.get(done + 2) is some(later) { later.prefetch() }
     write_block(block, edit out)
 
     // Bytes are added to the checksum while they're still in the nearest cache.
     if out.size - summed >= 16 * 1024 {
+      proof checksum_continues(out, summed)
       checksum = crc.crc32c(checksum, out[summed..])
       summed = out.size
     }
   }
 
+  proof checksum_continues(out, summed)
+  prove out == magic.bytes + [u8(version)] + contents_bytes(size, max_error, blocks)
   out.put_le32(crc.crc32c(checksum, out[summed..]))
   out
 }
 
 fn write_block(block: Block, edit out: List<u8>) {
   claim out.size == old out.size + written_block_size(block)
+  claim out == old out + block_bytes(block)
 
   out.push(block.bits())
   match block {
@@ -111,48 +122,117 @@ fn write_block(block: Block, edit out: List<u8>) {
 
 fn write_floats(values: [F64], edit out: List<u8>) {
   claim out.size == old out.size + 8 * values.size
+  claim out == old out + values.flat_map(float_bytes)
 
-  for start in 0..values.size by 64 {
+  for piece in 0..values.size.ceil_div(64) {
+    invariant out.size == old out.size + 8 * min(64 * piece, values.size)
+    invariant out == old out + values[..min(64 * piece, values.size)].flat_map(float_bytes)
+
+    start = 64 * piece
     for k in 0..64 by 8 {
       values.prefetch(start + k + 256)
       out.prefetch(out.size + 8 * k + 2048)
     }
 
-    out.put_le64s(values[start..min(start + 64, values.size)], value => value.bits())
+    put_floats(values[start..min(start + 64, values.size)], edit out)
   }
+}
+
+inline fn put_floats(values: [F64], edit out: List<u8>) {
+  claim out.size == old out.size + 8 * values.size
+  claim out == old out + values.flat_map(float_bytes)
+
+  out.put_le64s(values, value => value.bits())
+  proof evenly_spaced(out[old out.size..], values, 8, float_bytes)
 }
 
 fn write_coded(coded: Coded, edit out: List<u8>) {
   claim out.size == old out.size + written_coded_size(coded)
+  claim out == old out + coded_bytes(coded)
 
   for at in 0..coded.codes.size() * (coded.codes.width().bits / 8) by 64 {
     out.prefetch(out.size + 2048 + at)
   }
 
-  out.put_le64(coded.bounds.low.bits())
-  out.put_le64(coded.bounds.high.bits())
-  match coded.codes {
-    :eight(codes) => out.extend(codes)
-    :sixteen(codes) => out.put_le16s(codes, code => code)
+  write_bounds(coded.bounds, edit out)
+  write_codes(coded.codes, edit out)
+  write_missing(coded.missing, edit out)
+  write_strays(coded.strays, edit out)
+}
+
+inline fn write_bounds(bounds: Bounds, edit out: List<u8>) {
+  claim out.size == old out.size + 16 and out == old out + bounds_bytes(bounds)
+
+  out.put_le64(bounds.low.bits())
+  out.put_le64(bounds.high.bits())
+}
+
+inline fn write_codes(codes: Codes, edit out: List<u8>) {
+  claim out.size == old out.size + codes.size() * (codes.width().bits / 8)
+  claim out == old out + codes_bytes(codes)
+
+  match codes {
+    :eight(narrow) => out.extend(narrow)
+    :sixteen(wide) => {
+      out.put_le16s(wide, code => code)
+      proof evenly_spaced(out[old out.size..], wide, 2, le16)
+    }
   }
+}
+
+inline fn write_missing(missing: Missing, edit out: List<u8>) {
+  require missing.masks.size <= 16
+
+  claim out.size == old out.size + 2 + 8 * missing.masks.count(mask => mask != 0)
+  claim out == old out + missing_bytes(missing)
 
   // Every mask is stored, and one that's zero is then overwritten, which needs no branch.
-  var tail = [u8(0); 2 + 8 * block_size / group_size + 8], size = 2, groups = u16(0)
-  for group, mask in coded.missing.masks {
-    tail.store_le64(size, mask)
+  var bytes = [u8(0); 2 + 8 * block_size / group_size], size = 2, groups = u16(0)
+  for group, mask in missing.masks {
+    invariant 2 <= size <= 2 + 8 * group
+    invariant size == 2 + 8 * missing.masks[..group].count(each => each != 0)
+    invariant bytes[2..size] == missing.masks[..group].flat_map(mask_bytes)
+    invariant groups == used_groups(missing.masks[..group])
+
+    spec before = bytes[2..size]
+    bytes.store_le64(size, mask)
+    prove bytes[2..size] == before and bytes[size..size + 8] == le64(mask)
     size += 8 * Int(mask != 0)
+    prove bytes[2..size] == before + mask_bytes(mask)
     groups |= u16(mask != 0) << group
   }
 
-  tail.store_le16(0, groups)
-  tail[size] = u8(coded.strays.size)
-  out.extend(tail[..size + 1])
+  bytes.store_le16(0, groups)
+  prove bytes[..2] == le16(groups) and bytes[2..size] == missing.masks.flat_map(mask_bytes)
+  out.extend(bytes[..size])
+}
 
+inline fn write_strays(strays: [Stray], edit out: List<u8>) {
+  require strays.size <= 0xff
+
+  claim out.size == old out.size + 1 + stray_size * strays.size
+  claim out == old out + strays_bytes(strays)
+
+  out.push(u8(strays.size))
   start = out.size
-  out.grow_by(stray_size * coded.strays.size, 0)
-  for i, stray in coded.strays {
-    out.store_le16(start + stray_size * i, stray.position)
-    out.store_le64(start + stray_size * i + 2, stray.value.bits())
+  out.grow_by(stray_size * strays.size, 0)
+  store_strays(strays, edit out[start..])
+}
+
+inline fn store_strays(strays: [Stray], edit bytes: [u8]) {
+  require bytes.size == stray_size * strays.size
+
+  claim bytes == strays.flat_map(stray_bytes)
+
+  for i, stray in strays {
+    invariant bytes[..stray_size * i] == strays[..i].flat_map(stray_bytes)
+
+    at = stray_size * i
+    spec before = bytes[..at]
+    bytes.store_le16(at, stray.position)
+    bytes.store_le64(at + 2, stray.value.bits())
+    prove bytes[..at] == before and bytes[at..at + stray_size] == stray_bytes(stray)
+    prove bytes[..at + stray_size] == before + stray_bytes(stray)
   }
 }
 

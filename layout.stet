@@ -1,0 +1,77 @@
+// The format again, for proofs: the bytes that each part is saved as. Each writer claims to add
+// those, and each reader to turn them back into the same value.
+part of format
+
+pub spec fn saved_bytes(size: Size, max_error: ErrorLimit, blocks: [Block]) -> [u8] {
+  body = magic.bytes + [u8(version)] + contents_bytes(size, max_error, blocks)
+  body + le32(crc.crc32c_of(0, body))
+}
+
+spec fn contents_bytes(size: Size, max_error: ErrorLimit, blocks: [Block]) -> [u8] {
+  le64(u64(size)) + float_bytes(max_error) + blocks.flat_map(block_bytes)
+}
+
+spec fn block_bytes(block: Block) -> [u8] {
+  opaque
+
+  match block {
+    :exact(values) => [u8(64)] + values.flat_map(float_bytes)
+    :coded(coded) => [coded.codes.width().bits] + coded_bytes(coded)
+  }
+}
+
+spec fn coded_bytes(coded: Coded) -> [u8] {
+  opaque
+
+  bounds_bytes(coded.bounds)
+    + codes_bytes(coded.codes)
+    + missing_bytes(coded.missing)
+    + strays_bytes(coded.strays)
+}
+
+spec fn bounds_bytes(bounds: Bounds) -> [u8] {
+  opaque
+
+  float_bytes(bounds.low) + float_bytes(bounds.high)
+}
+
+spec fn codes_bytes(codes: Codes) -> [u8] {
+  opaque
+
+  match codes {
+    :eight(narrow) => narrow
+    :sixteen(wide) => wide.flat_map(le16)
+  }
+}
+
+spec fn missing_bytes(missing: Missing) -> [u8] {
+  opaque
+
+  le16(used_groups(missing.masks)) + missing.masks.flat_map(mask_bytes)
+}
+
+spec fn used_groups(gaps: [u64]) -> u16 {
+  claim every k in 0..64 {
+    has_bit(result, k) == (k < min(gaps.size, 16) and gaps[k] != 0)
+  }
+
+  last = gaps.last() else return 0
+  earlier = used_groups(gaps[..gaps.size - 1])
+  if gaps.size > 16 { earlier } else { earlier | (u16(last != 0) << (gaps.size - 1)) }
+}
+
+spec fn mask_bytes(mask: u64) -> [u8] {
+  if mask == 0 { [] } else { le64(mask) }
+}
+
+spec fn strays_bytes(strays: [Stray]) -> [u8] {
+  opaque
+
+  [u8.wrap(strays.size)] + strays.flat_map(stray_bytes)
+}
+
+spec fn stray_bytes(stray: Stray) -> [u8] { le16(stray.position) + float_bytes(stray.value) }
+spec fn float_bytes(value: F64) -> [u8] { le64(value.bits()) }
+spec fn le16(n: u16) -> [u8] { n.le_bytes() }
+spec fn le32(n: u32) -> [u8] { n.le_bytes() }
+spec fn le64(n: u64) -> [u8] { n.le_bytes() }
