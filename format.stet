@@ -23,7 +23,7 @@ import cursor { Cursor }
 import masks
 import ./accuracy { ErrorLimit }
 import ./block { Block, Coded, Codes, Stray, block_size, is_cut_into_blocks, is_well_formed }
-import ./grid { Bounds }
+import ./grid { Bounds, Width }
 import ./missing { Missing, group_size }
 
 const magic = "FWB"
@@ -269,37 +269,252 @@ fn read_block(edit input: Cursor, size: Size) -> Block {
   require size <= block_size
 
   claim if succeeds { result.size() == size }
-
-  bits = input.u8()
-  if bits == 64 {
-    return :exact(input.bytes(8 * size).load_le64s(F64.from_bits))
+  claim every block: Block {
+    bytes = block_bytes(block)
+    if block.size() == size and is_next(old input.rest, bytes) {
+      succeeds == (old input.rest.size >= bytes.size)
+        and if succeeds {
+          identical(result, block) and input.rest == (old input.rest)[bytes.size..]
+        }
+    }
   }
 
-  bounds = Bounds { low: read_float(edit input), high: read_float(edit input) }
-  codes: Codes = match bits {
-    8 => :eight(input.bytes(size))
-    16 => :sixteen(input.bytes(2 * size).load_le16s(code => code))
+  match input.u8() {
+    8 => :coded(read_coded(edit input, size, :eight))
+    16 => :coded(read_coded(edit input, size, :sixteen))
+    64 => :exact(read_floats(edit input, size))
     else => fail Unreadable.malformed
   }
+}
 
-  var gaps = [u64(0); block_size / group_size], groups = u64(input.le16()), used = 0
+inline fn read_floats(edit input: Cursor, size: Size) -> List<F64> {
+  claim if succeeds { result.size == size }
+  claim every values: List<F64> {
+    bytes = values.flat_map(float_bytes)
+    if values.size == size and is_next(old input.rest, bytes) {
+      succeeds == (old input.rest.size >= bytes.size)
+        and if succeeds {
+          identical(result, values) and input.rest == (old input.rest)[bytes.size..]
+        }
+    }
+  }
+
+  prove every values: List<F64> { values.flat_map(float_bytes).size == 8 * values.size } by {
+    evenly_spaced([], values, 8, float_bytes)
+  }
+
+  saved = input.bytes(8 * size)
+  found = saved.load_le64s(F64.from_bits)
+  prove every values: List<F64> {
+    if saved == values.flat_map(float_bytes) { identical(found, values) }
+  } by {
+    evenly_spaced(saved, values, 8, float_bytes)
+    prove every i, value in values { identical(found[i], value) } by {
+      float_reads_back(saved, 8 * i, value)
+    }
+  }
+
+  found
+}
+
+fn read_coded(edit input: Cursor, size: Size, width: Width) -> Coded {
+  require size <= block_size
+
+  claim if succeeds { result.codes.size() == size }
+  claim every coded: Coded {
+    bytes = coded_bytes(coded)
+    if coded.codes.size() == size
+        and coded.codes.width() == width
+        and is_next(old input.rest, bytes) {
+      succeeds == (old input.rest.size >= bytes.size)
+        and if succeeds {
+          identical(result, coded) and input.rest == (old input.rest)[bytes.size..]
+        }
+    }
+  }
+
+  bounds = read_bounds(edit input)
+  codes = read_codes(edit input, size, width)
+  missing = read_missing(edit input)
+  strays = read_strays(edit input)
+  if not is_well_formed(size, missing, strays) { fail Unreadable.malformed }
+  Coded { bounds, codes, missing, strays }
+}
+
+inline fn read_bounds(edit input: Cursor) -> Bounds {
+  claim every bounds: Bounds {
+    bytes = bounds_bytes(bounds)
+    if is_next(old input.rest, bytes) {
+      succeeds == (old input.rest.size >= bytes.size)
+        and if succeeds {
+          identical(result, bounds) and input.rest == (old input.rest)[bytes.size..]
+        }
+    }
+  }
+
+  Bounds { low: read_float(edit input), high: read_float(edit input) }
+}
+
+inline fn read_codes(edit input: Cursor, size: Size, width: Width) -> Codes {
+  claim if succeeds { result.size() == size }
+  claim every codes: Codes {
+    bytes = codes_bytes(codes)
+    if codes.size() == size and codes.width() == width and is_next(old input.rest, bytes) {
+      succeeds == (old input.rest.size >= bytes.size)
+        and if succeeds {
+          identical(result, codes) and input.rest == (old input.rest)[bytes.size..]
+        }
+    }
+  }
+
+  if width is :eight { return :eight(input.bytes(size)) }
+
+  prove every wide: List<u16> { wide.flat_map(le16).size == 2 * wide.size } by {
+    evenly_spaced([], wide, 2, le16)
+  }
+
+  saved = input.bytes(2 * size)
+  found = saved.load_le16s(code => code)
+  prove every wide: List<u16> {
+    if saved == wide.flat_map(le16) { found == wide }
+  } by {
+    evenly_spaced(saved, wide, 2, le16)
+    prove every i, code in wide { found[i] == code } by { le16_reads_back(saved, 2 * i, code) }
+  }
+
+  :sixteen(found)
+}
+
+inline fn read_missing(edit input: Cursor) -> Missing {
+  claim every missing: Missing {
+    bytes = missing_bytes(missing)
+    if missing.is_within(block_size) and is_next(old input.rest, bytes) {
+      succeeds == (old input.rest.size >= bytes.size)
+        and if succeeds {
+          identical(result, missing) and input.rest == (old input.rest)[bytes.size..]
+        }
+    }
+  }
+
+  var gaps = [u64(0); block_size / group_size], groups = u64(read_groups(edit input)), used = 0
+  spec start = input.rest
+  spec all_groups = groups
   while groups != 0 {
+    invariant groups <= 0xffff and 0 <= used <= 16
+    invariant every missing: Missing {
+      if are_next_masks(start, all_groups, missing) {
+        has_read_masks(missing, start, input.rest, groups, gaps, used)
+      }
+    }
+
+    prove every missing: Missing {
+      if are_next_masks(start, all_groups, missing) {
+        is_ready_for_mask(missing, start, input.rest, groups, gaps)
+      }
+    } by {
+      mask_comes_next(missing, start, input.rest, groups, gaps, used)
+    }
+
     group = masks.first_set_bit(groups)
     groups = masks.clear_first_set_bit(groups)
-    gaps[group] = input.le64()
+    gaps[group] = read_word(edit input)
     if gaps[group] != 0 { used = group + 1 }
   }
 
-  missing = Missing { masks: gaps[..used] }
+  prove every missing: Missing {
+    if are_next_masks(start, all_groups, missing) {
+      used == missing.masks.size and gaps[..used] == missing.masks
+    }
+  } by {
+    all_masks_are_read(missing, start, input.rest, gaps, used)
+  }
+
+  Missing { masks: gaps[..used] }
+}
+
+inline fn read_strays(edit input: Cursor) -> List<Stray> {
+  claim every strays: List<Stray> {
+    bytes = strays_bytes(strays)
+    if strays.size <= 0xff and is_next(old input.rest, bytes) {
+      succeeds == (old input.rest.size >= bytes.size)
+        and if succeeds {
+          identical(result, strays) and input.rest == (old input.rest)[bytes.size..]
+        }
+    }
+  }
+
+  prove every strays: List<Stray> {
+    strays.flat_map(stray_bytes).size == stray_size * strays.size
+  } by {
+    evenly_spaced([], strays, stray_size, stray_bytes)
+  }
+
   count = Int(input.u8())
-  saved = input.bytes(stray_size * count)
-  strays = List.filled_by(count, i => {
+  load_strays(input.bytes(stray_size * count), count)
+}
+
+inline fn load_strays(saved: [u8], count: Size) -> List<Stray> {
+  require saved.size == stray_size * count
+
+  claim every strays: List<Stray> {
+    if saved == strays.flat_map(stray_bytes) { identical(result, strays) }
+  }
+
+  found = List.filled_by(count, i => {
     value = F64.from_bits(saved.load_le64(stray_size * i + 2))
     Stray { position: saved.load_le16(stray_size * i), value }
   })
 
-  if not is_well_formed(size, missing, strays) { fail Unreadable.malformed }
-  :coded(Coded { bounds, codes, missing, strays })
+  prove every strays: List<Stray> {
+    if saved == strays.flat_map(stray_bytes) { identical(found, strays) }
+  } by {
+    evenly_spaced(saved, strays, stray_size, stray_bytes)
+    prove every i, stray in strays { identical(found[i], stray) } by {
+      stray_reads_back(saved, stray_size * i, stray)
+    }
+  }
+
+  found
 }
 
-fn read_float(edit input: Cursor) -> F64 { F64.from_bits(input.le64()) }
+fn read_float(edit input: Cursor) -> F64 {
+  claim every value: F64 {
+    bytes = float_bytes(value)
+    if is_next(old input.rest, bytes) {
+      succeeds == (old input.rest.size >= bytes.size)
+        and if succeeds {
+          identical(result, value) and input.rest == (old input.rest)[bytes.size..]
+        }
+    }
+  }
+
+  F64.from_bits(read_word(edit input))
+}
+
+inline fn read_word(edit input: Cursor) -> u64 {
+  claim every word: u64 {
+    bytes = le64(word)
+    if is_next(old input.rest, bytes) {
+      succeeds == (old input.rest.size >= bytes.size)
+        and if succeeds {
+          result == word and input.rest == (old input.rest)[bytes.size..]
+        }
+    }
+  }
+
+  input.le64()
+}
+
+inline fn read_groups(edit input: Cursor) -> u16 {
+  claim every groups: u16 {
+    bytes = le16(groups)
+    if is_next(old input.rest, bytes) {
+      succeeds == (old input.rest.size >= bytes.size)
+        and if succeeds {
+          result == groups and input.rest == (old input.rest)[bytes.size..]
+        }
+    }
+  }
+
+  input.le16()
+}

@@ -75,3 +75,8 @@ spec fn float_bytes(value: F64) -> [u8] { le64(value.bits()) }
 spec fn le16(n: u16) -> [u8] { n.le_bytes() }
 spec fn le32(n: u32) -> [u8] { n.le_bytes() }
 spec fn le64(n: u64) -> [u8] { n.le_bytes() }
+
+// Whether the input starts with these bytes, or with as many of them as it has room for.
+spec fn is_next(input: [u8], bytes: [u8]) -> Bool {
+  every i in 0..min(input.size, bytes.size) { input[i] == bytes[i] }
+}

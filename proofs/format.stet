@@ -34,3 +34,127 @@ proof fn checksum_continues(bytes: [u8], at: Size) {
   crc.register_after_prefix(~u32(0), 0x82f6_3b78, bytes, at, at)
   crc.register_after_split(~u32(0), 0x82f6_3b78, bytes, at, bytes.size - at)
 }
+
+proof fn next_in_turn(input: [u8], first: [u8], second: [u8]) {
+  about is_next(input, first + second)
+
+  claim if is_next(input, first + second) {
+    is_next(input, first) and if input.size >= first.size { is_next(input[first.size..], second) }
+  }
+}
+
+proof fn le16_reads_back(bytes: [u8], at: Size, n: u16) {
+  require appears_at(bytes, le16(n), at)
+
+  claim bytes.load_le16(at) == n
+
+  prove has_le16(bytes, at, n)
+}
+
+proof fn float_reads_back(bytes: [u8], at: Size, value: F64) {
+  require appears_at(bytes, float_bytes(value), at)
+
+  claim identical(F64.from_bits(bytes.load_le64(at)), value)
+
+  prove has_le64(bytes, at, value.bits())
+}
+
+proof fn stray_reads_back(bytes: [u8], at: Size, stray: Stray) {
+  require appears_at(bytes, stray_bytes(stray), at)
+
+  claim bytes.load_le16(at) == stray.position
+  claim identical(F64.from_bits(bytes.load_le64(at + 2)), stray.value)
+
+  le16_reads_back(bytes, at, stray.position)
+  float_reads_back(bytes, at + 2, stray.value)
+}
+
+spec fn are_next_masks(input: [u8], groups: u64, missing: Missing) -> Bool {
+  missing.is_within(block_size)
+    and groups == used_groups(missing.masks)
+    and is_next(input, missing.masks.flat_map(mask_bytes))
+}
+
+// Whether the first `used` masks have been read from `start` into `gaps`, which leaves `rest`.
+spec fn has_read_masks(
+  missing: Missing,
+  start: [u8],
+  rest: [u8],
+  groups: u64,
+  gaps: [u64],
+  used: Int,
+) -> Bool {
+  saved = missing.masks
+  0 <= used <= saved.size <= gaps.size
+    and gaps.size == 16
+    and (every k in 0..64 {
+      has_bit(groups, k) == (used <= k < saved.size and saved[k] != 0)
+    })
+    and (every k in 0..16 {
+      gaps[k] == if k < used { saved[k] } else { 0 }
+    })
+    and saved[..used].flat_map(mask_bytes).size <= start.size
+    and rest == start[saved[..used].flat_map(mask_bytes).size..]
+}
+
+// Whether the first group's mask comes next, and what reading it leads to.
+spec fn is_ready_for_mask(
+  missing: Missing,
+  start: [u8],
+  rest: [u8],
+  groups: u64,
+  gaps: [u64],
+) -> Bool {
+  group = masks.first_set_bit(groups)
+  mask = missing.masks.get(group) else return false
+  if mask == 0 or group >= gaps.size or not is_next(rest, le64(mask)) { return false }
+  if rest.size < 8 { return start.size < missing.masks.flat_map(mask_bytes).size }
+  later = masks.clear_first_set_bit(groups)
+  has_read_masks(missing, start, rest[8..], later, gaps.with_item_at(group, mask), group + 1)
+}
+
+proof fn mask_comes_next(
+  missing: Missing,
+  start: [u8],
+  rest: [u8],
+  groups: u64,
+  gaps: [u64],
+  used: Int,
+) {
+  require is_next(start, missing.masks.flat_map(mask_bytes)), groups != 0
+  require has_read_masks(missing, start, rest, groups, gaps, used)
+
+  claim is_ready_for_mask(missing, start, rest, groups, gaps)
+
+  saved = missing.masks
+  group = masks.first_set_bit(groups)
+  prove used <= group < saved.size and saved[group] != 0
+  prove every k in used..group { saved[k] == 0 } by { prove not has_bit(groups, k) }
+  prove every k in used..group + 1 {
+    saved[..k].flat_map(mask_bytes).size == saved[..used].flat_map(mask_bytes).size
+  }
+
+  item_comes_next(start, saved, group, mask_bytes)
+}
+
+proof fn all_masks_are_read(missing: Missing, start: [u8], rest: [u8], gaps: [u64], used: Int) {
+  require missing.is_within(block_size), has_read_masks(missing, start, rest, 0, gaps, used)
+
+  claim used == missing.masks.size and gaps[..used] == missing.masks
+
+  prove not has_bit(0, missing.masks.size - 1)
+}
+
+proof fn item_comes_next<T: Exact>(input: [u8], items: [T], at: Size, bytes_of: fn(T) -> [u8]) {
+  require at < items.size, is_next(input, items.flat_map(bytes_of))
+
+  spec done = items[..at].flat_map(bytes_of).size
+
+  claim items[..at + 1].flat_map(bytes_of).size == done + bytes_of(items[at]).size
+  claim done + bytes_of(items[at]).size <= items.flat_map(bytes_of).size
+  claim if done <= input.size { is_next(input[done..], bytes_of(items[at])) }
+
+  prove items[..at + 1].flat_map(bytes_of) == items[..at].flat_map(bytes_of) + bytes_of(items[at])
+  prove items.flat_map(bytes_of)
+    == items[..at + 1].flat_map(bytes_of) + items[at + 1..].flat_map(bytes_of)
+}
