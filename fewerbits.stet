@@ -149,6 +149,7 @@ pub fn Packed.report(self) -> Report {
 
 // Returns bytes to save or send, in the format that format.stet describes.
 pub fn Packed.to_bytes(self) -> List<u8> {
+  claim result == format.saved_bytes(@size, @max_error, @blocks)
   claim never panics
 
   format.write(@size, @max_error, @blocks)
@@ -156,6 +157,7 @@ pub fn Packed.to_bytes(self) -> List<u8> {
 
 // Reads what `to_bytes` returned, and refuses bytes that have been damaged since.
 pub fn Packed.from_bytes(bytes: [u8]) -> Packed fails Unreadable {
+  claim if succeeds { format.has_checksum(bytes) }
   claim never panics
 
   format.Contents { size, max_error, blocks } = format.read(bytes)

@@ -239,6 +239,17 @@ inline fn store_strays(strays: [Stray], edit bytes: [u8]) {
 pub fn read(bytes: [u8]) -> Contents fails Unreadable {
   claim never panics
   claim if succeeds { is_cut_into_blocks(result.size, result.blocks) }
+  claim if succeeds { has_checksum(bytes) }
+  claim every contents: Contents {
+    saved = saved_bytes(contents.size, contents.max_error, contents.blocks)
+    if is_cut_into_blocks(contents.size, contents.blocks) and is_next(bytes, saved) {
+      succeeds == (bytes.size == saved.size) and if succeeds { identical(result, contents) }
+    }
+  }
+
+  prove every contents: Contents { is_framed(bytes, contents) } by {
+    frame_comes_off(bytes, contents)
+  }
 
   [found, ..] = bytes.strip_prefix(magic) else fail :not_packed
   if found != version { fail :unknown_version(found) }
@@ -252,12 +263,37 @@ pub fn read(bytes: [u8]) -> Contents fails Unreadable {
 // The size isn't trusted, so memory is only set aside for blocks that there are bytes for.
 fn read_contents(bytes: [u8]) -> Contents {
   claim if succeeds { is_cut_into_blocks(result.size, result.blocks) }
+  claim every contents: Contents {
+    saved = contents_bytes(contents.size, contents.max_error, contents.blocks)
+    if is_cut_into_blocks(contents.size, contents.blocks) and is_next(bytes, saved) {
+      succeeds == (bytes.size == saved.size) and if succeeds { identical(result, contents) }
+    }
+  }
 
   var input = cursor.new(bytes), blocks = List<Block>()
   size = Size.of(input.le64()) else fail Unreadable.malformed
   max_error = ErrorLimit.of(read_float(edit input)) else fail Unreadable.malformed
+  spec start = input.rest
   blocks.reserve(min(size, bytes.size).ceil_div(block_size))
   for i in 0..size.ceil_div(block_size) {
+    invariant blocks.size == i
+    invariant every contents: Contents {
+      if are_next_blocks(start, size, contents.blocks) {
+        done = contents.blocks[..i].flat_map(block_bytes).size
+        identical(blocks, contents.blocks[..i])
+          and done <= start.size
+          and input.rest == start[done..]
+      }
+    }
+
+    prove every contents: Contents {
+      if are_next_blocks(start, size, contents.blocks) {
+        is_item_next(start, contents.blocks, i, block_bytes)
+      }
+    } by {
+      item_comes_next(start, contents.blocks, i, block_bytes)
+    }
+
     blocks.push(read_block(edit input, min(block_size, size - i * block_size)))
   }
 

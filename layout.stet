@@ -80,3 +80,8 @@ spec fn le64(n: u64) -> [u8] { n.le_bytes() }
 spec fn is_next(input: [u8], bytes: [u8]) -> Bool {
   every i in 0..min(input.size, bytes.size) { input[i] == bytes[i] }
 }
+
+pub spec fn has_checksum(bytes: [u8]) -> Bool {
+  end = bytes.size - checksum_size
+  end >= 0 and bytes[end..] == le32(crc.crc32c_of(0, bytes[..end]))
+}

@@ -1,6 +1,7 @@
 // The rules that take more than one call to state. Nothing runs these, and `stet prove` proves
 // them.
-import ./fewerbits { Block, ErrorLimit, block_size, pack, values_in_block }
+import ./fewerbits { Block, ErrorLimit, Packed, block_size, pack, values_in_block }
+import ./format
 import ./packing { is_packing }
 import ./report { missing_in }
 
@@ -13,6 +14,38 @@ pub proof fn both_packers_agree(values: [F64], max_error: ErrorLimit) {
   prove every i, block in vector.blocks { identical(block, plain.blocks[i]) } by {
     packing.only_one_packing(block, plain.blocks[i], values_in_block(values, i), max_error)
   }
+}
+
+// What's saved loads back the same, to the last bit.
+pub proof fn saved_bytes_load_back(packed: Packed) {
+  claim identical(Packed.from_bytes(packed.to_bytes()), packed)
+
+  format.only_whole_contents_are_read(packed.to_bytes(), contents_of(packed))
+}
+
+pub proof fn bytes_cut_short_or_added_to_are_refused(packed: Packed, bytes: [u8]) {
+  spec saved = packed.to_bytes()
+
+  claim if bytes.size != saved.size and (saved.starts_with(bytes) or bytes.starts_with(saved)) {
+    Packed.from_bytes(bytes) fails _
+  }
+
+  format.only_whole_contents_are_read(bytes, contents_of(packed))
+}
+
+pub proof fn a_changed_byte_is_refused(packed: Packed, at: Size, byte: u8) {
+  spec saved = packed.to_bytes()
+
+  claim if at < saved.size and byte != saved[at] {
+    Packed.from_bytes(saved.with_item_at(at, byte)) fails _
+  }
+
+  format.frame_comes_off(saved, contents_of(packed))
+  if at < saved.size and byte != saved[at] { format.checksum_shows_change(saved, at, byte) }
+}
+
+spec fn contents_of(packed: Packed) -> format.Contents {
+  format.Contents { size: packed.size, max_error: packed.max_error, blocks: packed.blocks }
 }
 
 // The report counts the caller's own missing values, whichever forms the blocks took.

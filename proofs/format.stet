@@ -145,16 +145,73 @@ proof fn all_masks_are_read(missing: Missing, start: [u8], rest: [u8], gaps: [u6
   prove not has_bit(0, missing.masks.size - 1)
 }
 
+spec fn is_item_next<T: Exact>(input: [u8], items: [T], at: Size, bytes_of: fn(T) -> [u8]) -> Bool {
+  item = items.get(at) else return false
+  from = items[..at].flat_map(bytes_of).size
+  to = items[..at + 1].flat_map(bytes_of).size
+  to == from + bytes_of(item).size
+    and to <= items.flat_map(bytes_of).size
+    and if from <= input.size { is_next(input[from..], bytes_of(item)) }
+}
+
 proof fn item_comes_next<T: Exact>(input: [u8], items: [T], at: Size, bytes_of: fn(T) -> [u8]) {
   require at < items.size, is_next(input, items.flat_map(bytes_of))
 
-  spec done = items[..at].flat_map(bytes_of).size
-
-  claim items[..at + 1].flat_map(bytes_of).size == done + bytes_of(items[at]).size
-  claim done + bytes_of(items[at]).size <= items.flat_map(bytes_of).size
-  claim if done <= input.size { is_next(input[done..], bytes_of(items[at])) }
+  claim is_item_next(input, items, at, bytes_of)
 
   prove items[..at + 1].flat_map(bytes_of) == items[..at].flat_map(bytes_of) + bytes_of(items[at])
   prove items.flat_map(bytes_of)
     == items[..at + 1].flat_map(bytes_of) + items[at + 1..].flat_map(bytes_of)
+}
+
+spec fn are_next_blocks(input: [u8], size: Size, blocks: [Block]) -> Bool {
+  is_cut_into_blocks(size, blocks) and is_next(input, blocks.flat_map(block_bytes))
+}
+
+// What a reader finds around the contents, if the bytes start as those are saved.
+spec fn is_framed(bytes: [u8], contents: Contents) -> Bool {
+  saved = saved_bytes(contents.size, contents.max_error, contents.blocks)
+  inner = contents_bytes(contents.size, contents.max_error, contents.blocks)
+  saved.size == inner.size + 8
+    and saved.size >= frame_size
+    and if is_next(bytes, saved) and bytes.size >= frame_size {
+      bytes[..3] == magic.bytes
+        and bytes[3] == version
+        and is_next(bytes[4..bytes.size - checksum_size], inner)
+        and if bytes.size == saved.size { has_checksum(bytes) }
+    }
+}
+
+pub proof fn frame_comes_off(bytes: [u8], contents: Contents) {
+  claim is_framed(bytes, contents)
+
+  saved = saved_bytes(contents.size, contents.max_error, contents.blocks)
+  body =
+    magic.bytes + [u8(version)] + contents_bytes(contents.size, contents.max_error, contents.blocks)
+  prove saved[..saved.size - checksum_size] == body
+  prove if is_next(bytes, saved) and bytes.size == saved.size { bytes == saved }
+}
+
+pub proof fn checksum_shows_change(bytes: [u8], at: Size, byte: u8) {
+  require has_checksum(bytes), at < bytes.size, byte != bytes[at]
+
+  claim not has_checksum(bytes.with_item_at(at, byte))
+
+  end = bytes.size - checksum_size
+  changed = bytes.with_item_at(at, byte)
+  if at < end {
+    crc.crc32c_shows_change(0, bytes[..end], at, byte)
+    prove changed[..end] == bytes[..end].with_item_at(at, byte) and changed[end..] == bytes[end..]
+  } else {
+    prove changed[..end] == bytes[..end] and changed[end..][at - end] != bytes[end..][at - end]
+  }
+}
+
+pub proof fn only_whole_contents_are_read(bytes: [u8], contents: Contents) {
+  require is_cut_into_blocks(contents.size, contents.blocks)
+
+  spec saved = saved_bytes(contents.size, contents.max_error, contents.blocks)
+
+  claim if bytes == saved { identical(read(bytes), contents) }
+  claim if is_next(bytes, saved) and bytes.size != saved.size { read(bytes) fails _ }
 }
