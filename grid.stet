@@ -3,6 +3,8 @@
 // Codes 0 and 1 stand for 0.0 and -0.0, so zeros are exact wherever the steps lie. Code 2 is the
 // low value, and the width's last code is the high one.
 
+part proofs/grid
+
 const first_step_code = 2
 
 // Two codes go to the zeros, and there is one more level than there are steps between levels.
@@ -22,6 +24,15 @@ pub inline fn End.is_beyond(self, a: F64, b: F64) -> Bool {
 // The farthest apart that bounds can be, if every number between them is to be near enough to a
 // step.
 pub fn Width.reach(self, max_error: F64) -> F64 { 2.0 * max_error * @steps }
+
+// At the full reach, a value that's halfway between two steps is off by the whole limit, and
+// rounding may push it over. This leaves room for that.
+pub fn Width.sure_reach(self, max_error: F64) -> F64 { 0.9995 * @reach(max_error) }
+
+// Whether the limit is well above a value's last digit, and far from underflow and overflow.
+pub spec fn has_digits_to_spare(value: F64, max_error: F64) -> Bool {
+  1e-30 <= max_error <= 1e30 and value.abs() <= 2e12 * max_error
+}
 
 // Zeros have codes of their own, and no step is near an infinity or a missing value.
 pub inline fn needs_step(value: F64) -> Bool { (value != 0.0) & (value.abs() < F64.infinity()) }
