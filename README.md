@@ -43,7 +43,7 @@ The limit is on one trip: if you pack restored values again, or narrow them to F
 1. Choose a low and a high value. They're the block's least and greatest, unless leaving out a few extremes brings the rest close enough together for this width.
 2. Scale and round each value to one of 254 levels between them, or 65,534 at sixteen bits. The other two codes are 0.0 and -0.0.
 3. Restore each integer and check it. A value that's too far off is a *stray*, and is kept as it is. Missing values (NaNs) are kept in a bit mask.
-4. If more than a tenth of the values are strays, the check has failed, so try the next width.
+4. If more than a tenth of the values are strays, the check has failed, so try the next width. But if the bounds took the last 0.05% of what the width can cover, rounding alone may be to blame, so first try it again with closer ones.
 
 So eight bits cover a spread of about 500 times your limit, and sixteen about 131,000 times.
 

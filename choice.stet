@@ -57,6 +57,8 @@ pub spec fn is_extent(values: [F64], bounds: Bounds) -> Bool {
 }
 
 pub spec fn is_choice(values: [F64], reach: F64, bounds: Bounds) -> Bool {
+  opaque
+
   if not values.any(needs_step) { return identical(bounds, Bounds { low: 0.0, high: 0.0 }) }
   is_best(values, reach, bounds) or (none_will_do(values, reach) and is_extent(values, bounds))
 }

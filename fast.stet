@@ -6,7 +6,7 @@ import ./choice
 import ./encoding { count_misfits, fails_check, is_encoding, is_misfit, strays_before }
 import ./grid { Bounds, Grid, Width, eight_bit_codes_fit }
 import ./missing { Missing, group_size, lies_within }
-import ./packing { is_packing }
+import ./packing { is_packing, is_packing_in, is_too_narrow }
 import ./plain
 import ./proofs/bits
 import ./survey { Survey }
@@ -31,15 +31,42 @@ pub fn pack_block(values: [F64], max_error: ErrorLimit) -> Block {
 
   survey = Survey.of(values)
   for width in Width.all {
-    reach = width.reach(max_error)
-    bounds = survey.choose_bounds(values, reach)
-    proof choice.only_one_choice(values, reach, bounds, plain.choose_bounds(values, reach))
-    is_doubtful = bounds.high - bounds.low > reach
-    if is_doubtful and is_sure_to_fail(values, Grid(bounds, width), max_error) { continue }
-    if encode(values, bounds, width, max_error) is some(coded) { return :coded(coded) }
+    if try_width(values, width, max_error, survey) is some(coded) { return :coded(coded) }
   }
 
   :exact(values)
+}
+
+inline fn try_width(values: [F64], width: Width, max_error: ErrorLimit, survey: Survey) -> Coded? {
+  require values.size <= block_size
+  proved require survey.is_of(values)
+
+  claim if result is some(coded) {
+    is_packing_in(width, coded, values, max_error)
+  } else {
+    is_too_narrow(width, values, max_error)
+  }
+
+  claim same as plain.try_width
+
+  bounds = choose_bounds(values, width.reach(max_error), survey)
+  is_doubtful = bounds.high - bounds.low > width.reach(max_error)
+  proof packing.most_bounds_need_one_try(width, values, max_error, bounds)
+  if is_doubtful and is_sure_to_fail(values, Grid(bounds, width), max_error) { return none }
+  if encode(values, bounds, width, max_error) is some(coded) { return coded }
+  if not width.barely_reaches(bounds, max_error) { return none }
+  encode(values, choose_bounds(values, width.sure_reach(max_error), survey), width, max_error)
+}
+
+inline fn choose_bounds(values: [F64], reach: F64, survey: Survey) -> Bounds {
+  proved require survey.is_of(values), values.size <= block_size, reach >= 0.0
+
+  claim choice.is_choice(values, reach, result)
+  claim same as plain.choose_bounds
+
+  bounds = survey.choose_bounds(values, reach)
+  proof choice.only_one_choice(values, reach, bounds, plain.choose_bounds(values, reach))
+  bounds
 }
 
 // Runs the check without keeping the codes, which rules out most widths that won't do within a few

@@ -56,6 +56,15 @@ test "odd values don't widen a block whose others are close together" (seed: u32
   expect pack(values, 0.01).blocks[0].bits() <= if is_wide { 16 } else { 8 }
 }
 
+// The steps are then 0.02 apart, so every other reading is off by the limit, give or take rounding.
+test "one value at the very end of a width's reach doesn't widen the block" {
+  (last, stride, bits) = each((506, 3, 8), (131_066, 999, 16))
+  first = each(100, 1750, 300_000, 1_000_000)
+  values = List.filled_by(100, i => F64(first + if i == 7 { last } else { stride * i }) / 100.0)
+  for packer in Packer.all { expect pack(values, 0.01, packer).blocks[0].bits() == bits }
+  expect_round_trip(values, 0.01)
+}
+
 test "there's no value outside the list" {
   packed = pack([1.0, 2.0], 0.1)
   expect packed.get(each(-1, 2, 1024, Int.min_value(), Int.max_value())) is none

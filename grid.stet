@@ -29,6 +29,11 @@ pub fn Width.reach(self, max_error: F64) -> F64 { 2.0 * max_error * @steps }
 // rounding may push it over. This leaves room for that.
 pub fn Width.sure_reach(self, max_error: F64) -> F64 { 0.9995 * @reach(max_error) }
 
+// Whether bounds are within reach, but leave no room for rounding.
+pub fn Width.barely_reaches(self, bounds: Bounds, max_error: F64) -> Bool {
+  @sure_reach(max_error) < bounds.high - bounds.low <= @reach(max_error)
+}
+
 // Whether the limit is well above a value's last digit, and far from underflow and overflow.
 pub spec fn has_digits_to_spare(value: F64, max_error: F64) -> Bool {
   1e-30 <= max_error <= 1e30 and value.abs() <= 2e12 * max_error

@@ -5,7 +5,7 @@ import ./choice { is_choice, none_before }
 import ./encoding { fails_check, is_encoding, strays_before }
 import ./grid { Bounds, Grid, Width, eight_bit_codes_fit, needs_step }
 import ./missing { Missing, lies_within }
-import ./packing { is_packing }
+import ./packing { is_packing, is_packing_in, is_too_narrow }
 
 pub fn pack_block(values: [F64], max_error: ErrorLimit) -> Block {
   require values.size <= block_size
@@ -22,10 +22,22 @@ pub fn pack_block(values: [F64], max_error: ErrorLimit) -> Block {
   :exact(values)
 }
 
-fn try_width(values: [F64], width: Width, max_error: ErrorLimit) -> Coded? {
+pub fn try_width(values: [F64], width: Width, max_error: ErrorLimit) -> Coded? {
   require values.size <= block_size
 
-  encode(values, choose_bounds(values, width.reach(max_error)), width, max_error)
+  claim if result is some(coded) {
+    is_packing_in(width, coded, values, max_error)
+  } else {
+    is_too_narrow(width, values, max_error)
+  }
+
+  bounds = choose_bounds(values, width.reach(max_error))
+  if encode(values, bounds, width, max_error) is some(coded) { return coded }
+  proof packing.most_bounds_need_one_try(width, values, max_error, bounds)
+  if not width.barely_reaches(bounds, max_error) { return none }
+
+  // It may be only rounding that failed the check.
+  encode(values, choose_bounds(values, width.sure_reach(max_error)), width, max_error)
 }
 
 // Returns the bounds within reach that hold the most values, or the lowest such bounds in a tie. If
