@@ -11,6 +11,10 @@ pub fn is_faithful(restored: F64, original: F64, max_error: ErrorLimit) -> Bool 
     restored == original or (restored - original).abs() <= max_error
   }
 
+  // It refuses nothing that's plainly good enough.
+  claim if identical(restored, original) { result }
+  claim if original != 0.0 and (restored - original).abs() < max_error { result }
+
   if original.is_nan() { return restored.is_nan() }
   if original == 0.0 { return restored.bits() == original.bits() }
   restored == original or is_within(restored, original, max_error)

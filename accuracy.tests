@@ -30,9 +30,34 @@ test "it agrees with exact arithmetic at the limit itself" (seed: u32) {
     size = rng.between(-1070, 950)
     restored = rng.normal().ldexp(size + rng.below(60))
     original = rng.normal().ldexp(size + rng.below(60))
-    gap = (restored - original).abs()
-    for limit in [gap.nextafter(0.0), gap, gap.nextafter(F64.infinity())] {
-      expect is_faithful(restored, original, limit) == came_back(restored, original, limit)
+    expect_exact_around_gap(restored, original)
+  }
+}
+
+// Random digits almost never make a difference that's a tie, carries into the next power of two or
+// nearly overflows. These do, at every distance at which two floats' digits overlap or just miss.
+test "it agrees with exact arithmetic wherever a difference can be rounded" {
+  exponent = each(-1022, -1000, 0, 1023)
+  sign = each(1.0, -1.0)
+  last = F64.epsilon()
+  digits = [1.0, 1.0 + last, 1.5, 2.0 - 2.0 * last, 2.0 - last]
+  large = each(digits).ldexp(exponent)
+  for shift in 0..=56 {
+    for other in digits {
+      small = sign * other.ldexp(exponent - shift)
+      expect_exact_around_gap(large, small)
+      expect_exact_around_gap(small, large)
     }
+  }
+}
+
+// Tries limits at and beside the rounded difference, on two numbers and on their negatives.
+fn expect_exact_around_gap(restored: F64, original: F64) {
+  gap = (restored - original).abs()
+  for near in [gap.nextafter(0.0), gap, gap.nextafter(F64.infinity())] {
+    limit = ErrorLimit.of(near) else continue
+    expected = came_back(restored, original, limit)
+    expect is_faithful(restored, original, limit) == expected
+    expect is_faithful(-restored, -original, limit) == expected
   }
 }

@@ -27,6 +27,12 @@ test "the largest and smallest floats come back as promised" {
   expect_round_trip(values, each(0.0, 5e-324, 1.0, 1e306, F64.max_value()))
 }
 
+test "a value whose error only rounds down to the limit is kept as a stray" {
+  // The steps are the odd numbers, and both tiny values get the one at -1.
+  values = [-1.0, 505.0, 1e-30, -1e-30] + List.filled(6, 7.0)
+  expect pack(values, 1.0, each(Packer.all)).unpack()[..4] == [-1.0, 505.0, 1e-30, -1.0]
+}
+
 test "a list is cut into full blocks and a last one" {
   expect pack([], 0.1).blocks.is_empty() and pack([], 0.1).unpack().is_empty()
   expect pack(List.filled(1024, 1.0), 0.1).blocks.map(it => it.size()) == [1024]
