@@ -85,8 +85,8 @@ pub spec fn is_enough(lowest: [F64], highest: [F64], reach: F64, below: Int, abo
 // Whether no way to leave out fewer than `total` values is enough, and nor is any way to leave out
 // that many with fewer than `low` of them at the low end.
 pub spec fn none_before(lowest: [F64], highest: [F64], reach: F64, total: Int, low: Int) -> Bool {
-  every below: Size {
-    every above: Size {
+  every below in 0..lowest.size {
+    every above in 0..highest.size {
       if is_enough(lowest, highest, reach, below, above) {
         below + above > total or (below + above == total and below >= low)
       }

@@ -230,7 +230,7 @@ fn find_strays(
   grid: Grid,
   max_error: ErrorLimit,
 ) -> List<Stray> {
-  proved require values.size <= codes.size, codes.size == block_size, doubts.size == groups
+  require values.size <= block_size, codes.size == block_size, doubts.size == groups
   proved require every i, value in values { codes[i] == grid.code(value) }
   proved require every i, value in values {
     if is_misfit(value, grid, max_error) { is_marked(doubts, i) }

@@ -159,6 +159,7 @@ pub fn Packed.to_bytes(self) -> List<u8> {
 pub fn Packed.from_bytes(bytes: [u8]) -> Packed fails Unreadable {
   claim if succeeds { format.has_checksum(bytes) }
   claim never panics
+  claim terminates
 
   format.Contents { size, max_error, blocks } = format.read(bytes)
   Packed { size, max_error, blocks }

@@ -392,6 +392,8 @@ inline fn read_bounds(edit input: Cursor) -> Bounds {
 }
 
 inline fn read_codes(edit input: Cursor, size: Size, width: Width) -> Codes {
+  require size <= block_size
+
   claim if succeeds { result.size() == size }
   claim every codes: Codes {
     bytes = codes_bytes(codes)

@@ -398,7 +398,7 @@ inline fn sorted_end(values: [F64], sample: [F64], wanted: Size, end: End) -> Li
 
   // Move in along the sample, until enough of the block is at or beyond one of its values.
   stride = max(values.size / sample_size, 1)
-  var edge = 0.0, count = 0, rank = -1
+  var edge = 0.0, count: Size = 0, rank = -1
   while count < wanted and rank < sample.size {
     invariant count >= 0
       and if rank < 0 {
@@ -432,7 +432,7 @@ inline fn sorted_end(values: [F64], sample: [F64], wanted: Size, end: End) -> Li
 }
 
 // Counts the values that need a step and pass a test.
-inline fn count_where(values: [F64], matches: fn(F64) -> Bool) -> Int {
+inline fn count_where(values: [F64], matches: fn(F64) -> Bool) -> Size {
   claim result == values.count(value => needs_step(value) and matches(value))
 
   var counts = [u64(0); 16]

@@ -105,16 +105,45 @@ pub proof fn first_trim_is_best(
 
   claim is_best(values, reach, bounds)
 
-  prove has_rank(values, :low, bounds.low, below) and has_rank(values, :high, bounds.high, above)
+  ranks_give_bounds(values, bounds, below, above)
+  no_bounds_beat_first_trim(values, lowest, highest, reach, below + above, below, bounds)
+}
+
+proof fn ranks_give_bounds(values: [F64], bounds: Bounds, below: Int, above: Int) {
+  require has_rank(values, :low, bounds.low, below), has_rank(values, :high, bounds.high, above)
+  require below + above < values.count(needs_step)
+
+  claim is_among(values, bounds.low) and is_among(values, bounds.high) and bounds.low <= bounds.high
+  claim left_out(values, bounds) <= below + above and beyond(values, :low, bounds.low) <= below
+
   counts_at_edge(values, :low, bounds.low)
   counts_at_edge(values, :high, bounds.high)
   ends_add_up(values, bounds.high)
   counts_at_two_edges(values, :low, bounds.high, bounds.low)
-  prove will_do(values, reach, bounds)
-  prove every other: Bounds {
+}
+
+proof fn no_bounds_beat_first_trim(
+  values: [F64],
+  lowest: [F64],
+  highest: [F64],
+  reach: F64,
+  total: Int,
+  low: Int,
+  bounds: Bounds,
+) {
+  require is_sorted_end(values, :low, lowest), is_sorted_end(values, :high, highest)
+  require total < min(lowest.size, highest.size), none_before(lowest, highest, reach, total, low)
+  require left_out(values, bounds) <= total, beyond(values, :low, bounds.low) <= low
+
+  claim every other: Bounds {
     if will_do(values, reach, other) { is_no_worse(values, bounds, other) }
   } by {
-    bounds_give_a_trim(values, lowest, highest, reach, other)
+    below = beyond(values, :low, other.low)
+    above = beyond(values, :high, other.high)
+    if below + above <= total {
+      bounds_give_a_trim(values, lowest, highest, reach, other)
+      prove is_enough(lowest, highest, reach, below, above)
+    }
   }
 }
 

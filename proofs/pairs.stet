@@ -45,8 +45,8 @@ proof fn each_pair_loses_a_value(values: [F64], reach: F64, pairs: Size, bounds:
   }
 }
 
-proof fn one_more_left_out(values: [F64], at: Size, bounds: Bounds) {
-  require at < values.size
+proof fn one_more_left_out(values: [F64], at: Int, bounds: Bounds) {
+  require 0 <= at < values.size
 
   claim choice.left_out(values[..at + 1], bounds)
     >= choice.left_out(values[..at], bounds) + Int(is_outside(values[at], bounds))
