@@ -90,6 +90,4 @@ pub proof fn only_one_encoding(
   claim identical(a, b)
 
   missing.same_positions_mean_same_masks(a.missing, b.missing, values.size)
-  prove every i in 0..values.size { a.codes.at(i) == b.codes.at(i) }
-  prove a.codes == b.codes
 }

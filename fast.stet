@@ -77,8 +77,6 @@ simd fn is_sure_to_fail(values: [F64], grid: Grid, max_error: ErrorLimit) -> Boo
 
   var failures = 0
   for group in 0..values.size / group_size {
-    invariant 0 <= failures <= count_misfits(values[..group * group_size], grid, max_error)
-
     prefetch_next_block(values, group)
     for row in 0..group_size / row_size {
       invariant 0
@@ -139,15 +137,7 @@ simd fn encode(values: [F64], bounds: Bounds, width: Width, max_error: ErrorLimi
     }
 
     invariant every i in 0..min(group * group_size, values.size) {
-      codes[i] == grid.code(values[i])
-    }
-
-    invariant every i in 0..min(group * group_size, values.size) {
       if is_misfit(values[i], grid, max_error) { is_marked(doubts, i) }
-    }
-
-    invariant every i: Size {
-      if is_marked(doubts, i) { i < values.size and not values[i].is_nan() }
     }
 
     start = group * group_size
@@ -197,7 +187,6 @@ inline fn encode_group(
 
   var errors = [0.0; group_size]
   for k in 0..group_size {
-    invariant every j in 0..k { codes[j] == grid.code(row[j]) }
     invariant every j in 0..k { is_error_of(errors[j], row[j], grid, max_error) }
 
     code = grid.code(row[k])

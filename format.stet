@@ -126,7 +126,6 @@ fn write_floats(values: [F64], edit out: List<u8>) {
 
   for piece in 0..values.size.ceil_div(64) {
     invariant out.size == old out.size + 8 * min(64 * piece, values.size)
-    invariant out == old out + values[..min(64 * piece, values.size)].flat_map(float_bytes)
 
     start = 64 * piece
     for k in 0..64 by 8 {
@@ -189,21 +188,15 @@ inline fn write_missing(missing: Missing, edit out: List<u8>) {
   // Every mask is stored, and one that's zero is then overwritten, which needs no branch.
   var bytes = [u8(0); 2 + 8 * block_size / group_size], size = 2, groups = u16(0)
   for group, mask in missing.masks {
-    invariant 2 <= size <= 2 + 8 * group
-    invariant size == 2 + 8 * missing.masks[..group].count(each => each != 0)
     invariant bytes[2..size] == missing.masks[..group].flat_map(mask_bytes)
     invariant groups == used_groups(missing.masks[..group])
 
-    spec before = bytes[2..size]
     bytes.store_le64(size, mask)
-    prove bytes[2..size] == before and bytes[size..size + 8] == le64(mask)
     size += 8 * Int(mask != 0)
-    prove bytes[2..size] == before + mask_bytes(mask)
     groups |= u16(mask != 0) << group
   }
 
   bytes.store_le16(0, groups)
-  prove bytes[..2] == le16(groups) and bytes[2..size] == missing.masks.flat_map(mask_bytes)
   out.extend(bytes[..size])
 }
 
@@ -228,11 +221,8 @@ inline fn store_strays(strays: [Stray], edit bytes: [u8]) {
     invariant bytes[..stray_size * i] == strays[..i].flat_map(stray_bytes)
 
     at = stray_size * i
-    spec before = bytes[..at]
     bytes.store_le16(at, stray.position)
     bytes.store_le64(at + 2, stray.value.bits())
-    prove bytes[..at] == before and bytes[at..at + stray_size] == stray_bytes(stray)
-    prove bytes[..at + stray_size] == before + stray_bytes(stray)
   }
 }
 
@@ -245,10 +235,6 @@ pub fn read(bytes: [u8]) -> Contents fails Unreadable {
     if is_cut_into_blocks(contents.size, contents.blocks) and is_next(bytes, saved) {
       succeeds == (bytes.size == saved.size) and if succeeds { identical(result, contents) }
     }
-  }
-
-  prove every contents: Contents { is_framed(bytes, contents) } by {
-    frame_comes_off(bytes, contents)
   }
 
   [found, ..] = bytes.strip_prefix(magic) else fail :not_packed
@@ -290,8 +276,6 @@ fn read_contents(bytes: [u8]) -> Contents {
       if are_next_blocks(start, size, contents.blocks) {
         is_item_next(start, contents.blocks, i, block_bytes)
       }
-    } by {
-      item_comes_next(start, contents.blocks, i, block_bytes)
     }
 
     blocks.push(read_block(edit input, min(block_size, size - i * block_size)))
@@ -345,9 +329,6 @@ inline fn read_floats(edit input: Cursor, size: Size) -> List<F64> {
     if saved == values.flat_map(float_bytes) { identical(found, values) }
   } by {
     evenly_spaced(saved, values, 8, float_bytes)
-    prove every i, value in values { identical(found[i], value) } by {
-      float_reads_back(saved, 8 * i, value)
-    }
   }
 
   found
@@ -417,7 +398,6 @@ inline fn read_codes(edit input: Cursor, size: Size, width: Width) -> Codes {
     if saved == wide.flat_map(le16) { found == wide }
   } by {
     evenly_spaced(saved, wide, 2, le16)
-    prove every i, code in wide { found[i] == code } by { le16_reads_back(saved, 2 * i, code) }
   }
 
   :sixteen(found)
@@ -507,9 +487,6 @@ inline fn load_strays(saved: [u8], count: Size) -> List<Stray> {
     if saved == strays.flat_map(stray_bytes) { identical(found, strays) }
   } by {
     evenly_spaced(saved, strays, stray_size, stray_bytes)
-    prove every i, stray in strays { identical(found[i], stray) } by {
-      stray_reads_back(saved, stray_size * i, stray)
-    }
   }
 
   found

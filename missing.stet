@@ -2,7 +2,6 @@
 
 part proofs/missing
 
-import lemmas
 import masks
 import ./proofs/bits
 

@@ -1,6 +1,6 @@
 // The rules that take more than one call to state. Nothing runs these, and `stet prove` proves
 // them.
-part proofs/reach
+part proofs/counts, proofs/reach
 
 import ./choice
 import ./encoding
@@ -14,6 +14,7 @@ import ./report { missing_in }
 pub proof fn both_packers_agree(values: [F64], max_error: ErrorLimit) {
   claim identical(pack(values, max_error, :vector), pack(values, max_error, :plain))
 
+  // Both meet packing.stet, which allows only one block for any values.
   vector = pack(values, max_error, :vector)
   plain = pack(values, max_error, :plain)
   prove every i, block in vector.blocks { identical(block, plain.blocks[i]) } by {
@@ -74,8 +75,6 @@ spec fn is_outlier(value: F64, range: Bounds) -> Bool {
 // What's saved loads back the same, to the last bit.
 pub proof fn saved_bytes_load_back(packed: Packed) {
   claim identical(Packed.from_bytes(packed.to_bytes()), packed)
-
-  format.only_whole_contents_are_read(packed.to_bytes(), contents_of(packed))
 }
 
 pub proof fn bytes_cut_short_or_added_to_are_refused(packed: Packed, bytes: [u8]) {
@@ -84,8 +83,6 @@ pub proof fn bytes_cut_short_or_added_to_are_refused(packed: Packed, bytes: [u8]
   claim if bytes.size != saved.size and (saved.starts_with(bytes) or bytes.starts_with(saved)) {
     Packed.from_bytes(bytes) fails _
   }
-
-  format.only_whole_contents_are_read(bytes, contents_of(packed))
 }
 
 pub proof fn a_changed_byte_is_refused(packed: Packed, at: Size, byte: u8) {
@@ -95,12 +92,7 @@ pub proof fn a_changed_byte_is_refused(packed: Packed, at: Size, byte: u8) {
     Packed.from_bytes(saved.with_item_at(at, byte)) fails _
   }
 
-  format.frame_comes_off(saved, contents_of(packed))
   if at < saved.size and byte != saved[at] { format.checksum_shows_change(saved, at, byte) }
-}
-
-spec fn contents_of(packed: Packed) -> format.Contents {
-  format.Contents { size: packed.size, max_error: packed.max_error, blocks: packed.blocks }
 }
 
 // The report counts the caller's own missing values, whichever forms the blocks took.
@@ -108,33 +100,4 @@ pub proof fn report_counts_what_was_missing(values: [F64], max_error: ErrorLimit
   claim pack(values, max_error).report().missing == values.count(value => value.is_nan())
 
   blocks_count_what_was_missing(pack(values, max_error).blocks, values, max_error)
-}
-
-proof fn blocks_count_what_was_missing(blocks: [Block], values: [F64], max_error: ErrorLimit) {
-  require blocks.size == values.size.ceil_div(block_size)
-  require every i, block in blocks { is_packing(block, values_in_block(values, i), max_error) }
-
-  claim blocks.sum(missing_in) == values.count(value => value.is_nan())
-
-  prove every n in 0..blocks.size + 1 {
-    blocks[..n].sum(missing_in)
-      == values[..min(n * block_size, values.size)].count(value => value.is_nan())
-  } by {
-    if n > 0 {
-      block_counts_what_was_missing(blocks[n - 1], values_in_block(values, n - 1), max_error)
-    }
-  }
-}
-
-proof fn block_counts_what_was_missing(block: Block, values: [F64], max_error: ErrorLimit) {
-  require is_packing(block, values, max_error)
-
-  claim missing_in(block) == values.count(value => value.is_nan())
-
-  if block is :coded(coded) {
-    prove every n in 0..values.size + 1 {
-      range_list(0, n).count(i => coded.missing.has(i))
-        == values[..n].count(value => value.is_nan())
-    }
-  }
 }

@@ -96,18 +96,6 @@ inline fn survey_where(values: [F64], counts: fn(F64) -> Bool) -> Survey {
   }
 
   survey.all = Bounds { low: least(survey.lows), high: greatest(survey.highs) }
-  prove every k in 0..lanes {
-    is_lane_so_far(values, values.size, k, survey.lows[k], survey.highs[k], is_quick)
-  } by {
-    lane_is_done(
-      values,
-      if whole + k < values.size { whole + lanes } else { whole },
-      k,
-      survey.lows[k],
-      survey.highs[k],
-      is_quick,
-    )
-  }
 
   proof lanes_give_survey(values, survey, is_quick)
   survey
@@ -259,7 +247,6 @@ inline fn read_lane(values: [F64], fence: Bounds, left: u64, edit rest: Bounds, 
 
   var at: Size = masks.first_set_bit(left)
   while at < values.size {
-    invariant at % lanes == masks.first_set_bit(left)
     invariant is_tally(values, fence, left, at, rest, spikes)
 
     spec before = rest
@@ -463,8 +450,6 @@ inline fn matching(values: [F64], room: Size, matches: fn(F64) -> Bool) -> List<
   found.reserve(room)
   whole = values.size / 64 * 64
   for group in 0..values.size / 64 {
-    invariant identical(found, values[..64 * group].filter(matches))
-
     start = 64 * group
     var mask = mask_of(values[start..][..64], matches)
     spec var from = 0
@@ -487,8 +472,6 @@ inline fn matching(values: [F64], room: Size, matches: fn(F64) -> Bool) -> List<
   }
 
   for i in whole..values.size {
-    invariant identical(found, values[..i].filter(matches))
-
     if matches(values[i]) { found.push(values[i]) }
   }
 

@@ -9,7 +9,6 @@ pub proof fn only_one_choice(values: [F64], reach: F64, a: Bounds, b: Bounds) {
   if is_best(values, reach, a) and is_best(values, reach, b) {
     prove is_no_worse(values, a, b) and is_no_worse(values, b, a)
     count_decides_edge(values, :low, a.low, b.low)
-    count_decides_edge(values, :high, a.high, b.high)
   }
 }
 
@@ -17,11 +16,6 @@ proof fn count_decides_edge(values: [F64], end: End, a: F64, b: F64) {
   require is_among(values, a), is_among(values, b), beyond(values, end, a) == beyond(values, end, b)
 
   claim identical(a, b)
-
-  counts_at_edge(values, end, a)
-  counts_at_edge(values, end, b)
-  counts_at_two_edges(values, end, a, b)
-  counts_at_two_edges(values, end, b, a)
 }
 
 pub proof fn counts_at_edge(values: [F64], end: End, edge: F64) {
@@ -55,7 +49,6 @@ pub proof fn inner_is_within_reach(outer: Bounds, low: F64, high: F64, reach: F6
 
   claim high - low <= reach
 
-  prove high - low <= outer.high - low
   prove outer.high - low <= outer.high - outer.low
 }
 
@@ -83,7 +76,6 @@ proof fn bounds_give_a_trim(
     counts_at_edge(values, :low, low)
     counts_at_edge(values, :high, high)
     counts_at_two_edges(values, :low, low, bounds.low)
-    counts_at_two_edges(values, :high, high, bounds.high)
     inner_is_within_reach(bounds, low, high, reach)
   }
 }
@@ -118,8 +110,6 @@ proof fn ranks_give_bounds(values: [F64], bounds: Bounds, below: Int, above: Int
 
   counts_at_edge(values, :low, bounds.low)
   counts_at_edge(values, :high, bounds.high)
-  ends_add_up(values, bounds.high)
-  counts_at_two_edges(values, :low, bounds.high, bounds.low)
 }
 
 proof fn no_bounds_beat_first_trim(
@@ -140,10 +130,7 @@ proof fn no_bounds_beat_first_trim(
   } by {
     below = beyond(values, :low, other.low)
     above = beyond(values, :high, other.high)
-    if below + above <= total {
-      bounds_give_a_trim(values, lowest, highest, reach, other)
-      prove is_enough(lowest, highest, reach, below, above)
-    }
+    if below + above <= total { bounds_give_a_trim(values, lowest, highest, reach, other) }
   }
 }
 
@@ -164,11 +151,9 @@ pub proof fn no_trim_means_none_will_do(
 
   if tried == values.count(needs_step) {
     prove has_rank(values, :low, lowest[0], 0) and has_rank(values, :high, highest[0], tried - 1)
-    counts_at_edge(values, :low, lowest[0])
     counts_at_edge(values, :high, highest[0])
     ends_add_up(values, lowest[0])
     counts_at_two_edges(values, :high, highest[0], lowest[0])
-    prove highest[0] <= lowest[0]
     prove is_enough(lowest, highest, reach, 0, tried - 1)
   }
 
@@ -195,13 +180,10 @@ pub proof fn sorting_gives_ranks(values: [F64], end: End, part: [F64], sorted: [
   claim is_sorted_end(values, end, sorted)
 
   permutation_has_same_items(sorted, part)
-  prove every value in sorted { needs_step(value) }
   prove every i, value in sorted {
     has_rank(values, end, value, if end is :low { i } else { sorted.size - 1 - i })
   } by {
     position_is_rank(sorted, i)
-    prove beyond(sorted, end, value) == beyond(part, end, value)
-    prove at_or_beyond(sorted, end, value) == at_or_beyond(part, end, value)
   }
 }
 
@@ -247,10 +229,6 @@ proof fn whole_is_either_end(values: [F64], end: End) {
 
   prove every edge: F64 {
     beyond(values.filter(needs_step), end, edge) == beyond(values, end, edge)
-  }
-
-  prove every edge: F64 {
-    at_or_beyond(values.filter(needs_step), end, edge) == at_or_beyond(values, end, edge)
   }
 }
 

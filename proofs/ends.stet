@@ -11,7 +11,6 @@ proof fn cut_is_an_end(values: [F64], end: End, edge: F64, outer: [F64], part: [
   claim choice.is_an_end(values, end, part)
 
   ties = part[outer.size..]
-  choice.counts_at_edge(values, end, edge)
   prove outer.size == beyond(values, end, edge)
   prove identical(part, outer + ties)
   prove every value in part {
@@ -26,8 +25,6 @@ proof fn cut_is_an_end(values: [F64], end: End, edge: F64, outer: [F64], part: [
     prove beyond(part, end, value) == beyond(outer, end, value) + beyond(ties, end, value)
     prove at_or_beyond(part, end, value)
       == at_or_beyond(outer, end, value) + at_or_beyond(ties, end, value)
-    prove beyond(ties, end, value) == 0
-    prove at_or_beyond(ties, end, value) <= if value == edge { ties.size } else { 0 }
   }
 }
 
@@ -67,13 +64,10 @@ proof fn fewer_is_not_enough(
 
   low = lowest[below]
   high = highest[highest.size - 1 - above]
-  choice.counts_at_edge(values, :low, low)
-  choice.counts_at_edge(values, :high, high)
   prove every other: Size {
     if is_enough(lowest, highest, reach, below, other) { other > above }
   } by {
     higher = highest[highest.size - 1 - other]
-    choice.counts_at_edge(values, :high, higher)
     choice.counts_at_two_edges(values, :high, high, higher)
     if other <= above {
       choice.inner_is_within_reach(Bounds { low, high: higher }, low, high, reach)

@@ -14,15 +14,6 @@ proof fn evenly_spaced<T: Exact>(bytes: [u8], items: [T], room: Size, bytes_of: 
     last = items.size - 1
     front = bytes[..min(room * last, bytes.size)]
     evenly_spaced(front, items[..last], room, bytes_of)
-    prove items.flat_map(bytes_of) == items[..last].flat_map(bytes_of) + bytes_of(items[last])
-    if bytes.size == room * items.size {
-      prove every i in 0..last {
-        appears_at(bytes, bytes_of(items[i]), room * i)
-          == appears_at(front, bytes_of(items[i]), room * i)
-      } by {
-        scaling_keeps_order(i, last, room)
-      }
-    }
   }
 }
 
@@ -30,9 +21,6 @@ proof fn checksum_continues(bytes: [u8], at: Size) {
   require at <= bytes.size
 
   claim crc.crc32c_of(crc.crc32c_of(0, bytes[..at]), bytes[at..]) == crc.crc32c_of(0, bytes)
-
-  crc.register_after_prefix(~u32(0), 0x82f6_3b78, bytes, at, at)
-  crc.register_after_split(~u32(0), 0x82f6_3b78, bytes, at, bytes.size - at)
 }
 
 proof fn next_in_turn(input: [u8], first: [u8], second: [u8]) {
@@ -41,32 +29,6 @@ proof fn next_in_turn(input: [u8], first: [u8], second: [u8]) {
   claim if is_next(input, first + second) {
     is_next(input, first) and if input.size >= first.size { is_next(input[first.size..], second) }
   }
-}
-
-proof fn le16_reads_back(bytes: [u8], at: Size, n: u16) {
-  require appears_at(bytes, le16(n), at)
-
-  claim bytes.load_le16(at) == n
-
-  prove has_le16(bytes, at, n)
-}
-
-proof fn float_reads_back(bytes: [u8], at: Size, value: F64) {
-  require appears_at(bytes, float_bytes(value), at)
-
-  claim identical(F64.from_bits(bytes.load_le64(at)), value)
-
-  prove has_le64(bytes, at, value.bits())
-}
-
-proof fn stray_reads_back(bytes: [u8], at: Size, stray: Stray) {
-  require appears_at(bytes, stray_bytes(stray), at)
-
-  claim bytes.load_le16(at) == stray.position
-  claim identical(F64.from_bits(bytes.load_le64(at + 2)), stray.value)
-
-  le16_reads_back(bytes, at, stray.position)
-  float_reads_back(bytes, at + 2, stray.value)
 }
 
 spec fn are_next_masks(input: [u8], groups: u64, missing: Missing) -> Bool {
@@ -129,7 +91,6 @@ proof fn mask_comes_next(
   saved = missing.masks
   group = masks.first_set_bit(groups)
   prove used <= group < saved.size and saved[group] != 0
-  prove every k in used..group { saved[k] == 0 } by { prove not has_bit(groups, k) }
   prove every k in used..group + 1 {
     saved[..k].flat_map(mask_bytes).size == saved[..used].flat_map(mask_bytes).size
   }
@@ -141,8 +102,6 @@ proof fn all_masks_are_read(missing: Missing, start: [u8], rest: [u8], gaps: [u6
   require missing.is_within(block_size), has_read_masks(missing, start, rest, 0, gaps, used)
 
   claim used == missing.masks.size and gaps[..used] == missing.masks
-
-  prove not has_bit(0, missing.masks.size - 1)
 }
 
 spec fn is_item_next<T: Exact>(input: [u8], items: [T], at: Size, bytes_of: fn(T) -> [u8]) -> Bool {
@@ -159,7 +118,6 @@ proof fn item_comes_next<T: Exact>(input: [u8], items: [T], at: Size, bytes_of: 
 
   claim is_item_next(input, items, at, bytes_of)
 
-  prove items[..at + 1].flat_map(bytes_of) == items[..at].flat_map(bytes_of) + bytes_of(items[at])
   prove items.flat_map(bytes_of)
     == items[..at + 1].flat_map(bytes_of) + items[at + 1..].flat_map(bytes_of)
 }
@@ -168,50 +126,11 @@ spec fn are_next_blocks(input: [u8], size: Size, blocks: [Block]) -> Bool {
   is_cut_into_blocks(size, blocks) and is_next(input, blocks.flat_map(block_bytes))
 }
 
-// What a reader finds around the contents, if the bytes start as those are saved.
-spec fn is_framed(bytes: [u8], contents: Contents) -> Bool {
-  saved = saved_bytes(contents.size, contents.max_error, contents.blocks)
-  inner = contents_bytes(contents.size, contents.max_error, contents.blocks)
-  saved.size == inner.size + 8
-    and saved.size >= frame_size
-    and if is_next(bytes, saved) and bytes.size >= frame_size {
-      bytes[..3] == magic.bytes
-        and bytes[3] == version
-        and is_next(bytes[4..bytes.size - checksum_size], inner)
-        and if bytes.size == saved.size { has_checksum(bytes) }
-    }
-}
-
-pub proof fn frame_comes_off(bytes: [u8], contents: Contents) {
-  claim is_framed(bytes, contents)
-
-  saved = saved_bytes(contents.size, contents.max_error, contents.blocks)
-  body =
-    magic.bytes + [u8(version)] + contents_bytes(contents.size, contents.max_error, contents.blocks)
-  prove saved[..saved.size - checksum_size] == body
-  prove if is_next(bytes, saved) and bytes.size == saved.size { bytes == saved }
-}
-
 pub proof fn checksum_shows_change(bytes: [u8], at: Size, byte: u8) {
   require has_checksum(bytes), at < bytes.size, byte != bytes[at]
 
   claim not has_checksum(bytes.with_item_at(at, byte))
 
   end = bytes.size - checksum_size
-  changed = bytes.with_item_at(at, byte)
-  if at < end {
-    crc.crc32c_shows_change(0, bytes[..end], at, byte)
-    prove changed[..end] == bytes[..end].with_item_at(at, byte) and changed[end..] == bytes[end..]
-  } else {
-    prove changed[..end] == bytes[..end] and changed[end..][at - end] != bytes[end..][at - end]
-  }
-}
-
-pub proof fn only_whole_contents_are_read(bytes: [u8], contents: Contents) {
-  require is_cut_into_blocks(contents.size, contents.blocks)
-
-  spec saved = saved_bytes(contents.size, contents.max_error, contents.blocks)
-
-  claim if bytes == saved { identical(read(bytes), contents) }
-  claim if is_next(bytes, saved) and bytes.size != saved.size { read(bytes) fails _ }
+  if at < end { crc.crc32c_shows_change(0, bytes[..end], at, byte) }
 }

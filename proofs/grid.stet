@@ -65,7 +65,6 @@ proof fn whole_level_survives_its_code(level: F64, whole: u16) {
   claim F64(whole + first_step_code) - first_step_code == level
 
   prove F64(whole) + first_step_code == F64(Int(whole) + first_step_code)
-  prove level + first_step_code == F64(whole) + first_step_code
 }
 
 spec fn Grid.level(self, value: F64) -> F64 {

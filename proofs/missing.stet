@@ -11,11 +11,8 @@ pub proof fn same_positions_mean_same_masks(a: Missing, b: Missing, size: Size) 
   } by {
     x = a.masks.get(group) else 0
     y = b.masks.get(group) else 0
-    prove every k in 0..64 { has_bit(x, k) == has_bit(y, k) } by {
-      prove a.has(group * group_size + k) == b.has(group * group_size + k)
-    }
 
-    lemmas.same_bits_are_equal(x, y)
+    masks_are_their_bits(x, y)
   }
 }
 
@@ -30,10 +27,7 @@ pub proof fn lies_within(missing: Missing, size: Size) {
 
   claim missing.is_within(size)
 
-  if missing.masks.last() is some(last) {
-    prove has_bit(last, last.bit_width() - 1)
-    prove missing.has((missing.masks.size - 1) * group_size + last.bit_width() - 1)
-  }
+  if missing.masks.last() is some(last) { prove has_bit(last, last.bit_width() - 1) }
 }
 
 pub proof fn count_is_of_positions(missing: Missing, size: Size) {
@@ -67,4 +61,13 @@ proof fn first_masks_count_positions(missing: Missing, groups: Size) {
     )
     range_list_join(0, start, start + group_size)
   }
+}
+
+proof fn masks_are_their_bits(a: u64, b: u64) {
+  require every k in 0..64 { has_bit(a, k) == has_bit(b, k) }
+
+  claim a == b
+
+  k = masks.first_set_bit(a ^ b)
+  prove a == b or has_bit(a, k) != has_bit(b, k)
 }

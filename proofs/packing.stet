@@ -9,7 +9,6 @@ pub proof fn only_one_packing(a: Block, b: Block, values: [F64], max_error: Erro
   only_one_choice_at_each_reach(values)
   if a is :coded(first) and b is :coded(second) {
     width = first.codes.width()
-    prove second.codes.width() == width and identical(first.bounds, second.bounds)
     encoding.only_one_encoding(first, second, values, first.bounds, width, max_error)
   }
 }

@@ -15,7 +15,6 @@ proof fn distant_pairs_rule_out_bounds(values: [F64], reach: F64, pairs: Size) {
     half = values.size / 2
     each_pair_loses_a_value(values, reach, pairs, bounds)
     prove choice.left_out(values[..pairs], bounds) <= choice.left_out(values[..half], bounds)
-    prove choice.left_out(values[..half + pairs], bounds) <= choice.left_out(values, bounds)
   }
 }
 
@@ -34,7 +33,6 @@ proof fn each_pair_loses_a_value(values: [F64], reach: F64, pairs: Size, bounds:
     a = values[pairs - 1]
     b = values[half + pairs - 1]
     one_more_left_out(values, pairs - 1, bounds)
-    one_more_left_out(values, half + pairs - 1, bounds)
     if are_distant(a, b, reach) and bounds.low <= lesser(a, b) and greater(a, b) <= bounds.high {
       choice.inner_is_within_reach(bounds, lesser(a, b), greater(a, b), reach)
     }

@@ -14,7 +14,6 @@ proof fn close_block_stays_narrow(
   claim if spread <= 505.0 * max_error { block.bits() == 8 }
   claim if spread <= 131_000.0 * max_error { block.bits() <= 16 }
 
-  spreads_are_within_reach(max_error)
   if spread <= 505.0 * max_error { close_values_pass(values, :eight, max_error, range) }
   if spread <= 131_000.0 * max_error { close_values_pass(values, :sixteen, max_error, range) }
 }
@@ -51,7 +50,6 @@ proof fn only_outliers_misfit(
     <= count_outliers(values, range)
 
   outliers_are_left_out_or_infinite(values, range)
-  prove choice.will_do(values, reach, range)
   unfold choice.is_choice(values, reach, bounds)
   prove bounds.low <= bounds.high and bounds.high - bounds.low <= reach
   prove choice.left_out(values, bounds) <= choice.left_out(values, range)
@@ -97,7 +95,6 @@ proof fn good_bounds_overlap(values: [F64], range: Bounds, bounds: Bounds) {
 
   if bounds.high < range.low or bounds.low > range.high {
     prove inside <= count_outliers(values, bounds)
-    prove inside + outliers > 0
   }
 }
 
@@ -128,11 +125,4 @@ proof fn overlapping_bounds_have_digits(
   if bounds.low < -most {
     choice.inner_is_within_reach(bounds, -most, range.low, 2e5 * max_error)
   }
-}
-
-proof fn spreads_are_within_reach(max_error: F64) {
-  require 1e-30 <= max_error <= 1e30
-
-  claim 505.0 * max_error <= Width.eight.sure_reach(max_error)
-  claim 131_000.0 * max_error <= Width.sixteen.sure_reach(max_error)
 }

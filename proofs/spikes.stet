@@ -64,7 +64,6 @@ proof fn tally_starts(
   claim is_tally(values, fence, spiked, 0, rest, 0)
 
   prove every k in 0..lanes { not lows[k].is_nan() and not highs[k].is_nan() }
-  prove lows[masks.first_set_bit(spiked)] == anchor and highs[masks.first_set_bit(spiked)] == anchor
   prove rest.low <= anchor <= rest.high
   prove is_among(values, rest.low) and fence.low <= rest.low
   prove is_among(values, rest.high) and rest.high <= fence.high
@@ -132,7 +131,6 @@ proof fn tally_ends_lane(
 
   claim is_tally(values, fence, fewer, 0, rest, spikes)
 
-  prove every i in 0..values.size { is_done(left, next, i) == is_done(fewer, 0, i) }
   count_same(
     range_list(0, values.size),
     i => is_known_spike(values, fence, left, next, i),
@@ -147,15 +145,9 @@ proof fn tally_gives_best(values: [F64], reach: F64, fence: Bounds, rest: Bounds
 
   claim is_best(values, reach, rest)
 
-  unfold is_tally(values, fence, 0, 0, rest, spikes)
   prove every i in 0..values.size { is_done(0, 0, i) }
   prove every value in values { is_outside(value, rest) == is_outside(value, fence) }
-  prove every n in 0..values.size + 1 {
-    range_list(0, n).count(i => is_known_spike(values, fence, 0, 0, i))
-      == values[..n].count(value => is_outside(value, rest))
-  }
 
-  left_out_are_outside(values, rest)
   prove choice.left_out(values, rest) == spikes
   prove every other: Bounds {
     if choice.will_do(values, reach, other) { choice.is_no_worse(values, rest, other) }
@@ -241,9 +233,6 @@ proof fn each_clean_lane_has_a_value(values: [F64], survey: Survey, fence: Bound
     if has_bit(clean, k) {
       any i, value in values { i % lanes == k and is_inside(value, fence) }
     }
-  } by {
-    prove is_lane_edge(values, values.size, k, :low, survey.lows[k])
-    prove is_lane_edge(values, values.size, k, :high, survey.highs[k])
   }
 
   prove every n in 0..65 {

@@ -65,17 +65,6 @@ proof fn lane_takes_next_value(
   prove every i in start..start + lanes { (i % lanes == lane) == (i == start + lane) }
 }
 
-proof fn lane_is_done(values: [F64], size: Int, lane: Size, low: F64, high: F64, is_quick: Bool) {
-  require size % lanes == 0, lane < lanes, size + lane >= values.size
-  require is_lane_so_far(values, size, lane, low, high, is_quick)
-
-  claim is_lane_so_far(values, values.size, lane, low, high, is_quick)
-
-  prove every i in 0..values.size {
-    if i % lanes == lane { i < size }
-  }
-}
-
 proof fn lanes_give_survey(values: [F64], survey: Survey, is_quick: Bool) {
   require every k in 0..lanes {
     is_lane_so_far(values, values.size, k, survey.lows[k], survey.highs[k], is_quick)
@@ -89,7 +78,6 @@ proof fn lanes_give_survey(values: [F64], survey: Survey, is_quick: Bool) {
 
   claim if is_sound { survey.is_of(values) }
 
-  prove every k in 0..lanes { not survey.lows[k].is_nan() and not survey.highs[k].is_nan() }
   if is_sound {
     prove survey.has_lanes_of(values)
     prove every i, value in values {
