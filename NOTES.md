@@ -6,6 +6,9 @@
 - **What if sixteen bits fail too?** The block keeps its floats as they are, so the limit still holds.
 - **How many extremes are "stray"?** Up to one in ten of a block's values, rounded down. A stray takes
   ten bytes, so any more would make an eight-bit block larger than a sixteen-bit one.
+- **Should bounds always leave room for rounding?** Today they only do so after a failed check, so
+  that a block which passes keeps the bytes that it always had. But readings with two decimals and a
+  limit of exactly 0.01 can then have twice the strays, and take a tenth more space, than at 0.00999.
 
 ## Rules that must always hold
 1. Every number comes back within the error that I asked for, in the place where I put it.
@@ -19,6 +22,7 @@
 ## Other rules
 - An error of exactly the limit is within it.
 - Among bounds that leave out equally few extremes, the lowest are used.
+- A block takes the first bounds that pass the check, even if others would give it fewer strays.
 - A block of fewer than ten values can have no strays, so one infinity makes it exact.
 - An exact block keeps its missing values in place. The report counts them all the same.
 - A missing value comes back as a NaN, but its payload bits aren't promised.

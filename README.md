@@ -64,18 +64,25 @@ These are nanoseconds a value, for ten million values on four cores of a shared 
 Shorter lists unpack faster, at about 1.2 ns a value for 250,000. bench/archive.stet packs, reports on, saves, loads, reads and unpacks 200 such lists 20 times over, which is a billion values, in about 4.5 seconds.
 
 ## What's proved
-These hold for every call that returns, and for both packers unless they say otherwise.
-- `pack` refuses only a limit that's negative or not finite.
-- Every number that `get` or `unpack` restores is in its place, and its difference from the original, as a float, is within the limit. Zeros come back exactly, with their signs. A value comes back missing exactly if it was.
-- The plain packer uses a wider form only when each narrower one failed its check, and a check fails only if more than a tenth of the values are strays. Choosing the low and high values, and rounding to the nearest level, are only tested.
-- The report's packed size is the size of what `to_bytes` returns.
+These hold for every input and for both packers, unless memory runs out. The claims are in fewerbits.stet and proved.stet.
+- **Accuracy.** Every number that `get` or `unpack` restores is in its place, and its difference from the original, as a float, is within the limit. Zeros come back exactly, with their signs. A value comes back missing exactly if it was. `pack` refuses only a limit that's negative or not finite.
+- **The two packers agree,** on every integer, bound, stray and missing value. That covers each of the SIMD packer's shortcuts.
+- **Widths.** A block has a wider form only if each narrower one failed its check, and a check fails only if more than a tenth of the values don't come back from their codes. Of all the bounds that a width can cover, it's checked with those that leave out the fewest values. If even those leave out more than a tenth, it's checked with the least and greatest.
+- **Close values stay narrow.** A block takes eight bits if its values lie in a range of 505 times the limit, and at most sixteen for 131,000 times. Zeros and missing values needn't be in the range. Up to a tenth of the block may be anything else, if the values in the range outnumber those. This stops at limits from 1e-30 to 1e30, and ranges within 1e12 limits of zero. Beyond those, rounding or overflow can fail the check, and the block is widened.
+- **Saving.** What's saved loads back the same, to the last bit. Saved bytes are refused if they're cut short, added to, or changed in any one byte.
+- **The report.** Its packed size is the size of what `to_bytes` returns, and the space saved and the ratio follow from that. Its counts of values, of blocks in each form and of strays are right, and it counts just the missing values that you packed.
+- **No panics** in `pack`, `get`, `unpack`, `report`, `to_bytes` or `from_bytes`, and no input keeps `pack` or `from_bytes` running forever.
 
-It's also proved that no bytes can make the reader behind `from_bytes` panic.
+The proofs take the standard library's claims as given, such as that its sorts sort. They go by four descriptions that call neither packer, and that have to change if the behavior does: choice.stet for the bounds, encoding.stet for the check, packing.stet for the width and layout.stet for the bytes. The lemmas are in proofs/.
 
 ## What's only tested
-- The SIMD packer writes the same bytes as the plain one, and so chooses the same widths. test/millions.sh checks that on millions of values, with the processor's real vector instructions.
-- The answers are the same on any number of cores. The proofs take that from the standard library, and test/archive.sh checks it on real threads.
-- The limit holds in exact arithmetic too, where even the difference isn't rounded.
-- What's saved loads back the same, and bytes that were changed or cut short are refused. The checksum is against accidents, and doesn't stop a forger.
-- The report's other numbers are right.
-- Packing and unpacking don't panic. Each block's positions are checked at run time, as it's made.
+- The limit holds in exact arithmetic too, where even the difference isn't rounded. That only adds something when the difference rounds to the limit itself. The prover can't follow the trick that settles that case, so accuracy.tests compares it with big integers, on ties, carries, subnormals and overflows.
+- The bytes are the ones that earlier versions wrote, and a value that's halfway between two steps gets the even one.
+- The built code gives the same answers with real vector instructions (test/millions.sh), and on any number of cores (test/archive.sh). The proofs are about the source.
+- The shortcuts are taken on the blocks that they're for. One that never applied would only be slow.
+- The wording of the report and the failures.
+
+## What's checked at run time
+- Damage to several bytes is left to the checksum, which misses about one random change in four billion, and doesn't stop a forger.
+- `stet add` counts 19 unproved guards, since it doesn't use the proofs. None can fail in the six calls above, and your own code can prove `claim never panics` across them, as slow/no_panics.sh does. But `must not panic` goes by the guards alone, and refuses all but `from_bytes`.
+- You can still cause a panic by asking a block for a position that it doesn't have, or by making up a `Report` whose sizes overflow.
