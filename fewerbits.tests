@@ -1,4 +1,5 @@
 import random
+import tasks
 import ./block { min_parallel_blocks }
 import ./helpers { came_back, sample }
 
@@ -109,4 +110,12 @@ test "a list that's long enough for several cores keeps its blocks in order" {
   packed = pack(List.filled_by(size, i => F64(i / block_size + 1)), 0.0)
   expect packed.size == size and packed.blocks.size == min_parallel_blocks + 1
   for i, each_block in packed.blocks { expect each_block.at(0) == F64(i + 1) }
+}
+
+// The steps are 2 apart, so every other value is off by exactly the limit. None is a stray.
+test "whole numbers packed at a limit of 1 fit in three times the reported size" {
+  values = List.filled_by(block_size, i => F64(1 + i % 507))
+  copies = 100
+  limits = tasks.Limits { memory: 3 * copies * pack(values, 1.0).report().packed_bytes }
+  expect tasks.isolated(limits, () => List.filled_by(copies, _ => pack(values, 1.0)).size) == copies
 }
