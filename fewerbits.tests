@@ -1,4 +1,5 @@
 import random
+import sim
 import tasks
 import ./block { min_parallel_blocks }
 import ./helpers { came_back, sample }
@@ -118,4 +119,35 @@ test "whole numbers packed at a limit of 1 fit in three times the reported size"
   copies = 100
   limits = tasks.Limits { memory: 3 * copies * pack(values, 1.0).report().packed_bytes }
   expect tasks.isolated(limits, () => List.filled_by(copies, _ => pack(values, 1.0)).size) == copies
+}
+
+test "nothing that's packed or loaded keeps spare room" (seed: u32) {
+  measured = sample(seed)
+  for packer in Packer.all {
+    packed = pack(measured.values, measured.max_error, packer)
+    expect_no_spare_room(Packed.from_bytes(packed.to_bytes()))
+    expect_no_spare_room(take packed)
+  }
+}
+
+// Nothing here may be copied, since a copy would lose its spare room.
+fn expect_no_spare_room(take packed: Packed) {
+  expect is_nearly_full(edit packed.blocks)
+  for edit each_block in packed.blocks {
+    match edit each_block {
+      :exact(values) => expect is_nearly_full(edit values)
+      :coded(coded) => {
+        expect is_nearly_full(edit coded.strays) and is_nearly_full(edit coded.missing.masks)
+        match edit coded.codes {
+          :eight(codes) => expect is_nearly_full(edit codes)
+          :sixteen(codes) => expect is_nearly_full(edit codes)
+        }
+      }
+    }
+  }
+}
+
+// Even a list's smallest allocation can have room for fifteen more bytes.
+fn is_nearly_full<T>(edit list: List<T>) -> Bool {
+  sim.bytes_allocated(() => list.reserve_exact(16)) > 0
 }
