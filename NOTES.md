@@ -26,4 +26,6 @@
 - A block of fewer than ten values can have no strays, so one infinity makes it exact.
 - An exact block keeps its missing values in place. The report counts them all the same.
 - A missing value comes back as a NaN, but its payload bits aren't promised.
+- The report's size is of the saved bytes. In memory a block takes a little more, mostly for its
+  strays, which are sixteen bytes each there.
 - Packing can take more space than it saves, as for a very short list. The report then says so.

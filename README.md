@@ -79,6 +79,7 @@ The proofs take the standard library's claims as given, such as that its sorts s
 - The limit holds in exact arithmetic too, where even the difference isn't rounded. That only adds something when the difference rounds to the limit itself. The prover can't follow the trick that settles that case, so accuracy.tests compares it with big integers, on ties, carries, subnormals and overflows.
 - The bytes are the ones that earlier versions wrote, and a value that's halfway between two steps gets the even one.
 - The built code gives the same answers with real vector instructions (test/millions.sh), and on any number of cores (test/archive.sh). The proofs are about the source.
+- A packed or loaded list keeps next to no spare room in memory.
 - The shortcuts are taken on the blocks that they're for. One that never applied would only be slow.
 - The wording of the report and the failures.
 

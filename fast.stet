@@ -278,6 +278,8 @@ fn find_strays(
     )
   }
 
+  // The block keeps this list, and hundreds of doubts may have turned out not to be strays.
+  strays.shrink_to_fit()
   strays
 }
 

@@ -117,6 +117,7 @@ pub fn encode(values: [F64], bounds: Bounds, width: Width, max_error: ErrorLimit
   }
 
   if strays.size > max_strays(values.size) { return none }
+  strays.shrink_to_fit()
   proof lies_within(missing, values.size)
   Coded { bounds, codes, missing, strays }
 }
