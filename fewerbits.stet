@@ -89,6 +89,10 @@ fn pack_block(values: [F64], index: Size, max_error: ErrorLimit, packer: Packer)
   claim every i, value in packed { is_faithful(result.at(i), value, max_error) }
   claim never panics
 
+  // Their results can't tell the packers apart, so this says that the other one isn't run.
+  claim if packer is :vector { plain.pack_block never called }
+  claim if packer is :plain { fast.pack_block never called }
+
   part = values_in_block(values, index)
   match packer {
     :vector => fast.pack_block(part, max_error)
