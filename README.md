@@ -71,7 +71,7 @@ These hold for every input and for both packers, unless memory runs out. The cla
 - **Close values stay narrow.** A block takes eight bits if its values lie in a range of 505 times the limit, and at most sixteen for 131,000 times. Zeros and missing values needn't be in the range. Up to a tenth of the block may be anything else, if the values in the range outnumber those. This stops at limits from 1e-30 to 1e30, and ranges within 1e12 limits of zero. Beyond those, rounding or overflow can fail the check, and the block is widened.
 - **Saving.** What's saved loads back the same, to the last bit. Saved bytes are refused if they're cut short, added to, or changed in any one byte.
 - **The report.** Its packed size is the size of what `to_bytes` returns, and the space saved and the ratio follow from that. Its counts of values, of blocks in each form and of strays are right, and it counts just the missing values that you packed.
-- **No panics** in `pack`, `get`, `unpack`, `report`, `to_bytes` or `from_bytes`, and no input keeps `pack` or `from_bytes` running forever.
+- **No panics** in `pack`, `get`, `unpack`, `report`, `to_bytes` or `from_bytes`, and no input keeps any of them running forever.
 
 The proofs take the standard library's claims as given, such as that its sorts sort. They go by four descriptions that call neither packer, and that have to change if the behavior does: choice.stet for the bounds, encoding.stet for the check, packing.stet for the width and layout.stet for the bytes. The lemmas are in proofs/.
 

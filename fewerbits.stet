@@ -110,6 +110,7 @@ internal fn values_in_block(values: [F64], index: Size) -> [F64] {
 pub fn Packed.get(self, index: Int) -> F64? {
   claim (result is not none) == (0 <= index < @size)
   claim never panics
+  claim terminates
 
   if not (0 <= index < @size) { return none }
   @blocks[index / block_size].at(index % block_size)
@@ -120,6 +121,7 @@ pub fn Packed.unpack(self) -> List<F64> {
   claim result.size == @size
   claim every i, value in result { identical(@get(i), some(value)) }
   claim never panics
+  claim terminates
 
   var values = List<F64>()
   values.reserve_exact(@size)
@@ -147,6 +149,7 @@ pub fn Packed.report(self) -> Report {
   claim result.strays == @blocks.sum(it => if it is :coded(coded) { coded.strays.size } else { 0 })
   claim result.missing == @blocks.sum(report.missing_in)
   claim never panics
+  claim terminates
 
   Report.of(@size, @blocks)
 }
@@ -155,6 +158,7 @@ pub fn Packed.report(self) -> Report {
 pub fn Packed.to_bytes(self) -> List<u8> {
   claim result == format.saved_bytes(@size, @max_error, @blocks)
   claim never panics
+  claim terminates
 
   format.write(@size, @max_error, @blocks)
 }
