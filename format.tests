@@ -53,6 +53,12 @@ test "a refusal says why" {
   expect read(body_of(example())) fails :bad_checksum
 }
 
+test "each refusal has its own words" {
+  expect "{Unreadable.not_packed}" == "these bytes aren't packed measurements"
+  expect "{Unreadable.bad_checksum}".ends_with("changed or cut short")
+  expect "{Unreadable.malformed}".ends_with("written wrongly")
+}
+
 test "a valid checksum doesn't excuse impossible contents" {
   (offset, byte) = each(
     (4, 11),     // More values than there are codes for.
