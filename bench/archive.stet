@@ -1,5 +1,5 @@
-// Times the whole job on an archive of 200 sensors' readings, as TICKET.md describes it. Each list
-// is packed, reported on, saved, loaded, read at scattered places and unpacked.
+// Times the whole job on an archive of 200 sensors' readings. Each list is packed, reported on,
+// saved, loaded, read at scattered places and unpacked.
 //
 // Its arguments are how many readings each list has, and how many times to do the job. It prints a
 // digest of the answers, which every build has to agree on, and then the times.
