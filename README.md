@@ -66,7 +66,7 @@ Shorter lists unpack faster, at about 1.2 ns a value for 250,000. bench/archive.
 ## What's proved
 These hold for every input and for both packers, unless memory runs out. The claims are in fewerbits.stet and proved.stet.
 - **Accuracy.** Every number that `get` or `unpack` restores is in its place, and its difference from the original, as a float, is within the limit. Zeros come back exactly, with their signs. A value comes back missing exactly if it was. `pack` refuses only a limit that's negative or not finite.
-- **The two packers agree,** on every integer, bound, stray and missing value. That covers each of the SIMD packer's shortcuts. Neither is run on a block in place of the other.
+- **The two packers agree,** on every integer, bound, stray and missing value. That covers each of the SIMD packer's shortcuts.
 - **Widths.** A block has a wider form only if each narrower one failed its check, and a check fails only if more than a tenth of the values don't come back from their codes. Of all the bounds that a width can cover, it's checked with those that leave out the fewest values. If even those leave out more than a tenth, it's checked with the least and greatest.
 - **Close values stay narrow.** A block takes eight bits if its values lie in a range of 505 times the limit, and at most sixteen for 131,000 times. Zeros and missing values needn't be in the range. Up to a tenth of the block may be anything else, if the values in the range outnumber those. This stops at limits from 1e-30 to 1e30, and ranges within 1e12 limits of zero. Beyond those, rounding or overflow can fail the check, and the block is widened.
 - **Saving.** What's saved loads back the same, to the last bit. Saved bytes are refused if they're cut short, added to, or changed in any one byte.
