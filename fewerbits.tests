@@ -2,7 +2,7 @@ import random
 import sim
 import tasks
 import ./block { min_parallel_blocks }
-import ./helpers { came_back, sample }
+import ./helpers { came_back, reading, sample }
 
 fn expect_round_trip(values: [F64], max_error: F64) {
   packed = pack(values, max_error)
@@ -86,6 +86,33 @@ test "both packers write the same bytes" (seed: u32) {
   measured = sample(seed)
   expect pack(measured.values, measured.max_error, :vector).to_bytes()
     == pack(measured.values, measured.max_error, :plain).to_bytes()
+}
+
+// The results can't tell the packers apart, so these say which calls were made.
+fn blocks_by_default(values: [F64]) -> Int {
+  tested claim if succeeds { fast.pack_block.calls.size == result }
+  tested claim plain.pack_block never called
+
+  pack(values, 0.01).blocks.size
+}
+
+fn blocks_by_plain(values: [F64]) -> Int {
+  tested claim if succeeds { plain.pack_block.calls.size == result }
+  tested claim fast.pack_block never called
+
+  pack(values, 0.01, :plain).blocks.size
+}
+
+test "short and long lists go to the SIMD packer alone by default" {
+  set_time_limit(120s)
+  blocks = each(1, 100)
+  expect blocks_by_default(List.filled_by(blocks * block_size, reading)) == blocks
+}
+
+test "short and long lists go to the plain packer alone if it's asked for" {
+  set_time_limit(120s)
+  blocks = each(1, 100)
+  expect blocks_by_plain(List.filled_by(blocks * block_size, reading)) == blocks
 }
 
 test "a refusal names what was wrong" {

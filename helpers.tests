@@ -21,6 +21,9 @@ fn exactly(number: F64) -> big.Integer {
     .shl(max(exponent - 1, 0))
 }
 
+// A thermometer's reading at position `i`, from 20 to 20.99.
+pub fn reading(i: Int) -> F64 { 20.0 + F64(i % 100) / 100.0 }
+
 pub data Sample { values: List<F64>, max_error: F64 }
 
 // Makes measurements that are hard to pack: their spread is often just about what a width can
