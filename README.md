@@ -37,7 +37,9 @@ blocks: 10 eight-bit, 0 sixteen-bit, 0 exact
 | `packed.to_bytes()` | Returns bytes with a checksum. format.stet describes them. |
 | `Packed.from_bytes(bytes)` | Reads them back, or fails with `Unreadable`. |
 
-The limit is on one trip: if you pack restored values again, or narrow them to F32, the errors can add up. demo/main.stet is a longer example, which `stet build demo/main.stet -o tmp/demo && tmp/demo` runs.
+The limit is on one trip: if you pack restored values again, or narrow them to F32, the errors can add up. To get whole numbers back exactly, pack them at a limit of 0.49 and round what comes back. At a limit of 0 they'd usually keep their floats.
+
+demo/main.stet is a longer example, which `stet build demo/main.stet -o tmp/demo && tmp/demo` runs.
 
 ## How a block is packed
 1. Choose a low and a high value. They're the block's least and greatest, unless leaving out a few extremes brings the rest close enough together for this width.

@@ -73,6 +73,14 @@ test "one value at the very end of a width's reach doesn't widen the block" {
   expect_round_trip(values, 0.01)
 }
 
+test "whole numbers come back exactly if they're packed at 0.49 and rounded" {
+  packer = each(Packer.all)
+  counts = List.filled_by(block_size, i => F64(1 + i % 200))
+  packed = pack(counts, 0.49, packer)
+  expect packed.blocks[0].bits() == 8 and packed.unpack().map(value => value.round()) == counts
+  expect pack(counts, 0.0, packer).blocks[0].bits() == 64
+}
+
 test "there's no value outside the list" {
   packed = pack([1.0, 2.0], 0.1)
   expect packed.get(each(-1, 2, 1024, Int.min_value(), Int.max_value())) is none

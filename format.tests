@@ -1,6 +1,9 @@
 import codec
-import ./fewerbits { Packed, pack }
-import ./helpers { sample }
+import ./fewerbits { Packed, Packer, pack }
+import ./helpers { reading, sample }
+
+// The values (1700 + i % 508) / 100 at a limit of 0.01, as they were saved before format 2.
+const saved_earlier: [u8] = embed "golden/format1.fwb"
 
 // An eight-bit block with both zeros, a missing value and a stray.
 fn example() -> List<u8> {
@@ -25,6 +28,24 @@ test "each form of block, worked by hand" {
     == "10" + "000000000000f03f" + "00000000c0ffef40" + "02000400ffff" + "0000" + "00"
 
   expect codec.hex(body_of(pack([F64.infinity()], 0.5).to_bytes())[20..]) == "40000000000000f07f"
+}
+
+// The checksums in these two tests are of what the package gave before format 2.
+test "what an earlier version saved still loads, with the same values to the last bit" {
+  loaded = Packed.from_bytes(saved_earlier)
+  expect loaded.report().strays == 72 and loaded.to_bytes() == saved_earlier
+  expect crc.crc32c(0, loaded.unpack().flat_map(value => copy value.bits().le_bytes()[..]))
+    == 2_296_895_599
+}
+
+test "a block that passes its check is saved as it always was" {
+  packer = each(Packer.all)
+  failed = List.filled_by(block_size, i => if i < 102 { -9999.0 } else { reading(i) })
+  bytes = pack(failed, 0.01, packer).to_bytes()
+  expect bytes.size == 2088 and bytes.load_le32(2084) == 546_118_297
+
+  counts = pack(List.filled_by(block_size, i => F64(1 + i % 507)), 1.0, packer).to_bytes()
+  expect counts.size == 1068 and counts.load_le32(1064) == 2_698_813_778
 }
 
 test "what's saved loads back the same" (seed: u32) {
