@@ -53,9 +53,12 @@ inline fn try_width(values: [F64], width: Width, max_error: ErrorLimit, survey: 
   is_doubtful = bounds.high - bounds.low > width.reach(max_error)
   proof packing.most_bounds_need_one_try(width, values, max_error, bounds)
   if is_doubtful and is_sure_to_fail(values, Grid(bounds, width), max_error) { return none }
-  if encode(values, bounds, width, max_error) is some(coded) { return coded }
-  if not width.barely_reaches(bounds, max_error) { return none }
-  encode(values, choose_bounds(values, width.sure_reach(max_error), survey), width, max_error)
+  first = encode(values, bounds, width, max_error)
+  if not width.barely_reaches(bounds, max_error) or first?.strays.size == 0 { return first }
+
+  closer = choose_bounds(values, width.sure_reach(max_error), survey)
+  second = encode(values, closer, width, max_error) else return first
+  if first is some(coded) and coded.strays.size <= second.strays.size { first } else { second }
 }
 
 inline fn choose_bounds(values: [F64], reach: F64, survey: Survey) -> Bounds {

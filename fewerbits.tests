@@ -73,6 +73,38 @@ test "one value at the very end of a width's reach doesn't widen the block" {
   expect_round_trip(values, 0.01)
 }
 
+// Packs one block with both packers, and returns its bits, bounds, strays and saved size.
+fn outcome(values: [F64], max_error: F64 = 0.01) -> (u8, Bounds?, Int, Int) {
+  packed = pack(values, max_error)
+  bytes = packed.to_bytes()
+  expect bytes == pack(values, max_error, :plain).to_bytes()
+  expect Packed.from_bytes(bytes).to_bytes() == bytes and packed.report().packed_bytes == bytes.size
+  expect_round_trip(values, max_error)
+  bounds: Bounds? = if packed.blocks[0] is :coded(coded) { coded.bounds } else { none }
+  (packed.blocks[0].bits(), bounds, packed.report().strays, bytes.size)
+}
+
+fn between(low: F64, high: F64) -> Bounds? { Bounds { low, high } }
+
+test "closer bounds are used if they give fewer strays, even though the first passed" {
+  // The bounds 17 and 22.06 give 72 strays.
+  values = List.filled_by(block_size, i => F64(1700 + i % 508) / 100.0)
+  expect outcome(values) == (8, between(17.0, 22.05), 2, 1088)
+}
+
+test "the first bounds are kept if closer ones give as many strays, or more" {
+  counts = List.filled_by(block_size, i => F64(1 + i % 507))
+  expect outcome(counts, 1.0) == (8, between(1.0, 507.0), 0, 1068)
+
+  // The bounds 1 and 506.5 would restore 507 too, so only the infinity is a stray either way.
+  odd = [1.0, 506.5, 507.0, F64.infinity()] + List.filled(16, 7.0)
+  expect outcome(odd, 1.0) == (8, between(1.0, 507.0), 1, 74)
+
+  // The bounds 1 and 7 would lose 507.
+  expect outcome(odd.filter(value => value != 506.5) + [7.0], 1.0)
+    == (8, between(1.0, 507.0), 1, 74)
+}
+
 test "whole numbers come back exactly if they're packed at 0.49 and rounded" {
   packer = each(Packer.all)
   counts = List.filled_by(block_size, i => F64(1 + i % 200))

@@ -4,7 +4,7 @@ part proofs/packing
 import ./accuracy { ErrorLimit }
 import ./block { Block, Coded }
 import ./choice { is_choice }
-import ./encoding { fails_check, is_encoding }
+import ./encoding { count_misfits, fails_check, is_encoding }
 import ./grid { Bounds, Grid, Width }
 
 // Whether a width fails its check, with the best bounds for a reach.
@@ -19,19 +19,43 @@ pub spec fn is_too_narrow(width: Width, values: [F64], max_error: ErrorLimit) ->
     and fails_at(width, width.sure_reach(max_error), values, max_error)
 }
 
-// The bounds are the best for the width's full reach, or if those fail, for its sure reach.
+// The bounds are the best for the width's full reach, unless those for its sure reach give fewer
+// strays. The two only differ if the width barely reaches the first.
+pub spec fn are_bounds_for(
+  width: Width,
+  bounds: Bounds,
+  values: [F64],
+  max_error: ErrorLimit,
+) -> Bool {
+  any first: Bounds {
+    is_choice(values, width.reach(max_error), first) and any closer: Bounds {
+      is_choice(values, width.sure_reach(max_error), closer)
+        and identical(bounds, better_of(first, closer, width, values, max_error))
+    }
+  }
+}
+
+pub spec fn better_of(
+  first: Bounds,
+  closer: Bounds,
+  width: Width,
+  values: [F64],
+  max_error: ErrorLimit,
+) -> Bounds {
+  saved = count_misfits(values, Grid(first, width), max_error)
+    - count_misfits(values, Grid(closer, width), max_error)
+  if saved > 0 { closer } else { first }
+}
+
 pub spec fn is_packing_in(
   width: Width,
   coded: Coded,
   values: [F64],
   max_error: ErrorLimit,
 ) -> Bool {
-  full = width.reach(max_error)
   is_encoding(coded, values, coded.bounds, width, max_error)
     and not fails_check(values, Grid(coded.bounds, width), max_error)
-    and (is_choice(values, full, coded.bounds)
-      or (fails_at(width, full, values, max_error)
-        and is_choice(values, width.sure_reach(max_error), coded.bounds)))
+    and are_bounds_for(width, coded.bounds, values, max_error)
 }
 
 // A block has a wider form only if each narrower one failed its check.

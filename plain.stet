@@ -32,12 +32,17 @@ pub fn try_width(values: [F64], width: Width, max_error: ErrorLimit) -> Coded? {
   }
 
   bounds = choose_bounds(values, width.reach(max_error))
-  if encode(values, bounds, width, max_error) is some(coded) { return coded }
+  first = encode(values, bounds, width, max_error)
   proof packing.most_bounds_need_one_try(width, values, max_error, bounds)
-  if not width.barely_reaches(bounds, max_error) { return none }
+  if not width.barely_reaches(bounds, max_error) { return first }
 
-  // It may be only rounding that failed the check.
-  encode(values, choose_bounds(values, width.sure_reach(max_error)), width, max_error)
+  // Rounding alone may have made some of the strays.
+  closer = encode(values, choose_bounds(values, width.sure_reach(max_error)), width, max_error)
+  if first is some(a) and (closer is not some(b) or a.strays.size <= b.strays.size) {
+    first
+  } else {
+    closer
+  }
 }
 
 // Returns the bounds within reach that hold the most values, or the lowest such bounds in a tie. If
