@@ -20,14 +20,18 @@ pub data Coded { bounds: Bounds, codes: Codes, missing: Missing, strays: List<St
 // A block is exact if neither width passed its check.
 pub type Block = coded(Coded) | exact(List<F64>)
 
-// A saved stray takes ten bytes, so with any more, eight-bit codes would be larger than
-// sixteen-bit.
-pub fn max_strays(size: Size) -> Size { size / 10 }
+// How much of a block may be strays. The check allows a tenth, since a saved stray takes ten bytes,
+// and with any more, eight-bit codes would be larger than sixteen-bit. No block has more than half.
+pub type Share = tenth | half
+
+pub fn max_strays(size: Size, share: Share) -> Size {
+  if share is :tenth { size / 10 } else { size / 2 }
+}
 
 pub fn is_well_formed(size: Size, missing: Missing, strays: [Stray]) -> Bool {
   size <= block_size
     and missing.is_within(size)
-    and strays.size <= max_strays(size)
+    and strays.size <= max_strays(size, :half)
     and (strays.all(stray => stray.position < size))
     and every i in 1..strays.size { strays[i - 1].position < strays[i].position }
 }

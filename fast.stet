@@ -90,7 +90,7 @@ simd fn is_sure_to_fail(values: [F64], grid: Grid, max_error: ErrorLimit) -> Boo
       failures += count_sure_misfits(values[start..][..row_size], grid, max_error)
     }
 
-    if failures > max_strays(values.size) { return true }
+    if failures > max_strays(values.size, :tenth) { return true }
   }
 
   false
@@ -152,7 +152,7 @@ simd fn encode(values: [F64], bounds: Bounds, width: Width, max_error: ErrorLimi
   }
 
   strays = find_strays(values, codes, doubts, grid, max_error)
-  if strays.size > max_strays(values.size) { return none }
+  if strays.size > max_strays(values.size, :tenth) { return none }
 
   missing = Missing.of(gaps)
   proof lies_within(missing, values.size)

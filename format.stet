@@ -1,7 +1,7 @@
 // Writes packed blocks as bytes, and reads them back. Numbers are little-endian, and floats are
 // IEEE 754 doubles.
 //
-//   4 bytes   "FWB" and the version, 1
+//   4 bytes   "FWB" and the version, 1 or 2
 //   8         how many values there are
 //   8         the error limit
 //   …         a block for each 1,024 values, and one for any that are left over
@@ -13,8 +13,12 @@
 //   1 or 2    for each value, its code
 //   2         a bit for each group of 64 values, set if the group has a missing one
 //   8         for each such group, a bit for each value, set if it's missing
-//   1         how many strays there are
+//   1 or 3    how many strays there are: one byte for up to 254, or else 255 and two bytes
 //   10        for each stray in order, its position (2) and its value (8)
+//
+// In version 1, up to a tenth of a block's values may be strays, and in version 2 up to half.
+// That's the only difference, so version 1 is written wherever it will do, for the sake of older
+// readers.
 
 part layout, proofs/format
 
@@ -22,14 +26,19 @@ import crc
 import cursor { Cursor }
 import masks
 import ./accuracy { ErrorLimit }
-import ./block { Block, Coded, Codes, Stray, block_size, is_cut_into_blocks, is_well_formed }
+import ./block {
+  Block, Coded, Codes, Stray, block_size, is_cut_into_blocks, is_well_formed, max_strays,
+}
 import ./grid { Bounds, Width }
 import ./missing { Missing, group_size }
 
 const magic = "FWB"
-const version = 1
+const latest_version = 2
 const checksum_size = 4
 const stray_size = 10
+
+// In place of a count of strays, this byte says that a longer one follows.
+const long_count = 255
 
 // The bytes that aren't in any block.
 const frame_size = 20 + checksum_size
@@ -41,7 +50,7 @@ Unreadable is Shown {
     match self {
       :not_packed => "these bytes aren't packed measurements"
       :unknown_version(found) =>
-        "the measurements are in format {found}, and only {version} is known"
+        "the measurements are in format {found}, and the latest known is {latest_version}"
       :bad_checksum => "the packed measurements have been changed or cut short"
       :malformed => "the packed measurements have a valid checksum, but were written wrongly"
     }
@@ -49,6 +58,16 @@ Unreadable is Shown {
 }
 
 pub data Contents { size: Size, max_error: ErrorLimit, blocks: List<Block> }
+
+fn version_for(blocks: [Block]) -> u8 {
+  claim result == version_of(blocks)
+
+  if blocks.any(needs_version_2) { 2 } else { 1 }
+}
+
+fn needs_version_2(block: Block) -> Bool {
+  block is :coded(coded) and coded.strays.size > max_strays(block.size(), :tenth)
+}
 
 pub fn written_size(blocks: [Block]) -> Int {
   proved require any size: Size { is_cut_into_blocks(size, blocks) }
@@ -69,7 +88,11 @@ fn written_block_size(block: Block) -> Int {
 fn written_coded_size(coded: Coded) -> Int {
   code_bytes = coded.codes.size() * (coded.codes.width().bits / 8)
   groups = coded.missing.masks.count(mask => mask != 0)
-  16 + code_bytes + 2 + 8 * groups + 1 + stray_size * coded.strays.size
+  16 + code_bytes + 2 + 8 * groups + written_strays_size(coded.strays.size)
+}
+
+fn written_strays_size(count: Size) -> Int {
+  (if count < long_count { 1 } else { 3 }) + stray_size * count
 }
 
 pub fn write(size: Size, max_error: ErrorLimit, blocks: [Block]) -> List<u8> {
@@ -78,6 +101,7 @@ pub fn write(size: Size, max_error: ErrorLimit, blocks: [Block]) -> List<u8> {
   claim result.size == written_size(blocks)
   claim result == saved_bytes(size, max_error, blocks)
 
+  version = version_for(blocks)
   var out = List<u8>()
   out.reserve_exact(written_size(blocks))
   out.extend(magic)
@@ -85,7 +109,7 @@ pub fn write(size: Size, max_error: ErrorLimit, blocks: [Block]) -> List<u8> {
   out.put_le_i64(size)
   out.put_le64(max_error.bits())
   spec header = out
-  prove header == magic.bytes + [u8(version)] + le64(u64(size)) + float_bytes(max_error)
+  prove header == magic.bytes + [version] + le64(u64(size)) + float_bytes(max_error)
   var checksum = u32(0), summed: Size = 0
   for done, block in blocks {
     invariant out.size == 20 + blocks[..done].sum(written_block_size)
@@ -104,7 +128,7 @@ pub fn write(size: Size, max_error: ErrorLimit, blocks: [Block]) -> List<u8> {
   }
 
   proof checksum_continues(out, summed)
-  prove out == magic.bytes + [u8(version)] + contents_bytes(size, max_error, blocks)
+  prove out == magic.bytes + [version] + contents_bytes(size, max_error, blocks)
   out.put_le32(crc.crc32c(checksum, out[summed..]))
   out
 }
@@ -201,15 +225,26 @@ inline fn write_missing(missing: Missing, edit out: List<u8>) {
 }
 
 inline fn write_strays(strays: [Stray], edit out: List<u8>) {
-  require strays.size <= 0xff
+  require strays.size <= block_size
 
-  claim out.size == old out.size + 1 + stray_size * strays.size
+  claim out.size == old out.size + written_strays_size(strays.size)
   claim out == old out + strays_bytes(strays)
 
-  out.push(u8(strays.size))
+  write_count(u16(strays.size), edit out)
   start = out.size
   out.grow_by(stray_size * strays.size, 0)
   store_strays(strays, edit out[start..])
+}
+
+inline fn write_count(count: u16, edit out: List<u8>) {
+  claim out == old out + count_bytes(count)
+
+  if count < long_count {
+    out.push(u8(count))
+  } else {
+    out.push(long_count)
+    out.put_le16(count)
+  }
 }
 
 inline fn store_strays(strays: [Stray], edit bytes: [u8]) {
@@ -237,13 +272,15 @@ pub fn read(bytes: [u8]) -> Contents fails Unreadable {
     }
   }
 
-  [found, ..] = bytes.strip_prefix(magic) else fail :not_packed
-  if found != version { fail :unknown_version(found) }
+  [version, ..] = bytes.strip_prefix(magic) else fail :not_packed
+  if not (1 <= version <= latest_version) { fail :unknown_version(version) }
   if bytes.size < frame_size { fail :bad_checksum }
   end = bytes.size - checksum_size
   if crc.crc32c(0, bytes[..end]) != bytes.load_le32(end) { fail :bad_checksum }
 
-  read_contents(bytes[magic.size + 1..end]) catch _ { fail :malformed }
+  found = read_contents(bytes[magic.size + 1..end]) catch _ { fail :malformed }
+  if version < version_for(found.blocks) { fail :malformed }
+  found
 }
 
 // The size isn't trusted, so memory is only set aside for blocks that there are bytes for.
@@ -414,7 +451,7 @@ inline fn read_missing(edit input: Cursor) -> Missing {
     }
   }
 
-  var gaps = [u64(0); block_size / group_size], groups = u64(read_groups(edit input)), used = 0
+  var gaps = [u64(0); block_size / group_size], groups = u64(read_u16(edit input)), used = 0
   spec start = input.rest
   spec all_groups = groups
   while groups != 0 {
@@ -453,7 +490,7 @@ inline fn read_missing(edit input: Cursor) -> Missing {
 inline fn read_strays(edit input: Cursor) -> List<Stray> {
   claim every strays: List<Stray> {
     bytes = strays_bytes(strays)
-    if strays.size <= 0xff and is_next(old input.rest, bytes) {
+    if strays.size <= block_size and is_next(old input.rest, bytes) {
       succeeds == (old input.rest.size >= bytes.size)
         and if succeeds {
           identical(result, strays) and input.rest == (old input.rest)[bytes.size..]
@@ -467,8 +504,28 @@ inline fn read_strays(edit input: Cursor) -> List<Stray> {
     evenly_spaced([], strays, stray_size, stray_bytes)
   }
 
-  count = Int(input.u8())
+  count = Int(read_count(edit input))
   load_strays(input.bytes(stray_size * count), count)
+}
+
+inline fn read_count(edit input: Cursor) -> u16 {
+  claim every count: u16 {
+    bytes = count_bytes(count)
+    if is_next(old input.rest, bytes) {
+      succeeds == (old input.rest.size >= bytes.size)
+        and if succeeds {
+          result == count and input.rest == (old input.rest)[bytes.size..]
+        }
+    }
+  }
+
+  first = input.u8()
+  if first < long_count { return first }
+
+  // Version 1 has no long counts, and this keeps one from passing there.
+  long = read_u16(edit input)
+  if long < long_count { fail Unreadable.malformed }
+  long
 }
 
 inline fn load_strays(saved: [u8], count: Size) -> List<Stray> {
@@ -520,13 +577,13 @@ inline fn read_word(edit input: Cursor) -> u64 {
   input.le64()
 }
 
-inline fn read_groups(edit input: Cursor) -> u16 {
-  claim every groups: u16 {
-    bytes = le16(groups)
+inline fn read_u16(edit input: Cursor) -> u16 {
+  claim every number: u16 {
+    bytes = le16(number)
     if is_next(old input.rest, bytes) {
       succeeds == (old input.rest.size >= bytes.size)
         and if succeeds {
-          result == groups and input.rest == (old input.rest)[bytes.size..]
+          result == number and input.rest == (old input.rest)[bytes.size..]
         }
     }
   }

@@ -70,7 +70,8 @@ test "bytes that are cut short, or have any bit flipped, are refused" {
 
 test "a refusal says why" {
   expect read("time,celsius") fails :not_packed
-  expect read(concat(["FWB", [u8(2)]])) fails :unknown_version(2)
+  expect read(concat(["FWB", [u8(0)]])) fails :unknown_version(0)
+  expect read(concat(["FWB", [u8(3)]])) fails :unknown_version(3)
   expect read(body_of(example())) fails :bad_checksum
 }
 
@@ -116,4 +117,46 @@ test "a saved mask with nothing missing is the same as no mask" {
   body[49] = 0
   expect Packed.from_bytes(with_checksum(body)).blocks[0] is :coded(coded)
     and coded.missing.masks.is_empty()
+}
+
+// A full eight-bit block that begins with some strays. Its count of them is saved at `count_at`.
+fn with_strays(count: Size) -> Block {
+  strays = List.filled_by(count, i => Stray { position: u16(i), value: -9999.0 })
+  codes = Codes.eight(List.filled(block_size, 2))
+  :coded(Coded { bounds: Bounds { low: 1.0, high: 2.0 }, codes, missing: Missing {}, strays })
+}
+
+const count_at = 20 + 1 + 16 + block_size + 2
+
+test "over a tenth as strays takes version 2, and 255 or more take a longer count" {
+  (count, version, count_hex) =
+    each((102, 1, "66"), (103, 2, "67"), (254, 2, "fe"), (255, 2, "ffff00"), (512, 2, "ff0002"))
+
+  bytes = write(block_size, 0.5, [with_strays(count)])
+  expect bytes[3] == version and bytes.size == written_size([with_strays(count)])
+  expect codec.hex(bytes[count_at..bytes.size - 4 - stray_size * count]) == count_hex
+  expect read(bytes).blocks == [with_strays(count)]
+}
+
+test "one block anywhere in a list is enough to need version 2" {
+  at = each(0..3)
+  blocks = List.filled_by(3, i => with_strays(if i == at { 103 } else { 0 }))
+  expect write(3 * block_size, 0.5, blocks)[3] == 2
+}
+
+test "version 1 still can't have over a tenth as strays, or a long count" {
+  var body = body_of(write(block_size, 0.5, [with_strays(each(103, 255))]))
+  body[3] = 1
+  expect read(with_checksum(body)) fails :malformed
+
+  empty = body_of(write(block_size, 0.5, [with_strays(0)]))
+  expect read(with_checksum(concat([empty[..count_at], [u8(255), 0, 0]]))) fails :malformed
+}
+
+test "no version can have over half as strays" {
+  var body = body_of(write(block_size, 0.5, [with_strays(512)]))
+  body.store_le16(count_at + 1, 513)
+  body.put_le16(512)
+  body.put_le64(0)
+  expect read(with_checksum(body)) fails :malformed
 }

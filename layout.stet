@@ -3,8 +3,16 @@
 part of format
 
 pub spec fn saved_bytes(size: Size, max_error: ErrorLimit, blocks: [Block]) -> [u8] {
-  body = magic.bytes + [u8(version)] + contents_bytes(size, max_error, blocks)
+  body = magic.bytes + [version_of(blocks)] + contents_bytes(size, max_error, blocks)
   body + le32(crc.crc32c_of(0, body))
+}
+
+spec fn version_of(blocks: [Block]) -> u8 {
+  fits_first = every block in blocks {
+    if block is :coded(coded) { 10 * coded.strays.size <= coded.codes.size() }
+  }
+
+  if fits_first { 1 } else { 2 }
 }
 
 spec fn contents_bytes(size: Size, max_error: ErrorLimit, blocks: [Block]) -> [u8] {
@@ -67,7 +75,11 @@ spec fn mask_bytes(mask: u64) -> [u8] {
 spec fn strays_bytes(strays: [Stray]) -> [u8] {
   opaque
 
-  [u8.wrap(strays.size)] + strays.flat_map(stray_bytes)
+  count_bytes(u16.wrap(strays.size)) + strays.flat_map(stray_bytes)
+}
+
+spec fn count_bytes(count: u16) -> [u8] {
+  if count < 255 { [u8(count)] } else { [u8(255)] + le16(count) }
 }
 
 spec fn stray_bytes(stray: Stray) -> [u8] { le16(stray.position) + float_bytes(stray.value) }

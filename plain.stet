@@ -58,7 +58,7 @@ pub fn choose_bounds(values: [F64], reach: F64) -> Bounds {
   if sorted.is_empty() { return Bounds { low: 0.0, high: 0.0 } }
 
   proof choice.sorting_all_gives_both_ends(values, sorted)
-  tries = min(max_strays(values.size) + 1, sorted.size)
+  tries = min(max_strays(values.size, :tenth) + 1, sorted.size)
   for left_out in 0..tries {
     invariant none_before(sorted, sorted, reach, left_out, 0)
 
@@ -121,7 +121,7 @@ pub fn encode(values: [F64], bounds: Bounds, width: Width, max_error: ErrorLimit
     }
   }
 
-  if strays.size > max_strays(values.size) { return none }
+  if strays.size > max_strays(values.size, :tenth) { return none }
   strays.shrink_to_fit()
   proof lies_within(missing, values.size)
   Coded { bounds, codes, missing, strays }

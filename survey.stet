@@ -152,7 +152,7 @@ pub fn Survey.choose_bounds(self, values: [F64], reach: F64) -> Bounds {
   proof choice.extent_leaves_none_out(values, reach, @all)
   if @all.high - @all.low <= reach { return @all }
 
-  allowed = max_strays(values.size)
+  allowed = max_strays(values.size, :tenth)
   if allowed == 0 { return @all }
   if @without_spikes(values, reach, allowed) is some(bounds) { return bounds }
   if is_too_scattered(values, reach, allowed) { return @all }
@@ -165,7 +165,7 @@ simd fn Survey.without_spikes(self, values: [F64], reach: F64, allowed: Size) ->
   proved require @is_of(values),
     values.any(needs_step),
     reach >= 0.0,
-    allowed == max_strays(values.size)
+    allowed == max_strays(values.size, :tenth)
 
   claim if result is some(bounds) { is_best(values, reach, bounds) }
   claim never panics
@@ -273,7 +273,7 @@ inline fn is_clear_of(rest: Bounds, fence: Bounds, reach: F64) -> Bool {
 // a value from each pair that's farther apart than that. If it returns false, there may still be no
 // such bounds.
 simd fn is_too_scattered(values: [F64], reach: F64, allowed: Size) -> Bool {
-  proved require allowed == max_strays(values.size)
+  proved require allowed == max_strays(values.size, :tenth)
 
   claim if result { none_will_do(values, reach) }
   claim never panics
@@ -311,7 +311,7 @@ inline fn are_distant(a: F64, b: F64, reach: F64) -> Bool {
 // It returns none if that's more than are allowed.
 simd fn Survey.trimmed(self, values: [F64], reach: F64, allowed: Size) -> Bounds? {
   proved require is_extent(values, @all), reach >= 0.0
-  proved require values.size <= block_size, allowed == max_strays(values.size)
+  proved require values.size <= block_size, allowed == max_strays(values.size, :tenth)
 
   claim if result is some(bounds) {
     is_best(values, reach, bounds)
