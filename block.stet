@@ -17,7 +17,7 @@ pub data Stray { position: u16, value: F64 }
 pub data Coded { bounds: Bounds, codes: Codes, missing: Missing, strays: List<Stray> }
   where is_well_formed(codes.size(), missing, strays)
 
-// A block is exact if neither width passed its check.
+// A block is only exact if neither width passed its check.
 pub type Block = coded(Coded) | exact(List<F64>)
 
 // How much of a block may be strays. The check allows a tenth, since a saved stray takes ten bytes,

@@ -2,6 +2,7 @@
 // sorting or of lanes. Both packers are proved to meet this, and it allows only one answer.
 part proofs/choice
 
+import ./block { Share }
 import ./grid { Bounds, End, needs_step }
 
 // How many of the values that need a step lie beyond an edge.
@@ -22,11 +23,13 @@ pub spec fn is_among(values: [F64], edge: F64) -> Bool {
   needs_step(edge) and values.any(value => value == edge)
 }
 
+pub spec fn is_in_reach(bounds: Bounds, reach: F64) -> Bool {
+  bounds.low <= bounds.high and bounds.high - bounds.low <= reach
+}
+
 // Whether bounds are within reach, and leave out no more than a tenth of the values.
 pub spec fn will_do(values: [F64], reach: F64, bounds: Bounds) -> Bool {
-  bounds.low <= bounds.high
-    and bounds.high - bounds.low <= reach
-    and 10 * left_out(values, bounds) <= values.size
+  is_in_reach(bounds, reach) and 10 * left_out(values, bounds) <= values.size
 }
 
 // Whether `a` leaves out fewer values than `b`, or as many and no more of the low ones.
@@ -39,9 +42,9 @@ pub spec fn is_no_worse(values: [F64], a: Bounds, b: Bounds) -> Bool {
 pub spec fn is_best(values: [F64], reach: F64, bounds: Bounds) -> Bool {
   is_among(values, bounds.low)
     and is_among(values, bounds.high)
-    and will_do(values, reach, bounds)
+    and is_in_reach(bounds, reach)
     and every other: Bounds {
-      if will_do(values, reach, other) { is_no_worse(values, bounds, other) }
+      if is_in_reach(other, reach) { is_no_worse(values, bounds, other) }
     }
 }
 
@@ -56,11 +59,14 @@ pub spec fn is_extent(values: [F64], bounds: Bounds) -> Bool {
   }
 }
 
-pub spec fn is_choice(values: [F64], reach: F64, bounds: Bounds) -> Bool {
+// The check takes the best bounds only if they'll do. After that, they may leave out any number.
+pub spec fn is_choice(values: [F64], reach: F64, share: Share, bounds: Bounds) -> Bool {
   opaque
 
   if not values.any(needs_step) { return identical(bounds, Bounds { low: 0.0, high: 0.0 }) }
-  is_best(values, reach, bounds) or (none_will_do(values, reach) and is_extent(values, bounds))
+  if share is :half { return is_best(values, reach, bounds) }
+  (is_best(values, reach, bounds) and will_do(values, reach, bounds))
+    or (none_will_do(values, reach) and is_extent(values, bounds))
 }
 
 // Whether sorting the values that need a step would put this one `rank` places from an end.

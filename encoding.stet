@@ -1,7 +1,7 @@
 // Says, for proofs, when a width passes its check and what the block then holds. Both packers are
 // proved to meet this, and it allows only one answer.
 import ./accuracy { ErrorLimit, is_faithful }
-import ./block { Coded, Stray, block_size }
+import ./block { Coded, Share, Stray, block_size }
 import ./grid { Bounds, Grid, Width }
 import ./missing
 
@@ -14,9 +14,19 @@ pub spec fn count_misfits(values: [F64], grid: Grid, max_error: ErrorLimit) -> I
   values.count(value => is_misfit(value, grid, max_error))
 }
 
-// The check only fails if more than a tenth of the values don't come back from their codes.
-pub spec fn fails_check(values: [F64], grid: Grid, max_error: ErrorLimit) -> Bool {
-  10 * count_misfits(values, grid, max_error) > values.size
+// Whether more than a share of the values don't come back from their codes. The check only fails if
+// that's so of a tenth.
+pub spec fn has_too_many_misfits(
+  values: [F64],
+  grid: Grid,
+  share: Share,
+  max_error: ErrorLimit,
+) -> Bool {
+  misfits = count_misfits(values, grid, max_error)
+  match share {
+    :tenth => 10 * misfits > values.size
+    :half => 2 * misfits > values.size
+  }
 }
 
 // The misfits that come before position `end`, in order.

@@ -1,9 +1,10 @@
 // Packs a block with vector instructions, and gets the same integers as plain.stet.
 import masks
 import ./accuracy { ErrorLimit, is_faithful }
-import ./block { Block, Coded, Codes, Stray, block_size, max_strays }
+import ./block { Block, Coded, Codes, Share, Stray, block_size, max_strays }
 import ./choice
-import ./encoding { count_misfits, fails_check, is_encoding, is_misfit, strays_before }
+import ./encoding { count_misfits, has_too_many_misfits, is_encoding, is_misfit, strays_before }
+import ./format
 import ./grid { Bounds, Grid, Width, eight_bit_codes_fit }
 import ./missing { Missing, group_size, lies_within }
 import ./packing { is_packing, is_packing_in, is_too_narrow }
@@ -31,51 +32,81 @@ pub fn pack_block(values: [F64], max_error: ErrorLimit) -> Block {
 
   survey = Survey.of(values)
   for width in Width.all {
-    if try_width(values, width, max_error, survey) is some(coded) { return :coded(coded) }
+    if try_width(values, width, :tenth, max_error, survey) is some(coded) { return :coded(coded) }
   }
 
-  :exact(values)
+  smallest_form(values, max_error, survey)
 }
 
-inline fn try_width(values: [F64], width: Width, max_error: ErrorLimit, survey: Survey) -> Coded? {
+// The floats are only copied if they're wanted.
+fn smallest_form(values: [F64], max_error: ErrorLimit, survey: Survey) -> Block {
+  require values.size <= block_size
+  proved require survey.is_of(values)
+
+  claim packing.is_smallest(result, values, max_error)
+  claim never panics
+
+  var best: Block? = none, to_beat = format.written_exact_size(values.size) + 1
+  for width in Width.all {
+    other = Block.coded(try_width(values, width, :half, max_error, survey) else continue)
+    size = format.written_block_size(other)
+    if size < to_beat { (best, to_beat) = (other, size) }
+  }
+
+  best else :exact(values)
+}
+
+inline fn try_width(
+  values: [F64],
+  width: Width,
+  share: Share,
+  max_error: ErrorLimit,
+  survey: Survey,
+) -> Coded? {
   require values.size <= block_size
   proved require survey.is_of(values)
 
   claim if result is some(coded) {
-    is_packing_in(width, coded, values, max_error)
+    is_packing_in(width, share, coded, values, max_error)
   } else {
-    is_too_narrow(width, values, max_error)
+    is_too_narrow(width, share, values, max_error)
   }
 
   claim same as plain.try_width
 
-  bounds = choose_bounds(values, width.reach(max_error), survey)
+  bounds = choose_bounds(values, width.reach(max_error), share, survey)
   is_doubtful = bounds.high - bounds.low > width.reach(max_error)
-  proof packing.most_bounds_need_one_try(width, values, max_error, bounds)
-  if is_doubtful and is_sure_to_fail(values, Grid(bounds, width), max_error) { return none }
-  first = encode(values, bounds, width, max_error)
+  proof packing.most_bounds_need_one_try(width, share, values, max_error, bounds)
+  if is_doubtful and is_sure_to_fail(values, Grid(bounds, width), share, max_error) { return none }
+  first = encode(values, bounds, width, share, max_error)
   if not width.barely_reaches(bounds, max_error) or first?.strays.size == 0 { return first }
 
-  closer = choose_bounds(values, width.sure_reach(max_error), survey)
-  second = encode(values, closer, width, max_error) else return first
+  closer = choose_bounds(values, width.sure_reach(max_error), share, survey)
+  second = encode(values, closer, width, share, max_error) else return first
   if first is some(coded) and coded.strays.size <= second.strays.size { first } else { second }
 }
 
-inline fn choose_bounds(values: [F64], reach: F64, survey: Survey) -> Bounds {
+inline fn choose_bounds(values: [F64], reach: F64, share: Share, survey: Survey) -> Bounds {
   proved require survey.is_of(values), values.size <= block_size, reach >= 0.0
 
-  claim choice.is_choice(values, reach, result)
+  claim choice.is_choice(values, reach, share, result)
   claim same as plain.choose_bounds
 
-  bounds = survey.choose_bounds(values, reach)
-  proof choice.only_one_choice(values, reach, bounds, plain.choose_bounds(values, reach))
+  bounds = survey.choose_bounds(values, reach, share)
+  proof choice.only_one_choice(
+    values,
+    reach,
+    share,
+    bounds,
+    plain.choose_bounds(values, reach, share),
+  )
   bounds
 }
 
 // Runs the check without keeping the codes, which rules out most widths that won't do within a few
 // groups. If it returns false, the width may still fail.
-simd fn is_sure_to_fail(values: [F64], grid: Grid, max_error: ErrorLimit) -> Bool {
-  claim if result { fails_check(values, grid, max_error) }
+simd fn is_sure_to_fail(values: [F64], grid: Grid, share: Share, max_error: ErrorLimit) -> Bool {
+  claim if result { has_too_many_misfits(values, grid, share, max_error) }
   claim never panics
 
   var failures = 0
@@ -90,7 +121,7 @@ simd fn is_sure_to_fail(values: [F64], grid: Grid, max_error: ErrorLimit) -> Boo
       failures += count_sure_misfits(values[start..][..row_size], grid, max_error)
     }
 
-    if failures > max_strays(values.size, :tenth) { return true }
+    if failures > max_strays(values.size, share) { return true }
   }
 
   false
@@ -119,7 +150,13 @@ inline fn prefetch_next_block(values: [F64], group: Size) {
 
 // Vectors pass nearly every value. Those that they leave in doubt get the full check afterward, one
 // at a time.
-simd fn encode(values: [F64], bounds: Bounds, width: Width, max_error: ErrorLimit) -> Coded? {
+simd fn encode(
+  values: [F64],
+  bounds: Bounds,
+  width: Width,
+  share: Share,
+  max_error: ErrorLimit,
+) -> Coded? {
   require values.size <= block_size
 
   claim if result is some(coded) {
@@ -127,7 +164,7 @@ simd fn encode(values: [F64], bounds: Bounds, width: Width, max_error: ErrorLimi
       and every i, value in values { is_faithful(coded.at(i), value, max_error) }
   }
 
-  claim (result is none) == fails_check(values, Grid(bounds, width), max_error)
+  claim (result is none) == has_too_many_misfits(values, Grid(bounds, width), share, max_error)
   claim if result is some(coded) { is_encoding(coded, values, bounds, width, max_error) }
   claim never panics
   claim same as plain.encode
@@ -152,7 +189,7 @@ simd fn encode(values: [F64], bounds: Bounds, width: Width, max_error: ErrorLimi
   }
 
   strays = find_strays(values, codes, doubts, grid, max_error)
-  if strays.size > max_strays(values.size, :tenth) { return none }
+  if strays.size > max_strays(values.size, share) { return none }
 
   missing = Missing.of(gaps)
   proof lies_within(missing, values.size)
@@ -160,7 +197,7 @@ simd fn encode(values: [F64], bounds: Bounds, width: Width, max_error: ErrorLimi
 
   // allow(slow-guard): the check only loops over the strays.
   coded = Coded { bounds, codes: to_width(codes[..values.size], width), missing, strays }
-  proof if plain.encode(values, bounds, width, max_error) is some(expected) {
+  proof if plain.encode(values, bounds, width, share, max_error) is some(expected) {
     encoding.only_one_encoding(coded, expected, values, bounds, width, max_error)
   }
 

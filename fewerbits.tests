@@ -105,6 +105,65 @@ test "the first bounds are kept if closer ones give as many strays, or more" {
     == (8, between(1.0, 507.0), 1, 74)
 }
 
+fn with_failures(count: Size) -> List<F64> {
+  List.filled_by(block_size, i => if i < count { -9999.0 } else { reading(i) })
+}
+
+test "a block that fails both widths takes more strays, and keeps its saving" {
+  expect outcome(with_failures(102)) == (8, between(20.0, 20.99), 102, 2088)
+  expect outcome(with_failures(103)) == (8, between(20.0, 20.99), 103, 2098)
+  expect outcome(with_failures(512)) == (8, between(-9999.0, -9999.0), 512, 6190)
+  expect outcome(with_failures(900)) == (8, between(-9999.0, -9999.0), 124, 2308)
+
+  wide = List.filled_by(block_size, i => if i < 200 { 1e9 } else { F64(100 + i) })
+  expect outcome(wide) == (16, between(300.0, 1123.0), 200, 4092)
+}
+
+test "a block keeps its floats if more than half would be strays" {
+  expect outcome(List.filled_by(block_size, i => [-9999.0, 20.0, 9999.0][i % 3]))
+    == (64, none, 0, 8217)
+
+  // Half of 1,023 is rounded down.
+  for (strays, bits) in [(511, 8), (512, 64)] {
+    values = List.filled_by(1023, i => if i < strays { F64.infinity() } else { 20.0 })
+    expect outcome(values).0 == bits
+  }
+}
+
+test "a short block takes strays only if that makes it smaller" {
+  infinity = F64.infinity()
+  expect outcome([1.0, 2.0, 3.0, 4.0, infinity, 1.0, 2.0, 3.0, 4.0])
+    == (8, between(1.0, 4.0), 1, 63)
+  expect outcome([1.0, infinity]) == (64, none, 0, 41)
+}
+
+test "a tie in bytes goes to the narrower form" {
+  // At eight bits, these take as many bytes as their floats.
+  tied = List.filled(3, F64.infinity()) + List.filled(4, 1.0)
+  expect outcome(tied) == (8, between(1.0, 1.0), 3, 24 + 1 + 8 * 7)
+
+  // Sixteen bits take 100 more bytes for these codes, and ten fewer for each 500 that they hold.
+  for (far, bits) in [(10, 8), (11, 16)] {
+    values = List.filled(20, 1e9) + List.filled(far, 500.0) + List.filled(80 - far, 1.0)
+    expect outcome(values).0 == bits
+  }
+}
+
+test "bounds may leave out more than half, if enough of those still come back" {
+  // The bounds hold 400 values, and the 150 just above them are within the limit of the last step.
+  values = List.filled(200, 1.0)
+    + List.filled(200, 507.0)
+    + List.filled(150, 507.5)
+    + List.filled_by(474, i => 1e6 * F64(i + 1))
+  expect outcome(values, 1.0) == (8, between(1.0, 507.0), 474, 5810)
+}
+
+test "closer bounds are considered for a block that fails both widths" {
+  values =
+    List.filled_by(block_size, i => if i < 200 { -9999.0 } else { F64(1700 + i % 508) / 100.0 })
+  expect outcome(values) == (8, between(17.0, 22.05), 202, 3088)
+}
+
 test "whole numbers come back exactly if they're packed at 0.49 and rounded" {
   packer = each(Packer.all)
   counts = List.filled_by(block_size, i => F64(1 + i % 200))

@@ -78,12 +78,14 @@ pub fn written_size(blocks: [Block]) -> Int {
   frame_size + blocks.sum(written_block_size)
 }
 
-fn written_block_size(block: Block) -> Int {
+pub fn written_block_size(block: Block) -> Int {
   match block {
-    :exact(values) => 1 + 8 * values.size
+    :exact(values) => written_exact_size(values.size)
     :coded(coded) => 1 + written_coded_size(coded)
   }
 }
+
+pub fn written_exact_size(size: Size) -> Int { 1 + 8 * size }
 
 fn written_coded_size(coded: Coded) -> Int {
   code_bytes = coded.codes.size() * (coded.codes.width().bits / 8)

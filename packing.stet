@@ -2,34 +2,48 @@
 part proofs/packing
 
 import ./accuracy { ErrorLimit }
-import ./block { Block, Coded }
+import ./block { Block, Coded, Share }
 import ./choice { is_choice }
-import ./encoding { count_misfits, fails_check, is_encoding }
+import ./encoding { count_misfits, has_too_many_misfits, is_encoding }
+import ./format { written_block_size }
 import ./grid { Bounds, Grid, Width }
 
-// Whether a width fails its check, with the best bounds for a reach.
-pub spec fn fails_at(width: Width, reach: F64, values: [F64], max_error: ErrorLimit) -> Bool {
+// Whether a width has too many strays, with the best bounds for a reach.
+pub spec fn fails_at(
+  width: Width,
+  reach: F64,
+  share: Share,
+  values: [F64],
+  max_error: ErrorLimit,
+) -> Bool {
   any bounds: Bounds {
-    is_choice(values, reach, bounds) and fails_check(values, Grid(bounds, width), max_error)
+    is_choice(values, reach, share, bounds)
+      and has_too_many_misfits(values, Grid(bounds, width), share, max_error)
   }
 }
 
-pub spec fn is_too_narrow(width: Width, values: [F64], max_error: ErrorLimit) -> Bool {
-  fails_at(width, width.reach(max_error), values, max_error)
-    and fails_at(width, width.sure_reach(max_error), values, max_error)
+pub spec fn is_too_narrow(
+  width: Width,
+  share: Share,
+  values: [F64],
+  max_error: ErrorLimit,
+) -> Bool {
+  fails_at(width, width.reach(max_error), share, values, max_error)
+    and fails_at(width, width.sure_reach(max_error), share, values, max_error)
 }
 
 // The bounds are the best for the width's full reach, unless those for its sure reach give fewer
 // strays. The two only differ if the width barely reaches the first.
 pub spec fn are_bounds_for(
   width: Width,
+  share: Share,
   bounds: Bounds,
   values: [F64],
   max_error: ErrorLimit,
 ) -> Bool {
   any first: Bounds {
-    is_choice(values, width.reach(max_error), first) and any closer: Bounds {
-      is_choice(values, width.sure_reach(max_error), closer)
+    is_choice(values, width.reach(max_error), share, first) and any closer: Bounds {
+      is_choice(values, width.sure_reach(max_error), share, closer)
         and identical(bounds, better_of(first, closer, width, values, max_error))
     }
   }
@@ -49,23 +63,41 @@ pub spec fn better_of(
 
 pub spec fn is_packing_in(
   width: Width,
+  share: Share,
   coded: Coded,
   values: [F64],
   max_error: ErrorLimit,
 ) -> Bool {
   is_encoding(coded, values, coded.bounds, width, max_error)
-    and not fails_check(values, Grid(coded.bounds, width), max_error)
-    and are_bounds_for(width, coded.bounds, values, max_error)
+    and not has_too_many_misfits(values, Grid(coded.bounds, width), share, max_error)
+    and are_bounds_for(width, share, coded.bounds, values, max_error)
 }
 
-// A block has a wider form only if each narrower one failed its check.
-pub spec fn is_packing(block: Block, values: [F64], max_error: ErrorLimit) -> Bool {
+// The forms that are open to a block once both widths have failed the check.
+pub spec fn is_candidate(block: Block, values: [F64], max_error: ErrorLimit) -> Bool {
   match block {
-    :coded(coded) => is_packing_in(:eight, coded, values, max_error)
-      or (is_too_narrow(:eight, values, max_error)
-        and is_packing_in(:sixteen, coded, values, max_error))
+    :coded(coded) => is_packing_in(coded.codes.width(), :half, coded, values, max_error)
     :exact(kept) => identical(kept, values)
-      and is_too_narrow(:eight, values, max_error)
-      and is_too_narrow(:sixteen, values, max_error)
   }
+}
+
+// Whether `a` saves in fewer bytes than `b`, or in as many and is no wider.
+pub spec fn is_no_larger(a: Block, b: Block) -> Bool {
+  written_block_size(a) < written_block_size(b)
+    or (written_block_size(a) == written_block_size(b) and a.bits() <= b.bits())
+}
+
+pub spec fn is_smallest(block: Block, values: [F64], max_error: ErrorLimit) -> Bool {
+  is_candidate(block, values, max_error) and every other: Block {
+    if is_candidate(other, values, max_error) { is_no_larger(block, other) }
+  }
+}
+
+// A block takes the first width that passes its check, or if neither does, its smallest form.
+pub spec fn is_packing(block: Block, values: [F64], max_error: ErrorLimit) -> Bool {
+  (block is :coded(coded) and is_packing_in(:eight, :tenth, coded, values, max_error))
+    or (is_too_narrow(:eight, :tenth, values, max_error)
+      and ((block is :coded(wide) and is_packing_in(:sixteen, :tenth, wide, values, max_error))
+        or (is_too_narrow(:sixteen, :tenth, values, max_error)
+          and is_smallest(block, values, max_error))))
 }

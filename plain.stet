@@ -1,8 +1,9 @@
 // Packs a block one value at a time, as simply as possible.
 import ./accuracy { ErrorLimit, is_faithful }
-import ./block { Block, Coded, Codes, Stray, block_size, max_strays }
+import ./block { Block, Coded, Codes, Share, Stray, block_size, max_strays }
 import ./choice { is_choice, none_before }
-import ./encoding { fails_check, is_encoding, strays_before }
+import ./encoding { has_too_many_misfits, is_encoding, strays_before }
+import ./format
 import ./grid { Bounds, Grid, Width, eight_bit_codes_fit, needs_step }
 import ./missing { Missing, lies_within }
 import ./packing { is_packing, is_packing_in, is_too_narrow }
@@ -13,31 +14,45 @@ pub fn pack_block(values: [F64], max_error: ErrorLimit) -> Block {
   claim result.size() == values.size
   claim every i, value in values { is_faithful(result.at(i), value, max_error) }
 
-  // A form is used exactly when it's the narrowest that passes its check.
+  // It's the narrowest form that passes its check, or if neither width does, the smallest.
   claim is_packing(result, values, max_error)
   claim never panics
 
-  if try_width(values, :eight, max_error) is some(coded) { return :coded(coded) }
-  if try_width(values, :sixteen, max_error) is some(coded) { return :coded(coded) }
-  :exact(values)
+  if try_width(values, :eight, :tenth, max_error) is some(coded) { return :coded(coded) }
+  if try_width(values, :sixteen, :tenth, max_error) is some(coded) { return :coded(coded) }
+
+  // Going from wide to narrow gives a tie to the narrower.
+  var best = Block.exact(values)
+  for width in [Width.sixteen, :eight] {
+    other = Block.coded(try_width(values, width, :half, max_error) else continue)
+    if format.written_block_size(other) <= format.written_block_size(best) { best = other }
+  }
+
+  best
 }
 
-pub fn try_width(values: [F64], width: Width, max_error: ErrorLimit) -> Coded? {
+pub fn try_width(values: [F64], width: Width, share: Share, max_error: ErrorLimit) -> Coded? {
   require values.size <= block_size
 
   claim if result is some(coded) {
-    is_packing_in(width, coded, values, max_error)
+    is_packing_in(width, share, coded, values, max_error)
   } else {
-    is_too_narrow(width, values, max_error)
+    is_too_narrow(width, share, values, max_error)
   }
 
-  bounds = choose_bounds(values, width.reach(max_error))
-  first = encode(values, bounds, width, max_error)
-  proof packing.most_bounds_need_one_try(width, values, max_error, bounds)
+  bounds = choose_bounds(values, width.reach(max_error), share)
+  first = encode(values, bounds, width, share, max_error)
+  proof packing.most_bounds_need_one_try(width, share, values, max_error, bounds)
   if not width.barely_reaches(bounds, max_error) { return first }
 
   // Rounding alone may have made some of the strays.
-  closer = encode(values, choose_bounds(values, width.sure_reach(max_error)), width, max_error)
+  closer = encode(
+    values,
+    choose_bounds(values, width.sure_reach(max_error), share),
+    width,
+    share,
+    max_error,
+  )
   if first is some(a) and (closer is not some(b) or a.strays.size <= b.strays.size) {
     first
   } else {
@@ -46,40 +61,48 @@ pub fn try_width(values: [F64], width: Width, max_error: ErrorLimit) -> Coded? {
 }
 
 // Returns the bounds within reach that hold the most values, or the lowest such bounds in a tie. If
-// those leave out too many, it returns the least and greatest values, which may still pass the
-// check if the rest happen to fall on steps.
-pub fn choose_bounds(values: [F64], reach: F64) -> Bounds {
+// those leave out too many for the check, it returns the least and greatest values, which may still
+// pass the check if the rest happen to fall on steps.
+pub fn choose_bounds(values: [F64], reach: F64, share: Share) -> Bounds {
   proved require reach >= 0.0
 
-  claim is_choice(values, reach, result)
+  claim is_choice(values, reach, share, result)
   claim never panics
 
   sorted = values.filter(needs_step).sorted()
   if sorted.is_empty() { return Bounds { low: 0.0, high: 0.0 } }
 
   proof choice.sorting_all_gives_both_ends(values, sorted)
-  tries = min(max_strays(values.size, :tenth) + 1, sorted.size)
-  for left_out in 0..tries {
-    invariant none_before(sorted, sorted, reach, left_out, 0)
 
-    for first in 0..left_out + 1 {
-      invariant none_before(sorted, sorted, reach, left_out, first)
+  // The longest run of values that's within reach starts at `first`, and has `size` of them.
+  var first = 0, size = 1, start = 0
+  while start + size < sorted.size {
+    decreases sorted.size - start - size
 
-      last = first + sorted.size - 1 - left_out
-      if sorted[last] - sorted[first] <= reach {
-        proof choice.first_trim_is_best(values, sorted, sorted, reach, first, left_out - first)
-        return Bounds { low: sorted[first], high: sorted[last] }
-      }
+    if sorted[start + size] - sorted[start] <= reach {
+      first = start
+      size += 1
+    } else {
+      start += 1
     }
   }
 
-  proof choice.no_trim_means_none_will_do(values, sorted, sorted, reach, tries)
-  proof choice.outermost_are_extent(values, sorted[0], sorted[sorted.size - 1])
-  Bounds { low: sorted[0], high: sorted[sorted.size - 1] }
+  if share is :tenth and sorted.size - size > max_strays(values.size, share) {
+    proof choice.outermost_are_extent(values, sorted[0], sorted[sorted.size - 1])
+    return Bounds { low: sorted[0], high: sorted[sorted.size - 1] }
+  }
+
+  Bounds { low: sorted[first], high: sorted[first + size - 1] }
 }
 
-// Gives each value a code, restores it and checks it. Returns none if too many fail the check.
-pub fn encode(values: [F64], bounds: Bounds, width: Width, max_error: ErrorLimit) -> Coded? {
+// Gives each value a code, restores it and checks it. Returns none if too many are strays.
+pub fn encode(
+  values: [F64],
+  bounds: Bounds,
+  width: Width,
+  share: Share,
+  max_error: ErrorLimit,
+) -> Coded? {
   require values.size <= block_size
 
   claim if result is some(coded) {
@@ -88,7 +111,7 @@ pub fn encode(values: [F64], bounds: Bounds, width: Width, max_error: ErrorLimit
       and every i, value in values { is_faithful(coded.at(i), value, max_error) }
   }
 
-  claim (result is none) == fails_check(values, Grid(bounds, width), max_error)
+  claim (result is none) == has_too_many_misfits(values, Grid(bounds, width), share, max_error)
   claim if result is some(coded) { is_encoding(coded, values, bounds, width, max_error) }
   claim never panics
 
@@ -121,7 +144,7 @@ pub fn encode(values: [F64], bounds: Bounds, width: Width, max_error: ErrorLimit
     }
   }
 
-  if strays.size > max_strays(values.size, :tenth) { return none }
+  if strays.size > max_strays(values.size, share) { return none }
   strays.shrink_to_fit()
   proof lies_within(missing, values.size)
   Coded { bounds, codes, missing, strays }

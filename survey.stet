@@ -3,7 +3,7 @@ part proofs/ends, proofs/pairs, proofs/spikes, proofs/survey
 
 import masks
 import sorted/numbers
-import ./block { block_size, max_strays }
+import ./block { Share, block_size, max_strays }
 import ./choice {
   at_or_beyond, beyond, is_among, is_best, is_choice, is_enough, is_extent, is_sorted_end,
   none_before, none_will_do,
@@ -142,20 +142,21 @@ inline fn or_nan(value: F64) -> F64 {
   if needs_step(value) { value } else { F64.nan() }
 }
 
-pub fn Survey.choose_bounds(self, values: [F64], reach: F64) -> Bounds {
+pub fn Survey.choose_bounds(self, values: [F64], reach: F64, share: Share) -> Bounds {
   proved require @is_of(values), values.size <= block_size, reach >= 0.0
 
-  claim is_choice(values, reach, result)
+  claim is_choice(values, reach, share, result)
   claim never panics
 
   if @all.low > @all.high { return Bounds { low: 0.0, high: 0.0 } }
   proof choice.extent_leaves_none_out(values, reach, @all)
   if @all.high - @all.low <= reach { return @all }
 
-  allowed = max_strays(values.size, :tenth)
+  // Only the check limits how many values the bounds leave out.
+  allowed = if share is :tenth { max_strays(values.size, share) } else { values.size }
   if allowed == 0 { return @all }
   if @without_spikes(values, reach, allowed) is some(bounds) { return bounds }
-  if is_too_scattered(values, reach, allowed) { return @all }
+  if share is :tenth and is_too_scattered(values, reach, allowed) { return @all }
   @trimmed(values, reach, allowed) else @all
 }
 

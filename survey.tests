@@ -4,7 +4,10 @@ import ./helpers { sample }
 import ./plain
 
 fn expect_same_as_plain(values: [F64], reach: F64) {
-  expect Survey.of(values).choose_bounds(values, reach) == plain.choose_bounds(values, reach)
+  for share in Share.all {
+    expect Survey.of(values).choose_bounds(values, reach, share)
+      == plain.choose_bounds(values, reach, share)
+  }
 }
 
 test "any floats get the plain version's bounds" (values: List<F64>, reach: F64) {
@@ -32,7 +35,7 @@ test "a ramp is trimmed by each amount up to the limit, and no more" {
 
 test "as many distant pairs as strays doesn't rule out trimming" {
   values = List.filled_by(100, i => if i < 10 { 1e6 } else { 7.0 })
-  expect Survey.of(values).choose_bounds(values, 1.0) == Bounds { low: 7.0, high: 7.0 }
+  expect Survey.of(values).choose_bounds(values, 1.0, :tenth) == Bounds { low: 7.0, high: 7.0 }
 }
 
 test "spikes at any distance are left out only if the plain version does so" (seed: u32) {
@@ -53,7 +56,8 @@ test "spikes at any distance are left out only if the plain version does so" (se
 test "spikes that outnumber the rest are kept" {
   // The four spikes share a lane, and the other lanes have only three values between them.
   values = List.filled_by(128, i => if i % 32 == 0 { -9999.0 } else if i < 4 { 5.0 } else { 0.0 })
-  expect Survey.of(values).choose_bounds(values, 1.0) == Bounds { low: -9999.0, high: -9999.0 }
+  expect Survey.of(values).choose_bounds(values, 1.0, :tenth)
+    == Bounds { low: -9999.0, high: -9999.0 }
 }
 
 // The proofs would allow a shortcut that never applies, which would only show as slowness.

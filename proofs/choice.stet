@@ -1,8 +1,8 @@
 // Ties positions in a sorted block to counts of the values beyond them.
 part of choice
 
-pub proof fn only_one_choice(values: [F64], reach: F64, a: Bounds, b: Bounds) {
-  require is_choice(values, reach, a), is_choice(values, reach, b)
+pub proof fn only_one_choice(values: [F64], reach: F64, share: Share, a: Bounds, b: Bounds) {
+  require is_choice(values, reach, share, a), is_choice(values, reach, share, b)
 
   claim identical(a, b)
 

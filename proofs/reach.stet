@@ -22,10 +22,10 @@ proof fn close_values_pass(values: [F64], width: Width, max_error: ErrorLimit, r
   require is_mostly_in(values, range, max_error),
     range.high - range.low <= width.sure_reach(max_error)
 
-  claim not packing.is_too_narrow(width, values, max_error)
+  claim not packing.is_too_narrow(width, :tenth, values, max_error)
 
   prove every bounds: Bounds {
-    if choice.is_choice(values, width.sure_reach(max_error), bounds) {
+    if choice.is_choice(values, width.sure_reach(max_error), :tenth, bounds) {
       encoding.count_misfits(values, Grid(bounds, width), max_error)
         <= count_outliers(values, range)
     }
@@ -44,13 +44,13 @@ proof fn only_outliers_misfit(
   spec reach = width.sure_reach(max_error)
 
   require is_mostly_in(values, range, max_error), range.high - range.low <= reach
-  require choice.is_choice(values, reach, bounds)
+  require choice.is_choice(values, reach, :tenth, bounds)
 
   claim encoding.count_misfits(values, Grid(bounds, width), max_error)
     <= count_outliers(values, range)
 
   outliers_are_left_out_or_infinite(values, range)
-  unfold choice.is_choice(values, reach, bounds)
+  unfold choice.is_choice(values, reach, :tenth, bounds)
   prove bounds.low <= bounds.high and bounds.high - bounds.low <= reach
   prove choice.left_out(values, bounds) <= choice.left_out(values, range)
   outliers_are_left_out_or_infinite(values, bounds)
