@@ -10,7 +10,8 @@ import ./missing { Missing, group_size, lies_within }
 import ./packing { is_packing, is_packing_in, is_too_narrow }
 import ./plain
 import ./proofs/bits
-import ./survey { Survey }
+import ./spread { is_too_spread }
+import ./survey { Survey, sorted_sample }
 
 const smallest_float = 5e-324
 const groups = block_size / group_size
@@ -47,7 +48,12 @@ fn smallest_form(values: [F64], max_error: ErrorLimit, survey: Survey) -> Block 
   claim never panics
 
   var best: Block? = none, to_beat = format.written_exact_size(values.size) + 1
+  sample = sorted_sample(values)
   for width in Width.all {
+    allowed =
+      min(max_strays(values.size, :half), format.room_for_strays(values.size, width, to_beat))
+    if is_too_spread(values, sample, width, max_error, allowed) { continue }
+
     other = Block.coded(try_width(values, width, :half, max_error, survey) else continue)
     size = format.written_block_size(other)
     if size < to_beat { (best, to_beat) = (other, size) }

@@ -87,6 +87,19 @@ pub fn written_block_size(block: Block) -> Int {
 
 pub fn written_exact_size(size: Size) -> Int { 1 + 8 * size }
 
+// A block of this size and width that has more strays than this takes more than `bytes`.
+pub fn room_for_strays(size: Size, width: Width, bytes: Size) -> Int {
+  require size <= block_size
+
+  claim every coded: Coded {
+    if coded.codes.size() == size and coded.codes.width() == width and coded.strays.size > result {
+      written_block_size(:coded(coded)) > bytes
+    }
+  }
+
+  (bytes - size * (width.bits / 8)) / stray_size
+}
+
 fn written_coded_size(coded: Coded) -> Int {
   code_bytes = coded.codes.size() * (coded.codes.width().bits / 8)
   groups = coded.missing.masks.count(mask => mask != 0)

@@ -29,6 +29,9 @@ pub fn Width.reach(self, max_error: F64) -> F64 { 2.0 * max_error * @steps }
 // rounding may push it over. This leaves room for that.
 pub fn Width.sure_reach(self, max_error: F64) -> F64 { 0.9995 * @reach(max_error) }
 
+// The farthest that a step can be from the low bound. That's the reach, rounded as `restore` would.
+pub fn Width.longest_span(self, max_error: F64) -> F64 { @steps * (@reach(max_error) / @steps) }
+
 // Whether bounds are within reach, but leave no room for rounding.
 pub fn Width.barely_reaches(self, bounds: Bounds, max_error: F64) -> Bool {
   @sure_reach(max_error) < bounds.high - bounds.low <= @reach(max_error)

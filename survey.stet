@@ -349,7 +349,7 @@ inline fn is_off_guess(value: F64, low: F64, reach: F64) -> Bool {
 }
 
 // A block that's no larger than a sample is taken whole.
-inline fn sorted_sample(values: [F64]) -> List<F64> {
+pub inline fn sorted_sample(values: [F64]) -> List<F64> {
   claim if values.size <= sample_size {
     result.size == values.count(needs_step)
       and is_sorted_end(values, :low, result)
@@ -420,7 +420,7 @@ inline fn sorted_end(values: [F64], sample: [F64], wanted: Size, end: End) -> Li
 }
 
 // Counts the values that need a step and pass a test.
-inline fn count_where(values: [F64], matches: fn(F64) -> Bool) -> Size {
+pub inline fn count_where(values: [F64], matches: fn(F64) -> Bool) -> Size {
   claim result == values.count(value => needs_step(value) and matches(value))
 
   var counts = [u64(0); 16]

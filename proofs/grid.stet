@@ -154,3 +154,40 @@ pub proof fn close_bounds_restore_their_values(
   level_survives_its_code(grid.level(value))
   nearest_step_is_near(bounds, width, max_error, value, F64(grid.code(value)) - first_step_code)
 }
+
+pub proof fn steps_stay_in_span(bounds: Bounds, width: Width, max_error: F64, value: F64) {
+  require bounds.low.is_finite(), bounds.low <= bounds.high, value != 0.0
+  require bounds.high - bounds.low <= width.reach(max_error)
+
+  spec grid = Grid(bounds, width)
+  spec restored = grid.restore(grid.code(value))
+
+  claim restored.is_nan() or bounds.low <= restored <= bounds.low + width.longest_span(max_error)
+
+  level = F64(grid.code(value)) - first_step_code
+  level_survives_its_code(grid.level(value))
+  eight_bit_codes_fit(bounds)
+  prove 0.0 <= level <= width.steps by { cases width }
+  level_stays_in_span(
+    bounds.low,
+    bounds.high - bounds.low,
+    width.reach(max_error),
+    width.steps,
+    level,
+  )
+}
+
+// Each operation keeps numbers in order, however it rounds.
+proof fn level_stays_in_span(low: F64, spread: F64, reach: F64, steps: F64, level: F64) {
+  require low.is_finite(), 0.0 <= spread <= reach
+  require steps == 253.0 or steps == 65_533.0, 0.0 <= level <= steps
+
+  spec step = spread / steps
+  spec span = steps * (reach / steps)
+
+  claim (low + level * step).is_nan() or low <= low + level * step <= low + span
+
+  prove 0.0 <= step <= reach / steps by { cases steps == 253.0 }
+  prove steps * step <= span by { cases steps == 253.0 }
+  if step.is_finite() { prove 0.0 <= level * step <= steps * step }
+}
