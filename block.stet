@@ -71,8 +71,16 @@ pub fn Coded.at(self, position: Size) -> F64 {
   require position < @codes.size()
 
   if @missing.has(position) { return F64.nan() }
-  if @strays.first_where(stray => stray.position == position) is some(stray) { return stray.value }
+  if @stray_at(position) is some(value) { return value }
   @grid().restore(@codes.at(position))
+}
+
+// A block can have hundreds of strays, so this is a binary search.
+inline fn Coded.stray_at(self, position: Size) -> F64? {
+  claim identical(result, @strays.first_where(stray => stray.position == position)?.value)
+
+  stray = try @strays.get(@strays.partition_point(stray => stray.position < position))
+  if stray.position == position { stray.value } else { none }
 }
 
 pub fn Block.size(self) -> Size {
