@@ -36,7 +36,9 @@ pub fn pack_block(values: [F64], max_error: ErrorLimit) -> Block {
     if try_width(values, width, :tenth, max_error, survey) is some(coded) { return :coded(coded) }
   }
 
-  smallest_form(values, max_error, survey)
+  block = smallest_form(values, max_error, survey)
+  proof packing.only_one_packing(block, plain.pack_block(values, max_error), values, max_error)
+  block
 }
 
 // The floats are only copied if they're wanted.
@@ -45,6 +47,7 @@ fn smallest_form(values: [F64], max_error: ErrorLimit, survey: Survey) -> Block 
   proved require survey.is_of(values)
 
   claim packing.is_smallest(result, values, max_error)
+  claim every i, value in values { is_faithful(result.at(i), value, max_error) }
   claim never panics
 
   var best: Block? = none, to_beat = format.written_exact_size(values.size) + 1
@@ -52,9 +55,14 @@ fn smallest_form(values: [F64], max_error: ErrorLimit, survey: Survey) -> Block 
   for width in Width.all {
     allowed =
       min(max_strays(values.size, :half), format.room_for_strays(values.size, width, to_beat))
-    if is_too_spread(values, sample, width, max_error, allowed) { continue }
+    if is_too_spread(values, sample, width, max_error, allowed) {
+      proof spread.packings_have_more_strays(values, width, max_error, allowed)
+      continue
+    }
 
-    other = Block.coded(try_width(values, width, :half, max_error, survey) else continue)
+    tried = try_width(values, width, :half, max_error, survey)
+    proof packing.only_one_outcome(width, :half, tried, values, max_error)
+    other = Block.coded(tried else continue)
     size = format.written_block_size(other)
     if size < to_beat { (best, to_beat) = (other, size) }
   }
@@ -85,6 +93,12 @@ inline fn try_width(
   proof packing.most_bounds_need_one_try(width, share, values, max_error, bounds)
   if is_doubtful and is_sure_to_fail(values, Grid(bounds, width), share, max_error) { return none }
   first = encode(values, bounds, width, share, max_error)
+  prove choice.is_choice(
+    values,
+    width.sure_reach(max_error),
+    share,
+    plain.choose_bounds(values, width.sure_reach(max_error), share),
+  )
   if not width.barely_reaches(bounds, max_error) or first?.strays.size == 0 { return first }
 
   closer = choose_bounds(values, width.sure_reach(max_error), share, survey)

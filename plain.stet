@@ -1,7 +1,7 @@
 // Packs a block one value at a time, as simply as possible.
 import ./accuracy { ErrorLimit, is_faithful }
 import ./block { Block, Coded, Codes, Share, Stray, block_size, max_strays }
-import ./choice { is_choice, none_before }
+import ./choice { is_choice, is_enough, takes_at_least }
 import ./encoding { has_too_many_misfits, is_encoding, strays_before }
 import ./format
 import ./grid { Bounds, Grid, Width, eight_bit_codes_fit, needs_step }
@@ -21,10 +21,22 @@ pub fn pack_block(values: [F64], max_error: ErrorLimit) -> Block {
   if try_width(values, :eight, :tenth, max_error) is some(coded) { return :coded(coded) }
   if try_width(values, :sixteen, :tenth, max_error) is some(coded) { return :coded(coded) }
 
+  smallest_form(values, max_error)
+}
+
+fn smallest_form(values: [F64], max_error: ErrorLimit) -> Block {
+  require values.size <= block_size
+
+  claim packing.is_smallest(result, values, max_error)
+  claim every i, value in values { is_faithful(result.at(i), value, max_error) }
+  claim never panics
+
   // Going from wide to narrow gives a tie to the narrower.
   var best = Block.exact(values)
   for width in [Width.sixteen, :eight] {
-    other = Block.coded(try_width(values, width, :half, max_error) else continue)
+    tried = try_width(values, width, :half, max_error)
+    proof packing.only_one_outcome(width, :half, tried, values, max_error)
+    other = Block.coded(tried else continue)
     if format.written_block_size(other) <= format.written_block_size(best) { best = other }
   }
 
@@ -73,20 +85,34 @@ pub fn choose_bounds(values: [F64], reach: F64, share: Share) -> Bounds {
   if sorted.is_empty() { return Bounds { low: 0.0, high: 0.0 } }
 
   proof choice.sorting_all_gives_both_ends(values, sorted)
+  proof choice.one_value_is_enough(values, sorted, reach)
 
   // The longest run of values that's within reach starts at `first`, and has `size` of them.
   var first = 0, size = 1, start = 0
   while start + size < sorted.size {
+    invariant 0 <= first <= start and size >= 1 and start + size <= sorted.size
+    invariant is_enough(sorted, sorted, reach, first, sorted.size - size - first)
+    invariant takes_at_least(sorted, sorted, reach, start, sorted.size - size)
+    invariant takes_at_least(sorted, sorted, reach, first, sorted.size - size + 1)
     decreases sorted.size - start - size
 
     if sorted[start + size] - sorted[start] <= reach {
       first = start
       size += 1
     } else {
+      proof choice.fewer_is_not_enough(
+        values,
+        sorted,
+        sorted,
+        reach,
+        start,
+        sorted.size - 1 - start - size,
+      )
       start += 1
     }
   }
 
+  proof choice.first_trim_is_best(values, sorted, sorted, reach, first, sorted.size - size - first)
   if share is :tenth and sorted.size - size > max_strays(values.size, share) {
     proof choice.outermost_are_extent(values, sorted[0], sorted[sorted.size - 1])
     return Bounds { low: sorted[0], high: sorted[sorted.size - 1] }

@@ -2,9 +2,11 @@
 part proofs/spread
 
 import ./accuracy { ErrorLimit }
+import ./block { Coded }
 import ./choice { is_in_reach }
 import ./encoding { count_misfits }
 import ./grid { Bounds, Grid, Width }
+import ./packing
 import ./survey { count_where }
 
 // Whether all bounds within reach that start at or below `low` give more strays than are allowed.

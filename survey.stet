@@ -6,7 +6,7 @@ import sorted/numbers
 import ./block { Share, block_size, max_strays }
 import ./choice {
   at_or_beyond, beyond, is_among, is_best, is_choice, is_enough, is_extent, is_sorted_end,
-  none_before, none_will_do,
+  none_before, none_will_do, takes_at_least,
 }
 import ./grid { Bounds, End, needs_step }
 import ./proofs/bits
@@ -163,12 +163,12 @@ pub fn Survey.choose_bounds(self, values: [F64], reach: F64, share: Share) -> Bo
 // Returns the bounds of the rest, if a few values are so far from all the rest that no bounds
 // within reach could hold one of each. Only the lanes that have such a spike are read again.
 simd fn Survey.without_spikes(self, values: [F64], reach: F64, allowed: Size) -> Bounds? {
-  proved require @is_of(values),
-    values.any(needs_step),
-    reach >= 0.0,
-    allowed == max_strays(values.size, :tenth)
+  proved require @is_of(values), values.any(needs_step), reach >= 0.0
 
-  claim if result is some(bounds) { is_best(values, reach, bounds) }
+  claim if result is some(bounds) {
+    is_best(values, reach, bounds) and choice.left_out(values, bounds) <= allowed
+  }
+
   claim never panics
 
   // If the rest are within reach of each other, then two reaches from the anchor would be far
@@ -312,12 +312,12 @@ inline fn are_distant(a: F64, b: F64, reach: F64) -> Bool {
 // It returns none if that's more than are allowed.
 simd fn Survey.trimmed(self, values: [F64], reach: F64, allowed: Size) -> Bounds? {
   proved require is_extent(values, @all), reach >= 0.0
-  proved require values.size <= block_size, allowed == max_strays(values.size, :tenth)
+  proved require allowed <= values.size <= block_size, allowed >= max_strays(values.size, :tenth)
 
   claim if result is some(bounds) {
-    is_best(values, reach, bounds)
+    is_best(values, reach, bounds) and choice.left_out(values, bounds) <= allowed
   } else {
-    none_will_do(values, reach)
+    allowed < values.size and none_will_do(values, reach)
   }
 
   claim never panics
@@ -506,12 +506,15 @@ fn trim(
 ) -> Bounds? {
   proved require is_sorted_end(values, :low, lowest), is_sorted_end(values, :high, highest)
   proved require reach >= 0.0,
-    10 * allowed <= values.size <= block_size,
+    allowed <= values.size <= block_size,
     lowest.size > 0,
     highest.size > 0
   spec tried = min(allowed + 1, min(lowest.size, highest.size))
 
-  claim if result is some(bounds) { is_best(values, reach, bounds) }
+  claim if result is some(bounds) {
+    is_best(values, reach, bounds) and choice.left_out(values, bounds) <= allowed
+  }
+
   claim if result is none {
     none_before(lowest, highest, reach, tried, 0) and tried < values.count(needs_step)
   }
@@ -540,7 +543,7 @@ fn trim(
       spec best_below = below
       to_beat -= 1
     } else {
-      proof fewer_is_not_enough(values, lowest, highest, reach, below, to_beat - below - 1)
+      proof choice.fewer_is_not_enough(values, lowest, highest, reach, below, to_beat - below - 1)
       below += 1
     }
   }

@@ -52,7 +52,8 @@ pub proof fn inner_is_within_reach(outer: Bounds, low: F64, high: F64, reach: F6
   prove outer.high - low <= outer.high - outer.low
 }
 
-// If any bounds will do, then so does leaving out as many values from the sorted block's ends.
+// If any bounds are within reach, then it's enough to leave out as many values from the sorted
+// block's ends.
 proof fn bounds_give_a_trim(
   values: [F64],
   lowest: [F64],
@@ -65,11 +66,11 @@ proof fn bounds_give_a_trim(
   spec below = beyond(values, :low, bounds.low)
   spec above = beyond(values, :high, bounds.high)
 
-  claim if will_do(values, reach, bounds) and below < lowest.size and above < highest.size {
+  claim if is_in_reach(bounds, reach) and below < lowest.size and above < highest.size {
     is_enough(lowest, highest, reach, below, above)
   }
 
-  if will_do(values, reach, bounds) and below < lowest.size and above < highest.size {
+  if is_in_reach(bounds, reach) and below < lowest.size and above < highest.size {
     low = lowest[below]
     high = highest[highest.size - 1 - above]
     prove has_rank(values, :low, low, below) and has_rank(values, :high, high, above)
@@ -77,6 +78,53 @@ proof fn bounds_give_a_trim(
     counts_at_edge(values, :high, high)
     counts_at_two_edges(values, :low, low, bounds.low)
     inner_is_within_reach(bounds, low, high, reach)
+  }
+}
+
+// If leaving out `above` high values isn't enough, then nor is leaving out fewer.
+pub proof fn fewer_is_not_enough(
+  values: [F64],
+  lowest: [F64],
+  highest: [F64],
+  reach: F64,
+  below: Size,
+  above: Size,
+) {
+  require is_sorted_end(values, :low, lowest), is_sorted_end(values, :high, highest)
+  require below < lowest.size,
+    above < highest.size,
+    not is_enough(lowest, highest, reach, below, above)
+
+  claim every other: Size {
+    if is_enough(lowest, highest, reach, below, other) { other > above }
+  }
+
+  low = lowest[below]
+  high = highest[highest.size - 1 - above]
+  prove every other: Size {
+    if is_enough(lowest, highest, reach, below, other) { other > above }
+  } by {
+    higher = highest[highest.size - 1 - other]
+    counts_at_two_edges(values, :high, high, higher)
+    if other <= above {
+      inner_is_within_reach(Bounds { low, high: higher }, low, high, reach)
+    }
+  }
+}
+
+// Whether every trim that's enough, with fewer than `low` left out at the low end, leaves out at
+// least `total`.
+pub spec fn takes_at_least(
+  lowest: [F64],
+  highest: [F64],
+  reach: F64,
+  low: Int,
+  total: Int,
+) -> Bool {
+  every below: Size {
+    every above: Size {
+      if below < low and is_enough(lowest, highest, reach, below, above) { below + above >= total }
+    }
   }
 }
 
@@ -89,16 +137,17 @@ pub proof fn first_trim_is_best(
   above: Size,
 ) {
   require is_sorted_end(values, :low, lowest), is_sorted_end(values, :high, highest)
-  require below + above < min(lowest.size, highest.size), 10 * (below + above) <= values.size
+  require below + above < min(lowest.size, highest.size)
   require is_enough(lowest, highest, reach, below, above)
   require none_before(lowest, highest, reach, below + above, below)
 
   spec bounds = Bounds { low: lowest[below], high: highest[highest.size - 1 - above] }
 
-  claim is_best(values, reach, bounds)
+  claim is_best(values, reach, bounds) and left_out(values, bounds) == below + above
 
   ranks_give_bounds(values, bounds, below, above)
   no_bounds_beat_first_trim(values, lowest, highest, reach, below + above, below, bounds)
+  bounds_give_a_trim(values, lowest, highest, reach, bounds)
 }
 
 proof fn ranks_give_bounds(values: [F64], bounds: Bounds, below: Int, above: Int) {
@@ -126,7 +175,7 @@ proof fn no_bounds_beat_first_trim(
   require left_out(values, bounds) <= total, beyond(values, :low, bounds.low) <= low
 
   claim every other: Bounds {
-    if will_do(values, reach, other) { is_no_worse(values, bounds, other) }
+    if is_in_reach(other, reach) { is_no_worse(values, bounds, other) }
   } by {
     below = beyond(values, :low, other.low)
     above = beyond(values, :high, other.high)
@@ -232,6 +281,16 @@ proof fn whole_is_either_end(values: [F64], end: End) {
   }
 }
 
+pub proof fn one_value_is_enough(values: [F64], sorted: [F64], reach: F64) {
+  require is_sorted_end(values, :low, sorted), sorted.size > 0, reach >= 0.0
+
+  claim is_enough(sorted, sorted, reach, 0, sorted.size - 1)
+
+  prove has_rank(values, :low, sorted[0], 0)
+
+  counts_at_edge(values, :low, sorted[0])
+}
+
 pub proof fn outermost_are_extent(values: [F64], low: F64, high: F64) {
   require has_rank(values, :low, low, 0), has_rank(values, :high, high, 0)
 
@@ -245,7 +304,7 @@ pub proof fn extent_leaves_none_out(values: [F64], reach: F64, all: Bounds) {
   require is_extent(values, all)
 
   claim if all.high - all.low <= reach {
-    is_best(values, reach, all)
+    is_best(values, reach, all) and left_out(values, all) == 0
   } else if values.size < 10 {
     none_will_do(values, reach)
   }

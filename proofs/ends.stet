@@ -44,47 +44,6 @@ proof fn cut_keeps_counts(values: [F64], end: End, edge: F64, at: F64) {
   if values.size > 0 { cut_keeps_counts(values[..values.size - 1], end, edge, at) }
 }
 
-// If leaving out `above` high values isn't enough, then nor is leaving out fewer.
-proof fn fewer_is_not_enough(
-  values: [F64],
-  lowest: [F64],
-  highest: [F64],
-  reach: F64,
-  below: Size,
-  above: Size,
-) {
-  require is_sorted_end(values, :low, lowest), is_sorted_end(values, :high, highest)
-  require below < lowest.size,
-    above < highest.size,
-    not is_enough(lowest, highest, reach, below, above)
-
-  claim every other: Size {
-    if is_enough(lowest, highest, reach, below, other) { other > above }
-  }
-
-  low = lowest[below]
-  high = highest[highest.size - 1 - above]
-  prove every other: Size {
-    if is_enough(lowest, highest, reach, below, other) { other > above }
-  } by {
-    higher = highest[highest.size - 1 - other]
-    choice.counts_at_two_edges(values, :high, high, higher)
-    if other <= above {
-      choice.inner_is_within_reach(Bounds { low, high: higher }, low, high, reach)
-    }
-  }
-}
-
-// Whether every trim that's enough, with fewer than `low` left out at the low end, leaves out at
-// least `total`.
-spec fn takes_at_least(lowest: [F64], highest: [F64], reach: F64, low: Int, total: Int) -> Bool {
-  every below: Size {
-    every above: Size {
-      if below < low and is_enough(lowest, highest, reach, below, above) { below + above >= total }
-    }
-  }
-}
-
 // Leaving out what a guess does is enough, so no search that tried that many can have failed.
 proof fn guess_gives_a_trim(
   values: [F64],

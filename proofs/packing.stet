@@ -6,11 +6,54 @@ pub proof fn only_one_packing(a: Block, b: Block, values: [F64], max_error: Erro
 
   claim identical(a, b)
 
-  only_one_choice_at_each_reach(values, :tenth)
-  only_one_choice_at_each_reach(values, :half)
   if a is :coded(first) and b is :coded(second) {
     width = first.codes.width()
-    encoding.only_one_encoding(first, second, values, first.bounds, width, max_error)
+    if is_packing_in(width, :tenth, first, values, max_error) {
+      only_one_outcome(width, :tenth, first, values, max_error)
+    }
+
+    if is_packing_in(width, :half, first, values, max_error) {
+      only_one_outcome(width, :half, first, values, max_error)
+    }
+  }
+
+  prove every width: Width {
+    every coded: Coded {
+      if is_too_narrow(width, :tenth, values, max_error) {
+        not is_packing_in(width, :tenth, coded, values, max_error)
+      }
+    }
+  } by {
+    if is_too_narrow(width, :tenth, values, max_error) {
+      only_one_outcome(width, :tenth, none, values, max_error)
+    }
+  }
+}
+
+// What trying a width gives is its only packing, or if that's none, it has no packing.
+pub proof fn only_one_outcome(
+  width: Width,
+  share: Share,
+  outcome: Coded?,
+  values: [F64],
+  max_error: ErrorLimit,
+) {
+  require if outcome is some(coded) {
+    is_packing_in(width, share, coded, values, max_error)
+  } else {
+    is_too_narrow(width, share, values, max_error)
+  }
+
+  claim every other: Coded {
+    if is_packing_in(width, share, other, values, max_error) {
+      outcome is some(coded) and identical(coded, other)
+    }
+  } by {
+    only_one_choice_at_each_reach(values, share)
+    if outcome is some(coded) {
+      prove identical(coded.bounds, other.bounds)
+      encoding.only_one_encoding(coded, other, values, coded.bounds, width, max_error)
+    }
   }
 }
 

@@ -141,16 +141,16 @@ proof fn tally_ends_lane(
 proof fn tally_gives_best(values: [F64], reach: F64, fence: Bounds, rest: Bounds, spikes: Int) {
   require is_tally(values, fence, 0, 0, rest, spikes)
   require rest.high - rest.low <= reach, is_clear_of(rest, fence, reach)
-  require 10 * spikes <= values.size, spikes < values.count(value => is_inside(value, fence))
+  require spikes < values.count(value => is_inside(value, fence))
 
-  claim is_best(values, reach, rest)
+  claim is_best(values, reach, rest) and choice.left_out(values, rest) == spikes
 
   prove every i in 0..values.size { is_done(0, 0, i) }
   prove every value in values { is_outside(value, rest) == is_outside(value, fence) }
 
   prove choice.left_out(values, rest) == spikes
   prove every other: Bounds {
-    if choice.will_do(values, reach, other) { choice.is_no_worse(values, rest, other) }
+    if choice.is_in_reach(other, reach) { choice.is_no_worse(values, rest, other) }
   } by {
     if other.high < rest.low or other.low > rest.high {
       // These leave out all of the rest.

@@ -60,3 +60,21 @@ proof fn far_value_is_a_misfit(
     prove (restored - value).abs() > max_error
   }
 }
+
+pub proof fn packings_have_more_strays(
+  values: [F64],
+  width: Width,
+  max_error: ErrorLimit,
+  allowed: Int,
+) {
+  require is_ruled_out_up_to(F64.infinity(), values, width, max_error, allowed)
+
+  claim every coded: Coded {
+    if packing.is_packing_in(width, :half, coded, values, max_error) { coded.strays.size > allowed }
+  } by {
+    prove 0.0 <= width.sure_reach(max_error) <= width.reach(max_error)
+    unfold choice.is_choice(values, width.reach(max_error), :half, coded.bounds)
+    unfold choice.is_choice(values, width.sure_reach(max_error), :half, coded.bounds)
+    prove coded.bounds.low.is_finite() and is_in_reach(coded.bounds, width.reach(max_error))
+  }
+}
