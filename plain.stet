@@ -52,6 +52,9 @@ pub fn try_width(values: [F64], width: Width, share: Share, max_error: ErrorLimi
     is_too_narrow(width, share, values, max_error)
   }
 
+  claim never panics
+  claim terminates
+
   bounds = choose_bounds(values, width.reach(max_error), share)
   first = encode(values, bounds, width, share, max_error)
   proof packing.most_bounds_need_one_try(width, share, values, max_error, bounds)

@@ -1,13 +1,16 @@
 // The rules that take more than one call to state. Nothing runs these, and `stet prove` proves
 // them.
-part proofs/counts, proofs/reach
+part proofs/counts, proofs/reach, proofs/sizes
 
+import ./block { Coded, Share }
 import ./choice
 import ./encoding
 import ./fewerbits { Block, ErrorLimit, Packed, block_size, pack, values_in_block }
 import ./format
 import ./grid { Bounds, Grid, Width, needs_step }
 import ./packing { is_packing }
+import ./missing
+import ./plain
 import ./report { missing_in }
 
 // The SIMD and plain versions produce the same integers, bounds, strays and missing values.
@@ -30,7 +33,7 @@ pub proof fn close_values_stay_narrow(
   range: Bounds,
 ) {
   require index * block_size < values.size,
-    is_mostly_in(values_in_block(values, index), range, max_error)
+    is_mostly_in(values_in_block(values, index), range, :tenth, max_error)
 
   spec spread = range.high - range.low
 
@@ -51,13 +54,37 @@ pub proof fn close_values_stay_narrow(
   )
 }
 
-// Whether all but a tenth of the values are zero, missing or in a range, and those in the range
+// Nor do more strays cost a block its codes, while most of its values are close together. In a
+// shorter block, the floats may really be smaller.
+pub proof fn many_strays_keep_the_saving(
+  values: [F64],
+  max_error: ErrorLimit,
+  index: Size,
+  range: Bounds,
+) {
+  require index * block_size + 32 <= values.size,
+    is_mostly_in(values_in_block(values, index), range, :half, max_error),
+    range.high - range.low <= 131_000.0 * max_error
+
+  spec part = values_in_block(values, index)
+
+  // The proof needs this call's answer, and it only fails to return if memory runs out.
+  claim if plain.try_width(part, :sixteen, :half, max_error) returns _ {
+    pack(values, max_error).blocks[index].bits() <= 16
+  }
+
+  if plain.try_width(part, :sixteen, :half, max_error) returns tried {
+    half_close_block_is_coded(pack(values, max_error).blocks[index], tried, part, max_error, range)
+  }
+}
+
+// Whether all but a share of the values are zero, missing or in a range, and those in the range
 // outnumber any others. The limit can't be down among the range's last digits.
-spec fn is_mostly_in(values: [F64], range: Bounds, max_error: F64) -> Bool {
+spec fn is_mostly_in(values: [F64], range: Bounds, share: Share, max_error: F64) -> Bool {
   outliers = count_outliers(values, range)
   inside = values.count(value => value != 0.0 and range.low <= value <= range.high)
   range.low <= range.high
-    and 10 * outliers <= values.size
+    and (if share is :tenth { 10 * outliers } else { 2 * outliers }) <= values.size
     and (outliers == 0 or outliers < inside)
     and 1e-30 <= max_error <= 1e30
     and range.low.abs() <= 1e12 * max_error
@@ -70,6 +97,34 @@ spec fn count_outliers(values: [F64], range: Bounds) -> Int {
 
 spec fn is_outlier(value: F64, range: Bounds) -> Bool {
   value != 0.0 and (value < range.low or value > range.high)
+}
+
+// No list saves in more bytes than it did in format 1, and no block takes a wider form.
+pub proof fn nothing_grows(values: [F64], max_error: ErrorLimit, earlier: Packed) {
+  require earlier.size == values.size,
+    every i, each in earlier.blocks { was_packing(each, values_in_block(values, i), max_error) }
+
+  claim pack(values, max_error).to_bytes().size <= earlier.to_bytes().size
+  claim every i, each in pack(values, max_error).blocks { each.bits() <= earlier.blocks[i].bits() }
+
+  no_blocks_grow(pack(values, max_error).blocks, earlier.blocks, values, max_error)
+}
+
+// Format 1 took the first width that passed its check, with the bounds for one of its two reaches,
+// and otherwise kept the floats.
+spec fn was_packing(earlier: Block, values: [F64], max_error: ErrorLimit) -> Bool {
+  match earlier {
+    :coded(coded) => {
+      width = coded.codes.width()
+      encoding.is_encoding(coded, values, coded.bounds, width, max_error)
+        and 10 * coded.strays.size <= values.size
+        and (choice.is_choice(values, width.reach(max_error), :tenth, coded.bounds)
+          or choice.is_choice(values, width.sure_reach(max_error), :tenth, coded.bounds))
+        and (width is :eight or packing.is_too_narrow(:eight, :tenth, values, max_error))
+    }
+    :exact(kept) => identical(kept, values)
+      and every width: Width { packing.is_too_narrow(width, :tenth, values, max_error) }
+  }
 }
 
 // What's saved loads back the same, to the last bit.

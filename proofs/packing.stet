@@ -57,7 +57,7 @@ pub proof fn only_one_outcome(
   }
 }
 
-proof fn only_one_choice_at_each_reach(values: [F64], share: Share) {
+pub proof fn only_one_choice_at_each_reach(values: [F64], share: Share) {
   claim every reach: F64 {
     every a: Bounds {
       every b: Bounds {

@@ -7,50 +7,85 @@ proof fn close_block_stays_narrow(
   max_error: ErrorLimit,
   range: Bounds,
 ) {
-  require is_packing(block, values, max_error), is_mostly_in(values, range, max_error)
+  require is_packing(block, values, max_error), is_mostly_in(values, range, :tenth, max_error)
 
   spec spread = range.high - range.low
 
   claim if spread <= 505.0 * max_error { block.bits() == 8 }
   claim if spread <= 131_000.0 * max_error { block.bits() <= 16 }
 
-  if spread <= 505.0 * max_error { close_values_pass(values, :eight, max_error, range) }
-  if spread <= 131_000.0 * max_error { close_values_pass(values, :sixteen, max_error, range) }
+  if spread <= 505.0 * max_error { close_values_pass(values, :eight, :tenth, max_error, range) }
+  if spread <= 131_000.0 * max_error {
+    close_values_pass(values, :sixteen, :tenth, max_error, range)
+  }
 }
 
-proof fn close_values_pass(values: [F64], width: Width, max_error: ErrorLimit, range: Bounds) {
-  require is_mostly_in(values, range, max_error),
+proof fn half_close_block_is_coded(
+  block: Block,
+  tried: Coded?,
+  values: [F64],
+  max_error: ErrorLimit,
+  range: Bounds,
+) {
+  require is_packing(block, values, max_error), is_mostly_in(values, range, :half, max_error)
+  require 32 <= values.size <= block_size, range.high - range.low <= 131_000.0 * max_error
+  require if tried is some(coded) {
+    packing.is_packing_in(:sixteen, :half, coded, values, max_error)
+  } else {
+    packing.is_too_narrow(:sixteen, :half, values, max_error)
+  }
+
+  claim block.bits() <= 16
+
+  // Sixteen bits would do, and even with half as strays they're smaller than the floats.
+  close_values_pass(values, :sixteen, :half, max_error, range)
+  if tried is some(coded) {
+    prove packing.is_candidate(:coded(coded), values, max_error)
+    prove coded.missing.masks.count(mask => mask != 0) <= values.size.ceil_div(64)
+    prove format.written_block_size(:coded(coded)) <= format.written_exact_size(values.size)
+  }
+}
+
+proof fn close_values_pass(
+  values: [F64],
+  width: Width,
+  share: Share,
+  max_error: ErrorLimit,
+  range: Bounds,
+) {
+  require is_mostly_in(values, range, share, max_error),
     range.high - range.low <= width.sure_reach(max_error)
 
-  claim not packing.is_too_narrow(width, :tenth, values, max_error)
+  claim not packing.is_too_narrow(width, share, values, max_error)
 
   prove every bounds: Bounds {
-    if choice.is_choice(values, width.sure_reach(max_error), :tenth, bounds) {
+    if choice.is_choice(values, width.sure_reach(max_error), share, bounds) {
       encoding.count_misfits(values, Grid(bounds, width), max_error)
         <= count_outliers(values, range)
     }
   } by {
-    only_outliers_misfit(values, width, max_error, range, bounds)
+    only_outliers_misfit(values, width, share, max_error, range, bounds)
   }
 }
 
 proof fn only_outliers_misfit(
   values: [F64],
   width: Width,
+  share: Share,
   max_error: ErrorLimit,
   range: Bounds,
   bounds: Bounds,
 ) {
   spec reach = width.sure_reach(max_error)
 
-  require is_mostly_in(values, range, max_error), range.high - range.low <= reach
-  require choice.is_choice(values, reach, :tenth, bounds)
+  require is_mostly_in(values, range, share, max_error), range.high - range.low <= reach
+  require choice.is_choice(values, reach, share, bounds)
 
   claim encoding.count_misfits(values, Grid(bounds, width), max_error)
     <= count_outliers(values, range)
 
   outliers_are_left_out_or_infinite(values, range)
-  unfold choice.is_choice(values, reach, :tenth, bounds)
+  unfold choice.is_choice(values, reach, share, bounds)
   prove bounds.low <= bounds.high and bounds.high - bounds.low <= reach
   prove choice.left_out(values, bounds) <= choice.left_out(values, range)
   outliers_are_left_out_or_infinite(values, bounds)
