@@ -228,6 +228,8 @@ test "the awkward measurements reach every form of block" {
 
   expect reports.any(it => it.eight_bit_blocks > 0 and it.strays > 0)
   expect reports.any(it => it.sixteen_bit_blocks > 0 and it.strays > 0)
+  expect reports.any(it => it.eight_bit_blocks > 0 and 10 * it.strays > it.values)
+  expect reports.any(it => it.sixteen_bit_blocks > 0 and 10 * it.strays > it.values)
   expect reports.any(it => it.exact_blocks > 0) and reports.any(it => it.missing > 0)
 }
 

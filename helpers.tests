@@ -35,7 +35,7 @@ pub fn sample(seed: Int) -> Sample {
   unit = F64(1).ldexp(pick(edit rng, [0, 0, -7, rng.between(-1074, 1000)]))
   center = unit * pick(edit rng, [0.0, 1e3, -1e6, 1e15])
   spread = unit * pick(edit rng, [0.0, 30.0, 506.0, 540.0, 2e3, 131_066.0, 14e4, 1e9])
-  odd_share = pick(edit rng, [0.0, 0.002, 0.05, 0.1, 0.3, 0.95])
+  odd_share = pick(edit rng, [0.0, 0.002, 0.05, 0.1, 0.3, 0.5, 0.95])
   odd_values = rng.sample(
     [
       0.0,
