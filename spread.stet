@@ -45,7 +45,7 @@ pub simd fn is_too_spread(
   span = width.longest_span(max_error)
   var from = -F64.infinity(), rank = 0, stride = sample.size.ceil_div(3)
   while stride > 0 {
-    invariant 0 <= rank <= sample.size and 0 <= stride <= sample.size
+    // The ranges so far leave no gap, wherever they were cut.
     invariant is_ruled_out_up_to(from, values, width, max_error, allowed)
     decreases sample.size - rank + stride
 

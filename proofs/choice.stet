@@ -7,7 +7,6 @@ pub proof fn only_one_choice(values: [F64], reach: F64, share: Share, a: Bounds,
   claim identical(a, b)
 
   if is_best(values, reach, a) and is_best(values, reach, b) {
-    prove is_no_worse(values, a, b) and is_no_worse(values, b, a)
     count_decides_edge(values, :low, a.low, b.low)
   }
 }
@@ -73,7 +72,6 @@ proof fn bounds_give_a_trim(
   if is_in_reach(bounds, reach) and below < lowest.size and above < highest.size {
     low = lowest[below]
     high = highest[highest.size - 1 - above]
-    prove has_rank(values, :low, low, below) and has_rank(values, :high, high, above)
     counts_at_edge(values, :low, low)
     counts_at_edge(values, :high, high)
     counts_at_two_edges(values, :low, low, bounds.low)
@@ -105,7 +103,6 @@ pub proof fn fewer_is_not_enough(
     if is_enough(lowest, highest, reach, below, other) { other > above }
   } by {
     higher = highest[highest.size - 1 - other]
-    counts_at_two_edges(values, :high, high, higher)
     if other <= above {
       inner_is_within_reach(Bounds { low, high: higher }, low, high, reach)
     }
@@ -285,10 +282,6 @@ pub proof fn one_value_is_enough(values: [F64], sorted: [F64], reach: F64) {
   require is_sorted_end(values, :low, sorted), sorted.size > 0, reach >= 0.0
 
   claim is_enough(sorted, sorted, reach, 0, sorted.size - 1)
-
-  prove has_rank(values, :low, sorted[0], 0)
-
-  counts_at_edge(values, :low, sorted[0])
 }
 
 pub proof fn outermost_are_extent(values: [F64], low: F64, high: F64) {

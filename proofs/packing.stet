@@ -51,7 +51,6 @@ pub proof fn only_one_outcome(
   } by {
     only_one_choice_at_each_reach(values, share)
     if outcome is some(coded) {
-      prove identical(coded.bounds, other.bounds)
       encoding.only_one_encoding(coded, other, values, coded.bounds, width, max_error)
     }
   }

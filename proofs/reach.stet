@@ -85,7 +85,6 @@ proof fn only_outliers_misfit(
     <= count_outliers(values, range)
 
   outliers_are_left_out_or_infinite(values, range)
-  unfold choice.is_choice(values, reach, share, bounds)
   prove bounds.low <= bounds.high and bounds.high - bounds.low <= reach
   prove choice.left_out(values, bounds) <= choice.left_out(values, range)
   outliers_are_left_out_or_infinite(values, bounds)

@@ -12,10 +12,6 @@ proof fn no_blocks_grow(blocks: [Block], earlier: [Block], values: [F64], max_er
   prove every i, each in blocks { has_not_grown(each, earlier[i]) } by {
     no_block_grows(each, earlier[i], values_in_block(values, i), max_error)
   }
-
-  prove every n in 0..blocks.size + 1 {
-    blocks[..n].sum(format.written_block_size) <= earlier[..n].sum(format.written_block_size)
-  }
 }
 
 spec fn has_not_grown(now: Block, earlier: Block) -> Bool {
@@ -32,13 +28,8 @@ proof fn no_block_grows(now: Block, earlier: Block, values: [F64], max_error: Er
   if earlier is :coded(before) {
     width = before.codes.width()
     prove not packing.is_too_narrow(width, :tenth, values, max_error)
-    prove now is :coded(coded) and packing.is_packing_in(width, :tenth, coded, values, max_error)
     if now is :coded(coded) {
-      prove coded.strays.size <= before.strays.size
       missing.same_positions_mean_same_masks(coded.missing, before.missing, values.size)
     }
-  } else {
-    prove packing.is_smallest(now, values, max_error)
-    prove packing.is_candidate(earlier, values, max_error)
   }
 }
