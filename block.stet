@@ -75,9 +75,13 @@ pub fn Coded.at(self, position: Size) -> F64 {
   @grid().restore(@codes.at(position))
 }
 
-// A block can have hundreds of strays, so this is a binary search.
+// A block can have hundreds of strays, but most have so few that a binary search would be slower.
 inline fn Coded.stray_at(self, position: Size) -> F64? {
   claim identical(result, @strays.first_where(stray => stray.position == position)?.value)
+
+  if @strays.size <= 2 {
+    return @strays.first_where(stray => stray.position == position)?.value
+  }
 
   stray = try @strays.get(@strays.partition_point(stray => stray.position < position))
   if stray.position == position { stray.value } else { none }

@@ -88,6 +88,11 @@ pub fn choose_bounds(values: [F64], reach: F64, share: Share) -> Bounds {
   if sorted.is_empty() { return Bounds { low: 0.0, high: 0.0 } }
 
   proof choice.sorting_all_gives_both_ends(values, sorted)
+  all = Bounds { low: sorted[0], high: sorted[sorted.size - 1] }
+  proof choice.outermost_are_extent(values, all.low, all.high)
+  proof choice.extent_leaves_none_out(values, reach, all)
+  if all.high - all.low <= reach { return all }
+
   proof choice.one_value_is_enough(values, sorted, reach)
 
   // The longest run of values that's within reach starts at `first`, and has `size` of them.
@@ -116,11 +121,7 @@ pub fn choose_bounds(values: [F64], reach: F64, share: Share) -> Bounds {
   }
 
   proof choice.first_trim_is_best(values, sorted, sorted, reach, first, sorted.size - size - first)
-  if share is :tenth and sorted.size - size > max_strays(values.size, share) {
-    proof choice.outermost_are_extent(values, sorted[0], sorted[sorted.size - 1])
-    return Bounds { low: sorted[0], high: sorted[sorted.size - 1] }
-  }
-
+  if share is :tenth and sorted.size - size > max_strays(values.size, share) { return all }
   Bounds { low: sorted[first], high: sorted[first + size - 1] }
 }
 
