@@ -7,7 +7,17 @@ import random
 const max_error = 0.01
 const rounds = 3
 
-type Kind = narrow | gaps | spikes | long_tails | wide | dropouts | huge_tails | too_wide | noise
+type Kind =
+  | narrow
+  | gaps
+  | spikes
+  | long_tails
+  | wide
+  | dropouts
+  | huge_tails
+  | half_fits
+  | too_wide
+  | noise
 
 data Usage {}
 data WrongValue { index: Int }
@@ -22,6 +32,7 @@ fn measurement(kind: Kind, edit rng: random.Rng) -> F64 {
     :wide => 1000.0 * rng.float()
     :dropouts => if rng.chance(0.2) { -9999.0 } else { 20.0 + rng.float() }
     :huge_tails => (5.0 + 2.5 * rng.normal()).exp()
+    :half_fits => 2600.0 * rng.float()
     :too_wide => 3500.0 * rng.float()
     :noise => 1e9 * rng.float()
   }
