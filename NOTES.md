@@ -1,9 +1,7 @@
 # Notes
 
 ## Open questions about the spec
-- **Should memory count when a block's form is chosen?** Today only the saved bytes do. A stray takes
-  ten bytes saved and sixteen in memory, so a full block with over 448 strays at eight bits, or over
-  384 at sixteen, saves smaller than its floats but takes up to a quarter more memory than they would.
+None.
 
 ## Rules that must always hold
 1. Every number comes back within the error that I asked for, in the place where I put it.
@@ -13,17 +11,35 @@
 4. The SIMD and plain versions produce the same integers.
 5. What I save loads back the same, and damaged bytes are refused without a crash.
 6. The report tells me the space that my data really takes.
-7. No list saves in more bytes than it did in format 1, and no block takes a wider form.
+7. Under an absolute limit, no list saves in more bytes than it did in format 1, and no block takes a
+   wider form.
 8. Whatever was saved in format 1 still loads, with the same values to the last bit.
-9. `pack` uses the packer that I chose, which is the SIMD one by default.
+9. `pack` and `pack_relative` use the packer that I chose, which is the SIMD one by default.
+10. Under a relative limit, every number comes back within that fraction of itself, in exact
+    arithmetic. So none changes sign, and none becomes zero or infinite. Rules 2 to 6 hold there too.
+11. A list tells me its limit and which kind that is, also once it's loaded.
+12. A relative list restores to the same bits on every machine.
 
 ## Other rules
-The owner has settled these five:
-- The error limit is absolute, in the measurements' own unit.
+The owner has settled these:
+- An absolute limit is in the measurements' own unit. A relative one is a fraction of each value's
+  magnitude, at least 0 and below 1. At 0, every number comes back exactly.
 - A missing value is a NaN. An infinity is a stray extreme, and comes back exactly.
 - If sixteen bits fail too, a block may keep its floats as they are, so the limit still holds.
 - A width passes its check with up to one in ten of a block's values as strays, rounded down.
 - Whole numbers get no steps of their own, so at a limit of 0 they usually keep their floats.
+- Only the saved bytes count when a block's form is chosen, and memory doesn't.
+- In the check, the closer bounds are chosen as the first are. So if they'd leave out more than a
+  tenth, the least and greatest values stand in for them.
+- At a relative limit r, a block takes eight bits if its greatest magnitude is at most (1 + r)^250
+  times its least, and at most sixteen for (1 + r)^65,000, whatever the signs. Zeros and missing
+  values don't count. Up to a tenth of the block may be anything else, and at the promised width its
+  strays don't outnumber those. That's for limits from 1e-8 to 0.5, and blocks whose finite, nonzero
+  magnitudes all lie from 1e-300 to 1e300.
+- A relative block saves in at most eight bytes more than an absolute one of the same width, strays
+  and missing values. With a negative value it may also take a bit for each value, rounded up to 16
+  bytes.
+- A relative list's report ends with a line such as `limit:  0.01 of each value`.
 
 And also:
 - An error of exactly the limit is within it.
@@ -34,10 +50,8 @@ And also:
   tie. That goes for blocks of fewer than ten values too.
 - Whenever bounds take the last 0.05% of a width's reach, the closer bounds are considered too. The
   block gets whichever give fewer strays, and the first in a tie.
-- In the check, the closer bounds are chosen as the first are. So if they'd leave out more than a
-  tenth, the least and greatest values stand in for them.
-- A list is saved in format 2 only if it has a block with more than a tenth as strays. Any other is
-  saved in format 1, which earlier versions can read.
+- A relative list is always saved in format 3. An absolute one is saved in format 2 only if it has a
+  block with more than a tenth as strays, and otherwise in format 1, which earlier versions can read.
 - A block with 255 strays or more takes two more bytes to count them.
 - A block can be widened by overflow alone, if the limit is below 1e-306, or if its bounds are
   farther apart than the largest float.
