@@ -1,6 +1,6 @@
 // The forms in which a run of measurements is stored.
 import ./grid { Bounds, Grid, Width }
-import ./missing { Missing }
+import ./positions { Positions }
 
 pub const block_size = 1024
 
@@ -14,7 +14,7 @@ pub data Stray { position: u16, value: F64 }
 
 // Every position has a code, so that any one can be read directly. The code means nothing if the
 // value is missing or a stray.
-pub data Coded { bounds: Bounds, codes: Codes, missing: Missing, strays: List<Stray> }
+pub data Coded { bounds: Bounds, codes: Codes, missing: Positions, strays: List<Stray> }
   where is_well_formed(codes.size(), missing, strays)
 
 // A block is only exact if neither width passed its check.
@@ -28,7 +28,7 @@ pub fn max_strays(size: Size, share: Share) -> Size {
   if share is :tenth { size / 10 } else { size / 2 }
 }
 
-pub fn is_well_formed(size: Size, missing: Missing, strays: [Stray]) -> Bool {
+pub fn is_well_formed(size: Size, missing: Positions, strays: [Stray]) -> Bool {
   size <= block_size
     and missing.is_within(size)
     and strays.size <= max_strays(size, :half)

@@ -3,7 +3,7 @@
 import ./accuracy { ErrorLimit, is_faithful }
 import ./block { Coded, Share, Stray, block_size }
 import ./grid { Bounds, Grid, Width }
-import ./missing
+import ./positions
 
 // Whether a value fails to come back from its code.
 pub spec fn is_misfit(value: F64, grid: Grid, max_error: ErrorLimit) -> Bool {
@@ -99,5 +99,5 @@ pub proof fn only_one_encoding(
 
   claim identical(a, b)
 
-  missing.same_positions_mean_same_masks(a.missing, b.missing, values.size)
+  positions.same_positions_mean_same_masks(a.missing, b.missing, values.size)
 }

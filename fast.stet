@@ -6,7 +6,7 @@ import ./choice
 import ./encoding { count_misfits, has_too_many_misfits, is_encoding, is_misfit, strays_before }
 import ./format
 import ./grid { Bounds, Grid, Width, eight_bit_codes_fit }
-import ./missing { Missing, group_size, lies_within }
+import ./positions { Positions, group_size, lies_within }
 import ./packing { is_packing, is_packing_in, is_too_narrow }
 import ./plain
 import ./proofs/bits
@@ -211,7 +211,7 @@ simd fn encode(
   strays = find_strays(values, codes, doubts, grid, max_error)
   if strays.size > max_strays(values.size, share) { return none }
 
-  missing = Missing.of(gaps)
+  missing = Positions.of(gaps)
   proof lies_within(missing, values.size)
   proof eight_bit_codes_fit(bounds)
 
@@ -435,7 +435,7 @@ fn put_strays(strays: [Stray], edit values: [F64]) {
   for stray in reverse strays { values[stray.position] = stray.value }
 }
 
-inline fn put_missing(missing: Missing, edit values: [F64]) {
+inline fn put_missing(missing: Positions, edit values: [F64]) {
   claim every i, value in values {
     identical(value, if missing.has(i) { F64.nan() } else { (old values)[i] })
   }

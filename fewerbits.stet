@@ -13,7 +13,7 @@ import ./block
 import ./fast
 import ./format
 import ./grid
-import ./missing
+import ./positions
 import ./packing { is_packing }
 import ./plain
 import ./report
@@ -30,7 +30,7 @@ pub type Block = block.Block
 pub type Coded = block.Coded
 pub type Codes = block.Codes
 pub type Bounds = grid.Bounds
-pub type Missing = missing.Missing
+pub type Missing = positions.Positions
 pub type Stray = block.Stray
 
 pub type Packed {

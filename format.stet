@@ -30,7 +30,7 @@ import ./block {
   Block, Coded, Codes, Stray, block_size, is_cut_into_blocks, is_well_formed, max_strays,
 }
 import ./grid { Bounds, Width }
-import ./missing { Missing, group_size }
+import ./positions { Positions, group_size }
 
 const magic = "FWB"
 const latest_version = 2
@@ -194,7 +194,7 @@ fn write_coded(coded: Coded, edit out: List<u8>) {
 
   write_bounds(coded.bounds, edit out)
   write_codes(coded.codes, edit out)
-  write_missing(coded.missing, edit out)
+  write_positions(coded.missing, edit out)
   write_strays(coded.strays, edit out)
 }
 
@@ -218,17 +218,17 @@ inline fn write_codes(codes: Codes, edit out: List<u8>) {
   }
 }
 
-inline fn write_missing(missing: Missing, edit out: List<u8>) {
-  require missing.masks.size <= 16
+inline fn write_positions(set: Positions, edit out: List<u8>) {
+  require set.masks.size <= 16
 
-  claim out.size == old out.size + 2 + 8 * missing.masks.count(mask => mask != 0)
-  claim out == old out + missing_bytes(missing)
+  claim out.size == old out.size + 2 + 8 * set.masks.count(mask => mask != 0)
+  claim out == old out + positions_bytes(set)
 
   // Every mask is stored, and one that's zero is then overwritten, which needs no branch.
   var bytes = [u8(0); 2 + 8 * block_size / group_size], size = 2, groups = u16(0)
-  for group, mask in missing.masks {
-    invariant bytes[2..size] == missing.masks[..group].flat_map(mask_bytes)
-    invariant groups == used_groups(missing.masks[..group])
+  for group, mask in set.masks {
+    invariant bytes[2..size] == set.masks[..group].flat_map(mask_bytes)
+    invariant groups == used_groups(set.masks[..group])
 
     bytes.store_le64(size, mask)
     size += 8 * Int(mask != 0)
@@ -404,7 +404,7 @@ fn read_coded(edit input: Cursor, size: Size, width: Width) -> Coded {
 
   bounds = read_bounds(edit input)
   codes = read_codes(edit input, size, width)
-  missing = read_missing(edit input)
+  missing = read_positions(edit input)
   strays = read_strays(edit input)
   if not is_well_formed(size, missing, strays) { fail Unreadable.malformed }
   Coded { bounds, codes, missing, strays }
@@ -455,13 +455,13 @@ inline fn read_codes(edit input: Cursor, size: Size, width: Width) -> Codes {
   :sixteen(found)
 }
 
-inline fn read_missing(edit input: Cursor) -> Missing {
-  claim every missing: Missing {
-    bytes = missing_bytes(missing)
-    if missing.is_within(block_size) and is_next(old input.rest, bytes) {
+inline fn read_positions(edit input: Cursor) -> Positions {
+  claim every set: Positions {
+    bytes = positions_bytes(set)
+    if set.is_within(block_size) and is_next(old input.rest, bytes) {
       succeeds == (old input.rest.size >= bytes.size)
         and if succeeds {
-          identical(result, missing) and input.rest == (old input.rest)[bytes.size..]
+          identical(result, set) and input.rest == (old input.rest)[bytes.size..]
         }
     }
   }
@@ -471,18 +471,18 @@ inline fn read_missing(edit input: Cursor) -> Missing {
   spec all_groups = groups
   while groups != 0 {
     invariant groups <= 0xffff and 0 <= used <= 16
-    invariant every missing: Missing {
-      if are_next_masks(start, all_groups, missing) {
-        has_read_masks(missing, start, input.rest, groups, gaps, used)
+    invariant every set: Positions {
+      if are_next_masks(start, all_groups, set) {
+        has_read_masks(set, start, input.rest, groups, gaps, used)
       }
     }
 
-    prove every missing: Missing {
-      if are_next_masks(start, all_groups, missing) {
-        is_ready_for_mask(missing, start, input.rest, groups, gaps)
+    prove every set: Positions {
+      if are_next_masks(start, all_groups, set) {
+        is_ready_for_mask(set, start, input.rest, groups, gaps)
       }
     } by {
-      mask_comes_next(missing, start, input.rest, groups, gaps, used)
+      mask_comes_next(set, start, input.rest, groups, gaps, used)
     }
 
     group = masks.first_set_bit(groups)
@@ -491,15 +491,15 @@ inline fn read_missing(edit input: Cursor) -> Missing {
     if gaps[group] != 0 { used = group + 1 }
   }
 
-  prove every missing: Missing {
-    if are_next_masks(start, all_groups, missing) {
-      used == missing.masks.size and gaps[..used] == missing.masks
+  prove every set: Positions {
+    if are_next_masks(start, all_groups, set) {
+      used == set.masks.size and gaps[..used] == set.masks
     }
   } by {
-    all_masks_are_read(missing, start, input.rest, gaps, used)
+    all_masks_are_read(set, start, input.rest, gaps, used)
   }
 
-  Missing { masks: gaps[..used] }
+  Positions { masks: gaps[..used] }
 }
 
 inline fn read_strays(edit input: Cursor) -> List<Stray> {

@@ -123,7 +123,7 @@ test "a saved mask with nothing missing is the same as no mask" {
 fn with_strays(count: Size) -> Block {
   strays = List.filled_by(count, i => Stray { position: u16(i), value: -9999.0 })
   codes = Codes.eight(List.filled(block_size, 2))
-  :coded(Coded { bounds: Bounds { low: 1.0, high: 2.0 }, codes, missing: Missing {}, strays })
+  :coded(Coded { bounds: Bounds { low: 1.0, high: 2.0 }, codes, missing: Positions {}, strays })
 }
 
 const count_at = 20 + 1 + 16 + block_size + 2

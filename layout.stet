@@ -33,7 +33,7 @@ spec fn coded_bytes(coded: Coded) -> [u8] {
 
   bounds_bytes(coded.bounds)
     + codes_bytes(coded.codes)
-    + missing_bytes(coded.missing)
+    + positions_bytes(coded.missing)
     + strays_bytes(coded.strays)
 }
 
@@ -52,10 +52,10 @@ spec fn codes_bytes(codes: Codes) -> [u8] {
   }
 }
 
-spec fn missing_bytes(missing: Missing) -> [u8] {
+spec fn positions_bytes(set: Positions) -> [u8] {
   opaque
 
-  le16(used_groups(missing.masks)) + missing.masks.flat_map(mask_bytes)
+  le16(used_groups(set.masks)) + set.masks.flat_map(mask_bytes)
 }
 
 spec fn used_groups(gaps: [u64]) -> u16 {

@@ -5,7 +5,7 @@ import ./choice { is_choice, is_enough, takes_at_least }
 import ./encoding { has_too_many_misfits, is_encoding, strays_before }
 import ./format
 import ./grid { Bounds, Grid, Width, eight_bit_codes_fit, needs_step }
-import ./missing { Missing, lies_within }
+import ./positions { Positions, lies_within }
 import ./packing { is_packing, is_packing_in, is_too_narrow }
 
 pub fn pack_block(values: [F64], max_error: ErrorLimit) -> Block {
@@ -152,7 +152,7 @@ pub fn encode(
     :sixteen => :sixteen(values.map(value => grid.code(value)))
   }
 
-  var missing = Missing {}, strays = List<Stray>()
+  var missing = Positions {}, strays = List<Stray>()
   for position, value in values {
     invariant identical(strays, strays_before(values, grid, max_error, position))
     invariant missing.is_trimmed()

@@ -9,7 +9,7 @@ import ./fewerbits { Block, ErrorLimit, Packed, block_size, pack, values_in_bloc
 import ./format
 import ./grid { Bounds, Grid, Width, needs_step }
 import ./packing { is_packing }
-import ./missing
+import ./positions
 import ./plain
 import ./report { missing_in }
 

@@ -2,7 +2,7 @@
 import parallel
 import ./block { Block, block_size, is_cut_into_blocks, min_parallel_blocks }
 import ./format
-import ./missing { count_is_of_positions }
+import ./positions { count_is_of_positions }
 
 pub data Report {
   values: Int,

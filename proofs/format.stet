@@ -31,22 +31,22 @@ proof fn next_in_turn(input: [u8], first: [u8], second: [u8]) {
   }
 }
 
-spec fn are_next_masks(input: [u8], groups: u64, missing: Missing) -> Bool {
-  missing.is_within(block_size)
-    and groups == used_groups(missing.masks)
-    and is_next(input, missing.masks.flat_map(mask_bytes))
+spec fn are_next_masks(input: [u8], groups: u64, set: Positions) -> Bool {
+  set.is_within(block_size)
+    and groups == used_groups(set.masks)
+    and is_next(input, set.masks.flat_map(mask_bytes))
 }
 
 // Whether the first `used` masks have been read from `start` into `gaps`, which leaves `rest`.
 spec fn has_read_masks(
-  missing: Missing,
+  set: Positions,
   start: [u8],
   rest: [u8],
   groups: u64,
   gaps: [u64],
   used: Int,
 ) -> Bool {
-  saved = missing.masks
+  saved = set.masks
   0 <= used <= saved.size <= gaps.size
     and gaps.size == 16
     and (every k in 0..64 {
@@ -61,34 +61,34 @@ spec fn has_read_masks(
 
 // Whether the first group's mask comes next, and what reading it leads to.
 spec fn is_ready_for_mask(
-  missing: Missing,
+  set: Positions,
   start: [u8],
   rest: [u8],
   groups: u64,
   gaps: [u64],
 ) -> Bool {
   group = masks.first_set_bit(groups)
-  mask = missing.masks.get(group) else return false
+  mask = set.masks.get(group) else return false
   if mask == 0 or group >= gaps.size or not is_next(rest, le64(mask)) { return false }
-  if rest.size < 8 { return start.size < missing.masks.flat_map(mask_bytes).size }
+  if rest.size < 8 { return start.size < set.masks.flat_map(mask_bytes).size }
   later = masks.clear_first_set_bit(groups)
-  has_read_masks(missing, start, rest[8..], later, gaps.with_item_at(group, mask), group + 1)
+  has_read_masks(set, start, rest[8..], later, gaps.with_item_at(group, mask), group + 1)
 }
 
 proof fn mask_comes_next(
-  missing: Missing,
+  set: Positions,
   start: [u8],
   rest: [u8],
   groups: u64,
   gaps: [u64],
   used: Int,
 ) {
-  require is_next(start, missing.masks.flat_map(mask_bytes)), groups != 0
-  require has_read_masks(missing, start, rest, groups, gaps, used)
+  require is_next(start, set.masks.flat_map(mask_bytes)), groups != 0
+  require has_read_masks(set, start, rest, groups, gaps, used)
 
-  claim is_ready_for_mask(missing, start, rest, groups, gaps)
+  claim is_ready_for_mask(set, start, rest, groups, gaps)
 
-  saved = missing.masks
+  saved = set.masks
   group = masks.first_set_bit(groups)
   prove used <= group < saved.size and saved[group] != 0
   prove every k in used..group + 1 {
@@ -98,10 +98,10 @@ proof fn mask_comes_next(
   item_comes_next(start, saved, group, mask_bytes)
 }
 
-proof fn all_masks_are_read(missing: Missing, start: [u8], rest: [u8], gaps: [u64], used: Int) {
-  require missing.is_within(block_size), has_read_masks(missing, start, rest, 0, gaps, used)
+proof fn all_masks_are_read(set: Positions, start: [u8], rest: [u8], gaps: [u64], used: Int) {
+  require set.is_within(block_size), has_read_masks(set, start, rest, 0, gaps, used)
 
-  claim used == missing.masks.size and gaps[..used] == missing.masks
+  claim used == set.masks.size and gaps[..used] == set.masks
 }
 
 spec fn is_item_next<T: Exact>(input: [u8], items: [T], at: Size, bytes_of: fn(T) -> [u8]) -> Bool {

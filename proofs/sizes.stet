@@ -29,7 +29,7 @@ proof fn no_block_grows(now: Block, earlier: Block, values: [F64], max_error: Er
     width = before.codes.width()
     prove not packing.is_too_narrow(width, :tenth, values, max_error)
     if now is :coded(coded) {
-      missing.same_positions_mean_same_masks(coded.missing, before.missing, values.size)
+      positions.same_positions_mean_same_masks(coded.missing, before.missing, values.size)
     }
   }
 }

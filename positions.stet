@@ -1,6 +1,6 @@
-// Records which of a block's values are missing.
+// A set of positions in a block, such as those of its missing values.
 
-part proofs/missing
+part proofs/positions
 
 import masks
 import ./proofs/bits
@@ -8,33 +8,33 @@ import ./proofs/bits
 pub const group_size = 64
 
 // Each group of 64 positions has a mask, whose lowest bit is the group's first position. The list
-// ends at the last group with a missing value, so it's empty for most blocks.
-pub data Missing { masks: List<u64> = [] }
+// ends at the last group with a position in it, so an empty set has no masks.
+pub data Positions { masks: List<u64> = [] }
 
 // Takes a mask for each of a block's groups.
-internal inline fn Missing.of(all: [u64; 16]) -> Missing {
+internal inline fn Positions.of(all: [u64; 16]) -> Positions {
   claim result.is_trimmed()
   claim every position: Size {
     result.has(position)
       == (position / group_size < 16 and has_bit(all[position / group_size], position % group_size))
   }
 
-  Missing { masks: all[..masks.bitmask_x16(group => all[group] != 0).bit_width()] }
+  Positions { masks: all[..masks.bitmask_x16(group => all[group] != 0).bit_width()] }
 }
 
-pub fn Missing.has(self, position: Size) -> Bool {
+pub fn Positions.has(self, position: Size) -> Bool {
   mask = @masks.get(position / group_size) else return false
   (mask >> (position % group_size)) & 1 == 1
 }
 
-internal fn Missing.add(edit self, position: Size) {
+internal fn Positions.add(edit self, position: Size) {
   claim every other: Size { @has(other) == (other == position or (old self).has(other)) }
   claim if (old self).is_trimmed() { @is_trimmed() }
 
   @add_group(position / group_size, u64(1) << (position % group_size))
 }
 
-internal fn Missing.add_group(edit self, group: Size, mask: u64) {
+internal fn Positions.add_group(edit self, group: Size, mask: u64) {
   claim if (old self).is_trimmed() { @is_trimmed() }
   claim every position: Size {
     @has(position) == ((old self).has(position) or has_bit(mask, position - group * group_size))
@@ -45,10 +45,10 @@ internal fn Missing.add_group(edit self, group: Size, mask: u64) {
   @masks[group] |= mask
 }
 
-// Whether every missing position is less than `size`.
-internal fn Missing.is_within(self, size: Size) -> Bool {
+// Whether every position is less than `size`.
+internal fn Positions.is_within(self, size: Size) -> Bool {
   last = @masks.last() else return true
   last != 0 and (@masks.size - 1) * group_size + last.bit_width() <= size
 }
 
-pub fn Missing.count(self) -> Int { @masks.sum(mask => Int(mask.count_ones())) }
+pub fn Positions.count(self) -> Int { @masks.sum(mask => Int(mask.count_ones())) }
