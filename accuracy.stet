@@ -1,23 +1,45 @@
 // Decides whether a restored number is good enough to stand for the original.
 
 pub type ErrorLimit = F64 where 0.0 <= it <= F64.max_value()
+pub type Fraction = F64 where 0.0 <= it < 1.0
+
+// An amount in the values' own unit, or a fraction of each value's magnitude.
+pub type Limit = absolute(ErrorLimit) | relative(Fraction)
+
+internal inline fn Limit.number(self) -> ErrorLimit {
+  match self {
+    :absolute(max_error) => max_error
+    :relative(fraction) => fraction
+  }
+}
+
+// The error that a value may have, rounded to a float.
+internal inline fn Limit.around(self, value: F64) -> F64 {
+  match self {
+    :absolute(max_error) => max_error
+    :relative(fraction) => fraction * value.abs()
+  }
+}
 
 // Missing values, zeros and infinities have to come back as they were, and any other number within
 // the limit.
-pub fn is_faithful(restored: F64, original: F64, max_error: ErrorLimit) -> Bool {
+pub fn is_faithful(restored: F64, original: F64, limit: Limit) -> Bool {
   claim if result { restored.is_nan() == original.is_nan() }
   claim if result and original == 0.0 { restored.bits() == original.bits() }
   claim if result and not original.is_nan() {
-    restored == original or (restored - original).abs() <= max_error
+    restored == original or (restored - original).abs() <= limit.around(original)
   }
 
   // It refuses nothing that's plainly good enough.
   claim if identical(restored, original) { result }
-  claim if original != 0.0 and (restored - original).abs() < max_error { result }
+  claim if original != 0.0 and (restored - original).abs() < limit.around(original) { result }
 
   if original.is_nan() { return restored.is_nan() }
   if original == 0.0 { return restored.bits() == original.bits() }
-  restored == original or is_within(restored, original, max_error)
+  restored == original or match limit {
+    :absolute(max_error) => is_within(restored, original, max_error)
+    :relative(fraction) => is_within_fraction(restored, original, fraction)
+  }
 }
 
 // Compares the true distance between two numbers with the limit. Their difference is rounded, which
@@ -27,4 +49,26 @@ fn is_within(a: F64, b: F64, max_error: ErrorLimit) -> Bool {
   gap = a - b
   if gap.abs() != max_error { return gap.abs() < max_error }
   if gap > 0.0 { a - gap <= b and b + gap >= a } else { a - gap >= b and b + gap <= a }
+}
+
+// Compares the true distance between two numbers with a true fraction of the original. Rounding
+// keeps those in order, so it matters only if they come out equal.
+fn is_within_fraction(restored: F64, original: F64, fraction: Fraction) -> Bool {
+  gap = (restored - original).abs()
+  allowed = fraction * original.abs()
+  if gap != allowed { return gap < allowed }
+  if not original.is_finite() or restored.sign() != original.sign() { return false }
+
+  // `mul_add` rounds once, which keeps its answer's sign, so long as that doesn't underflow.
+  lift = if original.abs() < 1.0 { F64(1).ldexp(512) } else { 1.0 }
+  a = lift * restored.abs()
+  b = lift * original.abs()
+
+  // Two floats within a factor of two have an exact difference (Sterbenz's lemma). If `a` and `b`
+  // are farther apart, only a fraction over a half could do, and so `1.0 - fraction` is exact.
+  if 2.0 * a >= b {
+    fraction.mul_add(b, -(a - b).abs()) >= 0.0
+  } else {
+    (1.0 - fraction).mul_add(b, -a) <= 0.0
+  }
 }

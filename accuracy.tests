@@ -2,26 +2,38 @@ import random
 import ./helpers { came_back }
 
 test is_faithful {
-  1.5, 1.0, 0.5                            => true
-  1.6, 1.0, 0.5                            => false
-  0.1, 0.1, 0.0                            => true
-  0.1, 0.0, 0.5                            => false
-  0.0, -0.0, 0.5                           => false
-  F64.nan(), F64.nan(), 0.0                => true
-  F64.nan(), 1.0, 0.5                      => false
-  1.0, F64.nan(), 0.5                      => false
-  F64.infinity(), F64.infinity(), 0.0      => true
-  F64.max_value(), F64.infinity(), 1e308   => false
-  F64.max_value(), -F64.max_value(), 1e308 => false
+  1.5, 1.0, :absolute(0.5)                            => true
+  1.6, 1.0, :absolute(0.5)                            => false
+  0.1, 0.1, :absolute(0.0)                            => true
+  0.1, 0.0, :absolute(0.5)                            => false
+  0.0, -0.0, :absolute(0.5)                           => false
+  F64.nan(), F64.nan(), :absolute(0.0)                => true
+  F64.nan(), 1.0, :absolute(0.5)                      => false
+  1.0, F64.nan(), :absolute(0.5)                      => false
+  F64.infinity(), F64.infinity(), :absolute(0.0)      => true
+  F64.max_value(), F64.infinity(), :absolute(1e308)   => false
+  F64.max_value(), -F64.max_value(), :absolute(1e308) => false
+  -5.0, -4.0, :relative(0.25)                         => true
+  3.0, 4.0, :relative(0.25)                           => true
+  4.0, 3.0, :relative(0.25)                           => false
+  0.1, 0.1, :relative(0.0)                            => true
+  0.0, -0.0, :relative(0.5)                           => false
+  0.0, 5e-324, :relative(0.999)                       => false
+  1e-323, 5e-324, :relative(0.999)                    => false
+  5e-324, 1e-323, :relative(0.5)                      => true
+  F64.infinity(), F64.infinity(), :relative(0.0)      => true
+  F64.max_value(), F64.infinity(), :relative(0.5)     => false
+  F64.infinity(), F64.max_value(), :relative(0.5)     => false
 }
 
 test "an error that only rounds down to the limit is too large" {
-  expect not is_faithful(1.0, -1e-30, 1.0) and not is_faithful(-1e-30, 1.0, 1.0)
-  expect is_faithful(1.0, 1e-30, 1.0) and is_faithful(1e-30, 1.0, 1.0)
+  limit = Limit.absolute(1.0)
+  expect not is_faithful(1.0, -1e-30, limit) and not is_faithful(-1e-30, 1.0, limit)
+  expect is_faithful(1.0, 1e-30, limit) and is_faithful(1e-30, 1.0, limit)
 }
 
-test "it agrees with exact arithmetic" (restored: F64, original: F64, max_error: ErrorLimit) {
-  expect is_faithful(restored, original, max_error) == came_back(restored, original, max_error)
+test "it agrees with exact arithmetic" (restored: F64, original: F64, limit: Limit) {
+  expect is_faithful(restored, original, limit) == came_back(restored, original, limit)
 }
 
 test "it agrees with exact arithmetic at the limit itself" (seed: u32) {
@@ -55,7 +67,40 @@ test "it agrees with exact arithmetic wherever a difference can be rounded" {
 fn expect_exact_around_gap(restored: F64, original: F64) {
   gap = (restored - original).abs()
   for near in [gap.nextafter(0.0), gap, gap.nextafter(F64.infinity())] {
-    limit = ErrorLimit.of(near) else continue
+    limit = Limit.absolute(ErrorLimit.of(near) else continue)
+    expected = came_back(restored, original, limit)
+    expect is_faithful(restored, original, limit) == expected
+    expect is_faithful(-restored, -original, limit) == expected
+  }
+}
+
+test "it agrees with exact arithmetic at a relative limit itself" (seed: u32) {
+  var rng = random.new(seed)
+  for _ in 0..20 {
+    size = rng.choice([rng.between(-1074, -960), rng.between(-1074, 1023), 0, 1023]) else 0
+    original = (1.0 + rng.float()).ldexp(size)
+    fraction = rng.float().ldexp(-rng.below(55))
+    for factor in [1.0 + fraction, 1.0 - fraction, fraction] {
+      expect_exact_around_ratio(factor * original, original)
+    }
+  }
+}
+
+// Among so few digits, most errors round to the limit, and many are exactly the limit.
+test "it agrees with exact arithmetic on small multiples of the smallest float, or of any other" {
+  exponent = each(-1074, -1025, -3, 1020)
+  for original in 1..=15 {
+    for restored in -1..=15 {
+      expect_exact_around_ratio(F64(restored).ldexp(exponent), F64(original).ldexp(exponent))
+    }
+  }
+}
+
+// Tries fractions at and beside the rounded one that separates two numbers.
+fn expect_exact_around_ratio(restored: F64, original: F64) {
+  ratio = ((restored - original) / original).abs()
+  for near in [ratio.nextafter(0.0), ratio, ratio.nextafter(1.0), 0.97 * ratio] {
+    limit = Limit.relative(Fraction.of(near) else continue)
     expected = came_back(restored, original, limit)
     expect is_faithful(restored, original, limit) == expected
     expect is_faithful(-restored, -original, limit) == expected

@@ -1,6 +1,6 @@
 // Packs a block with vector instructions, and gets the same integers as plain.stet.
 import masks
-import ./accuracy { ErrorLimit, is_faithful }
+import ./accuracy { Limit, is_faithful }
 import ./block { Block, Coded, Codes, Share, Stray, block_size, max_strays }
 import ./choice
 import ./encoding { count_misfits, has_too_many_misfits, is_encoding, is_misfit, strays_before }
@@ -22,32 +22,32 @@ const row_size = 16
 // How many values are unpacked between one prefetch and the next.
 const piece_size = 128
 
-pub fn pack_block(values: [F64], max_error: ErrorLimit) -> Block {
+pub fn pack_block(values: [F64], limit: Limit) -> Block {
   require values.size <= block_size
 
   claim result.size() == values.size
-  claim every i, value in values { is_faithful(result.at(i), value, max_error) }
-  claim is_packing(result, values, max_error)
+  claim every i, value in values { is_faithful(result.at(i), value, limit) }
+  claim is_packing(result, values, limit)
   claim never panics
   claim same as plain.pack_block
 
   survey = Survey.of(values)
   for width in Width.all {
-    if try_width(values, width, :tenth, max_error, survey) is some(coded) { return :coded(coded) }
+    if try_width(values, width, :tenth, limit, survey) is some(coded) { return :coded(coded) }
   }
 
-  block = smallest_form(values, max_error, survey)
-  proof packing.only_one_packing(block, plain.pack_block(values, max_error), values, max_error)
+  block = smallest_form(values, limit, survey)
+  proof packing.only_one_packing(block, plain.pack_block(values, limit), values, limit)
   block
 }
 
 // The floats are only copied if they're wanted.
-fn smallest_form(values: [F64], max_error: ErrorLimit, survey: Survey) -> Block {
+fn smallest_form(values: [F64], limit: Limit, survey: Survey) -> Block {
   require values.size <= block_size
   proved require survey.is_of(values)
 
-  claim packing.is_smallest(result, values, max_error)
-  claim every i, value in values { is_faithful(result.at(i), value, max_error) }
+  claim packing.is_smallest(result, values, limit)
+  claim every i, value in values { is_faithful(result.at(i), value, limit) }
   claim never panics
 
   var best: Block? = none, to_beat = format.written_exact_size(values.size) + 1
@@ -55,13 +55,13 @@ fn smallest_form(values: [F64], max_error: ErrorLimit, survey: Survey) -> Block 
   for width in Width.all {
     allowed =
       min(max_strays(values.size, :half), format.room_for_strays(values.size, width, to_beat))
-    if is_too_spread(values, sample, width, max_error, allowed) {
+    if limit is :absolute(max_error) and is_too_spread(values, sample, width, max_error, allowed) {
       proof spread.packings_have_more_strays(values, width, max_error, allowed)
       continue
     }
 
-    tried = try_width(values, width, :half, max_error, survey)
-    proof packing.only_one_outcome(width, :half, tried, values, max_error)
+    tried = try_width(values, width, :half, limit, survey)
+    proof packing.only_one_outcome(width, :half, tried, values, limit)
     other = Block.coded(tried else continue)
     size = format.written_block_size(other)
     if size < to_beat { (best, to_beat) = (other, size) }
@@ -74,35 +74,35 @@ inline fn try_width(
   values: [F64],
   width: Width,
   share: Share,
-  max_error: ErrorLimit,
+  limit: Limit,
   survey: Survey,
 ) -> Coded? {
   require values.size <= block_size
   proved require survey.is_of(values)
 
   claim if result is some(coded) {
-    is_packing_in(width, share, coded, values, max_error)
+    is_packing_in(width, share, coded, values, limit)
   } else {
-    is_too_narrow(width, share, values, max_error)
+    is_too_narrow(width, share, values, limit)
   }
 
   claim same as plain.try_width
 
-  bounds = choose_bounds(values, width.reach(max_error), share, survey)
-  is_doubtful = bounds.high - bounds.low > width.reach(max_error)
-  proof packing.most_bounds_need_one_try(width, share, values, max_error, bounds)
-  if is_doubtful and is_sure_to_fail(values, Grid(bounds, width), share, max_error) { return none }
-  first = encode(values, bounds, width, share, max_error)
+  bounds = choose_bounds(values, width.reach(limit.number()), share, survey)
+  is_doubtful = bounds.high - bounds.low > width.reach(limit.number())
+  proof packing.most_bounds_need_one_try(width, share, values, limit, bounds)
+  if is_doubtful and is_sure_to_fail(values, Grid(bounds, width), share, limit) { return none }
+  first = encode(values, bounds, width, share, limit)
   prove choice.is_choice(
     values,
-    width.sure_reach(max_error),
+    width.sure_reach(limit.number()),
     share,
-    plain.choose_bounds(values, width.sure_reach(max_error), share),
+    plain.choose_bounds(values, width.sure_reach(limit.number()), share),
   )
-  if not width.barely_reaches(bounds, max_error) or first?.strays.size == 0 { return first }
+  if not width.barely_reaches(bounds, limit.number()) or first?.strays.size == 0 { return first }
 
-  closer = choose_bounds(values, width.sure_reach(max_error), share, survey)
-  second = encode(values, closer, width, share, max_error) else return first
+  closer = choose_bounds(values, width.sure_reach(limit.number()), share, survey)
+  second = encode(values, closer, width, share, limit) else return first
   if first is some(coded) and coded.strays.size <= second.strays.size { first } else { second }
 }
 
@@ -125,8 +125,8 @@ inline fn choose_bounds(values: [F64], reach: F64, share: Share, survey: Survey)
 
 // Runs the check without keeping the codes, which rules out most widths that won't do within a few
 // groups. If it returns false, the width may still fail.
-simd fn is_sure_to_fail(values: [F64], grid: Grid, share: Share, max_error: ErrorLimit) -> Bool {
-  claim if result { has_too_many_misfits(values, grid, share, max_error) }
+simd fn is_sure_to_fail(values: [F64], grid: Grid, share: Share, limit: Limit) -> Bool {
+  claim if result { has_too_many_misfits(values, grid, share, limit) }
   claim never panics
 
   var failures = 0
@@ -135,10 +135,10 @@ simd fn is_sure_to_fail(values: [F64], grid: Grid, share: Share, max_error: Erro
     for row in 0..group_size / row_size {
       invariant 0
         <= failures
-        <= count_misfits(values[..group * group_size + row * row_size], grid, max_error)
+        <= count_misfits(values[..group * group_size + row * row_size], grid, limit)
 
       start = group * group_size + row * row_size
-      failures += count_sure_misfits(values[start..][..row_size], grid, max_error)
+      failures += count_sure_misfits(values[start..][..row_size], grid, limit)
     }
 
     if failures > max_strays(values.size, share) { return true }
@@ -147,20 +147,20 @@ simd fn is_sure_to_fail(values: [F64], grid: Grid, share: Share, max_error: Erro
   false
 }
 
-inline fn count_sure_misfits(row: [F64], grid: Grid, max_error: ErrorLimit) -> Int {
+inline fn count_sure_misfits(row: [F64], grid: Grid, limit: Limit) -> Int {
   require row.size == row_size
 
-  claim 0 <= result <= count_misfits(row, grid, max_error)
+  claim 0 <= result <= count_misfits(row, grid, limit)
 
-  mask = masks.bitmask_x16(k => is_sure_misfit(row[k], grid, max_error))
-  proof bits.ones_count_items(mask, row, value => is_sure_misfit(value, grid, max_error))
+  mask = masks.bitmask_x16(k => is_sure_misfit(row[k], grid, limit))
+  proof bits.ones_count_items(mask, row, value => is_sure_misfit(value, grid, limit))
   mask.count_ones()
 }
 
-inline fn is_sure_misfit(value: F64, grid: Grid, max_error: ErrorLimit) -> Bool {
-  claim if result { is_misfit(value, grid, max_error) }
+inline fn is_sure_misfit(value: F64, grid: Grid, limit: Limit) -> Bool {
+  claim if result { is_misfit(value, grid, limit) }
 
-  (grid.restore(grid.code(value)) - value).abs() > max_error
+  (grid.restore(grid.code(value)) - value).abs() > limit.around(value)
 }
 
 // The caller's next block follows this one in memory, and can be loading meanwhile.
@@ -170,22 +170,16 @@ inline fn prefetch_next_block(values: [F64], group: Size) {
 
 // Vectors pass nearly every value. Those that they leave in doubt get the full check afterward, one
 // at a time.
-simd fn encode(
-  values: [F64],
-  bounds: Bounds,
-  width: Width,
-  share: Share,
-  max_error: ErrorLimit,
-) -> Coded? {
+simd fn encode(values: [F64], bounds: Bounds, width: Width, share: Share, limit: Limit) -> Coded? {
   require values.size <= block_size
 
   claim if result is some(coded) {
     coded.codes.size() == values.size
-      and every i, value in values { is_faithful(coded.at(i), value, max_error) }
+      and every i, value in values { is_faithful(coded.at(i), value, limit) }
   }
 
-  claim (result is none) == has_too_many_misfits(values, Grid(bounds, width), share, max_error)
-  claim if result is some(coded) { is_encoding(coded, values, bounds, width, max_error) }
+  claim (result is none) == has_too_many_misfits(values, Grid(bounds, width), share, limit)
+  claim if result is some(coded) { is_encoding(coded, values, bounds, width, limit) }
   claim never panics
   claim same as plain.encode
 
@@ -197,18 +191,17 @@ simd fn encode(
     }
 
     invariant every i in 0..min(group * group_size, values.size) {
-      if is_misfit(values[i], grid, max_error) { is_marked(doubts, i) }
+      if is_misfit(values[i], grid, limit) { is_marked(doubts, i) }
     }
 
     start = group * group_size
     prefetch_next_block(values, group)
-    found =
-      encode_group(load_group(values, start), grid, max_error, edit codes[start..][..group_size])
+    found = encode_group(load_group(values, start), grid, limit, edit codes[start..][..group_size])
     gaps[group] = found.missing
     doubts[group] = found.doubtful
   }
 
-  strays = find_strays(values, codes, doubts, grid, max_error)
+  strays = find_strays(values, codes, doubts, grid, limit)
   if strays.size > max_strays(values.size, share) { return none }
 
   missing = Positions.of(gaps)
@@ -217,8 +210,8 @@ simd fn encode(
 
   // allow(slow-guard): the check only loops over the strays.
   coded = Coded { bounds, codes: to_width(codes[..values.size], width), missing, strays }
-  proof if plain.encode(values, bounds, width, share, max_error) is some(expected) {
-    encoding.only_one_encoding(coded, expected, values, bounds, width, max_error)
+  proof if plain.encode(values, bounds, width, share, limit) is some(expected) {
+    encoding.only_one_encoding(coded, expected, values, bounds, width, limit)
   }
 
   coded
@@ -230,7 +223,7 @@ data Findings { missing: u64 = 0, doubtful: u64 = 0 }
 inline fn encode_group(
   row: [F64; group_size],
   grid: Grid,
-  max_error: ErrorLimit,
+  limit: Limit,
   edit codes: [u16],
 ) -> Findings {
   require codes.size == group_size
@@ -238,7 +231,7 @@ inline fn encode_group(
   claim every k in 0..group_size { has_bit(result.missing, k) == row[k].is_nan() }
   claim every k in 0..group_size { codes[k] == grid.code(row[k]) }
   claim every k in 0..group_size {
-    if is_misfit(row[k], grid, max_error) { has_bit(result.doubtful, k) }
+    if is_misfit(row[k], grid, limit) { has_bit(result.doubtful, k) }
   }
 
   claim every k in 0..group_size {
@@ -247,7 +240,7 @@ inline fn encode_group(
 
   var errors = [0.0; group_size]
   for k in 0..group_size {
-    invariant every j in 0..k { is_error_of(errors[j], row[j], grid, max_error) }
+    invariant every j in 0..k { is_error_of(errors[j], row[j], grid, limit) }
 
     code = grid.code(row[k])
     codes[k] = code
@@ -255,8 +248,7 @@ inline fn encode_group(
   }
 
   // An error that's rounded to the limit itself may be on either side of it, unless it's zero.
-  passing = max(max_error, smallest_float)
-  unclear = masks.bitmask_x64(k => not (errors[k] < passing))
+  unclear = masks.bitmask_x64(k => not (errors[k] < max(limit.around(row[k]), smallest_float)))
   if unclear == 0 { return Findings {} }
 
   missing = masks.bitmask_x64(k => row[k].is_nan())
@@ -264,9 +256,9 @@ inline fn encode_group(
 }
 
 // Whether an error lets through no misfit, and every zero.
-spec fn is_error_of(error: F64, value: F64, grid: Grid, max_error: ErrorLimit) -> Bool {
-  if error < max(max_error, smallest_float) {
-    not value.is_nan() and not is_misfit(value, grid, max_error)
+spec fn is_error_of(error: F64, value: F64, grid: Grid, limit: Limit) -> Bool {
+  if error < max(limit.around(value), smallest_float) {
+    not value.is_nan() and not is_misfit(value, grid, limit)
   } else {
     value != 0.0
   }
@@ -277,19 +269,19 @@ fn find_strays(
   codes: [u16],
   doubts: [u64],
   grid: Grid,
-  max_error: ErrorLimit,
+  limit: Limit,
 ) -> List<Stray> {
   require values.size <= block_size, codes.size == block_size, doubts.size == groups
   proved require every i, value in values { codes[i] == grid.code(value) }
   proved require every i, value in values {
-    if is_misfit(value, grid, max_error) { is_marked(doubts, i) }
+    if is_misfit(value, grid, limit) { is_marked(doubts, i) }
   }
 
   proved require every i: Size {
     if is_marked(doubts, i) { i < values.size and not values[i].is_nan() }
   }
 
-  claim identical(result, strays_before(values, grid, max_error, values.size))
+  claim identical(result, strays_before(values, grid, limit, values.size))
   claim never panics
 
   var strays = List<Stray>()
@@ -297,7 +289,7 @@ fn find_strays(
   for group, doubtful in doubts {
     invariant identical(
       strays,
-      strays_before(values, grid, max_error, min(group * group_size, values.size)),
+      strays_before(values, grid, limit, min(group * group_size, values.size)),
     )
 
     var left = doubtful
@@ -308,7 +300,7 @@ fn find_strays(
         has_bit(left, k) == (has_bit(doubtful, k) and group * group_size + k >= from)
       }
 
-      invariant identical(strays, strays_before(values, grid, max_error, min(from, values.size)))
+      invariant identical(strays, strays_before(values, grid, limit, min(from, values.size)))
 
       position = group * group_size + masks.first_set_bit(left)
       prove is_marked(doubts, position)
@@ -316,11 +308,11 @@ fn find_strays(
         prove not has_bit(left, i - group * group_size)
       }
 
-      proof encoding.no_strays_between(values, grid, max_error, from, position)
+      proof encoding.no_strays_between(values, grid, limit, from, position)
       spec from = position + 1
       left = masks.clear_first_set_bit(left)
       value = values[position]
-      if not is_faithful(grid.restore(codes[position]), value, max_error) {
+      if not is_faithful(grid.restore(codes[position]), value, limit) {
         strays.push(Stray { position: u16(position), value })
       }
     }
@@ -332,7 +324,7 @@ fn find_strays(
     proof encoding.no_strays_between(
       values,
       grid,
-      max_error,
+      limit,
       min(from, values.size),
       min((group + 1) * group_size, values.size),
     )

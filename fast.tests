@@ -4,13 +4,13 @@ import ./helpers { sample }
 // Blocks are compared by their bytes, since `==` can't tell zeros apart, and fails on a NaN.
 fn bytes_of(block: Block) -> List<u8> { format.write(block.size(), 0.0, [block]) }
 
-fn expect_same_as_plain(values: [F64], max_error: ErrorLimit) {
-  expect bytes_of(pack_block(values, max_error)) == bytes_of(plain.pack_block(values, max_error))
+fn expect_same_as_plain(values: [F64], limit: Limit) {
+  expect bytes_of(pack_block(values, limit)) == bytes_of(plain.pack_block(values, limit))
 }
 
 test "awkward measurements get the plain version's integers" (seed: u32) {
   measured = sample(seed)
-  expect_same_as_plain(measured.values.first_items(block_size), measured.max_error)
+  expect_same_as_plain(measured.values.first_items(block_size), :absolute(measured.max_error))
 }
 
 test "an odd value is noticed in every lane, and in a short last group" {
@@ -18,7 +18,7 @@ test "an odd value is noticed in every lane, and in a short last group" {
   for position in 0..70 {
     expect_same_as_plain(
       List.filled_by(70, i => if i == position { odd } else { F64(i).sqrt() }),
-      0.1,
+      :absolute(0.1),
     )
   }
 }
@@ -27,14 +27,14 @@ test "both versions give up at the same number of strays" {
   for (strays, bits) in [(102, 8), (103, 16)] {
     values =
       List.filled_by(block_size, i => F64(i + 1).sqrt() * if i < strays { -99.0 } else { 1.0 })
-    expect pack_block(values, 0.1).bits() == bits
-    expect_same_as_plain(values, 0.1)
+    expect pack_block(values, :absolute(0.1)).bits() == bits
+    expect_same_as_plain(values, :absolute(0.1))
   }
 }
 
 test "unpacking gives the plain version's values, after whatever was there" (seed: u32) {
   measured = sample(seed)
-  block = pack_block(measured.values.first_items(block_size), measured.max_error)
+  block = pack_block(measured.values.first_items(block_size), :absolute(measured.max_error))
   var unpacked: List<F64> = [1.5], expected: List<F64> = [1.5]
   unpack_block(block, edit unpacked)
   plain.unpack_block(block, edit expected)

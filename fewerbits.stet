@@ -8,7 +8,7 @@
 pub module
 
 import parallel
-import ./accuracy { is_faithful }
+import ./accuracy { Limit, is_faithful }
 import ./block
 import ./fast
 import ./format
@@ -56,14 +56,15 @@ pub fn pack(values: [F64], max_error: F64, packer: Packer = :vector) -> Packed f
   claim succeeds == (max_error >= 0.0 and max_error.is_finite())
   claim if succeeds {
     result.size == values.size and every i, value in values {
-      result.get(i) is some(restored) and is_faithful(restored, value, max_error)
+      result.get(i) is some(restored) and is_faithful(restored, value, :absolute(max_error))
     }
   }
 
   // Each block has the narrowest form that passes its check, with the best bounds for that width.
   claim if succeeds {
-    identical(result.max_error, max_error)
-      and every i, each in result.blocks { is_packing(each, values_in_block(values, i), max_error) }
+    identical(result.max_error, max_error) and every i, each in result.blocks {
+      is_packing(each, values_in_block(values, i), :absolute(max_error))
+    }
   }
 
   claim never panics
@@ -72,21 +73,21 @@ pub fn pack(values: [F64], max_error: F64, packer: Packer = :vector) -> Packed f
   limit = ErrorLimit.of(max_error) else fail BadErrorLimit { max_error }
   count = values.size.ceil_div(block_size)
   blocks = if count < block.min_parallel_blocks {
-    List.filled_by(count, i => pack_block(values, i, limit, packer))
+    List.filled_by(count, i => pack_block(values, i, :absolute(limit), packer))
   } else {
-    parallel.filled_by(count, i => pack_block(values, i, limit, packer))
+    parallel.filled_by(count, i => pack_block(values, i, :absolute(limit), packer))
   }
 
   Packed { size: values.size, max_error: limit, blocks }
 }
 
-fn pack_block(values: [F64], index: Size, max_error: ErrorLimit, packer: Packer) -> Block {
+fn pack_block(values: [F64], index: Size, limit: Limit, packer: Packer) -> Block {
   require index * block_size <= values.size
 
   spec packed = values_in_block(values, index)
 
-  claim result.size() == packed.size and is_packing(result, packed, max_error)
-  claim every i, value in packed { is_faithful(result.at(i), value, max_error) }
+  claim result.size() == packed.size and is_packing(result, packed, limit)
+  claim every i, value in packed { is_faithful(result.at(i), value, limit) }
   claim never panics
 
   // Their results can't tell the packers apart, so this says that the other one isn't run.
@@ -95,8 +96,8 @@ fn pack_block(values: [F64], index: Size, max_error: ErrorLimit, packer: Packer)
 
   part = values_in_block(values, index)
   match packer {
-    :vector => fast.pack_block(part, max_error)
-    :plain => plain.pack_block(part, max_error)
+    :vector => fast.pack_block(part, limit)
+    :plain => plain.pack_block(part, limit)
   }
 }
 

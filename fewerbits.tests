@@ -9,7 +9,7 @@ fn expect_round_trip(values: [F64], max_error: F64) {
   restored = packed.unpack()
   expect restored.size == values.size
   for i, value in values {
-    expect came_back(restored[i], value, max_error)
+    expect came_back(restored[i], value, :absolute(max_error))
     expect packed.get(i)?.bits() == restored[i].bits()
   }
 }

@@ -1,15 +1,22 @@
 // Judges results from the spec's words alone, with none of the package's code.
 import big
 import random
+import ./accuracy { Limit }
 
 // Whether a value came back as promised, going by arithmetic that doesn't round.
-pub fn came_back(restored: F64, original: F64, max_error: F64) -> Bool {
+pub fn came_back(restored: F64, original: F64, limit: Limit) -> Bool {
   if restored.bits() == original.bits() { return true }
   if original == 0.0 or not original.is_finite() or not restored.is_finite() { return false }
 
+  (factor, unit) = match limit {
+    :absolute(max_error) => (F64(max_error), 1.0)
+    :relative(fraction) => (F64(fraction), original.abs())
+  }
+
   // This is far enough from the limit that rounding can't matter, and saves the tests some time.
-  if (restored - original).abs() < max_error / 2.0 { return true }
-  exactly(restored).sub(exactly(original)).abs().compare(exactly(max_error)) <= 0
+  if (restored - original).abs() < factor * unit / 2.0 { return true }
+  error = exactly(restored).sub(exactly(original)).abs()
+  error.shl(1074).compare(exactly(factor).mul(exactly(unit))) <= 0
 }
 
 // Returns a finite float as a multiple of the smallest one, which is 2^-1074.

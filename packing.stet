@@ -1,7 +1,7 @@
 // Says, for proofs, exactly what block some values are packed into. It calls neither packer.
 part proofs/packing
 
-import ./accuracy { ErrorLimit }
+import ./accuracy { Limit }
 import ./block { Block, Coded, Share }
 import ./choice { is_choice }
 import ./encoding { count_misfits, has_too_many_misfits, is_encoding }
@@ -9,27 +9,16 @@ import ./format { written_block_size }
 import ./grid { Bounds, Grid, Width }
 
 // Whether a width has too many strays, with the best bounds for a reach.
-pub spec fn fails_at(
-  width: Width,
-  reach: F64,
-  share: Share,
-  values: [F64],
-  max_error: ErrorLimit,
-) -> Bool {
+pub spec fn fails_at(width: Width, reach: F64, share: Share, values: [F64], limit: Limit) -> Bool {
   any bounds: Bounds {
     is_choice(values, reach, share, bounds)
-      and has_too_many_misfits(values, Grid(bounds, width), share, max_error)
+      and has_too_many_misfits(values, Grid(bounds, width), share, limit)
   }
 }
 
-pub spec fn is_too_narrow(
-  width: Width,
-  share: Share,
-  values: [F64],
-  max_error: ErrorLimit,
-) -> Bool {
-  fails_at(width, width.reach(max_error), share, values, max_error)
-    and fails_at(width, width.sure_reach(max_error), share, values, max_error)
+pub spec fn is_too_narrow(width: Width, share: Share, values: [F64], limit: Limit) -> Bool {
+  fails_at(width, width.reach(limit.number()), share, values, limit)
+    and fails_at(width, width.sure_reach(limit.number()), share, values, limit)
 }
 
 // The bounds are the best for the width's full reach, unless those for its sure reach give fewer
@@ -39,12 +28,12 @@ pub spec fn are_bounds_for(
   share: Share,
   bounds: Bounds,
   values: [F64],
-  max_error: ErrorLimit,
+  limit: Limit,
 ) -> Bool {
   any first: Bounds {
-    is_choice(values, width.reach(max_error), share, first) and any closer: Bounds {
-      is_choice(values, width.sure_reach(max_error), share, closer)
-        and identical(bounds, better_of(first, closer, width, values, max_error))
+    is_choice(values, width.reach(limit.number()), share, first) and any closer: Bounds {
+      is_choice(values, width.sure_reach(limit.number()), share, closer)
+        and identical(bounds, better_of(first, closer, width, values, limit))
     }
   }
 }
@@ -54,10 +43,10 @@ pub spec fn better_of(
   closer: Bounds,
   width: Width,
   values: [F64],
-  max_error: ErrorLimit,
+  limit: Limit,
 ) -> Bounds {
-  saved = count_misfits(values, Grid(first, width), max_error)
-    - count_misfits(values, Grid(closer, width), max_error)
+  saved = count_misfits(values, Grid(first, width), limit)
+    - count_misfits(values, Grid(closer, width), limit)
   if saved > 0 { closer } else { first }
 }
 
@@ -66,17 +55,17 @@ pub spec fn is_packing_in(
   share: Share,
   coded: Coded,
   values: [F64],
-  max_error: ErrorLimit,
+  limit: Limit,
 ) -> Bool {
-  is_encoding(coded, values, coded.bounds, width, max_error)
-    and not has_too_many_misfits(values, Grid(coded.bounds, width), share, max_error)
-    and are_bounds_for(width, share, coded.bounds, values, max_error)
+  is_encoding(coded, values, coded.bounds, width, limit)
+    and not has_too_many_misfits(values, Grid(coded.bounds, width), share, limit)
+    and are_bounds_for(width, share, coded.bounds, values, limit)
 }
 
 // The forms that are open to a block once both widths have failed the check.
-pub spec fn is_candidate(block: Block, values: [F64], max_error: ErrorLimit) -> Bool {
+pub spec fn is_candidate(block: Block, values: [F64], limit: Limit) -> Bool {
   match block {
-    :coded(coded) => is_packing_in(coded.codes.width(), :half, coded, values, max_error)
+    :coded(coded) => is_packing_in(coded.codes.width(), :half, coded, values, limit)
     :exact(kept) => identical(kept, values)
   }
 }
@@ -87,17 +76,16 @@ pub spec fn is_no_larger(a: Block, b: Block) -> Bool {
     or (written_block_size(a) == written_block_size(b) and a.bits() <= b.bits())
 }
 
-pub spec fn is_smallest(block: Block, values: [F64], max_error: ErrorLimit) -> Bool {
-  is_candidate(block, values, max_error) and every other: Block {
-    if is_candidate(other, values, max_error) { is_no_larger(block, other) }
+pub spec fn is_smallest(block: Block, values: [F64], limit: Limit) -> Bool {
+  is_candidate(block, values, limit) and every other: Block {
+    if is_candidate(other, values, limit) { is_no_larger(block, other) }
   }
 }
 
 // A block takes the first width that passes its check, or if neither does, its smallest form.
-pub spec fn is_packing(block: Block, values: [F64], max_error: ErrorLimit) -> Bool {
-  (block is :coded(coded) and is_packing_in(:eight, :tenth, coded, values, max_error))
-    or (is_too_narrow(:eight, :tenth, values, max_error)
-      and ((block is :coded(wide) and is_packing_in(:sixteen, :tenth, wide, values, max_error))
-        or (is_too_narrow(:sixteen, :tenth, values, max_error)
-          and is_smallest(block, values, max_error))))
+pub spec fn is_packing(block: Block, values: [F64], limit: Limit) -> Bool {
+  (block is :coded(coded) and is_packing_in(:eight, :tenth, coded, values, limit))
+    or (is_too_narrow(:eight, :tenth, values, limit)
+      and ((block is :coded(wide) and is_packing_in(:sixteen, :tenth, wide, values, limit))
+        or (is_too_narrow(:sixteen, :tenth, values, limit) and is_smallest(block, values, limit))))
 }

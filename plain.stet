@@ -1,5 +1,5 @@
 // Packs a block one value at a time, as simply as possible.
-import ./accuracy { ErrorLimit, is_faithful }
+import ./accuracy { Limit, is_faithful }
 import ./block { Block, Coded, Codes, Share, Stray, block_size, max_strays }
 import ./choice { is_choice, is_enough, takes_at_least }
 import ./encoding { has_too_many_misfits, is_encoding, strays_before }
@@ -8,34 +8,34 @@ import ./grid { Bounds, Grid, Width, eight_bit_codes_fit, needs_step }
 import ./positions { Positions, lies_within }
 import ./packing { is_packing, is_packing_in, is_too_narrow }
 
-pub fn pack_block(values: [F64], max_error: ErrorLimit) -> Block {
+pub fn pack_block(values: [F64], limit: Limit) -> Block {
   require values.size <= block_size
 
   claim result.size() == values.size
-  claim every i, value in values { is_faithful(result.at(i), value, max_error) }
+  claim every i, value in values { is_faithful(result.at(i), value, limit) }
 
   // It's the narrowest form that passes its check, or if neither width does, the smallest.
-  claim is_packing(result, values, max_error)
+  claim is_packing(result, values, limit)
   claim never panics
 
-  if try_width(values, :eight, :tenth, max_error) is some(coded) { return :coded(coded) }
-  if try_width(values, :sixteen, :tenth, max_error) is some(coded) { return :coded(coded) }
+  if try_width(values, :eight, :tenth, limit) is some(coded) { return :coded(coded) }
+  if try_width(values, :sixteen, :tenth, limit) is some(coded) { return :coded(coded) }
 
-  smallest_form(values, max_error)
+  smallest_form(values, limit)
 }
 
-fn smallest_form(values: [F64], max_error: ErrorLimit) -> Block {
+fn smallest_form(values: [F64], limit: Limit) -> Block {
   require values.size <= block_size
 
-  claim packing.is_smallest(result, values, max_error)
-  claim every i, value in values { is_faithful(result.at(i), value, max_error) }
+  claim packing.is_smallest(result, values, limit)
+  claim every i, value in values { is_faithful(result.at(i), value, limit) }
   claim never panics
 
   // Going from wide to narrow gives a tie to the narrower.
   var best = Block.exact(values)
   for width in [Width.sixteen, :eight] {
-    tried = try_width(values, width, :half, max_error)
-    proof packing.only_one_outcome(width, :half, tried, values, max_error)
+    tried = try_width(values, width, :half, limit)
+    proof packing.only_one_outcome(width, :half, tried, values, limit)
     other = Block.coded(tried else continue)
     if format.written_block_size(other) <= format.written_block_size(best) { best = other }
   }
@@ -43,30 +43,30 @@ fn smallest_form(values: [F64], max_error: ErrorLimit) -> Block {
   best
 }
 
-pub fn try_width(values: [F64], width: Width, share: Share, max_error: ErrorLimit) -> Coded? {
+pub fn try_width(values: [F64], width: Width, share: Share, limit: Limit) -> Coded? {
   require values.size <= block_size
 
   claim if result is some(coded) {
-    is_packing_in(width, share, coded, values, max_error)
+    is_packing_in(width, share, coded, values, limit)
   } else {
-    is_too_narrow(width, share, values, max_error)
+    is_too_narrow(width, share, values, limit)
   }
 
   claim never panics
   claim terminates
 
-  bounds = choose_bounds(values, width.reach(max_error), share)
-  first = encode(values, bounds, width, share, max_error)
-  proof packing.most_bounds_need_one_try(width, share, values, max_error, bounds)
-  if not width.barely_reaches(bounds, max_error) { return first }
+  bounds = choose_bounds(values, width.reach(limit.number()), share)
+  first = encode(values, bounds, width, share, limit)
+  proof packing.most_bounds_need_one_try(width, share, values, limit, bounds)
+  if not width.barely_reaches(bounds, limit.number()) { return first }
 
   // Rounding alone may have made some of the strays.
   closer = encode(
     values,
-    choose_bounds(values, width.sure_reach(max_error), share),
+    choose_bounds(values, width.sure_reach(limit.number()), share),
     width,
     share,
-    max_error,
+    limit,
   )
   if first is some(a) and (closer is not some(b) or a.strays.size <= b.strays.size) {
     first
@@ -126,23 +126,17 @@ pub fn choose_bounds(values: [F64], reach: F64, share: Share) -> Bounds {
 }
 
 // Gives each value a code, restores it and checks it. Returns none if too many are strays.
-pub fn encode(
-  values: [F64],
-  bounds: Bounds,
-  width: Width,
-  share: Share,
-  max_error: ErrorLimit,
-) -> Coded? {
+pub fn encode(values: [F64], bounds: Bounds, width: Width, share: Share, limit: Limit) -> Coded? {
   require values.size <= block_size
 
   claim if result is some(coded) {
     coded.codes.width() == width
       and coded.codes.size() == values.size
-      and every i, value in values { is_faithful(coded.at(i), value, max_error) }
+      and every i, value in values { is_faithful(coded.at(i), value, limit) }
   }
 
-  claim (result is none) == has_too_many_misfits(values, Grid(bounds, width), share, max_error)
-  claim if result is some(coded) { is_encoding(coded, values, bounds, width, max_error) }
+  claim (result is none) == has_too_many_misfits(values, Grid(bounds, width), share, limit)
+  claim if result is some(coded) { is_encoding(coded, values, bounds, width, limit) }
   claim never panics
 
   grid = Grid(bounds, width)
@@ -154,7 +148,7 @@ pub fn encode(
 
   var missing = Positions {}, strays = List<Stray>()
   for position, value in values {
-    invariant identical(strays, strays_before(values, grid, max_error, position))
+    invariant identical(strays, strays_before(values, grid, limit, position))
     invariant missing.is_trimmed()
     invariant every i: Size { missing.has(i) == (i < position and values[i].is_nan()) }
     invariant every stray in strays {
@@ -163,13 +157,13 @@ pub fn encode(
 
     invariant every i in 0..position {
       values[i].is_nan()
-        or is_faithful(grid.restore(codes.at(i)), values[i], max_error)
+        or is_faithful(grid.restore(codes.at(i)), values[i], limit)
         or strays.any(stray => stray.position == i)
     }
 
     if value.is_nan() {
       missing.add(position)
-    } else if not is_faithful(grid.restore(codes.at(position)), value, max_error) {
+    } else if not is_faithful(grid.restore(codes.at(position)), value, limit) {
       strays.push(Stray { position: u16(position), value })
     }
   }

@@ -21,7 +21,12 @@ pub proof fn both_packers_agree(values: [F64], max_error: ErrorLimit) {
   vector = pack(values, max_error, :vector)
   plain = pack(values, max_error, :plain)
   prove every i, block in vector.blocks { identical(block, plain.blocks[i]) } by {
-    packing.only_one_packing(block, plain.blocks[i], values_in_block(values, i), max_error)
+    packing.only_one_packing(
+      block,
+      plain.blocks[i],
+      values_in_block(values, i),
+      :absolute(max_error),
+    )
   }
 }
 
@@ -69,11 +74,11 @@ pub proof fn many_strays_keep_the_saving(
   spec part = values_in_block(values, index)
 
   // The proof needs this call's answer, and it only fails to return if memory runs out.
-  claim if plain.try_width(part, :sixteen, :half, max_error) returns _ {
+  claim if plain.try_width(part, :sixteen, :half, :absolute(max_error)) returns _ {
     pack(values, max_error).blocks[index].bits() <= 16
   }
 
-  if plain.try_width(part, :sixteen, :half, max_error) returns tried {
+  if plain.try_width(part, :sixteen, :half, :absolute(max_error)) returns tried {
     half_close_block_is_coded(pack(values, max_error).blocks[index], tried, part, max_error, range)
   }
 }
@@ -116,14 +121,15 @@ spec fn was_packing(earlier: Block, values: [F64], max_error: ErrorLimit) -> Boo
   match earlier {
     :coded(coded) => {
       width = coded.codes.width()
-      encoding.is_encoding(coded, values, coded.bounds, width, max_error)
+      encoding.is_encoding(coded, values, coded.bounds, width, :absolute(max_error))
         and 10 * coded.strays.size <= values.size
         and (choice.is_choice(values, width.reach(max_error), :tenth, coded.bounds)
           or choice.is_choice(values, width.sure_reach(max_error), :tenth, coded.bounds))
-        and (width is :eight or packing.is_too_narrow(:eight, :tenth, values, max_error))
+        and (width is :eight or packing.is_too_narrow(:eight, :tenth, values, :absolute(max_error)))
     }
-    :exact(kept) => identical(kept, values)
-      and every width: Width { packing.is_too_narrow(width, :tenth, values, max_error) }
+    :exact(kept) => identical(kept, values) and every width: Width {
+      packing.is_too_narrow(width, :tenth, values, :absolute(max_error))
+    }
   }
 }
 

@@ -21,7 +21,7 @@ pub spec fn is_ruled_out_up_to(
     if bounds.low.is_finite()
         and bounds.low <= low
         and is_in_reach(bounds, width.reach(max_error)) {
-      count_misfits(values, Grid(bounds, width), max_error) > allowed
+      count_misfits(values, Grid(bounds, width), :absolute(max_error)) > allowed
     }
   }
 }

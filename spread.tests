@@ -12,7 +12,7 @@ fn is_ruled_out(values: [F64], width: Width, max_error: ErrorLimit, allowed: Int
 test "a width is never ruled out by as many strays as it really has" (seed: u32, width: Width) {
   measured = sample(seed)
   values = measured.values.first_items(block_size)
-  coded = plain.try_width(values, width, :half, measured.max_error) else return
+  coded = plain.try_width(values, width, :half, :absolute(measured.max_error)) else return
   expect not is_ruled_out(values, width, measured.max_error, coded.strays.size)
 }
 

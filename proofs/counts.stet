@@ -3,7 +3,9 @@ part of proved
 
 proof fn blocks_count_what_was_missing(blocks: [Block], values: [F64], max_error: ErrorLimit) {
   require blocks.size == values.size.ceil_div(block_size)
-  require every i, block in blocks { is_packing(block, values_in_block(values, i), max_error) }
+  require every i, block in blocks {
+    is_packing(block, values_in_block(values, i), :absolute(max_error))
+  }
 
   claim blocks.sum(missing_in) == values.count(value => value.is_nan())
 
@@ -18,7 +20,7 @@ proof fn blocks_count_what_was_missing(blocks: [Block], values: [F64], max_error
 }
 
 proof fn block_counts_what_was_missing(block: Block, values: [F64], max_error: ErrorLimit) {
-  require is_packing(block, values, max_error)
+  require is_packing(block, values, :absolute(max_error))
 
   claim missing_in(block) == values.count(value => value.is_nan())
 }

@@ -1,31 +1,31 @@
 // Why some values have only one packing.
 part of packing
 
-pub proof fn only_one_packing(a: Block, b: Block, values: [F64], max_error: ErrorLimit) {
-  require is_packing(a, values, max_error), is_packing(b, values, max_error)
+pub proof fn only_one_packing(a: Block, b: Block, values: [F64], limit: Limit) {
+  require is_packing(a, values, limit), is_packing(b, values, limit)
 
   claim identical(a, b)
 
   if a is :coded(first) and b is :coded(second) {
     width = first.codes.width()
-    if is_packing_in(width, :tenth, first, values, max_error) {
-      only_one_outcome(width, :tenth, first, values, max_error)
+    if is_packing_in(width, :tenth, first, values, limit) {
+      only_one_outcome(width, :tenth, first, values, limit)
     }
 
-    if is_packing_in(width, :half, first, values, max_error) {
-      only_one_outcome(width, :half, first, values, max_error)
+    if is_packing_in(width, :half, first, values, limit) {
+      only_one_outcome(width, :half, first, values, limit)
     }
   }
 
   prove every width: Width {
     every coded: Coded {
-      if is_too_narrow(width, :tenth, values, max_error) {
-        not is_packing_in(width, :tenth, coded, values, max_error)
+      if is_too_narrow(width, :tenth, values, limit) {
+        not is_packing_in(width, :tenth, coded, values, limit)
       }
     }
   } by {
-    if is_too_narrow(width, :tenth, values, max_error) {
-      only_one_outcome(width, :tenth, none, values, max_error)
+    if is_too_narrow(width, :tenth, values, limit) {
+      only_one_outcome(width, :tenth, none, values, limit)
     }
   }
 }
@@ -36,22 +36,22 @@ pub proof fn only_one_outcome(
   share: Share,
   outcome: Coded?,
   values: [F64],
-  max_error: ErrorLimit,
+  limit: Limit,
 ) {
   require if outcome is some(coded) {
-    is_packing_in(width, share, coded, values, max_error)
+    is_packing_in(width, share, coded, values, limit)
   } else {
-    is_too_narrow(width, share, values, max_error)
+    is_too_narrow(width, share, values, limit)
   }
 
   claim every other: Coded {
-    if is_packing_in(width, share, other, values, max_error) {
+    if is_packing_in(width, share, other, values, limit) {
       outcome is some(coded) and identical(coded, other)
     }
   } by {
     only_one_choice_at_each_reach(values, share)
     if outcome is some(coded) {
-      encoding.only_one_encoding(coded, other, values, coded.bounds, width, max_error)
+      encoding.only_one_encoding(coded, other, values, coded.bounds, width, limit)
     }
   }
 }
@@ -75,12 +75,12 @@ pub proof fn most_bounds_need_one_try(
   width: Width,
   share: Share,
   values: [F64],
-  max_error: ErrorLimit,
+  limit: Limit,
   bounds: Bounds,
 ) {
-  require is_choice(values, width.reach(max_error), share, bounds)
+  require is_choice(values, width.reach(limit.number()), share, bounds)
 
-  claim 0.0 <= width.sure_reach(max_error) <= width.reach(max_error)
-  claim width.barely_reaches(bounds, max_error)
-    or is_choice(values, width.sure_reach(max_error), share, bounds)
+  claim 0.0 <= width.sure_reach(limit.number()) <= width.reach(limit.number())
+  claim width.barely_reaches(bounds, limit.number())
+    or is_choice(values, width.sure_reach(limit.number()), share, bounds)
 }

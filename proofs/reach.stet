@@ -7,7 +7,8 @@ proof fn close_block_stays_narrow(
   max_error: ErrorLimit,
   range: Bounds,
 ) {
-  require is_packing(block, values, max_error), is_mostly_in(values, range, :tenth, max_error)
+  require is_packing(block, values, :absolute(max_error)),
+    is_mostly_in(values, range, :tenth, max_error)
 
   spec spread = range.high - range.low
 
@@ -27,12 +28,13 @@ proof fn half_close_block_is_coded(
   max_error: ErrorLimit,
   range: Bounds,
 ) {
-  require is_packing(block, values, max_error), is_mostly_in(values, range, :half, max_error)
+  require is_packing(block, values, :absolute(max_error)),
+    is_mostly_in(values, range, :half, max_error)
   require 32 <= values.size <= block_size, range.high - range.low <= 131_000.0 * max_error
   require if tried is some(coded) {
-    packing.is_packing_in(:sixteen, :half, coded, values, max_error)
+    packing.is_packing_in(:sixteen, :half, coded, values, :absolute(max_error))
   } else {
-    packing.is_too_narrow(:sixteen, :half, values, max_error)
+    packing.is_too_narrow(:sixteen, :half, values, :absolute(max_error))
   }
 
   claim block.bits() <= 16
@@ -40,7 +42,7 @@ proof fn half_close_block_is_coded(
   // Sixteen bits would do, and even with half as strays they're smaller than the floats.
   close_values_pass(values, :sixteen, :half, max_error, range)
   if tried is some(coded) {
-    prove packing.is_candidate(:coded(coded), values, max_error)
+    prove packing.is_candidate(:coded(coded), values, :absolute(max_error))
     prove coded.missing.masks.count(mask => mask != 0) <= values.size.ceil_div(64)
     prove format.written_block_size(:coded(coded)) <= format.written_exact_size(values.size)
   }
@@ -56,11 +58,11 @@ proof fn close_values_pass(
   require is_mostly_in(values, range, share, max_error),
     range.high - range.low <= width.sure_reach(max_error)
 
-  claim not packing.is_too_narrow(width, share, values, max_error)
+  claim not packing.is_too_narrow(width, share, values, :absolute(max_error))
 
   prove every bounds: Bounds {
     if choice.is_choice(values, width.sure_reach(max_error), share, bounds) {
-      encoding.count_misfits(values, Grid(bounds, width), max_error)
+      encoding.count_misfits(values, Grid(bounds, width), :absolute(max_error))
         <= count_outliers(values, range)
     }
   } by {
@@ -81,7 +83,7 @@ proof fn only_outliers_misfit(
   require is_mostly_in(values, range, share, max_error), range.high - range.low <= reach
   require choice.is_choice(values, reach, share, bounds)
 
-  claim encoding.count_misfits(values, Grid(bounds, width), max_error)
+  claim encoding.count_misfits(values, Grid(bounds, width), :absolute(max_error))
     <= count_outliers(values, range)
 
   outliers_are_left_out_or_infinite(values, range)
@@ -94,14 +96,16 @@ proof fn only_outliers_misfit(
   }
 
   prove every value in values {
-    if encoding.is_misfit(value, Grid(bounds, width), max_error) { is_outlier(value, bounds) }
+    if encoding.is_misfit(value, Grid(bounds, width), :absolute(max_error)) {
+      is_outlier(value, bounds)
+    }
   } by {
     if needs_step(value) and bounds.low <= value <= bounds.high {
       grid.close_bounds_restore_their_values(bounds, width, max_error, value)
     }
   }
 
-  prove encoding.count_misfits(values, Grid(bounds, width), max_error)
+  prove encoding.count_misfits(values, Grid(bounds, width), :absolute(max_error))
     <= count_outliers(values, bounds)
 }
 

@@ -3,7 +3,10 @@ part of proved
 
 proof fn no_blocks_grow(blocks: [Block], earlier: [Block], values: [F64], max_error: ErrorLimit) {
   require blocks.size == earlier.size, blocks.size == values.size.ceil_div(block_size)
-  require every i, each in blocks { is_packing(each, values_in_block(values, i), max_error) }
+  require every i, each in blocks {
+    is_packing(each, values_in_block(values, i), :absolute(max_error))
+  }
+
   require every i, each in earlier { was_packing(each, values_in_block(values, i), max_error) }
 
   claim blocks.sum(format.written_block_size) <= earlier.sum(format.written_block_size)
@@ -20,14 +23,14 @@ spec fn has_not_grown(now: Block, earlier: Block) -> Bool {
 }
 
 proof fn no_block_grows(now: Block, earlier: Block, values: [F64], max_error: ErrorLimit) {
-  require is_packing(now, values, max_error), was_packing(earlier, values, max_error)
+  require is_packing(now, values, :absolute(max_error)), was_packing(earlier, values, max_error)
 
   claim has_not_grown(now, earlier)
 
   packing.only_one_choice_at_each_reach(values, :tenth)
   if earlier is :coded(before) {
     width = before.codes.width()
-    prove not packing.is_too_narrow(width, :tenth, values, max_error)
+    prove not packing.is_too_narrow(width, :tenth, values, :absolute(max_error))
     if now is :coded(coded) {
       positions.same_positions_mean_same_masks(coded.missing, before.missing, values.size)
     }

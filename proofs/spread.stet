@@ -22,12 +22,12 @@ proof fn far_values_rule_out_range(
         and not (bounds.low <= from)
         and bounds.low <= to
         and is_in_reach(bounds, width.reach(max_error)) {
-      count_misfits(values, Grid(bounds, width), max_error) > allowed
+      count_misfits(values, Grid(bounds, width), :absolute(max_error)) > allowed
     }
   } by {
     prove every value in values {
       if grid.needs_step(value) and is_far_from(value, from, top, max_error) {
-        encoding.is_misfit(value, Grid(bounds, width), max_error)
+        encoding.is_misfit(value, Grid(bounds, width), :absolute(max_error))
       }
     } by {
       far_value_is_a_misfit(value, from, to, bounds, width, max_error)
@@ -49,7 +49,7 @@ proof fn far_value_is_a_misfit(
   require bounds.low.is_finite(), not (bounds.low <= from), bounds.low <= to
   require is_in_reach(bounds, width.reach(max_error))
 
-  claim encoding.is_misfit(value, Grid(bounds, width), max_error)
+  claim encoding.is_misfit(value, Grid(bounds, width), :absolute(max_error))
 
   restored = Grid(bounds, width).restore(Grid(bounds, width).code(value))
   grid.steps_stay_in_span(bounds, width, max_error, value)
@@ -70,7 +70,9 @@ pub proof fn packings_have_more_strays(
   require is_ruled_out_up_to(F64.infinity(), values, width, max_error, allowed)
 
   claim every coded: Coded {
-    if packing.is_packing_in(width, :half, coded, values, max_error) { coded.strays.size > allowed }
+    if packing.is_packing_in(width, :half, coded, values, :absolute(max_error)) {
+      coded.strays.size > allowed
+    }
   } by {
     prove 0.0 <= width.sure_reach(max_error) <= width.reach(max_error)
     unfold choice.is_choice(values, width.reach(max_error), :half, coded.bounds)
