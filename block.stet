@@ -1,6 +1,7 @@
 // The forms in which a run of measurements is stored.
 import ./grid { Bounds, Grid, Width }
 import ./positions { Positions }
+import ./scale { Scale }
 
 pub const block_size = 1024
 
@@ -13,9 +14,18 @@ pub type Codes = eight(List<u8>) | sixteen(List<u16>)
 pub data Stray { position: u16, value: F64 }
 
 // Every position has a code, so that any one can be read directly. The code means nothing if the
-// value is missing or a stray.
-pub data Coded { bounds: Bounds, codes: Codes, missing: Positions, strays: List<Stray> }
+// value is missing or a stray. The bounds are points on the scale, and `negated` has the signs that
+// the scale leaves out.
+pub data Coded {
+  bounds: Bounds,
+  codes: Codes,
+  missing: Positions,
+  strays: List<Stray>,
+  scale: Scale = :linear,
+  negated: Positions = Positions {},
+}
   where is_well_formed(codes.size(), missing, strays)
+    and negated.is_within(if scale is :linear { 0 } else { codes.size() })
 
 // A block is only exact if neither width passed its check.
 pub type Block = coded(Coded) | exact(List<F64>)
@@ -40,6 +50,15 @@ pub fn is_well_formed(size: Size, missing: Positions, strays: [Stray]) -> Bool {
 pub spec fn is_cut_into_blocks(size: Int, blocks: [Block]) -> Bool {
   blocks.size == size.ceil_div(block_size)
     and every i, block in blocks { block.size() == min(block_size, size - i * block_size) }
+}
+
+// An exact block belongs on either scale.
+pub spec fn is_on(scale: Scale, block: Block) -> Bool {
+  if block is :coded(coded) { coded.scale == scale }
+}
+
+pub spec fn are_on(scale: Scale, blocks: [Block]) -> Bool {
+  every block in blocks { is_on(scale, block) }
 }
 
 pub fn Codes.size(self) -> Size {
@@ -72,7 +91,7 @@ pub fn Coded.at(self, position: Size) -> F64 {
 
   if @missing.has(position) { return F64.nan() }
   if @stray_at(position) is some(value) { return value }
-  @grid().restore(@codes.at(position))
+  @scale.value_at(@grid().restore(@codes.at(position)), @negated.has(position))
 }
 
 // A block can have hundreds of strays, but most have so few that a binary search would be slower.

@@ -10,6 +10,7 @@ import ./positions { Positions, group_size, lies_within }
 import ./packing { is_packing, is_packing_in, is_too_narrow }
 import ./plain
 import ./proofs/bits
+import ./scale { Scale }
 import ./spread { is_too_spread }
 import ./survey { Survey, sorted_sample }
 
@@ -388,13 +389,30 @@ simd fn unpack_coded(coded: Coded, edit out: List<F64>) {
 
   start = out.size
   grid = coded.grid()
-  match coded.codes {
-    :eight(codes) => push_restored(codes, code => grid.restore(code), edit out)
-    :sixteen(codes) => push_restored(codes, code => grid.restore(code), edit out)
+  match coded.scale {
+    :linear => push_unsigned(coded.codes, grid, :linear, edit out)
+    :logarithmic => {
+      push_unsigned(coded.codes, grid, :logarithmic, edit out)
+      put_signs(coded.negated, edit out[start..])
+    }
   }
 
   put_strays(coded.strays, edit out[start..])
   put_missing(coded.missing, edit out[start..])
+}
+
+inline fn push_unsigned(codes: Codes, grid: Grid, scale: Scale, edit out: List<F64>) {
+  claim out.size == old out.size + codes.size() and identical(out[..old out.size], old out)
+  claim every i in 0..codes.size() {
+    identical(out[old out.size + i], scale.value_at(grid.restore(codes.at(i)), false))
+  }
+
+  match codes {
+    :eight(narrow) =>
+      push_restored(narrow, code => scale.value_at(grid.restore(code), false), edit out)
+    :sixteen(wide) =>
+      push_restored(wide, code => scale.value_at(grid.restore(code), false), edit out)
+  }
 }
 
 // The time goes in waiting for the memory that's written, so that's fetched well ahead.
@@ -415,6 +433,22 @@ inline fn push_restored<Code: Plain + Copy>(
     start = piece * piece_size
     for k in 0..piece_size by 8 { out.prefetch(out.size + 4 * piece_size + k) }
     for i in start..min(start + piece_size, codes.size) { out.push(restore(codes[i])) }
+  }
+}
+
+inline fn put_signs(negated: Positions, edit values: [F64]) {
+  require negated.is_within(values.size)
+
+  claim every i, value in values {
+    identical(value, if negated.has(i) { -(old values)[i] } else { (old values)[i] })
+  }
+
+  for group, mask in negated.masks {
+    start = group * group_size
+    for k in 0..min(group_size, values.size - start) {
+      value = values[start + k]
+      values[start + k] = if (mask >> k) & 1 == 1 { -value } else { value }
+    }
   }
 }
 

@@ -2,10 +2,11 @@ import ./format
 import ./helpers { sample }
 
 // Blocks are compared by their bytes, since `==` can't tell zeros apart, and fails on a NaN.
-fn bytes_of(block: Block) -> List<u8> { format.write(block.size(), 0.0, [block]) }
+fn bytes_of(block: Block, limit: Limit) -> List<u8> { format.write(block.size(), limit, [block]) }
 
 fn expect_same_as_plain(values: [F64], limit: Limit) {
-  expect bytes_of(pack_block(values, limit)) == bytes_of(plain.pack_block(values, limit))
+  expect bytes_of(pack_block(values, limit), limit)
+    == bytes_of(plain.pack_block(values, limit), limit)
 }
 
 test "awkward measurements get the plain version's integers" (seed: u32) {

@@ -8,7 +8,7 @@
 pub module
 
 import parallel
-import ./accuracy { Limit, is_faithful }
+import ./accuracy { is_faithful }
 import ./block
 import ./fast
 import ./format
@@ -17,11 +17,14 @@ import ./positions
 import ./packing { is_packing }
 import ./plain
 import ./report
+import ./scale
 
 // How many values each block holds, apart from the last.
 pub const block_size = block.block_size
 
 pub type ErrorLimit = accuracy.ErrorLimit
+pub type Fraction = accuracy.Fraction
+pub type Limit = accuracy.Limit
 pub type Report = report.Report
 pub type Unreadable = format.Unreadable
 
@@ -31,14 +34,15 @@ pub type Coded = block.Coded
 pub type Codes = block.Codes
 pub type Bounds = grid.Bounds
 pub type Missing = positions.Positions
+pub type Scale = scale.Scale
 pub type Stray = block.Stray
 
 pub type Packed {
   pub readonly size: Size,
-  pub readonly max_error: ErrorLimit,
+  pub readonly limit: Limit,
   pub readonly blocks: List<Block>,
 }
-  claim block.is_cut_into_blocks(@size, @blocks)
+  claim block.is_cut_into_blocks(@size, @blocks) and block.are_on(Scale.of(@limit), @blocks)
 
 // Both give the same result. The plain one is far slower, and is there to check the other against.
 pub type Packer = vector | plain
@@ -62,7 +66,7 @@ pub fn pack(values: [F64], max_error: F64, packer: Packer = :vector) -> Packed f
 
   // Each block has the narrowest form that passes its check, with the best bounds for that width.
   claim if succeeds {
-    identical(result.max_error, max_error) and every i, each in result.blocks {
+    identical(result.limit, :absolute(max_error)) and every i, each in result.blocks {
       is_packing(each, values_in_block(values, i), :absolute(max_error))
     }
   }
@@ -70,15 +74,15 @@ pub fn pack(values: [F64], max_error: F64, packer: Packer = :vector) -> Packed f
   claim never panics
   claim terminates
 
-  limit = ErrorLimit.of(max_error) else fail BadErrorLimit { max_error }
+  limit = Limit.absolute(ErrorLimit.of(max_error) else fail BadErrorLimit { max_error })
   count = values.size.ceil_div(block_size)
   blocks = if count < block.min_parallel_blocks {
-    List.filled_by(count, i => pack_block(values, i, :absolute(limit), packer))
+    List.filled_by(count, i => pack_block(values, i, limit, packer))
   } else {
-    parallel.filled_by(count, i => pack_block(values, i, :absolute(limit), packer))
+    parallel.filled_by(count, i => pack_block(values, i, limit, packer))
   }
 
-  Packed { size: values.size, max_error: limit, blocks }
+  Packed { size: values.size, limit, blocks }
 }
 
 fn pack_block(values: [F64], index: Size, limit: Limit, packer: Packer) -> Block {
@@ -157,11 +161,11 @@ pub fn Packed.report(self) -> Report {
 
 // Returns bytes to save or send, in the format that format.stet describes.
 pub fn Packed.to_bytes(self) -> List<u8> {
-  claim result == format.saved_bytes(@size, @max_error, @blocks)
+  claim result == format.saved_bytes(@size, @limit, @blocks)
   claim never panics
   claim terminates
 
-  format.write(@size, @max_error, @blocks)
+  format.write(@size, @limit, @blocks)
 }
 
 // Reads what `to_bytes` returned, and refuses bytes that have been damaged since.
@@ -170,6 +174,6 @@ pub fn Packed.from_bytes(bytes: [u8]) -> Packed fails Unreadable {
   claim never panics
   claim terminates
 
-  format.Contents { size, max_error, blocks } = format.read(bytes)
-  Packed { size, max_error, blocks }
+  format.Contents { size, limit, blocks } = format.read(bytes)
+  Packed { size, limit, blocks }
 }

@@ -1,9 +1,9 @@
 // Writes packed blocks as bytes, and reads them back. Numbers are little-endian, and floats are
 // IEEE 754 doubles.
 //
-//   4 bytes   "FWB" and the version, 1 or 2
+//   4 bytes   "FWB" and the version, 1, 2 or 3
 //   8         how many values there are
-//   8         the error limit
+//   8         the error limit, which is relative in version 3 and absolute in the others
 //   …         a block for each 1,024 values, and one for any that are left over
 //   4         the CRC-32C of all the bytes before it
 //
@@ -15,25 +15,30 @@
 //   8         for each such group, a bit for each value, set if it's missing
 //   1 or 3    how many strays there are: one byte for up to 254, or else 255 and two bytes
 //   10        for each stray in order, its position (2) and its value (8)
+//   2 + …     in version 3 alone, which values are negated, in the same form as which are missing
 //
 // In version 1, up to a tenth of a block's values may be strays, and in version 2 up to half.
 // That's the only difference, so version 1 is written wherever it will do, for the sake of older
-// readers.
+// readers. Version 3 allows up to half too, and its low and high values are points on the
+// logarithmic scale (scale.stet).
 
 part layout, proofs/format
 
 import crc
 import cursor { Cursor }
 import masks
-import ./accuracy { ErrorLimit }
+import ./accuracy { ErrorLimit, Fraction, Limit }
 import ./block {
-  Block, Coded, Codes, Stray, block_size, is_cut_into_blocks, is_well_formed, max_strays,
+  Block, Coded, Codes, Stray, are_on, block_size, is_cut_into_blocks, is_on, is_well_formed,
+  max_strays,
 }
 import ./grid { Bounds, Width }
 import ./positions { Positions, group_size }
+import ./scale { Scale }
 
 const magic = "FWB"
-const latest_version = 2
+const relative_version = 3
+const latest_version = 3
 const checksum_size = 4
 const stray_size = 10
 
@@ -57,11 +62,12 @@ Unreadable is Shown {
   }
 }
 
-pub data Contents { size: Size, max_error: ErrorLimit, blocks: List<Block> }
+pub data Contents { size: Size, limit: Limit, blocks: List<Block> }
 
-fn version_for(blocks: [Block]) -> u8 {
-  claim result == version_of(blocks)
+fn version_for(limit: Limit, blocks: [Block]) -> u8 {
+  claim result == version_of(limit, blocks)
 
+  if limit is :relative(_) { return relative_version }
   if blocks.any(needs_version_2) { 2 } else { 1 }
 }
 
@@ -102,29 +108,34 @@ pub fn room_for_strays(size: Size, width: Width, bytes: Size) -> Int {
 
 fn written_coded_size(coded: Coded) -> Int {
   code_bytes = coded.codes.size() * (coded.codes.width().bits / 8)
-  groups = coded.missing.masks.count(mask => mask != 0)
-  16 + code_bytes + 2 + 8 * groups + written_strays_size(coded.strays.size)
+  16
+    + code_bytes
+    + written_positions_size(coded.missing)
+    + written_strays_size(coded.strays.size)
+    + if coded.scale is :linear { 0 } else { written_positions_size(coded.negated) }
 }
+
+fn written_positions_size(set: Positions) -> Int { 2 + 8 * set.masks.count(mask => mask != 0) }
 
 fn written_strays_size(count: Size) -> Int {
   (if count < long_count { 1 } else { 3 }) + stray_size * count
 }
 
-pub fn write(size: Size, max_error: ErrorLimit, blocks: [Block]) -> List<u8> {
+pub fn write(size: Size, limit: Limit, blocks: [Block]) -> List<u8> {
   proved require is_cut_into_blocks(size, blocks)
 
   claim result.size == written_size(blocks)
-  claim result == saved_bytes(size, max_error, blocks)
+  claim result == saved_bytes(size, limit, blocks)
 
-  version = version_for(blocks)
+  version = version_for(limit, blocks)
   var out = List<u8>()
   out.reserve_exact(written_size(blocks))
   out.extend(magic)
   out.push(version)
   out.put_le_i64(size)
-  out.put_le64(max_error.bits())
+  out.put_le64(limit.number().bits())
   spec header = out
-  prove header == magic.bytes + [version] + le64(u64(size)) + float_bytes(max_error)
+  prove header == magic.bytes + [version] + le64(u64(size)) + float_bytes(limit.number())
   var checksum = u32(0), summed: Size = 0
   for done, block in blocks {
     invariant out.size == 20 + blocks[..done].sum(written_block_size)
@@ -143,7 +154,7 @@ pub fn write(size: Size, max_error: ErrorLimit, blocks: [Block]) -> List<u8> {
   }
 
   proof checksum_continues(out, summed)
-  prove out == magic.bytes + [version] + contents_bytes(size, max_error, blocks)
+  prove out == magic.bytes + [version] + contents_bytes(size, limit, blocks)
   out.put_le32(crc.crc32c(checksum, out[summed..]))
   out
 }
@@ -196,6 +207,7 @@ fn write_coded(coded: Coded, edit out: List<u8>) {
   write_codes(coded.codes, edit out)
   write_positions(coded.missing, edit out)
   write_strays(coded.strays, edit out)
+  if coded.scale is :logarithmic { write_positions(coded.negated, edit out) }
 }
 
 inline fn write_bounds(bounds: Bounds, edit out: List<u8>) {
@@ -221,7 +233,7 @@ inline fn write_codes(codes: Codes, edit out: List<u8>) {
 inline fn write_positions(set: Positions, edit out: List<u8>) {
   require set.masks.size <= 16
 
-  claim out.size == old out.size + 2 + 8 * set.masks.count(mask => mask != 0)
+  claim out.size == old out.size + written_positions_size(set)
   claim out == old out + positions_bytes(set)
 
   // Every mask is stored, and one that's zero is then overwritten, which needs no branch.
@@ -278,11 +290,11 @@ inline fn store_strays(strays: [Stray], edit bytes: [u8]) {
 
 pub fn read(bytes: [u8]) -> Contents fails Unreadable {
   claim never panics
-  claim if succeeds { is_cut_into_blocks(result.size, result.blocks) }
+  claim if succeeds { result.is_valid() }
   claim if succeeds { has_checksum(bytes) }
   claim every contents: Contents {
-    saved = saved_bytes(contents.size, contents.max_error, contents.blocks)
-    if is_cut_into_blocks(contents.size, contents.blocks) and is_next(bytes, saved) {
+    saved = saved_bytes(contents.size, contents.limit, contents.blocks)
+    if contents.is_valid() and is_next(bytes, saved) {
       succeeds == (bytes.size == saved.size) and if succeeds { identical(result, contents) }
     }
   }
@@ -293,30 +305,36 @@ pub fn read(bytes: [u8]) -> Contents fails Unreadable {
   end = bytes.size - checksum_size
   if crc.crc32c(0, bytes[..end]) != bytes.load_le32(end) { fail :bad_checksum }
 
-  found = read_contents(bytes[magic.size + 1..end]) catch _ { fail :malformed }
-  if version < version_for(found.blocks) { fail :malformed }
+  scale: Scale = if version == relative_version { :logarithmic } else { :linear }
+  found = read_contents(bytes[magic.size + 1..end], scale) catch _ { fail :malformed }
+  if version < version_for(found.limit, found.blocks) { fail :malformed }
   found
 }
 
 // The size isn't trusted, so memory is only set aside for blocks that there are bytes for.
-fn read_contents(bytes: [u8]) -> Contents {
-  claim if succeeds { is_cut_into_blocks(result.size, result.blocks) }
+fn read_contents(bytes: [u8], scale: Scale) -> Contents {
+  claim if succeeds { result.is_valid() }
   claim every contents: Contents {
-    saved = contents_bytes(contents.size, contents.max_error, contents.blocks)
-    if is_cut_into_blocks(contents.size, contents.blocks) and is_next(bytes, saved) {
+    saved = contents_bytes(contents.size, contents.limit, contents.blocks)
+    if contents.is_valid() and Scale.of(contents.limit) == scale and is_next(bytes, saved) {
       succeeds == (bytes.size == saved.size) and if succeeds { identical(result, contents) }
     }
   }
 
   var input = cursor.new(bytes), blocks = List<Block>()
   size = Size.of(input.le64()) else fail Unreadable.malformed
-  max_error = ErrorLimit.of(read_float(edit input)) else fail Unreadable.malformed
+  number = read_float(edit input)
+  limit: Limit = match scale {
+    :linear => :absolute(ErrorLimit.of(number) else fail Unreadable.malformed)
+    :logarithmic => :relative(Fraction.of(number) else fail Unreadable.malformed)
+  }
+
   spec start = input.rest
   blocks.reserve(min(size, bytes.size).ceil_div(block_size))
   for i in 0..size.ceil_div(block_size) {
-    invariant blocks.size == i
+    invariant blocks.size == i and are_on(scale, blocks)
     invariant every contents: Contents {
-      if are_next_blocks(start, size, contents.blocks) {
+      if are_next_blocks(start, size, scale, contents.blocks) {
         done = contents.blocks[..i].flat_map(block_bytes).size
         identical(blocks, contents.blocks[..i])
           and done <= start.size
@@ -325,25 +343,25 @@ fn read_contents(bytes: [u8]) -> Contents {
     }
 
     prove every contents: Contents {
-      if are_next_blocks(start, size, contents.blocks) {
+      if are_next_blocks(start, size, scale, contents.blocks) {
         is_item_next(start, contents.blocks, i, block_bytes)
       }
     }
 
-    blocks.push(read_block(edit input, min(block_size, size - i * block_size)))
+    blocks.push(read_block(edit input, min(block_size, size - i * block_size), scale))
   }
 
   if not input.is_at_end() { fail Unreadable.malformed }
-  Contents { size, max_error, blocks }
+  Contents { size, limit, blocks }
 }
 
-fn read_block(edit input: Cursor, size: Size) -> Block {
+fn read_block(edit input: Cursor, size: Size, scale: Scale) -> Block {
   require size <= block_size
 
-  claim if succeeds { result.size() == size }
+  claim if succeeds { result.size() == size and is_on(scale, result) }
   claim every block: Block {
     bytes = block_bytes(block)
-    if block.size() == size and is_next(old input.rest, bytes) {
+    if block.size() == size and is_on(scale, block) and is_next(old input.rest, bytes) {
       succeeds == (old input.rest.size >= bytes.size)
         and if succeeds {
           identical(result, block) and input.rest == (old input.rest)[bytes.size..]
@@ -352,8 +370,8 @@ fn read_block(edit input: Cursor, size: Size) -> Block {
   }
 
   match input.u8() {
-    8 => :coded(read_coded(edit input, size, :eight))
-    16 => :coded(read_coded(edit input, size, :sixteen))
+    8 => :coded(read_coded(edit input, size, :eight, scale))
+    16 => :coded(read_coded(edit input, size, :sixteen, scale))
     64 => :exact(read_floats(edit input, size))
     else => fail Unreadable.malformed
   }
@@ -386,14 +404,15 @@ inline fn read_floats(edit input: Cursor, size: Size) -> List<F64> {
   found
 }
 
-fn read_coded(edit input: Cursor, size: Size, width: Width) -> Coded {
+fn read_coded(edit input: Cursor, size: Size, width: Width, scale: Scale) -> Coded {
   require size <= block_size
 
-  claim if succeeds { result.codes.size() == size }
+  claim if succeeds { result.codes.size() == size and result.scale == scale }
   claim every coded: Coded {
     bytes = coded_bytes(coded)
     if coded.codes.size() == size
         and coded.codes.width() == width
+        and coded.scale == scale
         and is_next(old input.rest, bytes) {
       succeeds == (old input.rest.size >= bytes.size)
         and if succeeds {
@@ -406,8 +425,12 @@ fn read_coded(edit input: Cursor, size: Size, width: Width) -> Coded {
   codes = read_codes(edit input, size, width)
   missing = read_positions(edit input)
   strays = read_strays(edit input)
-  if not is_well_formed(size, missing, strays) { fail Unreadable.malformed }
-  Coded { bounds, codes, missing, strays }
+  negated = if scale is :linear { Positions {} } else { read_positions(edit input) }
+  if not (is_well_formed(size, missing, strays) and negated.is_within(size)) {
+    fail Unreadable.malformed
+  }
+
+  Coded { bounds, codes, missing, strays, scale, negated }
 }
 
 inline fn read_bounds(edit input: Cursor) -> Bounds {

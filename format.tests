@@ -52,7 +52,7 @@ test "what's saved loads back the same" (seed: u32) {
   measured = sample(seed)
   packed = pack(measured.values, measured.max_error)
   loaded = Packed.from_bytes(packed.to_bytes())
-  expect loaded.max_error == packed.max_error and loaded.to_bytes() == packed.to_bytes()
+  expect loaded.limit == packed.limit and loaded.to_bytes() == packed.to_bytes()
   expect loaded.unpack().map(value => value.bits()) == packed.unpack().map(value => value.bits())
 }
 
@@ -71,7 +71,7 @@ test "bytes that are cut short, or have any bit flipped, are refused" {
 test "a refusal says why" {
   expect read("time,celsius") fails :not_packed
   expect read(concat(["FWB", [u8(0)]])) fails :unknown_version(0)
-  expect read(concat(["FWB", [u8(3)]])) fails :unknown_version(3)
+  expect read(concat(["FWB", [u8(4)]])) fails :unknown_version(4)
   expect read(body_of(example())) fails :bad_checksum
 }
 
@@ -132,7 +132,7 @@ test "over a tenth as strays takes version 2, and 255 or more take a longer coun
   (count, version, count_hex) =
     each((102, 1, "66"), (103, 2, "67"), (254, 2, "fe"), (255, 2, "ffff00"), (512, 2, "ff0002"))
 
-  bytes = write(block_size, 0.5, [with_strays(count)])
+  bytes = write(block_size, :absolute(0.5), [with_strays(count)])
   expect bytes[3] == version and bytes.size == written_size([with_strays(count)])
   expect codec.hex(bytes[count_at..bytes.size - 4 - stray_size * count]) == count_hex
   expect read(bytes).blocks == [with_strays(count)]
@@ -141,22 +141,69 @@ test "over a tenth as strays takes version 2, and 255 or more take a longer coun
 test "one block anywhere in a list is enough to need version 2" {
   at = each(0..3)
   blocks = List.filled_by(3, i => with_strays(if i == at { 103 } else { 0 }))
-  expect write(3 * block_size, 0.5, blocks)[3] == 2
+  expect write(3 * block_size, :absolute(0.5), blocks)[3] == 2
 }
 
 test "version 1 still can't have over a tenth as strays, or a long count" {
-  var body = body_of(write(block_size, 0.5, [with_strays(each(103, 255))]))
+  var body = body_of(write(block_size, :absolute(0.5), [with_strays(each(103, 255))]))
   body[3] = 1
   expect read(with_checksum(body)) fails :malformed
 
-  empty = body_of(write(block_size, 0.5, [with_strays(0)]))
+  empty = body_of(write(block_size, :absolute(0.5), [with_strays(0)]))
   expect read(with_checksum(concat([empty[..count_at], [u8(255), 0, 0]]))) fails :malformed
 }
 
 test "no version can have over half as strays" {
-  var body = body_of(write(block_size, 0.5, [with_strays(512)]))
+  var body = body_of(write(block_size, :absolute(0.5), [with_strays(512)]))
   body.store_le16(count_at + 1, 513)
   body.put_le16(512)
   body.put_le64(0)
   expect read(with_checksum(body)) fails :malformed
+}
+
+// At a limit of 0.25, an eight-bit block whose steps are half a point apart, and begin at 1.
+const relative_example = [
+  "46574203" + "0a00000000000000" + "000000000000d03f",
+  "08" + "0000000000fea740" + "0000000000fba840" + "0203000102ff06050204",
+  "0100" + "1000000000000000",
+  "01" + "0600" + "0000000000003039",
+  "0100" + "8200000000000000",
+].join("")
+
+fn relative_body() -> List<u8> { codec.from_hex(relative_example) else panic("it's hex") }
+
+test "a relative list, worked by hand" {
+  bytes = with_checksum(relative_body())
+  loaded = Packed.from_bytes(bytes)
+  expect loaded.limit == :relative(0.25) and loaded.to_bytes() == bytes
+  expect loaded.report().packed_bytes == bytes.size
+
+  (top, stray) = (F64(1.5).ldexp(126), F64(1).ldexp(-108))
+  restored = loaded.unpack()
+  for i, value in [1.0, -1.5, 0.0, -0.0, F64.nan(), top, stray, -3.0, 1.0, 2.0] {
+    expect restored[i].bits() == value.bits() and loaded.get(i)?.bits() == value.bits()
+  }
+}
+
+test "a valid checksum doesn't excuse an impossible relative list" {
+  (offset, byte) = each(
+    (3, 2),      // Signs in a version that has none.
+    (18, 0xf0),  // A limit of 1.
+    (19, 0xbf),  // A negative limit.
+    (68, 0),     // Bytes after the signs.
+    (71, 4),     // A sign past the end.
+  )
+
+  var body = relative_body()
+  body[offset] = u8(byte)
+  expect read(with_checksum(body)) fails :malformed
+}
+
+test "an absolute list keeps its bytes and its version, and says that it's absolute" {
+  bytes = pack(List.filled_by(block_size, i => F64(100 + i)), 1.0, each(Packer.all)).to_bytes()
+  expect bytes.size == 2092 and bytes[3] == 1 and bytes.load_le32(2088) == 496_276_403
+
+  loaded = Packed.from_bytes(bytes)
+  expect loaded.limit == :absolute(1.0) and loaded.blocks[0].bits() == 16
+  expect "{loaded.report()}".lines().size == 3
 }

@@ -2,21 +2,25 @@
 // those, and each reader to turn them back into the same value.
 part of format
 
-pub spec fn saved_bytes(size: Size, max_error: ErrorLimit, blocks: [Block]) -> [u8] {
-  body = magic.bytes + [version_of(blocks)] + contents_bytes(size, max_error, blocks)
+spec fn Contents.is_valid(self) -> Bool {
+  is_cut_into_blocks(@size, @blocks) and are_on(Scale.of(@limit), @blocks)
+}
+
+pub spec fn saved_bytes(size: Size, limit: Limit, blocks: [Block]) -> [u8] {
+  body = magic.bytes + [version_of(limit, blocks)] + contents_bytes(size, limit, blocks)
   body + le32(crc.crc32c_of(0, body))
 }
 
-spec fn version_of(blocks: [Block]) -> u8 {
+spec fn version_of(limit: Limit, blocks: [Block]) -> u8 {
   fits_first = every block in blocks {
     if block is :coded(coded) { 10 * coded.strays.size <= coded.codes.size() }
   }
 
-  if fits_first { 1 } else { 2 }
+  if limit is :relative(_) { 3 } else if fits_first { 1 } else { 2 }
 }
 
-spec fn contents_bytes(size: Size, max_error: ErrorLimit, blocks: [Block]) -> [u8] {
-  le64(u64(size)) + float_bytes(max_error) + blocks.flat_map(block_bytes)
+spec fn contents_bytes(size: Size, limit: Limit, blocks: [Block]) -> [u8] {
+  le64(u64(size)) + float_bytes(limit.number()) + blocks.flat_map(block_bytes)
 }
 
 spec fn block_bytes(block: Block) -> [u8] {
@@ -35,6 +39,7 @@ spec fn coded_bytes(coded: Coded) -> [u8] {
     + codes_bytes(coded.codes)
     + positions_bytes(coded.missing)
     + strays_bytes(coded.strays)
+    + if coded.scale is :linear { [] } else { positions_bytes(coded.negated) }
 }
 
 spec fn bounds_bytes(bounds: Bounds) -> [u8] {

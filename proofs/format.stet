@@ -122,8 +122,10 @@ proof fn item_comes_next<T: Exact>(input: [u8], items: [T], at: Size, bytes_of: 
     == items[..at + 1].flat_map(bytes_of) + items[at + 1..].flat_map(bytes_of)
 }
 
-spec fn are_next_blocks(input: [u8], size: Size, blocks: [Block]) -> Bool {
-  is_cut_into_blocks(size, blocks) and is_next(input, blocks.flat_map(block_bytes))
+spec fn are_next_blocks(input: [u8], size: Size, scale: Scale, blocks: [Block]) -> Bool {
+  is_cut_into_blocks(size, blocks)
+    and are_on(scale, blocks)
+    and is_next(input, blocks.flat_map(block_bytes))
 }
 
 pub proof fn checksum_shows_change(bytes: [u8], at: Size, byte: u8) {
