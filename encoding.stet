@@ -4,10 +4,11 @@ import ./accuracy { Limit, is_faithful }
 import ./block { Coded, Share, Stray, block_size }
 import ./grid { Bounds, Grid, Width }
 import ./positions
+import ./scale { Scale }
 
 // Whether a value fails to come back from its code.
 pub spec fn is_misfit(value: F64, grid: Grid, limit: Limit) -> Bool {
-  not value.is_nan() and not is_faithful(grid.restore(grid.code(value)), value, limit)
+  not value.is_nan() and not is_faithful(Scale.of(limit).round_trip(grid, value), value, limit)
 }
 
 pub spec fn count_misfits(values: [F64], grid: Grid, limit: Limit) -> Int {
@@ -62,12 +63,17 @@ pub spec fn is_encoding(
   limit: Limit,
 ) -> Bool {
   grid = Grid(bounds, width)
+  scale = Scale.of(limit)
   identical(coded.bounds, bounds)
+    and coded.scale == scale
     and coded.codes.width() == width
     and coded.codes.size() == values.size
-    and (every i, value in values { coded.codes.at(i) == grid.code(value) })
+    and (every i, value in values { coded.codes.at(i) == scale.code(grid, value) })
     and (every i: Size {
       coded.missing.has(i) == (i < values.size and values[i].is_nan())
+    })
+    and (every i: Size {
+      coded.negated.has(i) == (i < values.size and scale.drops_sign(values[i]))
     })
     and identical(coded.strays, strays_before(values, grid, limit, values.size))
 }
@@ -86,4 +92,5 @@ pub proof fn only_one_encoding(
   claim identical(a, b)
 
   positions.same_positions_mean_same_masks(a.missing, b.missing, values.size)
+  positions.same_positions_mean_same_masks(a.negated, b.negated, values.size)
 }

@@ -32,20 +32,45 @@ pub fn pack_block(values: [F64], limit: Limit) -> Block {
   claim never panics
   claim same as plain.pack_block
 
-  survey = Survey.of(values)
-  for width in Width.all {
-    if try_width(values, width, :tenth, limit, survey) is some(coded) { return :coded(coded) }
+  block = match Scale.of(limit) {
+    :linear => pack_points(values, values, limit)
+    :logarithmic => pack_points(values, logarithmic_points(values), limit)
   }
 
-  block = smallest_form(values, limit, survey)
   proof packing.only_one_packing(block, plain.pack_block(values, limit), values, limit)
   block
 }
 
-// The floats are only copied if they're wanted.
-fn smallest_form(values: [F64], limit: Limit, survey: Survey) -> Block {
+simd fn logarithmic_points(values: [F64]) -> List<F64> {
+  claim identical(result, Scale.logarithmic.points(values))
+
+  values.map(value => Scale.logarithmic.point(value))
+}
+
+// The bounds are chosen among the points, and then checked against the values themselves.
+fn pack_points(values: [F64], points: [F64], limit: Limit) -> Block {
   require values.size <= block_size
-  proved require survey.is_of(values)
+  proved require identical(points, Scale.of(limit).points(values))
+
+  claim result.size() == values.size
+  claim every i, value in values { is_faithful(result.at(i), value, limit) }
+  claim is_packing(result, values, limit)
+  claim never panics
+
+  survey = Survey.of(points)
+  for width in Width.all {
+    if try_width(values, width, :tenth, limit, points, survey) is some(coded) {
+      return :coded(coded)
+    }
+  }
+
+  smallest_form(values, limit, points, survey)
+}
+
+// The floats are only copied if they're wanted.
+fn smallest_form(values: [F64], limit: Limit, points: [F64], survey: Survey) -> Block {
+  require values.size <= block_size
+  proved require identical(points, Scale.of(limit).points(values)), survey.is_of(points)
 
   claim packing.is_smallest(result, values, limit)
   claim every i, value in values { is_faithful(result.at(i), value, limit) }
@@ -61,7 +86,7 @@ fn smallest_form(values: [F64], limit: Limit, survey: Survey) -> Block {
       continue
     }
 
-    tried = try_width(values, width, :half, limit, survey)
+    tried = try_width(values, width, :half, limit, points, survey)
     proof packing.only_one_outcome(width, :half, tried, values, limit)
     other = Block.coded(tried else continue)
     size = format.written_block_size(other)
@@ -76,10 +101,11 @@ inline fn try_width(
   width: Width,
   share: Share,
   limit: Limit,
+  points: [F64],
   survey: Survey,
 ) -> Coded? {
   require values.size <= block_size
-  proved require survey.is_of(values)
+  proved require identical(points, Scale.of(limit).points(values)), survey.is_of(points)
 
   claim if result is some(coded) {
     is_packing_in(width, share, coded, values, limit)
@@ -89,20 +115,20 @@ inline fn try_width(
 
   claim same as plain.try_width
 
-  bounds = choose_bounds(values, width.reach(limit.number()), share, survey)
+  bounds = choose_bounds(points, width.reach(limit.number()), share, survey)
   is_doubtful = bounds.high - bounds.low > width.reach(limit.number())
   proof packing.most_bounds_need_one_try(width, share, values, limit, bounds)
   if is_doubtful and is_sure_to_fail(values, Grid(bounds, width), share, limit) { return none }
   first = encode(values, bounds, width, share, limit)
   prove choice.is_choice(
-    values,
+    points,
     width.sure_reach(limit.number()),
     share,
-    plain.choose_bounds(values, width.sure_reach(limit.number()), share),
+    plain.choose_bounds(points, width.sure_reach(limit.number()), share),
   )
   if not width.barely_reaches(bounds, limit.number()) or first?.strays.size == 0 { return first }
 
-  closer = choose_bounds(values, width.sure_reach(limit.number()), share, survey)
+  closer = choose_bounds(points, width.sure_reach(limit.number()), share, survey)
   second = encode(values, closer, width, share, limit) else return first
   if first is some(coded) and coded.strays.size <= second.strays.size { first } else { second }
 }
@@ -139,7 +165,13 @@ simd fn is_sure_to_fail(values: [F64], grid: Grid, share: Share, limit: Limit) -
         <= count_misfits(values[..group * group_size + row * row_size], grid, limit)
 
       start = group * group_size + row * row_size
-      failures += count_sure_misfits(values[start..][..row_size], grid, limit)
+      part = values[start..][..row_size]
+
+      // Each kind of limit gets vector code of its own.
+      failures += match limit {
+        :absolute(max_error) => count_sure_misfits(part, grid, :absolute(max_error))
+        :relative(fraction) => count_sure_misfits(part, grid, :relative(fraction))
+      }
     }
 
     if failures > max_strays(values.size, share) { return true }
@@ -161,7 +193,7 @@ inline fn count_sure_misfits(row: [F64], grid: Grid, limit: Limit) -> Int {
 inline fn is_sure_misfit(value: F64, grid: Grid, limit: Limit) -> Bool {
   claim if result { is_misfit(value, grid, limit) }
 
-  (grid.restore(grid.code(value)) - value).abs() > limit.around(value)
+  (Scale.of(limit).round_trip(grid, value) - value).abs() > limit.around(value)
 }
 
 // The caller's next block follows this one in memory, and can be loading meanwhile.
@@ -185,10 +217,17 @@ simd fn encode(values: [F64], bounds: Bounds, width: Width, share: Share, limit:
   claim same as plain.encode
 
   grid = Grid(bounds, width)
-  var codes = [u16(0); block_size], gaps = [u64(0); groups], doubts = [u64(0); groups]
+  scale = Scale.of(limit)
+  var codes = [u16(0); block_size]
+  var gaps = [u64(0); groups], signs = [u64(0); groups], doubts = [u64(0); groups]
   for group in 0..values.size.ceil_div(group_size) {
     invariant every i: Size {
       is_marked(gaps, i) == (i < min(group * group_size, values.size) and values[i].is_nan())
+    }
+
+    invariant every i: Size {
+      is_marked(signs, i)
+        == (i < min(group * group_size, values.size) and scale.drops_sign(values[i]))
     }
 
     invariant every i in 0..min(group * group_size, values.size) {
@@ -197,8 +236,15 @@ simd fn encode(values: [F64], bounds: Bounds, width: Width, share: Share, limit:
 
     start = group * group_size
     prefetch_next_block(values, group)
-    found = encode_group(load_group(values, start), grid, limit, edit codes[start..][..group_size])
+    row = load_group(values, start)
+    edit row_codes = codes[start..][..group_size]
+    found = match limit {
+      :absolute(max_error) => encode_group(row, grid, :absolute(max_error), edit row_codes)
+      :relative(fraction) => encode_group(row, grid, :relative(fraction), edit row_codes)
+    }
+
     gaps[group] = found.missing
+    signs[group] = found.negated
     doubts[group] = found.doubtful
   }
 
@@ -206,11 +252,21 @@ simd fn encode(values: [F64], bounds: Bounds, width: Width, share: Share, limit:
   if strays.size > max_strays(values.size, share) { return none }
 
   missing = Positions.of(gaps)
+  negated = Positions.of(signs)
   proof lies_within(missing, values.size)
+  proof lies_within(negated, if scale is :linear { 0 } else { values.size })
   proof eight_bit_codes_fit(bounds)
 
   // allow(slow-guard): the check only loops over the strays.
-  coded = Coded { bounds, codes: to_width(codes[..values.size], width), missing, strays }
+  coded = Coded {
+    bounds,
+    codes: to_width(codes[..values.size], width),
+    missing,
+    strays,
+    scale,
+    negated,
+  }
+
   proof if plain.encode(values, bounds, width, share, limit) is some(expected) {
     encoding.only_one_encoding(coded, expected, values, bounds, width, limit)
   }
@@ -219,7 +275,7 @@ simd fn encode(values: [F64], bounds: Bounds, width: Width, share: Share, limit:
 }
 
 // The masks have a bit for each value.
-data Findings { missing: u64 = 0, doubtful: u64 = 0 }
+data Findings { missing: u64 = 0, negated: u64, doubtful: u64 = 0 }
 
 inline fn encode_group(
   row: [F64; group_size],
@@ -230,7 +286,11 @@ inline fn encode_group(
   require codes.size == group_size
 
   claim every k in 0..group_size { has_bit(result.missing, k) == row[k].is_nan() }
-  claim every k in 0..group_size { codes[k] == grid.code(row[k]) }
+  claim every k in 0..group_size {
+    has_bit(result.negated, k) == Scale.of(limit).drops_sign(row[k])
+  }
+
+  claim every k in 0..group_size { codes[k] == Scale.of(limit).code(grid, row[k]) }
   claim every k in 0..group_size {
     if is_misfit(row[k], grid, limit) { has_bit(result.doubtful, k) }
   }
@@ -239,21 +299,24 @@ inline fn encode_group(
     if has_bit(result.doubtful, k) { row[k] != 0.0 and not row[k].is_nan() }
   }
 
+  scale = Scale.of(limit)
   var errors = [0.0; group_size]
   for k in 0..group_size {
     invariant every j in 0..k { is_error_of(errors[j], row[j], grid, limit) }
 
-    code = grid.code(row[k])
+    code = scale.code(grid, row[k])
     codes[k] = code
-    errors[k] = (grid.restore(code) - row[k]).abs()
+    errors[k] = (scale.value_at(grid.restore(code), scale.drops_sign(row[k])) - row[k]).abs()
   }
+
+  negated = masks.bitmask_x64(k => scale.drops_sign(row[k]))
 
   // An error that's rounded to the limit itself may be on either side of it, unless it's zero.
   unclear = masks.bitmask_x64(k => not (errors[k] < max(limit.around(row[k]), smallest_float)))
-  if unclear == 0 { return Findings {} }
+  if unclear == 0 { return Findings { negated } }
 
   missing = masks.bitmask_x64(k => row[k].is_nan())
-  Findings { missing, doubtful: unclear & ~missing }
+  Findings { missing, negated, doubtful: unclear & ~missing }
 }
 
 // Whether an error lets through no misfit, and every zero.
@@ -273,7 +336,7 @@ fn find_strays(
   limit: Limit,
 ) -> List<Stray> {
   require values.size <= block_size, codes.size == block_size, doubts.size == groups
-  proved require every i, value in values { codes[i] == grid.code(value) }
+  proved require every i, value in values { codes[i] == Scale.of(limit).code(grid, value) }
   proved require every i, value in values {
     if is_misfit(value, grid, limit) { is_marked(doubts, i) }
   }
@@ -285,6 +348,7 @@ fn find_strays(
   claim identical(result, strays_before(values, grid, limit, values.size))
   claim never panics
 
+  scale = Scale.of(limit)
   var strays = List<Stray>()
   strays.reserve_exact(doubts.sum(mask => Int(mask.count_ones())))
   for group, doubtful in doubts {
@@ -313,7 +377,8 @@ fn find_strays(
       spec from = position + 1
       left = masks.clear_first_set_bit(left)
       value = values[position]
-      if not is_faithful(grid.restore(codes[position]), value, limit) {
+      restored = scale.value_at(grid.restore(codes[position]), scale.drops_sign(value))
+      if not is_faithful(restored, value, limit) {
         strays.push(Stray { position: u16(position), value })
       }
     }

@@ -3,6 +3,8 @@
 //     packed = fewerbits.pack(temperatures, max_error: 0.05)
 //     restored = packed.unpack()
 //
+// `pack_relative` takes the limit as a fraction of each value.
+//
 // A missing value is a NaN. Missing values, zeros and infinities come back exactly.
 
 pub module
@@ -55,6 +57,15 @@ BadErrorLimit is Shown {
   }
 }
 
+pub data BadFraction { fraction: F64 }
+
+BadFraction is Shown {
+  fn text(self) -> Text {
+    "a relative limit has to be a fraction below 1, such as 0.01 for 1%, "
+      + "and at least 0, but is {@fraction}"
+  }
+}
+
 // Packs the values so that each comes back within `max_error`, which is in the values' own unit.
 pub fn pack(values: [F64], max_error: F64, packer: Packer = :vector) -> Packed fails BadErrorLimit {
   claim succeeds == (max_error >= 0.0 and max_error.is_finite())
@@ -75,6 +86,34 @@ pub fn pack(values: [F64], max_error: F64, packer: Packer = :vector) -> Packed f
   claim terminates
 
   limit = Limit.absolute(ErrorLimit.of(max_error) else fail BadErrorLimit { max_error })
+  pack_within(values, limit, packer)
+}
+
+// Packs the values so that each comes back within a fraction of its own magnitude, such as 0.01 for
+// 1%.
+pub fn pack_relative(values: [F64], fraction: F64, packer: Packer = :vector) -> Packed
+    fails BadFraction {
+  claim succeeds == (0.0 <= fraction < 1.0)
+  claim if succeeds {
+    result.size == values.size and every i, value in values {
+      result.get(i) is some(restored) and is_faithful(restored, value, :relative(fraction))
+    }
+  }
+
+  claim if succeeds {
+    identical(result.limit, :relative(fraction)) and every i, each in result.blocks {
+      is_packing(each, values_in_block(values, i), :relative(fraction))
+    }
+  }
+
+  claim never panics
+  claim terminates
+
+  limit = Limit.relative(Fraction.of(fraction) else fail BadFraction { fraction })
+  pack_within(values, limit, packer)
+}
+
+fn pack_within(values: [F64], limit: Limit, packer: Packer) -> Packed {
   count = values.size.ceil_div(block_size)
   blocks = if count < block.min_parallel_blocks {
     List.filled_by(count, i => pack_block(values, i, limit, packer))

@@ -7,11 +7,12 @@ import ./choice { is_choice }
 import ./encoding { count_misfits, has_too_many_misfits, is_encoding }
 import ./format { written_block_size }
 import ./grid { Bounds, Grid, Width }
+import ./scale { Scale }
 
 // Whether a width has too many strays, with the best bounds for a reach.
 pub spec fn fails_at(width: Width, reach: F64, share: Share, values: [F64], limit: Limit) -> Bool {
   any bounds: Bounds {
-    is_choice(values, reach, share, bounds)
+    is_choice(Scale.of(limit).points(values), reach, share, bounds)
       and has_too_many_misfits(values, Grid(bounds, width), share, limit)
   }
 }
@@ -31,10 +32,11 @@ pub spec fn are_bounds_for(
   limit: Limit,
 ) -> Bool {
   any first: Bounds {
-    is_choice(values, width.reach(limit.number()), share, first) and any closer: Bounds {
-      is_choice(values, width.sure_reach(limit.number()), share, closer)
-        and identical(bounds, better_of(first, closer, width, values, limit))
-    }
+    is_choice(Scale.of(limit).points(values), width.reach(limit.number()), share, first)
+      and any closer: Bounds {
+        is_choice(Scale.of(limit).points(values), width.sure_reach(limit.number()), share, closer)
+          and identical(bounds, better_of(first, closer, width, values, limit))
+      }
   }
 }
 

@@ -6,6 +6,7 @@ import ./encoding { has_too_many_misfits, is_encoding, strays_before }
 import ./format
 import ./grid { Bounds, Grid, Width, eight_bit_codes_fit, needs_step }
 import ./positions { Positions, lies_within }
+import ./scale { Scale }
 import ./packing { is_packing, is_packing_in, is_too_narrow }
 
 pub fn pack_block(values: [F64], limit: Limit) -> Block {
@@ -55,7 +56,8 @@ pub fn try_width(values: [F64], width: Width, share: Share, limit: Limit) -> Cod
   claim never panics
   claim terminates
 
-  bounds = choose_bounds(values, width.reach(limit.number()), share)
+  points = points_of(values, Scale.of(limit))
+  bounds = choose_bounds(points, width.reach(limit.number()), share)
   first = encode(values, bounds, width, share, limit)
   proof packing.most_bounds_need_one_try(width, share, values, limit, bounds)
   if not width.barely_reaches(bounds, limit.number()) { return first }
@@ -63,7 +65,7 @@ pub fn try_width(values: [F64], width: Width, share: Share, limit: Limit) -> Cod
   // Rounding alone may have made some of the strays.
   closer = encode(
     values,
-    choose_bounds(values, width.sure_reach(limit.number()), share),
+    choose_bounds(points, width.sure_reach(limit.number()), share),
     width,
     share,
     limit,
@@ -73,6 +75,12 @@ pub fn try_width(values: [F64], width: Width, share: Share, limit: Limit) -> Cod
   } else {
     closer
   }
+}
+
+fn points_of(values: [F64], scale: Scale) -> List<F64> {
+  claim identical(result, scale.points(values))
+
+  values.map(value => scale.point(value))
 }
 
 // Returns the bounds within reach that hold the most values, or the lowest such bounds in a tie. If
@@ -140,16 +148,21 @@ pub fn encode(values: [F64], bounds: Bounds, width: Width, share: Share, limit: 
   claim never panics
 
   grid = Grid(bounds, width)
+  scale = Scale.of(limit)
   proof eight_bit_codes_fit(bounds)
   codes: Codes = match width {
-    :eight => :eight(values.map(value => u8(grid.code(value))))
-    :sixteen => :sixteen(values.map(value => grid.code(value)))
+    :eight => :eight(values.map(value => u8(scale.code(grid, value))))
+    :sixteen => :sixteen(values.map(value => scale.code(grid, value)))
   }
 
-  var missing = Positions {}, strays = List<Stray>()
+  var missing = Positions {}, negated = Positions {}, strays = List<Stray>()
   for position, value in values {
     invariant identical(strays, strays_before(values, grid, limit, position))
-    invariant missing.is_trimmed()
+    invariant missing.is_trimmed() and negated.is_trimmed()
+    invariant every i: Size {
+      negated.has(i) == (i < position and scale.drops_sign(values[i]))
+    }
+
     invariant every i: Size { missing.has(i) == (i < position and values[i].is_nan()) }
     invariant every stray in strays {
       stray.position < position and identical(stray.value, values[stray.position])
@@ -157,13 +170,16 @@ pub fn encode(values: [F64], bounds: Bounds, width: Width, share: Share, limit: 
 
     invariant every i in 0..position {
       values[i].is_nan()
-        or is_faithful(grid.restore(codes.at(i)), values[i], limit)
+        or is_faithful(scale.round_trip(grid, values[i]), values[i], limit)
         or strays.any(stray => stray.position == i)
     }
 
+    is_negated = scale.drops_sign(value)
+    restored = scale.value_at(grid.restore(codes.at(position)), is_negated)
+    if is_negated { negated.add(position) }
     if value.is_nan() {
       missing.add(position)
-    } else if not is_faithful(grid.restore(codes.at(position)), value, limit) {
+    } else if not is_faithful(restored, value, limit) {
       strays.push(Stray { position: u16(position), value })
     }
   }
@@ -171,7 +187,8 @@ pub fn encode(values: [F64], bounds: Bounds, width: Width, share: Share, limit: 
   if strays.size > max_strays(values.size, share) { return none }
   strays.shrink_to_fit()
   proof lies_within(missing, values.size)
-  Coded { bounds, codes, missing, strays }
+  proof lies_within(negated, if scale is :linear { 0 } else { values.size })
+  Coded { bounds, codes, missing, strays, scale, negated }
 }
 
 // Adds a block's restored values to the end of `out`.

@@ -8,7 +8,7 @@
 // Moving a point by some amount changes a normal float by at most that fraction of itself. So the
 // steps that suit an absolute limit on the one scale suit a relative limit on the other.
 import ./accuracy { Limit }
-import ./grid { needs_step }
+import ./grid { Grid, needs_step }
 
 pub type Scale = linear | logarithmic
 
@@ -16,7 +16,7 @@ pub type Scale = linear | logarithmic
 // 41 of its fraction.
 const first_point = 2048.0
 
-pub inline fn Scale.of(limit: Limit) -> Scale {
+internal inline fn Scale.of(limit: Limit) -> Scale {
   match limit {
     :absolute(_) => :linear
     :relative(_) => :logarithmic
@@ -24,20 +24,31 @@ pub inline fn Scale.of(limit: Limit) -> Scale {
 }
 
 // A value that needs no step is its own point on either scale.
-pub inline fn Scale.point(self, value: F64) -> F64 {
+internal inline fn Scale.point(self, value: F64) -> F64 {
   if self is :linear { return value }
   point = F64.from_bits(F64(first_point).bits() | (value.abs().bits() >> 11))
   if needs_step(value) { point } else { value }
 }
 
+internal spec fn Scale.points(self, values: [F64]) -> [F64] {
+  if self is :linear { values } else { values.map(value => @point(value)) }
+}
+
 // Whether a value has a sign that its point leaves out.
-pub inline fn Scale.drops_sign(self, value: F64) -> Bool {
+internal inline fn Scale.drops_sign(self, value: F64) -> Bool {
   (self is :logarithmic) & (value < 0.0) & (value > -F64.infinity())
 }
 
 // Saved codes were checked against this formula, so a change to it needs a new format.
-pub inline fn Scale.value_at(self, point: F64, is_negated: Bool) -> F64 {
+internal inline fn Scale.value_at(self, point: F64, is_negated: Bool) -> F64 {
   if self is :linear { return point }
   value = if point == 0.0 { point } else { F64.from_bits(point.bits() <<% 11) }
   if is_negated { -value } else { value }
+}
+
+internal inline fn Scale.code(self, grid: Grid, value: F64) -> u16 { grid.code(@point(value)) }
+
+// What a value comes back as, from its code and its sign.
+internal inline fn Scale.round_trip(self, grid: Grid, value: F64) -> F64 {
+  @value_at(grid.restore(@code(grid, value)), @drops_sign(value))
 }

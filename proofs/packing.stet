@@ -49,7 +49,7 @@ pub proof fn only_one_outcome(
       outcome is some(coded) and identical(coded, other)
     }
   } by {
-    only_one_choice_at_each_reach(values, share)
+    only_one_choice_at_each_reach(Scale.of(limit).points(values), share)
     if outcome is some(coded) {
       encoding.only_one_encoding(coded, other, values, coded.bounds, width, limit)
     }
@@ -78,9 +78,9 @@ pub proof fn most_bounds_need_one_try(
   limit: Limit,
   bounds: Bounds,
 ) {
-  require is_choice(values, width.reach(limit.number()), share, bounds)
+  require is_choice(Scale.of(limit).points(values), width.reach(limit.number()), share, bounds)
 
   claim 0.0 <= width.sure_reach(limit.number()) <= width.reach(limit.number())
   claim width.barely_reaches(bounds, limit.number())
-    or is_choice(values, width.sure_reach(limit.number()), share, bounds)
+    or is_choice(Scale.of(limit).points(values), width.sure_reach(limit.number()), share, bounds)
 }
