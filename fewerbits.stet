@@ -192,10 +192,16 @@ pub fn Packed.report(self) -> Report {
   claim result.exact_blocks == @blocks.count(it => it is :exact(_))
   claim result.strays == @blocks.sum(it => if it is :coded(coded) { coded.strays.size } else { 0 })
   claim result.missing == @blocks.sum(report.missing_in)
+  claim if @limit is :relative(fraction) {
+    result.relative_limit == fraction
+  } else {
+    result.relative_limit is none
+  }
+
   claim never panics
   claim terminates
 
-  Report.of(@size, @blocks)
+  Report.of(@size, @limit, @blocks)
 }
 
 // Returns bytes to save or send, in the format that format.stet describes.

@@ -59,7 +59,7 @@ test "what's saved loads back the same" (seed: u32) {
 test "an empty list loads back" { expect Packed.from_bytes(pack([], 0.0).to_bytes()).size == 0 }
 
 test "bytes that are cut short, or have any bit flipped, are refused" {
-  bytes = example()
+  bytes = each(example(), with_checksum(relative_body()))
   for size in 0..bytes.size { expect read(bytes[..size]) fails _ }
   for bit in 0..8 * bytes.size {
     var damaged = copy bytes

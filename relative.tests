@@ -91,3 +91,25 @@ test "a limit that isn't a fraction below 1 is refused, even for an empty list" 
 }
 
 test "an empty list packs, saves and loads" { expect checked([], 0.01).size == 0 }
+
+test "a long list loads back the same, with its limit and its report" {
+  set_time_limit(120s)
+  packed = pack_relative(List.filled(100, thirteen_powers()).join([]), 0.001)
+  bytes = packed.to_bytes()
+  loaded = Packed.from_bytes(bytes)
+  restored = loaded.unpack()
+  expect restored.size == 100 * block_size and restored == packed.unpack()
+  for i, value in restored { expect loaded.get(i) == value }
+
+  report = loaded.report()
+  expect loaded.limit == :relative(0.001)
+  expect report.sixteen_bit_blocks == 100 and report.packed_bytes == bytes.size
+  expect "{report}".ends_with("\nlimit:  0.001 of each value")
+
+  // These are in the header, the first block's bounds, codes and signs, and the checksum.
+  for at in [0, 3, 4, 12, 19, 20, 21, 40, 2088, 2089, bytes.size / 2, bytes.size - 1] {
+    var damaged = copy bytes
+    damaged[at] ^= 1
+    expect Packed.from_bytes(damaged) fails _
+  }
+}

@@ -1,5 +1,6 @@
 // Says how much space packing saved, and where the rest went.
 import parallel
+import ./accuracy { Fraction, Limit }
 import ./block { Block, block_size, is_cut_into_blocks, min_parallel_blocks }
 import ./format
 import ./positions { count_is_of_positions }
@@ -13,9 +14,10 @@ pub data Report {
   exact_blocks: Int,
   strays: Int,
   missing: Int,
+  relative_limit: Fraction? = none,
 }
 
-internal fn Report.of(values: Size, blocks: [Block]) -> Report {
+internal fn Report.of(values: Size, limit: Limit, blocks: [Block]) -> Report {
   proved require is_cut_into_blocks(values, blocks)
 
   exact_blocks = blocks.count(block => block.bits() == 64)
@@ -28,6 +30,7 @@ internal fn Report.of(values: Size, blocks: [Block]) -> Report {
     exact_blocks,
     strays: blocks.sum(count_strays),
     missing: count_all_missing(blocks, exact_blocks),
+    relative_limit: if limit is :relative(fraction) { fraction } else { none },
   }
 }
 
@@ -44,10 +47,16 @@ Report is Shown {
     direction = if @saved_bytes() < 0 { "more" } else { "saved" }
     change = "{@saved_bytes().abs().with_commas()} {direction}, ratio {@ratio().to_fixed(2)}"
     coded = "{@eight_bit_blocks} eight-bit, {@sixteen_bit_blocks} sixteen-bit"
+    limit = if @relative_limit is some(fraction) {
+      "\nlimit:  {fraction} of each value"
+    } else {
+      ""
+    }
+
     """
       values: {@values.with_commas()} ({odd})
       bytes:  {sizes} ({change})
-      blocks: {coded}, {@exact_blocks} exact
+      blocks: {coded}, {@exact_blocks} exact{limit}
       """
   }
 }

@@ -1,5 +1,5 @@
 import ./block { block_size, min_parallel_blocks }
-import ./fewerbits { pack }
+import ./fewerbits { pack, pack_relative }
 import ./helpers { sample }
 
 test "a report on one block of each form" {
@@ -14,6 +14,18 @@ test "a report on one block of each form" {
     bytes:  24,000 -> 10,771 (13,229 saved, ratio 2.23)
     blocks: 1 eight-bit, 1 sixteen-bit, 1 exact
     """
+}
+
+test "a relative list's report ends with its limit" {
+  values = List.filled_by(block_size, i => F64(100 + i))
+  expect "{pack_relative(values, 0.01).report()}" == """
+    values: 1,024 (0 missing, 0 stray)
+    bytes:  8,192 -> 1,070 (7,122 saved, ratio 7.66)
+    blocks: 1 eight-bit, 0 sixteen-bit, 0 exact
+    limit:  0.01 of each value
+    """
+
+  expect "{pack_relative([], 0.0).report()}".ends_with("0 exact\nlimit:  0 of each value")
 }
 
 test "a report admits that a short list grew" {
@@ -36,5 +48,6 @@ test "missing values are counted in many exact blocks" {
     Block.exact(List.filled_by(block_size, k => if k <= i { F64.nan() } else { 1.5 }))
   })
 
-  expect Report.of(blocks.size * block_size, blocks).missing == blocks.size * (blocks.size + 1) / 2
+  expect Report.of(blocks.size * block_size, :absolute(0.0), blocks).missing
+    == blocks.size * (blocks.size + 1) / 2
 }
