@@ -2,7 +2,7 @@ import random
 import sim
 import tasks
 import ./block { min_parallel_blocks }
-import ./helpers { came_back, reading, sample }
+import ./helpers { came_back, reading, relative_sample, sample }
 
 fn expect_round_trip(values: [F64], max_error: F64) {
   packed = pack(values, max_error)
@@ -188,30 +188,38 @@ test "both packers write the same bytes" (seed: u32) {
 }
 
 // The results can't tell the packers apart, so these say which calls were made.
-fn blocks_by_default(values: [F64]) -> Int {
+fn blocks_by_default(values: [F64], is_relative: Bool) -> Int {
   tested claim if succeeds { fast.pack_block.calls.size == result }
   tested claim plain.pack_block never called
 
-  pack(values, 0.01).blocks.size
+  packed = if is_relative { pack_relative(values, 0.01) } else { pack(values, 0.01) }
+  packed.blocks.size
 }
 
-fn blocks_by_plain(values: [F64]) -> Int {
+fn blocks_by_plain(values: [F64], is_relative: Bool) -> Int {
   tested claim if succeeds { plain.pack_block.calls.size == result }
   tested claim fast.pack_block never called
 
-  pack(values, 0.01, :plain).blocks.size
+  packed = if is_relative {
+    pack_relative(values, 0.01, :plain)
+  } else {
+    pack(values, 0.01, :plain)
+  }
+
+  packed.blocks.size
 }
 
 test "short and long lists go to the SIMD packer alone by default" {
   set_time_limit(120s)
   blocks = each(1, 100)
-  expect blocks_by_default(List.filled_by(blocks * block_size, reading)) == blocks
+  expect blocks_by_default(List.filled_by(blocks * block_size, reading), each(false, true))
+    == blocks
 }
 
 test "short and long lists go to the plain packer alone if it's asked for" {
   set_time_limit(120s)
   blocks = each(1, 100)
-  expect blocks_by_plain(List.filled_by(blocks * block_size, reading)) == blocks
+  expect blocks_by_plain(List.filled_by(blocks * block_size, reading), each(false, true)) == blocks
 }
 
 test "a refusal names what was wrong" {
@@ -251,10 +259,15 @@ test "whole numbers packed at a limit of 1 fit in three times the reported size"
 
 test "nothing that's packed or loaded keeps spare room" (seed: u32) {
   measured = sample(seed)
+  relative = relative_sample(seed)
   for packer in Packer.all {
     packed = pack(measured.values, measured.max_error, packer)
     expect_no_spare_room(Packed.from_bytes(packed.to_bytes()))
     expect_no_spare_room(take packed)
+
+    signed = pack_relative(relative.values, relative.fraction, packer)
+    expect_no_spare_room(Packed.from_bytes(signed.to_bytes()))
+    expect_no_spare_room(take signed)
   }
 }
 
@@ -266,6 +279,7 @@ fn expect_no_spare_room(take packed: Packed) {
       :exact(values) => expect is_nearly_full(edit values)
       :coded(coded) => {
         expect is_nearly_full(edit coded.strays) and is_nearly_full(edit coded.missing.masks)
+        expect is_nearly_full(edit coded.negated.masks)
         match edit coded.codes {
           :eight(codes) => expect is_nearly_full(edit codes)
           :sixteen(codes) => expect is_nearly_full(edit codes)

@@ -1,6 +1,6 @@
 import codec
-import ./fewerbits { Packed, Packer, pack }
-import ./helpers { reading, sample }
+import ./fewerbits { Packed, Packer, pack, pack_relative }
+import ./helpers { reading, relative_sample, sample }
 
 // The values (1700 + i % 508) / 100 at a limit of 0.01, as they were saved before format 2.
 const saved_earlier: [u8] = embed "golden/format1.fwb"
@@ -100,7 +100,14 @@ test "a valid checksum doesn't excuse impossible contents" {
 
 test "forged bytes are either refused or safe to use" (seed: u32, changes: List<(u16, u8)>) {
   measured = sample(seed)
-  var body = body_of(pack(measured.values.first_items(70), measured.max_error).to_bytes())
+  expect_refused_or_safe(pack(measured.values.first_items(70), measured.max_error), changes)
+
+  relative = relative_sample(seed)
+  expect_refused_or_safe(pack_relative(relative.values.first_items(70), relative.fraction), changes)
+}
+
+fn expect_refused_or_safe(genuine: Packed, changes: [(u16, u8)]) {
+  var body = body_of(genuine.to_bytes())
   for (at, byte) in changes.first_items(3) { body[Int(at) % body.size] = byte }
   packed = Packed.from_bytes(with_checksum(body)) catch _ { return }
   for i, value in packed.unpack() { expect packed.get(i)?.bits() == value.bits() }

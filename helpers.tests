@@ -1,7 +1,7 @@
 // Judges results from the spec's words alone, with none of the package's code.
 import big
 import random
-import ./accuracy { Limit }
+import ./accuracy { Fraction, Limit }
 
 // Whether a value came back as promised, going by arithmetic that doesn't round.
 pub fn came_back(restored: F64, original: F64, limit: Limit) -> Bool {
@@ -74,4 +74,25 @@ pub fn sample(seed: Int) -> Sample {
   Sample { values, max_error: pick(edit rng, [unit, unit, unit, unit, 0.0]) }
 }
 
-fn pick<T: Copy>(edit rng: random.Rng, choices: [T]) -> T { choices[rng.below(choices.size)] }
+pub data RelativeSample { values: List<F64>, fraction: Fraction }
+
+// Makes the same kinds of measurements, but as powers of two, so that they're hard to pack with a
+// relative limit. They may run into the subnormals, or past the largest float.
+pub fn relative_sample(seed: Int) -> RelativeSample {
+  var rng = random.new(seed)
+  fraction = pick(edit rng, [0.01, 0.001, 0.5, 0.999, 0.0, rng.float().ldexp(-rng.below(56))])
+  middle = pick(edit rng, [0.0, 0.99, -1022.0, -1070.0, 1023.0, F64(rng.between(-1074, 1023))])
+  negative_share = pick(edit rng, [0.0, 0.0, 0.01, 0.5, 1.0])
+  measured = sample(rng.below(1 << 32))
+  origin = measured.values.first_where(value => value != 0.0 and value.abs() < 1e300) else 0.0
+  unit = if measured.max_error == 0.0 { 1.0 } else { measured.max_error }
+  values = measured.values.map(value => {
+    if value == 0.0 or not value.is_finite() { return value }
+    magnitude = (middle + fraction * ((value - origin) / unit)).exp2()
+    if rng.chance(negative_share) { -magnitude } else { magnitude }
+  })
+
+  RelativeSample { values, fraction }
+}
+
+pub fn pick<T: Copy>(edit rng: random.Rng, choices: [T]) -> T { choices[rng.below(choices.size)] }

@@ -1,6 +1,7 @@
 // Lists that are packed with a relative limit, through the calls that a user has.
+import random
 import ./fewerbits { BadFraction, Fraction, Packed, block_size, pack_relative }
-import ./helpers { came_back }
+import ./helpers { came_back, pick, relative_sample }
 
 // Packs with both packers, and checks every value that comes back after saving and loading.
 fn checked(values: [F64], fraction: Fraction) -> Packed {
@@ -81,6 +82,93 @@ test "the largest and smallest floats stay finite and nonzero, and keep their si
 
 test "any floats come back as promised" (values: List<F64>, fraction: Fraction) {
   _ = checked(values, fraction)
+}
+
+test "awkward measurements come back as promised" (seed: u32) {
+  measured = relative_sample(seed)
+  _ = checked(measured.values, measured.fraction)
+}
+
+// The generated tests would show little if their samples all took one path.
+test "the awkward measurements reach every form of block" {
+  reports = List.filled_by(100, seed => {
+    measured = relative_sample(seed)
+    pack_relative(measured.values.first_items(140), measured.fraction).report()
+  })
+
+  expect reports.any(it => it.eight_bit_blocks > 0 and 0 < 10 * it.strays <= it.values)
+  expect reports.any(it => it.sixteen_bit_blocks > 0 and 0 < 10 * it.strays <= it.values)
+  expect reports.any(it => it.eight_bit_blocks > 0 and 10 * it.strays > it.values)
+  expect reports.any(it => it.sixteen_bit_blocks > 0 and 10 * it.strays > it.values)
+  expect reports.any(it => it.exact_blocks > 0) and reports.any(it => it.missing > 0)
+}
+
+// This goes by the promise's own words, and knows nothing of the scale or the bounds.
+test "magnitudes that are close together take the promised width" (seed: u32, is_wide: Bool) {
+  var rng = random.new(seed)
+  fraction = pick(edit rng, [1e-8, 0.5, 0.01, 0.001, 0.5 * F64(2e-8).pow(rng.float())])
+  (power, bits) = if is_wide { (65_000.0, 16) } else { (250.0, 8) }
+
+  // These are base-2 logarithms, and 2^996 is just under 1e300. The steps are at their least useful
+  // just below a power of two.
+  spread = min(power * fraction.log1p() / F64(2).ln() - 1e-12, 1990.0)
+  top = spread - 995.0 + (1991.0 - spread) * rng.float()
+  high = pick(edit rng, [top, top.floor()])
+
+  size = pick(edit rng, [1 + rng.below(block_size), 1 + rng.below(40), block_size])
+  others = pick(edit rng, [0, size / 10, rng.below(size / 10 + 1)])
+  gaps = pick(edit rng, [0.0, 0.1, 0.95])
+  negative_share = pick(edit rng, [0.0, 0.5, 1.0])
+  var values = List.filled_by(size, i => {
+    sign = if rng.chance(negative_share) { -1.0 } else { 1.0 }
+    if i < others {
+      near = high + spread * rng.normal().ldexp(rng.between(-8, 3))
+      far = 2000.0 * rng.float() - 1000.0
+      return sign
+        * pick(edit rng, [near.clamp(-996.0, 996.0), far.clamp(-996.0, 996.0), 1e9]).exp2()
+    }
+
+    if rng.chance(gaps) { return pick(edit rng, [0.0, -0.0, F64.nan()]) }
+    sign * (high - spread * pick(edit rng, [0.0, 1.0, rng.float(), rng.float()])).exp2()
+  })
+
+  rng.shuffle(edit values)
+  packed = pack_relative(values, fraction)
+  expect packed.blocks[0].bits() <= bits
+  if packed.blocks[0].bits() == bits { expect packed.report().strays <= others }
+}
+
+test "the widths cover what the README says, wherever the values begin" {
+  (fraction, powers_of_ten, bits) = each(
+    (0.01, F64(32).log10(), 8),
+    (0.01, 394.0, 16),
+    (0.001, F64(1.33).log10(), 8),
+    (0.001, 39.0, 16),
+  )
+  for start in 0..20 {
+    low = -200.0 + F64(start) / 20.0 * F64(2).log10()
+    values = List.filled_by(200, i => F64(10).pow(low + powers_of_ten * F64(i) / 199.0))
+    packed = pack_relative(values, fraction)
+    expect packed.blocks[0].bits() == bits and packed.report().strays == 0
+  }
+}
+
+test "a block takes two bytes more than an absolute one, and its signs" (seed: u32) {
+  measured = relative_sample(seed)
+  values = measured.values.first_items(block_size)
+  packed = pack_relative(values, measured.fraction)
+  report = packed.report()
+  if report.eight_bit_blocks + report.sixteen_bit_blocks == 0 { return }
+
+  gap_groups = values.chunks(64).list().count(group => group.any(value => value.is_nan()))
+  absolute = 24
+    + 20
+    + values.size * (packed.blocks[0].bits() / 8)
+    + 8 * gap_groups
+    + 10 * report.strays
+    + if report.strays >= 255 { 2 } else { 0 }
+  signs = if values.any(value => value < 0.0) { 8 * values.size.ceil_div(64) } else { 0 }
+  expect absolute + 2 <= packed.to_bytes().size <= absolute + 2 + signs
 }
 
 test "a limit that isn't a fraction below 1 is refused, even for an empty list" {
