@@ -1,11 +1,15 @@
 // Times the package on millions of values of several kinds. It checks every one that comes back,
 // and that the plain version writes the same bytes.
 // Its argument is how many values to use.
-import fewerbits { Packed }
+import fewerbits { Packed, Packer }
 import random
 
 const max_error = 0.01
+const fraction = 0.0001
 const rounds = 3
+
+// The last two use the relative limit, and in the last, half of the values are negative.
+type Mode = absolute | relative | signed
 
 type Kind =
   | narrow
@@ -51,34 +55,57 @@ fn time_each<T: Owned, E>(size: Size, edit result: T, work: fn() -> T fails E) -
   (1e9 * best.float_seconds() / F64(size)).to_fixed(2).pad_start(8)
 }
 
-fn check(values: [F64], restored: [F64]) {
+// Turns a measurement into one that's just as hard to pack with the relative limit.
+fn as_power(value: F64, is_negative: Bool) -> F64 {
+  if value == 0.0 or value.is_nan() { return value }
+  power = (value * fraction / max_error) % 1000.0
+  magnitude = (1.0 + power - power.floor()) * power.floor().exp2()
+  if is_negative { -magnitude } else { magnitude }
+}
+
+fn pack_in(mode: Mode, values: [F64], packer: Packer) -> Packed {
+  if mode is :absolute { return fewerbits.pack(values, max_error, packer) }
+  fewerbits.pack_relative(values, fraction, packer)
+}
+
+fn check(mode: Mode, values: [F64], packed: Packed, restored: [F64]) {
   for index, value in values {
+    allowed = if mode is :absolute { max_error } else { fraction * value.abs() }
     is_exact = restored[index].bits() == value.bits()
-    is_near = value != 0.0 and (restored[index] - value).abs() <= max_error
-    if not (is_exact or is_near) { fail WrongValue { index } }
+    is_near = value != 0.0 and (restored[index] - value).abs() <= allowed
+    is_same_alone = packed.get(index)?.bits() == restored[index].bits()
+    if not ((is_exact or is_near) and is_same_alone) { fail WrongValue { index } }
   }
+}
+
+fn time_kind(mode: Mode, kind: Kind, size: Size) {
+  var rng = random.new(1)
+  values = List.filled_by(size, _ => {
+    value = measurement(kind, edit rng)
+    if mode is :absolute { value } else { as_power(value, mode is :signed and rng.chance(0.5)) }
+  })
+
+  var packed = pack_in(mode, [], :vector), bytes = List<u8>(), restored = List<F64>()
+  pack = time_each(size, edit packed, () => pack_in(mode, values, :vector))
+  save = time_each(size, edit bytes, () => packed.to_bytes())
+  load = time_each(size, edit packed, () => Packed.from_bytes(bytes))
+  unpack = time_each(size, edit restored, () => packed.unpack())
+  check(mode, values, packed, restored)
+
+  plain_pack = time_each(size, edit packed, () => pack_in(mode, values, :plain))
+  if packed.to_bytes() != bytes { fail DiffersFromPlain { kind } }
+
+  ratio = packed.report().ratio().to_fixed(2).pad_start(8)
+  Console.print("{kind.name.pad_end(11)}{plain_pack}{pack}{unpack}{save}{load}{ratio}")
 }
 
 fn main() {
   size = (Env.args().first() else "10000000").to_int() else fail Usage {}
   if not (1 <= size <= 1 << 40) { fail Usage {} }
 
-  Console.print("ns a value    plain    pack  unpack    save    load   ratio")
-  for kind in Kind.all {
-    var rng = random.new(1)
-    values = List.filled_by(size, _ => measurement(kind, edit rng))
-    var packed = fewerbits.pack([], max_error), bytes = List<u8>(), restored = List<F64>()
-    pack = time_each(size, edit packed, () => fewerbits.pack(values, max_error))
-    save = time_each(size, edit bytes, () => packed.to_bytes())
-    load = time_each(size, edit packed, () => Packed.from_bytes(bytes))
-    unpack = time_each(size, edit restored, () => packed.unpack())
-    check(values, restored)
-
-    plain_pack = time_each(size, edit packed, () => fewerbits.pack(values, max_error, :plain))
-    if packed.to_bytes() != bytes { fail DiffersFromPlain { kind } }
-
-    ratio = packed.report().ratio().to_fixed(2).pad_start(8)
-    Console.print("{kind.name.pad_end(11)}{plain_pack}{pack}{unpack}{save}{load}{ratio}")
+  for mode in Mode.all {
+    Console.print("{mode.name}\nns a value    plain    pack  unpack    save    load   ratio")
+    for kind in Kind.all { time_kind(mode, kind, size) }
   }
 }
 
