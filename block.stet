@@ -91,7 +91,8 @@ pub fn Coded.at(self, position: Size) -> F64 {
 
   if @missing.has(position) { return F64.nan() }
   if @stray_at(position) is some(value) { return value }
-  @scale.value_at(@grid().restore(@codes.at(position)), @negated.has(position))
+  point = @grid().restore(@codes.at(position))
+  if @scale is :linear { point } else { @scale.value_at(point, @negated.has(position)) }
 }
 
 // A block can have hundreds of strays, but most have so few that a binary search would be slower.

@@ -56,8 +56,8 @@ pub fn try_width(values: [F64], width: Width, share: Share, limit: Limit) -> Cod
   claim never panics
   claim terminates
 
-  points = points_of(values, Scale.of(limit))
-  bounds = choose_bounds(points, width.reach(limit.number()), share)
+  scale = Scale.of(limit)
+  bounds = choose_points(values, scale, width.reach(limit.number()), share)
   first = encode(values, bounds, width, share, limit)
   proof packing.most_bounds_need_one_try(width, share, values, limit, bounds)
   if not width.barely_reaches(bounds, limit.number()) { return first }
@@ -65,7 +65,7 @@ pub fn try_width(values: [F64], width: Width, share: Share, limit: Limit) -> Cod
   // Rounding alone may have made some of the strays.
   closer = encode(
     values,
-    choose_bounds(points, width.sure_reach(limit.number()), share),
+    choose_points(values, scale, width.sure_reach(limit.number()), share),
     width,
     share,
     limit,
@@ -77,10 +77,14 @@ pub fn try_width(values: [F64], width: Width, share: Share, limit: Limit) -> Cod
   }
 }
 
-fn points_of(values: [F64], scale: Scale) -> List<F64> {
-  claim identical(result, scale.points(values))
+fn choose_points(values: [F64], scale: Scale, reach: F64, share: Share) -> Bounds {
+  proved require reach >= 0.0
 
-  values.map(value => scale.point(value))
+  claim is_choice(scale.points(values), reach, share, result)
+  claim never panics
+
+  if scale is :linear { return choose_bounds(values, reach, share) }
+  choose_bounds(values.map(value => scale.point(value)), reach, share)
 }
 
 // Returns the bounds within reach that hold the most values, or the lowest such bounds in a tie. If
