@@ -27,8 +27,14 @@ pub fn is_faithful(restored: F64, original: F64, limit: Limit) -> Bool {
   claim if result { restored.is_nan() == original.is_nan() }
   claim if result and original == 0.0 { restored.bits() == original.bits() }
   claim if result and not original.is_nan() {
-    restored == original or (restored - original).abs() <= limit.around(original)
+    restored == original
+      or (restored - original).abs() <= match limit {
+        :absolute(max_error) => max_error
+        :relative(fraction) => fraction * original.abs()
+      }
   }
+
+  claim if result and limit is :relative(_) { is_same_kind(restored, original) }
 
   // It refuses nothing that's plainly good enough.
   claim if identical(restored, original) { result }
@@ -40,6 +46,11 @@ pub fn is_faithful(restored: F64, original: F64, limit: Limit) -> Bool {
     :absolute(max_error) => is_within(restored, original, max_error)
     :relative(fraction) => is_within_fraction(restored, original, fraction)
   }
+}
+
+// Whether two floats have the same sign, and both or neither are zero, or infinite.
+pub spec fn is_same_kind(a: F64, b: F64) -> Bool {
+  (a > 0.0) == (b > 0.0) and (a < 0.0) == (b < 0.0) and a.is_finite() == b.is_finite()
 }
 
 // Compares the true distance between two numbers with the limit. Their difference is rounded, which
@@ -71,4 +82,15 @@ fn is_within_fraction(restored: F64, original: F64, fraction: Fraction) -> Bool 
   } else {
     (1.0 - fraction).mul_add(b, -a) <= 0.0
   }
+}
+
+pub proof fn no_error_is_exact(restored: F64, original: F64) {
+  require is_faithful(restored, original, :relative(0.0)), not original.is_nan()
+
+  claim identical(restored, original)
+
+  prove restored.is_finite() == original.is_finite()
+  prove not (0.0 * original.abs() > 0.0)
+  prove restored == original or (restored - original).abs() <= 0.0
+  prove restored == original
 }

@@ -10,7 +10,7 @@
 pub module
 
 import parallel
-import ./accuracy { is_faithful }
+import ./accuracy { is_faithful, is_same_kind }
 import ./block
 import ./fast
 import ./format
@@ -97,6 +97,13 @@ pub fn pack_relative(values: [F64], fraction: F64, packer: Packer = :vector) -> 
   claim if succeeds {
     result.size == values.size and every i, value in values {
       result.get(i) is some(restored) and is_faithful(restored, value, :relative(fraction))
+    }
+  }
+
+  // No number changes sign, and none becomes zero or infinite.
+  claim if succeeds {
+    every i, value in values {
+      result.get(i) is some(restored) and is_same_kind(restored, value)
     }
   }
 

@@ -2,10 +2,13 @@
 // them.
 part proofs/counts, proofs/reach, proofs/sizes
 
+import ./accuracy
 import ./block { Coded, Share }
 import ./choice
 import ./encoding
-import ./fewerbits { Block, ErrorLimit, Packed, block_size, pack, values_in_block }
+import ./fewerbits {
+  Block, ErrorLimit, Fraction, Limit, Packed, block_size, pack, pack_relative, values_in_block,
+}
 import ./format
 import ./grid { Bounds, Grid, Width, needs_step }
 import ./packing { is_packing }
@@ -27,6 +30,34 @@ pub proof fn both_packers_agree(values: [F64], max_error: ErrorLimit) {
       values_in_block(values, i),
       :absolute(max_error),
     )
+  }
+}
+
+pub proof fn both_packers_agree_on_relative_lists(values: [F64], fraction: Fraction) {
+  claim identical(pack_relative(values, fraction, :vector), pack_relative(values, fraction, :plain))
+
+  vector = pack_relative(values, fraction, :vector)
+  plain = pack_relative(values, fraction, :plain)
+  prove every i, block in vector.blocks { identical(block, plain.blocks[i]) } by {
+    packing.only_one_packing(
+      block,
+      plain.blocks[i],
+      values_in_block(values, i),
+      :relative(fraction),
+    )
+  }
+}
+
+// A limit of 0 gives every number back exactly.
+pub proof fn a_fraction_of_zero_is_exact(values: [F64], index: Size) {
+  require index < values.size, not values[index].is_nan()
+
+  claim if pack_relative(values, 0.0) returns packed {
+    identical(packed.get(index), some(values[index]))
+  }
+
+  if pack_relative(values, 0.0) returns packed and packed.get(index) is some(restored) {
+    accuracy.no_error_is_exact(restored, values[index])
   }
 }
 
@@ -160,5 +191,27 @@ pub proof fn a_changed_byte_is_refused(packed: Packed, at: Size, byte: u8) {
 pub proof fn report_counts_what_was_missing(values: [F64], max_error: ErrorLimit) {
   claim pack(values, max_error).report().missing == values.count(value => value.is_nan())
 
-  blocks_count_what_was_missing(pack(values, max_error).blocks, values, max_error)
+  blocks_count_what_was_missing(pack(values, max_error).blocks, values, :absolute(max_error))
+}
+
+pub proof fn relative_report_counts_what_was_missing(values: [F64], fraction: Fraction) {
+  claim pack_relative(values, fraction).report().missing == values.count(value => value.is_nan())
+
+  blocks_count_what_was_missing(pack_relative(values, fraction).blocks, values, :relative(fraction))
+}
+
+// Signs are all that a relative block adds to an absolute one that's otherwise the same.
+pub proof fn signs_take_little_room(values: [F64], fraction: Fraction, index: Size, other: Coded) {
+  require index * block_size < values.size, other.scale is :linear
+
+  spec part = values_in_block(values, index)
+  spec room = if part.any(value => value < 0.0) { 8 * part.size.ceil_div(64) } else { 0 }
+
+  claim if pack_relative(values, fraction).blocks[index] is :coded(coded)
+      and coded.codes.width() == other.codes.width()
+      and coded.codes.size() == other.codes.size()
+      and coded.missing == other.missing
+      and coded.strays.size == other.strays.size {
+    format.written_block_size(:coded(coded)) <= format.written_block_size(:coded(other)) + 2 + room
+  }
 }
