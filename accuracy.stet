@@ -89,8 +89,5 @@ pub proof fn no_error_is_exact(restored: F64, original: F64) {
 
   claim identical(restored, original)
 
-  prove restored.is_finite() == original.is_finite()
-  prove not (0.0 * original.abs() > 0.0)
-  prove restored == original or (restored - original).abs() <= 0.0
   prove restored == original
 }

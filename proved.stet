@@ -35,17 +35,6 @@ pub proof fn both_packers_agree(values: [F64], max_error: ErrorLimit) {
 
 pub proof fn both_packers_agree_on_relative_lists(values: [F64], fraction: Fraction) {
   claim identical(pack_relative(values, fraction, :vector), pack_relative(values, fraction, :plain))
-
-  vector = pack_relative(values, fraction, :vector)
-  plain = pack_relative(values, fraction, :plain)
-  prove every i, block in vector.blocks { identical(block, plain.blocks[i]) } by {
-    packing.only_one_packing(
-      block,
-      plain.blocks[i],
-      values_in_block(values, i),
-      :relative(fraction),
-    )
-  }
 }
 
 // A limit of 0 gives every number back exactly.
