@@ -1,4 +1,5 @@
 // Lists that are packed with a relative limit, through the calls that a user has.
+import crc
 import random
 import ./fewerbits { BadFraction, Fraction, Packed, block_size, pack_relative }
 import ./helpers { came_back, pick, relative_sample }
@@ -48,6 +49,17 @@ test "thirteen powers of ten take sixteen bits at 0.1%, and keep their floats at
   expect outcome(thirteen_powers(), 0.001) == (16, 0, 2094)
   expect outcome(thirteen_powers(), 0.0) == (64, 0, 8217)
   expect pack_relative(thirteen_powers(), 0.0).unpack() == thirteen_powers()
+}
+
+// Both checksums come from a separate model of format.stet and scale.stet, in another language.
+test "a list is saved and restored as the same bits on every machine" {
+  powers = thirteen_powers()
+  packed =
+    checked(List.filled_by(block_size, i => powers[i] * if i % 3 == 0 { -1.0 } else { 1.0 }), 0.001)
+  bytes = packed.to_bytes()
+  expect bytes.size == 2222 and bytes.load_le32(2218) == 970_860_030
+  expect crc.crc32c(0, packed.unpack().flat_map(value => copy value.bits().le_bytes()[..]))
+    == 1_791_052_496
 }
 
 test "zeros, an infinity and a stray come back exactly" {
