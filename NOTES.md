@@ -53,7 +53,11 @@ And also:
 - A relative list is always saved in format 3. An absolute one is saved in format 2 only if it has a
   block with more than a tenth as strays, and otherwise in format 1, which earlier versions can read.
 - A block with 255 strays or more takes two more bytes to count them.
-- A block can be widened by overflow alone, if the limit is below 1e-306, or if its bounds are
+- Under a relative limit, the steps are even in a rough logarithm that keeps 41 of a value's 52
+  fraction bits. So below a limit of about 5e-13, even a block of equal values may keep its floats.
+  Subnormal values may be strays, however close they are to the rest.
+- A relative limit of -0 counts as 0.
+- A block can be widened by overflow alone, if an absolute limit is below 1e-306, or if its bounds are
   farther apart than the largest float.
 - An exact block keeps its missing values in place. The report counts them all the same.
 - A missing value comes back as a NaN, but its payload bits aren't promised.

@@ -1,5 +1,5 @@
 # fewerbits
-Stores lists of measurements as small integers. You give it 64-bit floats and the largest error that you can live with. It stores each block of 1,024 values in eight bits apiece if that keeps within your limit, and in sixteen if not. If neither does, it keeps up to half of the block's values aside, or all of them as they are, whichever is smallest.
+Stores lists of measurements as small integers. You give it 64-bit floats and the largest error that you can live with, as an amount or as a fraction of each value. It stores each block of 1,024 values in eight bits apiece if that keeps within your limit, and in sixteen if not. If neither does, it keeps up to half of the block's values aside, or all of them as they are, whichever is smallest.
 
 Add it to a project with `stet add PATH/TO/THIS/FOLDER local/fewerbits`, and then:
 
@@ -30,16 +30,58 @@ blocks: 10 eight-bit, 0 sixteen-bit, 0 exact
 |-|-|
 | `pack(values, max_error)` | Packs a list. The limit is in the values' own unit, and may be 0. It fails with `BadErrorLimit` if that's negative or not finite. |
 | `pack(values, max_error, :plain)` | Does the same without the SIMD code. |
+| `pack_relative(values, fraction)` | Packs a list so that each value is within that fraction of itself, so 0.01 means 1%. It fails with `BadFraction` unless that's at least 0 and below 1. It takes `:plain` too. |
+| `packed.limit` | The list's limit, which is `:absolute(max_error)` or `:relative(fraction)`. This replaces `packed.max_error`. |
 | `packed.unpack()` | Restores every value. |
 | `packed.get(index)` | Restores one, or returns none if there's no such index. |
-| `packed.report()` | Gives the bytes before and after, and counts of blocks, strays and missing values. |
-| `packed.blocks` | The blocks, each with its bounds, integers, strays and missing values (block.stet). |
+| `packed.report()` | Gives the bytes before and after, and counts of blocks, strays and missing values, and the limit if it's relative. |
+| `packed.blocks` | The blocks, each with its bounds, integers, strays and missing values (block.stet). In a relative list, the bounds are logarithms (scale.stet), and a block has signs too. |
 | `packed.to_bytes()` | Returns bytes with a checksum. format.stet describes them. |
 | `Packed.from_bytes(bytes)` | Reads them back, or fails with `Unreadable`. |
 
 The limit is on one trip: if you pack restored values again, or narrow them to F32, the errors can add up. To get whole numbers back exactly, pack them at a limit of 0.49 and round what comes back. At a limit of 0 they'd usually keep their floats.
 
 demo/main.stet is a longer example, which `stet build demo/main.stet -o tmp/demo && tmp/demo` runs.
+
+## Relative limits
+```stet
+import local/fewerbits { Packed }
+
+fn main() {
+  // Seven powers of ten, from starlight to daylight.
+  lux = List.filled_by(10_000, i => F64(10).pow(1.5 + 3.5 * (F64(i) / 1500.0).sin()))
+
+  packed = fewerbits.pack_relative(lux, fraction: 0.01)
+  Console.print("{packed.report()}")
+
+  match Packed.from_bytes(packed.to_bytes()).limit {
+    :absolute(amount) => Console.print("within {amount} lux")
+    :relative(fraction) => Console.print("within {100.0 * fraction}%")
+  }
+}
+```
+```text
+values: 10,000 (0 missing, 288 stray)
+bytes:  80,000 -> 14,148 (65,852 saved, ratio 5.65)
+blocks: 9 eight-bit, 1 sixteen-bit, 0 exact
+limit:  0.01 of each value
+within 1%
+```
+The absolute limit that keeps the dimmest of these within 1% is 0.0001, and that takes 54,476 bytes.
+
+**Choose a relative limit** for values that run over many powers of ten, such as concentrations and light levels, or if a small value mustn't change sign. **Choose an absolute one** if the same error matters equally everywhere, as with temperatures in Celsius, positions and times. It's also better for values that pass through zero, where a relative limit spends its bits on digits that are only noise. And it packs about twice as fast.
+
+A width covers a block whose greatest magnitude is up to this many times its least, whatever the signs:
+
+| Limit | Eight bits | Sixteen bits |
+|-|-:|-:|
+| 1% | 32 | 10^394 |
+| 0.1% | 1.33 | 10^39 |
+| Any r from 1e-8 to 0.5, at least | (1 + r)^250 | (1 + r)^65,000 |
+
+Zeros and missing values don't count. Up to a tenth of the block may be anything else, and at that width its strays don't outnumber those. The table is for blocks whose finite, nonzero magnitudes lie from 1e-300 to 1e300. Any others still come back within the limit, but may take more room.
+
+A relative block takes two bytes more than an absolute one, and eight more for each group of 64 values that has a negative one.
 
 ## How a block is packed
 1. Choose a low and a high value. They're the block's least and greatest, unless leaving out a few extremes brings the rest close enough together for this width.
@@ -49,11 +91,13 @@ demo/main.stet is a longer example, which `stet build demo/main.stet -o tmp/demo
 5. If more than a tenth of the values are strays, the check has failed, so try the next width.
 6. If both widths fail, try each again with up to half of the values as strays, and with the bounds that leave out the fewest, however many that is. The block takes whichever saves in the fewest bytes: eight bits, sixteen bits or its floats. A tie goes to the narrower.
 
-So eight bits cover a spread of about 500 times your limit, and sixteen about 131,000 times.
+So eight bits cover a spread of about 500 times an absolute limit, and sixteen about 131,000 times.
+
+Under a relative limit, the bounds and levels go by a rough base-2 logarithm of each magnitude, and signs are kept in a second bit mask. The logarithm is read straight from the float's bits, so it's the same on every machine. Step 3 still checks the value itself.
 
 A stray costs ten bytes saved and sixteen in memory, on top of its code. A block with 255 or more takes two more bytes to count them. Only the saved bytes decide a block's form, so one that's nearly half strays can take up to a quarter more memory than its floats would.
 
-A list is saved in format 2 if any block has more than a tenth as strays, and earlier versions of this package refuse that as an unknown version. Any other list is still saved in format 1. This version reads both.
+A relative list is saved in format 3. An absolute one is saved in format 2 if any block has more than a tenth as strays, and otherwise in format 1. This version reads all three, and an earlier one refuses a format that it doesn't know.
 
 ## Speed
 A list of 32 blocks or more is packed on all the cores that are idle, with the same result as on one. The threads take about 8 MB, and `STET_CORES=1` keeps a program to one core. Saving, loading and unpacking use one.
@@ -75,26 +119,47 @@ These are nanoseconds a value, for ten million values on four cores of a shared 
 
 The last five fail the check at both widths. When such blocks simply kept their floats, each took about 23 with the plain packer and 0.7 with SIMD.
 
+Here is data of the same shapes under a relative limit, with half of the values negative. With none negative, it's a little quicker and smaller.
+
+| Data | Plain pack | SIMD pack | Unpack | Times smaller |
+|-|-:|-:|-:|-:|
+| Fits eight bits | 10 | 0.8 | 1.3 | 6.98 |
+| With many zeros and missing values | 11 | 0.7 | 1.6 | 6.29 |
+| With spikes | 11 | 0.9 | 1.3 | 6.68 |
+| With long tails | 12 | 1.6 | 1.4 | 6.44 |
+| Needs sixteen bits | 21 | 0.8 | 1.5 | 3.73 |
+| A fifth are far too small | 54 | 4.9 | 1.6 | 2.54 |
+| With tails too long for sixteen bits | 46 | 9 | 1.7 | 1.97 |
+| About half fits sixteen bits | 58 | 12 | 2.2 | 1.17 |
+| Just over a third fits sixteen bits | 51 | 14 | 1.8 | 1.00 |
+| Noise | 44 | 13 | 1.9 | 1.00 |
+
+So blocks that pass their check take up to about twice as long to pack, and the same goes for unpacking a list that's short enough to stay in the cache. Those that fail both widths take up to twelve times as long, since the shortcut that spares sorting them only works for an absolute limit.
+
 Shorter lists unpack faster, at about 0.6 ns a value for 250,000. bench/archive.stet packs, reports on, saves, loads, reads and unpacks 200 such lists 20 times over, which is a billion values, in about 2.3 seconds.
 
 ## What's proved
-These hold for every input and for both packers, unless memory runs out. The claims are in fewerbits.stet and proved.stet.
-- **Accuracy.** Every number that `get` or `unpack` restores is in its place, and its difference from the original, as a float, is within the limit. Zeros come back exactly, with their signs. A value comes back missing exactly if it was. `pack` refuses only a limit that's negative or not finite.
-- **The two packers agree,** on every integer, bound, stray and missing value. That covers each of the SIMD packer's shortcuts.
-- **Widths.** A block has a wider form only if each narrower one failed its check, and a check fails only if more than a tenth of the values don't come back from their codes. Of all the bounds that a width can cover, it's checked with those that leave out the fewest values. If even those leave out more than a tenth, it's checked with the least and greatest. The bounds for 99.95% of that cover are chosen in the same way, and used exactly when they give fewer strays.
+These hold for every input and for both packers, unless memory runs out. The claims are in fewerbits.stet and proved.stet. They cover both kinds of limit, except where one is named.
+- **Accuracy.** Every number that `get` or `unpack` restores is in its place, and its difference from the original, as a float, is within the limit. Zeros come back exactly, with their signs. A value comes back missing exactly if it was. `pack` refuses just the limits that are negative or not finite.
+- **Relative accuracy.** There the difference is compared with the fraction times the original's magnitude, as a float too. No number changes sign, or becomes zero or infinite, and a limit of 0 gives every number back exactly. `pack_relative` refuses just the limits that aren't at least 0 and below 1.
+- **The two packers agree,** on every integer, bound, sign, stray and missing value. That covers each of the SIMD packer's shortcuts.
+- **Widths.** A block has a wider form only if each narrower one failed its check, and a check fails only if more than a tenth of the values don't come back from their codes. Of all the bounds that a width can cover, it's checked with those that leave out the fewest values. If even those leave out more than a tenth, it's checked with the least and greatest. The bounds for 99.95% of that cover are chosen in the same way, and used exactly when they give fewer strays. Under a relative limit, all this goes by the logarithms that scale.stet gives, and how much those cover is only tested.
 - **Blocks that fail both widths** take the form that saves in the fewest bytes, and the narrower in a tie. The choice is among their floats and each width that leaves at most half as strays, with the bounds that leave out the fewest values.
-- **Close values stay narrow.** A block takes eight bits if its values lie in a range of 505 times the limit, and at most sixteen for 131,000 times. Zeros and missing values needn't be in the range. Up to a tenth of the block may be anything else, if the values in the range outnumber those. This stops at limits from 1e-30 to 1e30, and ranges within 1e12 limits of zero. Beyond those, rounding or overflow can fail the check, and the block is widened.
+- **Close values stay narrow,** under an absolute limit. A block takes eight bits if its values lie in a range of 505 times the limit, and at most sixteen for 131,000 times. Zeros and missing values needn't be in the range. Up to a tenth of the block may be anything else, if the values in the range outnumber those. This stops at limits from 1e-30 to 1e30, and ranges within 1e12 limits of zero. Beyond those, rounding or overflow can fail the check, and the block is widened.
 - **Many strays don't lose the saving.** With the same conditions, a block of 32 values or more takes at most sixteen bits even if up to half of it is outside a range of 131,000 times the limit.
-- **Nothing grows.** No list saves in more bytes than format 1's rules gave it, and no block takes a wider form. Those rules are written out in proved.stet.
-- **Saving.** What's saved loads back the same, to the last bit. It's marked as format 2 exactly if a block has more than a tenth as strays. Saved bytes are refused if they're cut short, added to, or changed in any one byte.
-- **The report.** Its packed size is the size of what `to_bytes` returns, and the space saved and the ratio follow from that. Its counts of values, of blocks in each form and of strays are right, and it counts just the missing values that you packed.
-- **No panics** in `pack`, `get`, `unpack`, `report`, `to_bytes` or `from_bytes`, and no input keeps any of them running forever.
+- **Nothing grows.** No absolute list saves in more bytes than format 1's rules gave it, and no block takes a wider form. Those rules are written out in proved.stet.
+- **Signs take little room.** A relative block takes at most two bytes more than an absolute one of the same width, strays and missing values. If it has a negative value, it may also take a bit for each value, rounded up to eight bytes.
+- **Saving.** What's saved loads back the same, to the last bit, with the limit that you gave and its kind. It's marked as format 3 exactly if it's relative, and otherwise as format 2 exactly if a block has more than a tenth as strays. Saved bytes are refused if they're cut short, added to, or changed in any one byte.
+- **The report.** Its packed size is the size of what `to_bytes` returns, and the space saved and the ratio follow from that. Its counts of values, of blocks in each form and of strays are right, and it counts just the missing values that you packed. It has the limit exactly if that's relative.
+- **No panics** in `pack`, `pack_relative`, `get`, `unpack`, `report`, `to_bytes` or `from_bytes`, and no input keeps any of them running forever.
 
-The proofs take the standard library's claims as given, such as that its sorts sort. They go by four descriptions that call neither packer, and that have to change if the behavior does: choice.stet for the bounds, encoding.stet for the check, packing.stet for the width and layout.stet for the bytes. The lemmas are in proofs/.
+The proofs take the standard library's claims as given, such as that its sorts sort. They go by four descriptions that call neither packer, and that have to change if the behavior does: choice.stet for the bounds, encoding.stet for the check, packing.stet for the width and layout.stet for the bytes. Those share grid.stet's and scale.stet's formulas with the packers. The lemmas are in proofs/.
 
 ## What's only tested
-- The limit holds in exact arithmetic too, where even the difference isn't rounded. That only adds something when the difference rounds to the limit itself. The prover can't follow the trick that settles that case, so accuracy.tests compares it with big integers, on ties, carries, subnormals and overflows.
-- `pack` runs just the packer that you chose, and the SIMD one by default, on short lists and long ones. The prover can't follow the calls in its parallel loop.
+- The limit holds in exact arithmetic too, where neither the difference nor a fraction of a value is rounded. That only adds something when the difference rounds to the limit itself, as it often does among subnormals under a relative limit. The prover can't follow the tricks that settle that case, so accuracy.tests compares it with big integers, on ties, carries, subnormals and overflows.
+- What each width covers under a relative limit, and that its strays don't outnumber the other values. That depends on how a float's bits run, which the prover isn't good at. relative.tests tries generated blocks at the very edge of the promise.
+- A relative list is saved and restored as the same bits everywhere. That takes only shifts and basic arithmetic, and a test pins the bits.
+- `pack` and `pack_relative` run just the packer that you chose, and the SIMD one by default, on short lists and long ones. The prover can't follow the calls in its parallel loop.
 - Format 1 is still what earlier versions wrote, and what they saved loads with the same values to the last bit.
 - A value that's halfway between two steps gets the even one.
 - The built code gives the same answers with real vector instructions (test/millions.sh), and on any number of cores (test/archive.sh). The proofs are about the source.
@@ -104,5 +169,5 @@ The proofs take the standard library's claims as given, such as that its sorts s
 
 ## What's checked at run time
 - Damage to several bytes is left to the checksum, which misses about one random change in four billion, and doesn't stop a forger.
-- `stet add` counts 20 unproved guards, since it doesn't use the proofs. None can fail in the six calls above, and your own code can prove `claim never panics` across them, as slow/no_panics.sh does. But `must not panic` goes by the guards alone, and refuses all but `from_bytes`.
+- `stet add` counts 23 unproved guards, since it doesn't use the proofs. None can fail in the seven calls above, and your own code can prove `claim never panics` across them, as slow/no_panics.sh does. But `must not panic` goes by the guards alone, and refuses all but `from_bytes`.
 - You can still cause a panic by asking a block for a position that it doesn't have, or by making up a `Report` whose sizes overflow.

@@ -81,6 +81,8 @@ fn smallest_form(values: [F64], limit: Limit, points: [F64], survey: Survey) -> 
   for width in Width.all {
     allowed =
       min(max_strays(values.size, :half), format.room_for_strays(values.size, width, to_beat))
+
+    // This shortcut goes by distances between values, so it's no use under a relative limit.
     if limit is :absolute(max_error) and is_too_spread(values, sample, width, max_error, allowed) {
       proof spread.packings_have_more_strays(values, width, max_error, allowed)
       continue
