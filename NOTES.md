@@ -11,12 +11,13 @@ None.
 4. The SIMD and plain versions produce the same integers.
 5. What I save loads back the same, and damaged bytes are refused without a crash.
 6. The report tells me the space that my data really takes.
-7. Under an absolute limit, no list saves in more bytes than it did in format 1, and no block takes a
-   wider form.
+7. Under an absolute limit, no list saves in more bytes than it did in format 1, and no block takes
+   a wider form.
 8. Whatever was saved in format 1 still loads, with the same values to the last bit.
 9. `pack` and `pack_relative` use the packer that I chose, which is the SIMD one by default.
 10. Under a relative limit, every number comes back within that fraction of itself, in exact
-    arithmetic. So none changes sign, and none becomes zero or infinite. Rules 2 to 6 hold there too.
+    arithmetic. So none changes sign, and none becomes zero or infinite. Rules 2 to 6 hold there
+    too.
 11. A list tells me its limit and which kind that is, also once it's loaded.
 12. A relative list restores to the same bits on every machine.
 
@@ -45,20 +46,21 @@ And also:
 - An error of exactly the limit is within it.
 - Among bounds that leave out equally few extremes, the lowest are used.
 - Where both widths fail the check, each is considered again with up to half of the block as strays,
-  rounded down, and the bounds within reach that leave out the fewest values, however many. The block
-  takes whichever saves in the fewest bytes: eight bits, sixteen or its floats, and the narrower in a
-  tie. That goes for blocks of fewer than ten values too.
+  rounded down, and the bounds within reach that leave out the fewest values, however many. The
+  block takes whichever saves in the fewest bytes: eight bits, sixteen or its floats, and the
+  narrower in a tie. That goes for blocks of fewer than ten values too.
 - Whenever bounds take the last 0.05% of a width's reach, the closer bounds are considered too. The
   block gets whichever give fewer strays, and the first in a tie.
 - A relative list is always saved in format 3. An absolute one is saved in format 2 only if it has a
-  block with more than a tenth as strays, and otherwise in format 1, which earlier versions can read.
+  block with more than a tenth as strays, and otherwise in format 1, which earlier versions can
+  read.
 - A block with 255 strays or more takes two more bytes to count them.
 - Under a relative limit, the steps are even in a rough logarithm that keeps 41 of a value's 52
   fraction bits. So below a limit of about 5e-13, even a block of equal values may keep its floats.
   Subnormal values may be strays, however close they are to the rest.
 - A relative limit of -0 counts as 0.
-- A block can be widened by overflow alone, if an absolute limit is below 1e-306, or if its bounds are
-  farther apart than the largest float.
+- A block can be widened by overflow alone, if an absolute limit is below 1e-306, or if its bounds
+  are farther apart than the largest float.
 - An exact block keeps its missing values in place. The report counts them all the same.
 - A missing value comes back as a NaN, but its payload bits aren't promised.
 - The report's size is of the saved bytes. In memory a block takes more, mostly for its strays.

@@ -6,9 +6,9 @@ import ./choice
 import ./encoding { count_misfits, has_too_many_misfits, is_encoding, is_misfit, strays_before }
 import ./format
 import ./grid { Bounds, Grid, Width, eight_bit_codes_fit }
-import ./positions { Positions, group_size, lies_within }
 import ./packing { is_packing, is_packing_in, is_too_narrow }
 import ./plain
+import ./positions { Positions, group_size, lies_within }
 import ./proofs/bits
 import ./scale { Scale }
 import ./spread { is_too_spread }
@@ -257,7 +257,10 @@ simd fn encode(values: [F64], bounds: Bounds, width: Width, share: Share, limit:
   negated = Positions.of(signs)
   proof lies_within(missing, values.size)
   proof lies_within(negated, if scale is :linear { 0 } else { values.size })
-  proof eight_bit_codes_fit(bounds)
+  prove every i, value in values { width is :sixteen or codes[i] <= 0xff } by {
+    prove codes[i] == grid.code(scale.point(value))
+    eight_bit_codes_fit(bounds)
+  }
 
   // allow(slow-guard): the check only loops over the strays.
   coded = Coded {

@@ -5,9 +5,9 @@ import ./choice { is_choice, is_enough, takes_at_least }
 import ./encoding { has_too_many_misfits, is_encoding, strays_before }
 import ./format
 import ./grid { Bounds, Grid, Width, eight_bit_codes_fit, needs_step }
+import ./packing { is_packing, is_packing_in, is_too_narrow }
 import ./positions { Positions, lies_within }
 import ./scale { Scale }
-import ./packing { is_packing, is_packing_in, is_too_narrow }
 
 pub fn pack_block(values: [F64], limit: Limit) -> Block {
   require values.size <= block_size
