@@ -1,25 +1,31 @@
 # Notes
 
 ## Open questions about the spec
-None.
+- Is a loosened list's limit measured from the values that were first packed? I took it so, by rules
+  1 and 10. Unpacking and packing again by hand doesn't keep to that, since the two errors add up.
+  So a block that has codes is checked against just the part of the new limit that the old one
+  leaves, and may stay larger than it would by hand.
 
 ## Rules that must always hold
-1. Every number comes back within the error that I asked for, in the place where I put it.
+1. Every number comes back within the error that I asked for, in the place where I put it. In a
+   loosened list, that's within the new limit of what I first packed, however often it's loosened.
 2. My zeros come back exactly, with their signs. My missing values come back missing, and nothing
    else does.
-3. A block is only stored in a wider form if each narrower one failed its check.
-4. The SIMD and plain versions produce the same integers.
+3. A block is only stored in a wider form if each narrower one failed its check. The exception is a
+   block that loosening wouldn't make smaller, which stays just as it was.
+4. The SIMD and plain versions produce the same integers, and the same loosened list.
 5. What I save loads back the same, and damaged bytes are refused without a crash.
 6. The report tells me the space that my data really takes.
-7. Under an absolute limit, no list saves in more bytes than it did in format 1, and no block takes
-   a wider form.
+7. No list that's packed under an absolute limit saves in more bytes than it did in format 1, and no
+   block takes a wider form.
 8. Whatever was saved in format 1 still loads, with the same values to the last bit.
-9. `pack` and `pack_relative` use the packer that I chose, which is the SIMD one by default.
+9. `pack`, `pack_relative` and `loosen` use the packer that I chose, which is the SIMD one by default.
 10. Under a relative limit, every number comes back within that fraction of itself, in exact
     arithmetic. So none changes sign, and none becomes zero or infinite. Rules 2 to 6 hold there
     too.
 11. A list tells me its limit and which kind that is, also once it's loaded.
 12. A relative list restores to the same bits on every machine.
+13. A loosened list never saves in more bytes than the list that it came from, which stays as it was.
 
 ## Other rules
 The owner has settled these:
@@ -41,6 +47,10 @@ The owner has settled these:
   and missing values. With a negative value it may also take a bit for each value, rounded up to 16
   bytes.
 - A relative list's report ends with a line such as `limit:  0.01 of each value`.
+- A list is loosened to a limit of its own kind. A tighter one is refused, and so is one that packing
+  would refuse. An equal one gives a list that saves as the same bytes.
+- Loosening packs each block again, one at a time, and keeps the result only if it saves in fewer
+  bytes.
 
 And also:
 - An error of exactly the limit is within it.
@@ -58,7 +68,13 @@ And also:
 - Under a relative limit, the steps are even in a rough logarithm that keeps 41 of a value's 52
   fraction bits. So below a limit of about 5e-13, even a block of equal values may keep its floats.
   Subnormal values may be strays, however close they are to the rest.
-- A relative limit of -0 counts as 0.
+- A relative limit of -0 counts as 0. Loosening a list from 0 to -0, or back, changes nothing.
+- Loosening packs a block at the whole new limit if it kept its floats, or if the old limit is 0.
+  Any other block gets the new limit less the old one, divided by 1 plus the old one if they're
+  fractions. A ten-billionth of the new limit is held back for rounding.
+- Loosening never turns a block's codes into floats, even in a very short block where those would be
+  smaller. A later loosening would take them for the values that were first packed.
+- Every refusal to loosen gives both limits.
 - A block can be widened by overflow alone, if an absolute limit is below 1e-306, or if its bounds
   are farther apart than the largest float.
 - An exact block keeps its missing values in place. The report counts them all the same.
