@@ -21,6 +21,31 @@ internal inline fn Limit.around(self, value: F64) -> F64 {
   }
 }
 
+// A limit of the same kind, or none if the number is tighter than this one or isn't a limit at all.
+internal fn Limit.loosened_to(self, number: F64) -> Limit? {
+  if number < @number() { return none }
+  match self {
+    :absolute(_) => Limit.absolute(try ErrorLimit.of(number))
+    :relative(_) => Limit.relative(try Fraction.of(number))
+  }
+}
+
+// How far a value that's within this limit of its original may move, and still be within a looser
+// one.
+internal fn Limit.room_until(self, looser: Limit) -> Limit {
+  used = @number()
+  if used == 0.0 { return looser }
+
+  // A little is held back, so that rounding here can't add to the room.
+  room = max(0.9999999999 * looser.number() - used, 0.0)
+  match looser {
+    :absolute(_) => :absolute(room)
+
+    // The room is a fraction of the value, which may be larger than its original.
+    :relative(_) => :relative(room / (1.0 + used))
+  }
+}
+
 // Missing values, zeros and infinities have to come back as they were, and any other number within
 // the limit.
 pub fn is_faithful(restored: F64, original: F64, limit: Limit) -> Bool {

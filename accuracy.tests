@@ -1,5 +1,5 @@
 import random
-import ./helpers { came_back }
+import ./helpers { came_back, exactly }
 
 test is_faithful {
   1.5, 1.0, :absolute(0.5)                            => true
@@ -105,4 +105,50 @@ fn expect_exact_around_ratio(restored: F64, original: F64) {
     expect is_faithful(restored, original, limit) == expected
     expect is_faithful(-restored, -original, limit) == expected
   }
+}
+
+test "a limit is only loosened to one of its own kind that's no tighter" {
+  expect Limit.absolute(0.5).loosened_to(0.5) == Limit.absolute(0.5)
+  expect Limit.absolute(0.5).loosened_to(2.0) == Limit.absolute(2.0)
+  expect Limit.relative(0.5).loosened_to(0.75) == Limit.relative(0.75)
+  expect Limit.relative(0.5).loosened_to(1.0) is none
+  limit = each(Limit.absolute(0.5), Limit.relative(0.5))
+  expect limit.loosened_to(each(0.4, -1.0, F64.infinity(), F64.nan())) is none
+}
+
+test "the room is what the old limit leaves of the new one" {
+  expect Limit.absolute(1.0).room_until(:absolute(5.0)) is :absolute(amount)
+    and 3.999_999_999 < amount <= 4.0
+  expect Limit.relative(0.25).room_until(:relative(0.75)) is :relative(fraction)
+    and 0.399_999_999 < fraction <= 0.4
+  expect Limit.absolute(0.0).room_until(:absolute(0.1)) == :absolute(0.1)
+  expect Limit.relative(0.0).room_until(:relative(0.1)) == :relative(0.1)
+}
+
+test "the old limit and the room never add up to more than the new one" (from: Limit, to: F64) {
+  if from.loosened_to(to) is some(looser) { expect_errors_add_up(from, looser) }
+}
+
+test "nor do they for limits that are huge, tiny or very close" (seed: u32) {
+  var rng = random.new(seed)
+  for _ in 0..20 {
+    size = rng.choice([rng.between(-1074, -1000), rng.between(-1074, 1023), -1, 1023]) else 0
+    to = (1.0 + rng.float()).ldexp(size)
+    part = rng.float().ldexp(-rng.below(60))
+    for from in [to * part, to * (1.0 - part), to.nextafter(0.0)] {
+      expect_errors_add_up(:absolute(from), :absolute(to))
+      if to < 1.0 { expect_errors_add_up(:relative(from), :relative(to)) }
+    }
+  }
+}
+
+// Takes the worst of both errors, in arithmetic that doesn't round.
+fn expect_errors_add_up(from: Limit, to: Limit) {
+  room = from.room_until(to).number()
+
+  // No two floats are so close that a smaller fraction would let a value move.
+  if to is :relative(_) and room < F64.epsilon() / 4.0 { return }
+  var total = exactly(from.number()).add(exactly(room)).shl(1074)
+  if to is :relative(_) { total = total.add(exactly(from.number()).mul(exactly(room))) }
+  expect total.compare(exactly(to.number()).shl(1074)) <= 0
 }

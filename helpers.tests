@@ -20,7 +20,7 @@ pub fn came_back(restored: F64, original: F64, limit: Limit) -> Bool {
 }
 
 // Returns a finite float as a multiple of the smallest one, which is 2^-1074.
-fn exactly(number: F64) -> big.Integer {
+pub fn exactly(number: F64) -> big.Integer {
   exponent = Int((number.bits() >> 52) & 0x7ff)
   fraction = Int(number.bits() & 0xf_ffff_ffff_ffff)
   significand = if exponent == 0 { fraction } else { fraction + (1 << 52) }
