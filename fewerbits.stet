@@ -3,7 +3,8 @@
 //     packed = fewerbits.pack(temperatures, max_error: 0.05)
 //     restored = packed.unpack()
 //
-// `pack_relative` takes the limit as a fraction of each value.
+// `pack_relative` takes the limit as a fraction of each value, and `loosen` makes a packed list
+// smaller by giving it a looser one.
 //
 // A missing value is a NaN. Missing values, zeros and infinities come back exactly.
 
@@ -63,6 +64,16 @@ BadFraction is Shown {
   fn text(self) -> Text {
     "a relative limit has to be a fraction below 1, such as 0.01 for 1%, "
       + "and at least 0, but is {@fraction}"
+  }
+}
+
+pub data BadLooserLimit { current: Limit, wanted: F64 }
+
+BadLooserLimit is Shown {
+  fn text(self) -> Text {
+    kind = if @current is :absolute(_) { "finite" } else { "a fraction below 1" }
+    "the new limit has to be {kind} and at least the list's own, which is {@current.number()}, "
+      + "but is {@wanted}"
   }
 }
 
@@ -155,6 +166,44 @@ internal fn values_in_block(values: [F64], index: Size) -> [F64] {
   require index * block_size <= values.size
 
   values[index * block_size..min((index + 1) * block_size, values.size)]
+}
+
+// Returns a list that's no larger, and whose values are within a looser limit of those that were
+// first packed. The limit is of this list's own kind: an amount, or a fraction of each value.
+pub fn Packed.loosen(self, limit: F64, packer: Packer = :vector) -> Packed fails BadLooserLimit {
+  looser = @limit.loosened_to(limit) else fail BadLooserLimit { current: @limit, wanted: limit }
+  if limit == @limit.number() { return self }
+
+  blocks = if @blocks.size < block.min_parallel_blocks {
+    @blocks.map(each => loosen_block(each, @limit, looser, packer))
+  } else {
+    parallel.map(@blocks, each => loosen_block(each, @limit, looser, packer))
+  }
+
+  Packed { size: @size, limit: looser, blocks }
+}
+
+// Restored values have used up part of the new limit already. An exact block's haven't, since they
+// are the originals. To keep that true, a coded block never becomes an exact one.
+fn loosen_block(before: Block, from: Limit, to: Limit, packer: Packer) -> Block {
+  repacked = match before {
+    :exact(values) => pack_block(values, 0, to, packer)
+    :coded(_) => pack_block(unpack_block(before, packer), 0, from.room_until(to), packer)
+  }
+
+  is_smaller = format.written_block_size(repacked) < format.written_block_size(before)
+  if is_smaller and repacked is :coded(_) { repacked } else { before }
+}
+
+fn unpack_block(packed: Block, packer: Packer) -> List<F64> {
+  var values = List<F64>()
+  values.reserve_exact(packed.size())
+  match packer {
+    :vector => fast.unpack_block(packed, edit values)
+    :plain => plain.unpack_block(packed, edit values)
+  }
+
+  values
 }
 
 // Restores one value, without unpacking the rest of its block.
