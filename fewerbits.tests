@@ -257,16 +257,18 @@ test "whole numbers packed at a limit of 1 fit in three times the reported size"
   expect tasks.isolated(limits, () => List.filled_by(copies, _ => pack(values, 1.0)).size) == copies
 }
 
-test "nothing that's packed or loaded keeps spare room" (seed: u32) {
+test "nothing that's packed, loaded or loosened keeps spare room" (seed: u32) {
   measured = sample(seed)
   relative = relative_sample(seed)
   for packer in Packer.all {
     packed = pack(measured.values, measured.max_error, packer)
     expect_no_spare_room(Packed.from_bytes(packed.to_bytes()))
+    expect_no_spare_room(packed.loosen(3.0 * measured.max_error, packer))
     expect_no_spare_room(take packed)
 
     signed = pack_relative(relative.values, relative.fraction, packer)
     expect_no_spare_room(Packed.from_bytes(signed.to_bytes()))
+    expect_no_spare_room(signed.loosen(relative.fraction.sqrt(), packer))
     expect_no_spare_room(take signed)
   }
 }

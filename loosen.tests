@@ -1,6 +1,15 @@
 // Lists that are loosened, through the calls that a user has.
-import ./fewerbits { BadLooserLimit, Limit, Packed, block_size, pack, pack_relative }
-import ./helpers { came_back }
+import crc
+import random
+import tasks
+import ./fast
+import ./fewerbits { BadLooserLimit, Block, Limit, Packed, Packer, block_size, pack, pack_relative }
+import ./format
+import ./helpers { came_back, pick, reading, relative_sample, sample }
+import ./plain
+
+// The values (1700 + i % 508) / 100 at a limit of 0.01, as they were saved before format 2.
+const saved_earlier: [u8] = embed "golden/format1.fwb"
 
 // Loosens with both packers, and checks the saved list against the values that were first packed.
 fn loosened(packed: Packed, limit: F64, originals: [F64]) -> Packed {
@@ -111,4 +120,125 @@ test "a long list is saved, loaded, loosened, and saved and loaded again" {
   values = List.filled_by(100 * block_size, i => F64(100 + i % block_size))
   looser = loosened(Packed.from_bytes(pack(values, 1.0).to_bytes()), 5.0, values)
   expect looser.report().eight_bit_blocks == 100 and looser.to_bytes().size == 104_424
+}
+
+// Its eight-bit steps are 2 apart, and they'd be 6 apart if they had to reach the last 50 values.
+fn with_far_values() -> List<F64> {
+  var rng = random.new(1)
+  List.filled_by(block_size, i => if i < 974 { 100.0 + 500.0 * rng.float() } else { 1600.0 })
+}
+
+test "the two errors don't add up to more than the new limit, as they do by hand" {
+  values = with_far_values()
+  packed = pack(values, 1.0)
+  by_hand = pack(packed.unpack(), 3.0).unpack()
+  expect any i, value in values { not came_back(by_hand[i], value, :absolute(3.0)) }
+  expect outcome(packed) == (8, 50, 1568)
+  expect outcome(loosened(packed, 3.0, values)) == (8, 50, 1568)
+  expect outcome(loosened(packed, 4.0, values)) == (8, 0, 1068)
+}
+
+test "an exact block gets the whole of the new limit" {
+  var rng = random.new(1)
+  noise = List.filled_by(block_size, _ => 4e5 * rng.float())
+  packed = pack(noise, 1.0)
+  expect outcome(packed) == (64, 0, 8217)
+  expect loosened(packed, 3.1, noise).to_bytes() == pack(noise, 3.1).to_bytes()
+}
+
+// Restored values nearly always fall on their own steps again. These don't, as none is the high
+// one.
+test "a coded block never becomes exact, even where floats would be smaller" {
+  var body = pack([1.0, 3.0, 65_534.0], 0.5).to_bytes()
+  body.truncate(body.size - 4)
+  body.store_le16(41, 0xfffe)
+  packed = Packed.from_bytes(concat([body, crc.crc32c(0, body).le_bytes()]))
+  expect outcome(packed) == (16, 0, 50) and outcome(pack(packed.unpack(), 1e-9)) == (64, 0, 49)
+  expect outcome(loosened(packed, 0.5 + 1e-9, [1.0, 3.0, 65_533.0])) == (16, 0, 50)
+}
+
+test "a list goes back to format 1 once no block has more than a tenth as strays" {
+  values = List.filled_by(block_size, i => if i < 200 { -9999.0 } else { reading(i) })
+  packed = pack(values, 0.01)
+  expect packed.to_bytes()[3] == 2 and loosened(packed, 0.03, values).to_bytes()[3] == 2
+  expect loosened(packed, 0.1, values).to_bytes()[3] == 1
+}
+
+test "a list from an earlier version can be loosened" {
+  values = List.filled_by(block_size, i => F64(1700 + i % 508) / 100.0)
+  packed = Packed.from_bytes(saved_earlier)
+  expect loosened(packed, 0.01, values).to_bytes() == saved_earlier
+  expect outcome(loosened(packed, 0.03, values)) == (8, 0, 1068)
+}
+
+// Loosens a list several times, by steps from the least that there is to a very large one.
+fn expect_loosens_again_and_again(take first: Packed, originals: [F64], seed: u32) {
+  var rng = random.new(seed), packed = first
+  most = if packed.limit is :absolute(_) { F64.max_value() } else { F64(1).nextafter(0.0) }
+  for _ in 0..4 {
+    from = F64(packed.limit.number())
+    factor = pick(edit rng, [1.0, 1.01, 1.5, 2.0, 2.1, 3.0, 5.0, 300.0])
+    wanted = if from == 0.0 { rng.float().ldexp(-rng.below(20)) } else { factor * from }
+    limit = wanted.clamp(from.nextafter(most), most)
+    looser = loosened(packed, limit, originals)
+    for i, before in packed.blocks { expect_smaller_or_kept(looser.blocks[i], before) }
+    packed = looser
+  }
+}
+
+fn expect_smaller_or_kept(after: Block, before: Block) {
+  if format.written_block_size(after) < format.written_block_size(before) { return }
+  expect after.bits() == before.bits()
+  for i in 0..before.size() { expect after.at(i).bits() == before.at(i).bits() }
+}
+
+test "awkward measurements stay within each limit, however often they're loosened" (seed: u32) {
+  measured = sample(seed)
+  packed = pack(measured.values, measured.max_error)
+  expect_loosens_again_and_again(packed, measured.values, seed)
+}
+
+test "so do those with a relative limit" (seed: u32) {
+  measured = relative_sample(seed)
+  packed = pack_relative(measured.values, measured.fraction)
+  expect_loosens_again_and_again(packed, measured.values, seed)
+}
+
+test "so do any floats" (values: List<F64>, limit: Limit, seed: u32) {
+  packed = match limit {
+    :absolute(max_error) => pack(values, max_error)
+    :relative(fraction) => pack_relative(values, fraction)
+  }
+
+  expect_loosens_again_and_again(packed, values, seed)
+}
+
+test "a list isn't restored all at once" {
+  set_time_limit(120s)
+  packed = pack(List.filled_by(100 * block_size, i => F64(100 + i % block_size)), 1.0)
+  packer = each(Packer.all)
+  limits = tasks.Limits { memory: packed.report().original_bytes / 3 }
+  expect tasks.isolated(limits, () => packed.loosen(5.0, packer).size) == packed.size
+}
+
+// The results can't tell the packers apart, so these say which calls were made.
+fn blocks_by_default(packed: Packed) -> Int {
+  tested claim if succeeds and packed.limit.number() < 5.0 { fast.pack_block.calls.size == result }
+  tested claim plain.pack_block never called and plain.unpack_block never called
+
+  packed.loosen(5.0).blocks.size
+}
+
+fn blocks_by_plain(packed: Packed) -> Int {
+  tested claim if succeeds and packed.limit.number() < 5.0 { plain.pack_block.calls.size == result }
+  tested claim fast.pack_block never called and fast.unpack_block never called
+
+  packed.loosen(5.0, :plain).blocks.size
+}
+
+test "short and long lists go to the packer that's chosen, which is the SIMD one by default" {
+  set_time_limit(120s)
+  blocks = each(1, 100)
+  packed = pack(List.filled(blocks * block_size, 7.0), 1.0)
+  expect blocks_by_default(packed) == blocks and blocks_by_plain(packed) == blocks
 }
