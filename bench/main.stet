@@ -8,6 +8,9 @@ const max_error = 0.01
 const fraction = 0.0001
 const rounds = 3
 
+// Each list is also loosened to this many times its limit.
+const looser = 5.0
+
 // The last two use the relative limit, and in the last, half of the values are negative.
 type Mode = absolute | relative | signed
 
@@ -68,9 +71,9 @@ fn pack_in(mode: Mode, values: [F64], packer: Packer) -> Packed {
   fewerbits.pack_relative(values, fraction, packer)
 }
 
-fn check(mode: Mode, values: [F64], packed: Packed, restored: [F64]) {
+fn check(mode: Mode, limit: F64, values: [F64], packed: Packed, restored: [F64]) {
   for index, value in values {
-    allowed = if mode is :absolute { max_error } else { fraction * value.abs() }
+    allowed = if mode is :absolute { limit } else { limit * value.abs() }
     is_exact = restored[index].bits() == value.bits()
     is_near = value != 0.0 and (restored[index] - value).abs() <= allowed
     is_same_alone = packed.get(index)?.bits() == restored[index].bits()
@@ -90,21 +93,32 @@ fn time_kind(mode: Mode, kind: Kind, size: Size) {
   save = time_each(size, edit bytes, () => packed.to_bytes())
   load = time_each(size, edit packed, () => Packed.from_bytes(bytes))
   unpack = time_each(size, edit restored, () => packed.unpack())
-  check(mode, values, packed, restored)
+  limit = if mode is :absolute { max_error } else { fraction }
+  check(mode, limit, values, packed, restored)
 
   plain_pack = time_each(size, edit packed, () => pack_in(mode, values, :plain))
   if packed.to_bytes() != bytes { fail DiffersFromPlain { kind } }
 
-  ratio = packed.report().ratio().to_fixed(2).pad_start(8)
-  Console.print("{kind.name.pad_end(11)}{plain_pack}{pack}{unpack}{save}{load}{ratio}")
+  var loosened = pack_in(mode, [], :vector)
+  loosen = time_each(size, edit loosened, () => packed.loosen(looser * limit))
+  check(mode, looser * limit, values, loosened, loosened.unpack())
+  if packed.loosen(looser * limit, :plain).to_bytes() != loosened.to_bytes() {
+    fail DiffersFromPlain { kind }
+  }
+
+  times = "{plain_pack}{pack}{unpack}{save}{load}"
+  Console.print("{kind.name.pad_end(11)}{times}{ratio(packed)}{loosen}{ratio(loosened)}")
 }
+
+fn ratio(packed: Packed) -> Text { packed.report().ratio().to_fixed(2).pad_start(8) }
 
 fn main() {
   size = (Env.args().first() else "10000000").to_int() else fail Usage {}
   if not (1 <= size <= 1 << 40) { fail Usage {} }
 
   for mode in Mode.all {
-    Console.print("{mode.name}\nns a value    plain    pack  unpack    save    load   ratio")
+    Console.print(mode.name)
+    Console.print("ns a value    plain    pack  unpack    save    load   ratio  loosen   ratio")
     for kind in Kind.all { time_kind(mode, kind, size) }
   }
 }
