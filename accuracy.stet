@@ -33,6 +33,8 @@ internal fn Limit.loosened_to(self, number: F64) -> Limit? {
 // How far a value that's within this limit of its original may move, and still be within a looser
 // one.
 internal fn Limit.room_until(self, looser: Limit) -> Limit {
+  claim never panics
+
   used = @number()
   if used == 0.0 { return looser }
 

@@ -16,6 +16,7 @@ import ./block
 import ./fast
 import ./format
 import ./grid
+import ./loosening { has_stayed_near, is_loosening, values_of }
 import ./positions
 import ./packing { is_packing }
 import ./plain
@@ -171,6 +172,30 @@ internal fn values_in_block(values: [F64], index: Size) -> [F64] {
 // Returns a list that's no larger, and whose values are within a looser limit of those that were
 // first packed. The limit is of this list's own kind: an amount, or a fraction of each value.
 pub fn Packed.loosen(self, limit: F64, packer: Packer = :vector) -> Packed fails BadLooserLimit {
+  claim succeeds == match @limit {
+    :absolute(max_error) => max_error <= limit and limit.is_finite()
+    :relative(fraction) => fraction <= limit < 1.0
+  }
+
+  claim if succeeds {
+    result.size == @size
+      and result.limit.number() == limit
+      and (result.limit is :absolute(_)) == (@limit is :absolute(_))
+  }
+
+  claim if limit == @limit.number() { succeeds and identical(result, self) }
+  claim if succeeds and limit != @limit.number() {
+    every i, each in result.blocks { is_loosening(each, @blocks[i], @limit, result.limit) }
+  }
+
+  // No value moves farther than its block's check allows.
+  claim if succeeds and limit != @limit.number() {
+    every i, each in result.blocks { has_stayed_near(each, @blocks[i], @limit, result.limit) }
+  }
+
+  claim never panics
+  claim terminates
+
   looser = @limit.loosened_to(limit) else fail BadLooserLimit { current: @limit, wanted: limit }
   if limit == @limit.number() { return self }
 
@@ -186,6 +211,13 @@ pub fn Packed.loosen(self, limit: F64, packer: Packer = :vector) -> Packed fails
 // Restored values have used up part of the new limit already. An exact block's haven't, since they
 // are the originals. To keep that true, a coded block never becomes an exact one.
 fn loosen_block(before: Block, from: Limit, to: Limit, packer: Packer) -> Block {
+  require before.size() <= block_size
+
+  claim result.size() == before.size() and is_loosening(result, before, from, to)
+  claim has_stayed_near(result, before, from, to)
+  claim if block.is_on(Scale.of(to), before) { block.is_on(Scale.of(to), result) }
+  claim never panics
+
   repacked = match before {
     :exact(values) => pack_block(values, 0, to, packer)
     :coded(_) => pack_block(unpack_block(before, packer), 0, from.room_until(to), packer)
@@ -196,6 +228,10 @@ fn loosen_block(before: Block, from: Limit, to: Limit, packer: Packer) -> Block 
 }
 
 fn unpack_block(packed: Block, packer: Packer) -> List<F64> {
+  claim identical(result, values_of(packed))
+  claim if packer is :vector { plain.unpack_block never called }
+  claim if packer is :plain { fast.unpack_block never called }
+
   var values = List<F64>()
   values.reserve_exact(packed.size())
   match packer {

@@ -11,6 +11,7 @@ import ./fewerbits {
 }
 import ./format
 import ./grid { Bounds, Grid, Width, needs_step }
+import ./loosening
 import ./packing { is_packing }
 import ./positions
 import ./plain
@@ -203,4 +204,29 @@ pub proof fn signs_take_little_room(values: [F64], fraction: Fraction, index: Si
       and coded.strays.size == other.strays.size {
     format.written_block_size(:coded(coded)) <= format.written_block_size(:coded(other)) + 2 + room
   }
+}
+
+pub proof fn both_packers_loosen_alike(packed: Packed, limit: F64) {
+  claim if packed.loosen(limit, :vector) returns vector
+      and packed.loosen(limit, :plain) returns plain {
+    identical(vector, plain)
+  }
+
+  if limit != packed.limit.number()
+      and packed.loosen(limit, :vector) returns vector
+      and packed.loosen(limit, :plain) returns plain {
+    prove every i, each in vector.blocks { identical(each, plain.blocks[i]) } by {
+      loosening.only_one_loosening(
+        each,
+        plain.blocks[i],
+        packed.blocks[i],
+        packed.limit,
+        vector.limit,
+      )
+    }
+  }
+}
+
+pub proof fn loosening_never_adds_bytes(packed: Packed, limit: F64) {
+  claim if packed.loosen(limit) returns looser { looser.to_bytes().size <= packed.to_bytes().size }
 }
