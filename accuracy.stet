@@ -1,4 +1,7 @@
 // Decides whether a restored number is good enough to stand for the original.
+part proofs/accuracy
+
+import ./grid { needs_step }
 
 pub type ErrorLimit = F64 where 0.0 <= it <= F64.max_value()
 pub type Fraction = F64 where 0.0 <= it < 1.0
@@ -72,6 +75,20 @@ pub fn is_faithful(restored: F64, original: F64, limit: Limit) -> Bool {
   restored == original or match limit {
     :absolute(max_error) => is_within(restored, original, max_error)
     :relative(fraction) => is_within_fraction(restored, original, fraction)
+  }
+}
+
+// As `is_faithful`, but with the error and the limit each rounded to a float.
+pub spec fn is_near(restored: F64, original: F64, limit: Limit) -> Bool {
+  if original.is_nan() { return restored.is_nan() }
+  if not needs_step(original) { return identical(restored, original) }
+  (restored - original).abs() <= limit.around(original)
+}
+
+// The prover can only follow rounding among numbers that are neither huge nor tiny.
+pub spec fn is_in_proved_range(value: F64, limit: Limit) -> Bool {
+  if needs_step(value) {
+    value.abs() <= 1e30 and 1e-20 <= limit.number() <= 1e30 and 1e-20 <= limit.around(value)
   }
 }
 

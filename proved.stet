@@ -230,3 +230,56 @@ pub proof fn both_packers_loosen_alike(packed: Packed, limit: F64) {
 pub proof fn loosening_never_adds_bytes(packed: Packed, limit: F64) {
   claim if packed.loosen(limit) returns looser { looser.to_bytes().size <= packed.to_bytes().size }
 }
+
+// Whether a list has a value within its limit of an original, or in an exact block, the original
+// itself. Packing makes this so and loosening keeps it so, and so it holds after any number of
+// them.
+spec fn stands_for(packed: Packed, index: Size, original: F64) -> Bool {
+  packed.get(index) is some(restored)
+    and accuracy.is_near(restored, original, packed.limit)
+    and if packed.blocks[index / block_size] is :exact(_) { identical(restored, original) }
+}
+
+pub proof fn packing_stands_for_the_originals(values: [F64], limit: F64, index: Size) {
+  require index < values.size
+
+  claim if pack(values, limit) returns packed { stands_for(packed, index, values[index]) }
+  claim if pack_relative(values, limit) returns packed { stands_for(packed, index, values[index]) }
+}
+
+pub proof fn so_does_loosening(packed: Packed, limit: F64, index: Size, original: F64) {
+  require stands_for(packed, index, original)
+
+  claim if packed.loosen(limit) returns looser
+      and accuracy.is_in_proved_range(original, looser.limit) {
+    stands_for(looser, index, original)
+  }
+
+  if limit != packed.limit.number()
+      and packed.loosen(limit) returns looser
+      and accuracy.is_in_proved_range(original, looser.limit) {
+    before = packed.blocks[index / block_size]
+    after = looser.blocks[index / block_size]
+    position = index % block_size
+    prove loosening.is_loosening(after, before, packed.limit, looser.limit)
+    prove loosening.has_stayed_near(after, before, packed.limit, looser.limit)
+    if before is :coded(_) {
+      accuracy.errors_add_up(
+        after.at(position),
+        before.at(position),
+        original,
+        packed.limit,
+        looser.limit,
+      )
+    }
+  }
+}
+
+// This one needs no range.
+pub proof fn loosening_keeps_signs_and_missing_values(packed: Packed, limit: F64, index: Size) {
+  claim if packed.loosen(limit) returns looser and packed.get(index) is some(before) {
+    looser.get(index) is some(after)
+      and after.is_nan() == before.is_nan()
+      and if packed.limit is :relative(_) { accuracy.is_same_kind(after, before) }
+  }
+}
