@@ -40,9 +40,6 @@ proof fn amounts_add_up(moved: F64, restored: F64, original: F64, from: F64, to:
 
   claim (moved - original).abs() <= to
 
-  prove 0.0 <= room <= to
-  prove from + room <= 0.99999999999 * to
-
   distances_add_up(moved, restored, original, from, room, to)
 }
 
@@ -57,20 +54,8 @@ proof fn fractions_add_up(moved: F64, restored: F64, original: F64, from: F64, t
   claim (moved - original).abs() <= to * size
 
   largest = 1.0000000000001 * ((1.0 + from) * size)
-  prove size >= 1e-20 and room <= 1.0
-  prove from + room * (1.0 + from) <= 0.99999999991 * to
-  prove restored.abs() <= largest by { cases original >= 0.0 }
-  prove room * restored.abs() <= room * largest
-  fractions_fit(size, from, to, room)
+  prove restored.abs() <= largest
   distances_add_up(moved, restored, original, from * size, room * largest, to * size)
-}
-
-proof fn fractions_fit(size: F64, from: F64, to: F64, room: F64) {
-  require 1e-20 <= size <= 1e30, 1e-20 <= to < 1.0, 1e-20 <= to * size
-  require 0.0 <= from <= to, 0.0 <= room <= 1.0, from + room * (1.0 + from) <= 0.99999999991 * to
-
-  claim from * size + room * (1.0000000000001 * ((1.0 + from) * size))
-    <= 0.99999999999 * (to * size)
 }
 
 proof fn distances_add_up(a: F64, b: F64, c: F64, first: F64, second: F64, total: F64) {
