@@ -49,8 +49,8 @@ The owner has settled these:
 - A relative list's report ends with a line such as `limit:  0.01 of each value`.
 - A list is loosened to a limit of its own kind. A tighter one is refused, and so is one that packing
   would refuse. An equal one gives a list that saves as the same bytes.
-- Loosening packs each block again, one at a time, and keeps the result only if it saves in fewer
-  bytes.
+- Loosening packs each block again, and keeps the result only if it saves in fewer bytes. It doesn't
+  restore the whole list at once.
 
 And also:
 - An error of exactly the limit is within it.

@@ -31,6 +31,7 @@ blocks: 10 eight-bit, 0 sixteen-bit, 0 exact
 | `pack(values, max_error)` | Packs a list. The limit is in the values' own unit, and may be 0. It fails with `BadErrorLimit` if that's negative or not finite. |
 | `pack(values, max_error, :plain)` | Does the same without the SIMD code. |
 | `pack_relative(values, fraction)` | Packs a list so that each value is within that fraction of itself, so 0.01 means 1%. It fails with `BadFraction` unless that's at least 0 and below 1. It takes `:plain` too. |
+| `packed.loosen(limit)` | Returns a new list with a looser limit of the same kind, in no more bytes. It fails with `BadLooserLimit` if that's tighter than the list's, or if packing would refuse it. It takes `:plain` too. |
 | `packed.limit` | The list's limit, which is `:absolute(max_error)` or `:relative(fraction)`. This replaces `packed.max_error`. |
 | `packed.unpack()` | Restores every value. |
 | `packed.get(index)` | Restores one, or returns none if there's no such index. |
@@ -39,7 +40,7 @@ blocks: 10 eight-bit, 0 sixteen-bit, 0 exact
 | `packed.to_bytes()` | Returns bytes with a checksum. format.stet describes them. |
 | `Packed.from_bytes(bytes)` | Reads them back, or fails with `Unreadable`. |
 
-The limit is on one trip: if you pack restored values again, or narrow them to F32, the errors can add up. To get whole numbers back exactly, pack them at a limit of 0.49 and round what comes back. At a limit of 0 they'd usually keep their floats.
+The limit is on one trip: if you pack restored values again, or narrow them to F32, the errors can add up. `loosen` allows for that. To get whole numbers back exactly, pack them at a limit of 0.49 and round what comes back. At a limit of 0 they'd usually keep their floats.
 
 demo/main.stet is a longer example, which `stet build demo/main.stet -o tmp/demo && tmp/demo` runs.
 
@@ -83,6 +84,26 @@ Zeros and missing values don't count. Up to a tenth of the block may be anything
 
 A relative block takes two bytes more than an absolute one, and eight more for each group of 64 values that has a negative one.
 
+## Loosening a limit
+```stet
+import local/fewerbits
+
+fn main() {
+  celsius = List.filled_by(10_000, i => 20.0 + (F64(i) / 500.0).sin())
+  recent = fewerbits.pack(celsius, max_error: 0.001)
+  older = recent.loosen(0.01)  // Every value is within 0.01 of the one in `celsius`.
+  Console.print("{recent.report().packed_bytes} -> {older.report().packed_bytes} bytes")
+}
+```
+```text
+19690 -> 10224 bytes
+```
+Each block is restored and packed again, without restoring the whole list. If that wouldn't give it codes in fewer bytes, it stays just as it was.
+
+**The new limit is measured from the values that you first packed.** Restored values may be off by the old limit already, so they're packed within what that leaves: just under 0.009 here, and just under (new - old) / (1 + old) for fractions. A block that kept its floats still has the originals, and gets the whole of the new limit.
+
+So a list may stay larger than if you'd packed the originals at the new limit. And one large step saves more than several small ones, since a list only remembers its latest limit, even for the blocks that stayed as they were.
+
 ## How a block is packed
 1. Choose a low and a high value. They're the block's least and greatest, unless leaving out a few extremes brings the rest close enough together for this width.
 2. Scale and round each value to one of 254 levels between them, or 65,534 at sixteen bits. The other two codes are 0.0 and -0.0.
@@ -100,7 +121,7 @@ A stray costs ten bytes saved and sixteen in memory, on top of its code. A block
 A relative list is saved in format 3. An absolute one is saved in format 2 if any block has more than a tenth as strays, and otherwise in format 1. This version reads all three, and an earlier one refuses a format that it doesn't know.
 
 ## Speed
-A list of 32 blocks or more is packed on all the cores that are idle, with the same result as on one. The threads take about 8 MB, and `STET_CORES=1` keeps a program to one core. Saving, loading and unpacking use one.
+A list of 32 blocks or more is packed or loosened on all the cores that are idle, with the same result as on one. The threads take about 8 MB, and `STET_CORES=1` keeps a program to one core. Saving, loading and unpacking use one.
 
 These are nanoseconds a value, for ten million values on four cores of a shared 2 GHz Xeon with AVX-512, where times vary by up to half from run to run. With only AVX2, packing takes up to twice as long. To time your own machine, run `stet build bench/main.stet -o tmp/bench && tmp/bench`.
 
@@ -136,6 +157,8 @@ Here is data of the same shapes under a relative limit, with half of the values 
 
 So blocks that pass their check take up to about twice as long to pack, and the same goes for unpacking a list that's short enough to stay in the cache. Those that fail both widths take up to twelve times as long, since the shortcut that spares sorting them only works for an absolute limit.
 
+Loosening these lists to five times their limits takes at most about half as long again as packing them did, and less where the blocks get narrower.
+
 Shorter lists unpack faster, at about 0.6 ns a value for 250,000. bench/archive.stet packs, reports on, saves, loads, reads and unpacks 200 such lists 20 times over, which is a billion values, in about 2.3 seconds.
 
 ## What's proved
@@ -143,31 +166,34 @@ These hold for every input and for both packers, unless memory runs out. The cla
 - **Accuracy.** Every number that `get` or `unpack` restores is in its place, and its difference from the original, as a float, is within the limit. Zeros come back exactly, with their signs. A value comes back missing exactly if it was. `pack` refuses just the limits that are negative or not finite.
 - **Relative accuracy.** There the difference is compared with the fraction times the original's magnitude, as a float too. No number changes sign, or becomes zero or infinite, and a limit of 0 gives every number back exactly. `pack_relative` refuses just the limits that aren't at least 0 and below 1.
 - **The two packers agree,** on every integer, bound, sign, stray and missing value. That covers each of the SIMD packer's shortcuts.
-- **Widths.** A block has a wider form only if each narrower one failed its check, and a check fails only if more than a tenth of the values don't come back from their codes. Of all the bounds that a width can cover, it's checked with those that leave out the fewest values. If even those leave out more than a tenth, it's checked with the least and greatest. The bounds for 99.95% of that cover are chosen in the same way, and used exactly when they give fewer strays. Under a relative limit, all this goes by the logarithms that scale.stet gives, and how much those cover is only tested.
+- **Widths.** In what `pack` and `pack_relative` return, a block has a wider form only if each narrower one failed its check, and a check fails only if more than a tenth of the values don't come back from their codes. Of all the bounds that a width can cover, it's checked with those that leave out the fewest values. If even those leave out more than a tenth, it's checked with the least and greatest. The bounds for 99.95% of that cover are chosen in the same way, and used exactly when they give fewer strays. Under a relative limit, all this goes by the logarithms that scale.stet gives, and how much those cover is only tested.
 - **Blocks that fail both widths** take the form that saves in the fewest bytes, and the narrower in a tie. The choice is among their floats and each width that leaves at most half as strays, with the bounds that leave out the fewest values.
 - **Close values stay narrow,** under an absolute limit. A block takes eight bits if its values lie in a range of 505 times the limit, and at most sixteen for 131,000 times. Zeros and missing values needn't be in the range. Up to a tenth of the block may be anything else, if the values in the range outnumber those. This stops at limits from 1e-30 to 1e30, and ranges within 1e12 limits of zero. Beyond those, rounding or overflow can fail the check, and the block is widened.
 - **Many strays don't lose the saving.** With the same conditions, a block of 32 values or more takes at most sixteen bits even if up to half of it is outside a range of 131,000 times the limit.
 - **Nothing grows.** No absolute list saves in more bytes than format 1's rules gave it, and no block takes a wider form. Those rules are written out in proved.stet.
 - **Signs take little room.** A relative block takes at most two bytes more than an absolute one of the same width, strays and missing values. If it has a negative value, it may also take a bit for each value, rounded up to eight bytes.
+- **Loosening.** `loosen` refuses just the limits that are tighter or that packing refuses. An equal one gives the same list. Any other gives a list with that limit, in no more bytes, and both packers give the same one. Each block is what the rules above make of its restored values, if that has codes and is smaller, and otherwise it's unchanged. How much room those values are given is only tested.
+- **Accuracy after loosening,** however many times. Zeros and infinities come back exactly, and a value is missing exactly if it was. Under a relative limit, no number changes sign, or becomes zero or infinite. Any other number's difference from the one that you first packed, as a float, is within the new limit. That last part stops at magnitudes up to 1e30 and new limits from 1e-20 to 1e30, where a fraction times the magnitude has to be at least 1e-20 too.
 - **Saving.** What's saved loads back the same, to the last bit, with the limit that you gave and its kind. It's marked as format 3 exactly if it's relative, and otherwise as format 2 exactly if a block has more than a tenth as strays. Saved bytes are refused if they're cut short, added to, or changed in any one byte.
 - **The report.** Its packed size is the size of what `to_bytes` returns, and the space saved and the ratio follow from that. Its counts of values, of blocks in each form and of strays are right, and it counts just the missing values that you packed. It has the limit exactly if that's relative.
-- **No panics** in `pack`, `pack_relative`, `get`, `unpack`, `report`, `to_bytes` or `from_bytes`, and no input keeps any of them running forever.
+- **No panics** in `pack`, `pack_relative`, `loosen`, `get`, `unpack`, `report`, `to_bytes` or `from_bytes`, and no input keeps any of them running forever.
 
-The proofs take the standard library's claims as given, such as that its sorts sort. They go by four descriptions that call neither packer, and that have to change if the behavior does: choice.stet for the bounds, encoding.stet for the check, packing.stet for the width and layout.stet for the bytes. Those share grid.stet's and scale.stet's formulas with the packers. The lemmas are in proofs/.
+The proofs take the standard library's claims as given, such as that its sorts sort. They go by five descriptions that call neither packer, and that have to change if the behavior does: choice.stet for the bounds, encoding.stet for the check, packing.stet for the width, loosening.stet for a loosened block and layout.stet for the bytes. Those share grid.stet's and scale.stet's formulas with the packers, and accuracy.stet's for the room that a looser limit leaves. The lemmas are in proofs/.
 
 ## What's only tested
 - The limit holds in exact arithmetic too, where neither the difference nor a fraction of a value is rounded. That only adds something when the difference rounds to the limit itself, as it often does among subnormals under a relative limit. The prover can't follow the tricks that settle that case, so accuracy.tests compares it with big integers, on ties, carries, subnormals and overflows.
+- A loosened list keeps its limit in exact arithmetic, and beyond the ranges above. accuracy.tests adds the two errors as big integers, and loosen.tests loosens awkward lists again and again. Those also test that the room is nearly all that the old limit leaves, and that a list isn't restored all at once.
 - What each width covers under a relative limit, and that its strays don't outnumber the other values. That depends on how a float's bits run, which the prover isn't good at. relative.tests tries generated blocks at the very edge of the promise.
 - A relative list is saved and restored as the same bits everywhere. That takes only shifts and basic arithmetic, and a test pins the bits.
-- `pack` and `pack_relative` run just the packer that you chose, and the SIMD one by default, on short lists and long ones. The prover can't follow the calls in its parallel loop.
+- `pack`, `pack_relative` and `loosen` run just the packer that you chose, and the SIMD one by default, on short lists and long ones. The prover can't follow the calls in its parallel loop.
 - Format 1 is still what earlier versions wrote, and what they saved loads with the same values to the last bit.
 - A value that's halfway between two steps gets the even one.
 - The built code gives the same answers with real vector instructions (test/millions.sh), and on any number of cores (test/archive.sh). The proofs are about the source.
-- A packed or loaded list keeps next to no spare room in memory.
+- A packed, loaded or loosened list keeps next to no spare room in memory.
 - The shortcuts are taken on the blocks that they're for. One that never applied would only be slow.
 - The wording of the report and the failures.
 
 ## What's checked at run time
 - Damage to several bytes is left to the checksum, which misses about one random change in four billion, and doesn't stop a forger.
-- `stet add` counts 23 unproved guards, since it doesn't use the proofs. None can fail in the seven calls above, and your own code can prove `claim never panics` across them, as slow/no_panics.sh does. But `must not panic` goes by the guards alone, and refuses all but `from_bytes`.
+- `stet add` counts 27 unproved guards, since it doesn't use the proofs. None can fail in the eight calls above, and your own code can prove `claim never panics` across them, as slow/no_panics.sh does. But `must not panic` goes by the guards alone, and refuses all but `from_bytes`.
 - You can still cause a panic by asking a block for a position that it doesn't have, or by making up a `Report` whose sizes overflow.

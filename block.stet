@@ -27,7 +27,8 @@ pub data Coded {
   where is_well_formed(codes.size(), missing, strays)
     and negated.is_within(if scale is :linear { 0 } else { codes.size() })
 
-// A block is only exact if neither width passed its check.
+// A block is only exact if neither width passed its check when it was first packed. So it holds the
+// original values, which loosening relies on.
 pub type Block = coded(Coded) | exact(List<F64>)
 
 // How much of a block may be strays. The check allows a tenth, since a saved stray takes ten bytes,

@@ -20,7 +20,8 @@ fn main() -> u8 {
   values = Env.args().map(arg => arg.to_float() else F64.nan())
   packed = fewerbits.pack(values, 0.1) catch _ { return 1 }
   relative = fewerbits.pack_relative(packed.unpack(), 0.01) catch _ { return 1 }
-  loaded = Packed.from_bytes(relative.to_bytes()) catch _ { return 2 }
+  looser = relative.loosen(0.1) catch _ { return 1 }
+  loaded = Packed.from_bytes(looser.to_bytes()) catch _ { return 2 }
   if loaded.unpack().size == loaded.report().values and loaded.get(-1) is none { 0 } else { 3 }
 }
 END
