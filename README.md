@@ -162,22 +162,40 @@ Loosening these lists to five times their limits takes at most about half as lon
 Shorter lists unpack faster, at about 0.6 ns a value for 250,000. bench/archive.stet packs, reports on, saves, loads, reads and unpacks 200 such lists 20 times over, which is a billion values, in about 2.3 seconds.
 
 ## What's proved
-These hold for every input and for both packers, unless memory runs out. The claims are in fewerbits.stet and proved.stet. They cover both kinds of limit, except where one is named.
-- **Accuracy.** Every number that `get` or `unpack` restores is in its place, and its difference from the original, as a float, is within the limit. Zeros come back exactly, with their signs. A value comes back missing exactly if it was. `pack` refuses just the limits that are negative or not finite.
-- **Relative accuracy.** There the difference is compared with the fraction times the original's magnitude, as a float too. No number changes sign, or becomes zero or infinite, and a limit of 0 gives every number back exactly. `pack_relative` refuses just the limits that aren't at least 0 and below 1.
+These hold for every input and for both packers, unless memory runs out. They cover both kinds of limit, except where one is named. The claims are in fewerbits.stet and proved.stet.
+
+Where a number is "within the limit" below, its error and the limit are each rounded to a float. That it holds without that rounding is only tested.
+
+### Packing
+These are about what `pack` and `pack_relative` return. A loosened list may be wider and larger than they promise for the same values at its new limit.
+- **Accuracy.** Every number that `get` or `unpack` restores is in its place, and within the limit of the original. Zeros come back exactly, with their signs. A value comes back missing exactly if it was.
+- **Relative accuracy.** Under a relative limit, no number changes sign, or becomes zero or infinite, and a limit of 0 gives every number back exactly.
+- **Refusals.** `pack` refuses just the limits that are negative or not finite, and `pack_relative` just those that aren't at least 0 and below 1.
 - **The two packers agree,** on every integer, bound, sign, stray and missing value. That covers each of the SIMD packer's shortcuts.
-- **Widths.** In what `pack` and `pack_relative` return, a block has a wider form only if each narrower one failed its check, and a check fails only if more than a tenth of the values don't come back from their codes. Of all the bounds that a width can cover, it's checked with those that leave out the fewest values. If even those leave out more than a tenth, it's checked with the least and greatest. The bounds for 99.95% of that cover are chosen in the same way, and used exactly when they give fewer strays. Under a relative limit, all this goes by the logarithms that scale.stet gives, and how much those cover is only tested.
-- **Blocks that fail both widths** take the form that saves in the fewest bytes, and the narrower in a tie. The choice is among their floats and each width that leaves at most half as strays, with the bounds that leave out the fewest values.
-- **Close values stay narrow,** under an absolute limit. A block takes eight bits if its values lie in a range of 505 times the limit, and at most sixteen for 131,000 times. Zeros and missing values needn't be in the range. Up to a tenth of the block may be anything else, if the values in the range outnumber those. This stops at limits from 1e-30 to 1e30, and ranges within 1e12 limits of zero. Beyond those, rounding or overflow can fail the check, and the block is widened.
-- **Many strays don't lose the saving.** With the same conditions, a block of 32 values or more takes at most sixteen bits even if up to half of it is outside a range of 131,000 times the limit.
-- **Nothing grows.** No absolute list saves in more bytes than format 1's rules gave it, and no block takes a wider form. Those rules are written out in proved.stet.
+- **Widths.** A block has a wider form only if each narrower one failed its check. A check fails only if more than a tenth of the values don't come back from their codes.
+- **Bounds.** Of all the bounds that a width can cover, it's checked with those that leave out the fewest values. If even those leave out more than a tenth, it's checked with the least and greatest values. Closer bounds, for 99.95% of that cover, are chosen in the same way, and used exactly when they give fewer strays. Under a relative limit, all this goes by logarithms, and what range of values a width then covers is only tested.
+- **A block that fails both widths** takes whichever form is smallest when saved, and the narrower in a tie. The choice is among its floats and each width that has at most half as strays, with the bounds that leave out the fewest values.
+- **Close values stay narrow,** under an absolute limit. Take a range that holds more of a block's values than lie outside it, not counting zeros and missing values.
+  - If at most a tenth of the block is outside, it takes eight bits for a range of 505 times the limit, and at most sixteen for 131,000 times.
+  - If more is outside, a block of 32 values or more still takes at most sixteen bits for a range of 131,000 times the limit. That may save little, since each stray takes ten bytes on top of its code: with 500 strays, 8,192 bytes become 7,094.
+  - Both are proved only for limits from 1e-30 to 1e30, and for a range whose ends are no farther from zero than 1e12 times the limit. Beyond those, rounding or overflow can make a block wider.
+- **Nothing has grown since format 1.** `pack` never gives a list that takes more bytes, or a block that's wider, than format 1's rules gave. Those rules are written out in proved.stet.
 - **Signs take little room.** A relative block takes at most two bytes more than an absolute one of the same width, strays and missing values. If it has a negative value, it may also take a bit for each value, rounded up to eight bytes.
-- **Loosening.** `loosen` refuses just the limits that are tighter or that packing refuses. An equal one gives the same list. Any other gives a list with that limit, in no more bytes, and both packers give the same one. Each block is what the rules above make of its restored values, if that has codes and is smaller, and otherwise it's unchanged. How much room those values are given is only tested.
-- **Accuracy after loosening,** however many times. Zeros and infinities come back exactly, and a value is missing exactly if it was. Under a relative limit, no number changes sign, or becomes zero or infinite. Any other number's difference from the one that you first packed, as a float, is within the new limit. That last part stops at magnitudes up to 1e30 and new limits from 1e-20 to 1e30, where a fraction times the magnitude has to be at least 1e-20 too.
-- **Saving.** What's saved loads back the same, to the last bit, with the limit that you gave and its kind. It's marked as format 3 exactly if it's relative, and otherwise as format 2 exactly if a block has more than a tenth as strays. Saved bytes are refused if they're cut short, added to, or changed in any one byte.
+
+### Loosening
+- **Limits.** `loosen` refuses just the limits that are tighter, or that packing refuses. An equal limit gives the same list, and a looser one gives a list that has that limit.
+- **Size.** A loosened list never takes more bytes than the one that it came from, and both packers give the same one.
+- **Blocks.** Each block's restored values are packed by the rules above, within the room that the old limit leaves. The result replaces the block only if it has codes and is smaller. Otherwise the block is unchanged. That the room isn't needlessly small is only tested.
+- **Special values,** however often you loosen. Zeros and infinities come back exactly, and a value is missing exactly if it was. Under a relative limit, no number changes sign, or becomes zero or infinite.
+- **Accuracy,** however often you loosen. Every other number is within the new limit of the one that you first packed. This is proved for magnitudes up to 1e30, if each new limit is from 1e-20 to 1e30 and allows that number an error of at least 1e-20. Beyond that, it's only tested.
+
+### Every list
+- **Saving.** What's saved loads back the same, to the last bit, with its limit and that limit's kind. Saved bytes are refused if they're cut short, added to, or changed in any one byte.
+- **Formats.** A relative list is marked as format 3. An absolute one is marked as format 2 if a block has more than a tenth as strays, and otherwise as format 1.
 - **The report.** Its packed size is the size of what `to_bytes` returns, and the space saved and the ratio follow from that. Its counts of values, of blocks in each form and of strays are right, and it counts just the missing values that you packed. It has the limit exactly if that's relative.
 - **No panics** in `pack`, `pack_relative`, `loosen`, `get`, `unpack`, `report`, `to_bytes` or `from_bytes`, and no input keeps any of them running forever.
 
+### What the proofs rest on
 The proofs take the standard library's claims as given, such as that its sorts sort. They go by five descriptions that call neither packer, and that have to change if the behavior does: choice.stet for the bounds, encoding.stet for the check, packing.stet for the width, loosening.stet for a loosened block and layout.stet for the bytes. Those share grid.stet's and scale.stet's formulas with the packers, and accuracy.stet's for the room that a looser limit leaves. The lemmas are in proofs/.
 
 ## What's only tested
