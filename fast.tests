@@ -1,5 +1,5 @@
 import ./format
-import ./helpers { sample }
+import ./helpers { samples }
 
 // Blocks are compared by their bytes, since `==` can't tell zeros apart, and fails on a NaN.
 fn bytes_of(block: Block, limit: Limit) -> List<u8> { format.write(block.size(), limit, [block]) }
@@ -10,8 +10,9 @@ fn expect_same_as_plain(values: [F64], limit: Limit) {
 }
 
 test "awkward measurements get the plain version's integers" (seed: u32) {
-  measured = sample(seed)
-  expect_same_as_plain(measured.values.first_items(block_size), :absolute(measured.max_error))
+  for measured in samples(seed) {
+    expect_same_as_plain(measured.values.first_items(block_size), measured.limit)
+  }
 }
 
 test "an odd value is noticed in every lane, and in a short last group" {
@@ -34,10 +35,11 @@ test "both versions give up at the same number of strays" {
 }
 
 test "unpacking gives the plain version's values, after whatever was there" (seed: u32) {
-  measured = sample(seed)
-  block = pack_block(measured.values.first_items(block_size), :absolute(measured.max_error))
-  var unpacked: List<F64> = [1.5], expected: List<F64> = [1.5]
-  unpack_block(block, edit unpacked)
-  plain.unpack_block(block, edit expected)
-  expect unpacked.map(value => value.bits()) == expected.map(value => value.bits())
+  for measured in samples(seed) {
+    block = pack_block(measured.values.first_items(block_size), measured.limit)
+    var unpacked: List<F64> = [1.5], expected: List<F64> = [1.5]
+    unpack_block(block, edit unpacked)
+    plain.unpack_block(block, edit expected)
+    expect unpacked.map(value => value.bits()) == expected.map(value => value.bits())
+  }
 }

@@ -2,7 +2,8 @@ import random
 import sim
 import tasks
 import ./block { min_parallel_blocks }
-import ./helpers { came_back, reading, relative_sample, sample }
+import ./checks { pack_at }
+import ./helpers { absolute_sample, came_back, reading, relative_sample, samples }
 
 fn expect_round_trip(values: [F64], max_error: F64) {
   packed = pack(values, max_error)
@@ -19,8 +20,8 @@ test "any floats come back as promised" (values: List<F64>, max_error: ErrorLimi
 }
 
 test "awkward measurements come back as promised" (seed: u32) {
-  measured = sample(seed)
-  expect_round_trip(measured.values, measured.max_error)
+  measured = absolute_sample(seed)
+  expect_round_trip(measured.values, measured.limit.number())
 }
 
 test "the largest and smallest floats come back as promised" {
@@ -182,9 +183,10 @@ test "a limit that's negative or not finite is refused" {
 }
 
 test "both packers write the same bytes" (seed: u32) {
-  measured = sample(seed)
-  expect pack(measured.values, measured.max_error, :vector).to_bytes()
-    == pack(measured.values, measured.max_error, :plain).to_bytes()
+  for measured in samples(seed) {
+    expect pack_at(measured.values, measured.limit, :vector).to_bytes()
+      == pack_at(measured.values, measured.limit, :plain).to_bytes()
+  }
 }
 
 // The results can't tell the packers apart, so these say which calls were made.
@@ -229,13 +231,10 @@ test "a refusal names what was wrong" {
 
 // The generated tests would show little if their samples all took one path.
 test "the awkward measurements reach every form of block" {
-  reports = List.filled_by(60, seed => {
-    measured = sample(seed)
-    pack(measured.values.first_items(140), measured.max_error).report()
-  })
-
-  expect reports.any(it => it.eight_bit_blocks > 0 and it.strays > 0)
-  expect reports.any(it => it.sixteen_bit_blocks > 0 and it.strays > 0)
+  awkward = each(List.filled_by(60, absolute_sample), List.filled_by(100, relative_sample))
+  reports = awkward.map(it => pack_at(it.values.first_items(140), it.limit).report())
+  expect reports.any(it => it.eight_bit_blocks > 0 and 0 < 10 * it.strays <= it.values)
+  expect reports.any(it => it.sixteen_bit_blocks > 0 and 0 < 10 * it.strays <= it.values)
   expect reports.any(it => it.eight_bit_blocks > 0 and 10 * it.strays > it.values)
   expect reports.any(it => it.sixteen_bit_blocks > 0 and 10 * it.strays > it.values)
   expect reports.any(it => it.exact_blocks > 0) and reports.any(it => it.missing > 0)
@@ -258,18 +257,15 @@ test "whole numbers packed at a limit of 1 fit in three times the reported size"
 }
 
 test "nothing that's packed, loaded or loosened keeps spare room" (seed: u32) {
-  measured = sample(seed)
-  relative = relative_sample(seed)
-  for packer in Packer.all {
-    packed = pack(measured.values, measured.max_error, packer)
-    expect_no_spare_room(Packed.from_bytes(packed.to_bytes()))
-    expect_no_spare_room(packed.loosen(3.0 * measured.max_error, packer))
-    expect_no_spare_room(take packed)
-
-    signed = pack_relative(relative.values, relative.fraction, packer)
-    expect_no_spare_room(Packed.from_bytes(signed.to_bytes()))
-    expect_no_spare_room(signed.loosen(relative.fraction.sqrt(), packer))
-    expect_no_spare_room(take signed)
+  for measured in samples(seed) {
+    number = measured.limit.number()
+    looser = if measured.limit is :absolute(_) { 3.0 * number } else { number.sqrt() }
+    for packer in Packer.all {
+      packed = pack_at(measured.values, measured.limit, packer)
+      expect_no_spare_room(Packed.from_bytes(packed.to_bytes()))
+      expect_no_spare_room(packed.loosen(looser, packer))
+      expect_no_spare_room(take packed)
+    }
   }
 }
 

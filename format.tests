@@ -1,6 +1,7 @@
 import codec
-import ./fewerbits { Packed, Packer, pack, pack_relative }
-import ./helpers { reading, relative_sample, sample }
+import ./checks { pack_at }
+import ./fewerbits { Packed, Packer, pack }
+import ./helpers { reading, samples }
 
 // The values (1700 + i % 508) / 100 at a limit of 0.01, as they were saved before format 2.
 const saved_earlier: [u8] = embed "golden/format1.fwb"
@@ -49,11 +50,12 @@ test "a block that passes its check is saved as it always was" {
 }
 
 test "what's saved loads back the same" (seed: u32) {
-  measured = sample(seed)
-  packed = pack(measured.values, measured.max_error)
-  loaded = Packed.from_bytes(packed.to_bytes())
-  expect loaded.limit == packed.limit and loaded.to_bytes() == packed.to_bytes()
-  expect loaded.unpack().map(value => value.bits()) == packed.unpack().map(value => value.bits())
+  for measured in samples(seed) {
+    packed = pack_at(measured.values, measured.limit)
+    loaded = Packed.from_bytes(packed.to_bytes())
+    expect loaded.limit == packed.limit and loaded.to_bytes() == packed.to_bytes()
+    expect loaded.unpack().map(value => value.bits()) == packed.unpack().map(value => value.bits())
+  }
 }
 
 test "an empty list loads back" { expect Packed.from_bytes(pack([], 0.0).to_bytes()).size == 0 }
@@ -99,11 +101,9 @@ test "a valid checksum doesn't excuse impossible contents" {
 }
 
 test "forged bytes are either refused or safe to use" (seed: u32, changes: List<(u16, u8)>) {
-  measured = sample(seed)
-  expect_refused_or_safe(pack(measured.values.first_items(70), measured.max_error), changes)
-
-  relative = relative_sample(seed)
-  expect_refused_or_safe(pack_relative(relative.values.first_items(70), relative.fraction), changes)
+  for measured in samples(seed) {
+    expect_refused_or_safe(pack_at(measured.values.first_items(70), measured.limit), changes)
+  }
 }
 
 fn expect_refused_or_safe(genuine: Packed, changes: [(u16, u8)]) {

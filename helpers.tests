@@ -1,7 +1,7 @@
 // Judges results from the spec's words alone, with none of the package's code.
 import big
 import random
-import ./accuracy { Fraction, Limit }
+import ./accuracy { Limit }
 
 // Whether a value came back as promised, going by arithmetic that doesn't round.
 pub fn came_back(restored: F64, original: F64, limit: Limit) -> Bool {
@@ -31,12 +31,15 @@ pub fn exactly(number: F64) -> big.Integer {
 // A thermometer's reading at position `i`, from 20 to 20.99.
 pub fn reading(i: Int) -> F64 { 20.0 + F64(i % 100) / 100.0 }
 
-pub data Sample { values: List<F64>, max_error: F64 }
+pub data Sample { values: List<F64>, limit: Limit }
+
+// A sample for each kind of limit.
+pub fn samples(seed: Int) -> List<Sample> { [absolute_sample(seed), relative_sample(seed)] }
 
 // Makes measurements that are hard to pack: their spread is often just about what a width can
 // reach, their odd values just about as many as may be strays, and the limit may be near their last
 // digit.
-pub fn sample(seed: Int) -> Sample {
+pub fn absolute_sample(seed: Int) -> Sample {
   var rng = random.new(seed)
   size = pick(edit rng, [rng.below(140), rng.below(140), 1023 + rng.below(3), rng.below(2200)])
   unit = F64(1).ldexp(pick(edit rng, [0, 0, -7, rng.between(-1074, 1000)]))
@@ -71,28 +74,26 @@ pub fn sample(seed: Int) -> Sample {
     }
   })
 
-  Sample { values, max_error: pick(edit rng, [unit, unit, unit, unit, 0.0]) }
+  Sample { values, limit: :absolute(pick(edit rng, [unit, unit, unit, unit, 0.0])) }
 }
-
-pub data RelativeSample { values: List<F64>, fraction: Fraction }
 
 // Makes the same kinds of measurements, but as powers of two, so that they're hard to pack with a
 // relative limit. They may run into the subnormals, or past the largest float.
-pub fn relative_sample(seed: Int) -> RelativeSample {
+pub fn relative_sample(seed: Int) -> Sample {
   var rng = random.new(seed)
   fraction = pick(edit rng, [0.01, 0.001, 0.5, 0.999, 0.0, rng.float().ldexp(-rng.below(56))])
   middle = pick(edit rng, [0.0, 0.99, -1022.0, -1070.0, 1023.0, F64(rng.between(-1074, 1023))])
   negative_share = pick(edit rng, [0.0, 0.0, 0.01, 0.5, 1.0])
-  measured = sample(rng.below(1 << 32))
+  measured = absolute_sample(rng.below(1 << 32))
   origin = measured.values.first_where(value => value != 0.0 and value.abs() < 1e300) else 0.0
-  unit = if measured.max_error == 0.0 { 1.0 } else { measured.max_error }
+  unit = if measured.limit is :absolute(max_error) and max_error > 0.0 { max_error } else { 1.0 }
   values = measured.values.map(value => {
     if value == 0.0 or not value.is_finite() { return value }
     magnitude = (middle + fraction * ((value - origin) / unit)).exp2()
     if rng.chance(negative_share) { -magnitude } else { magnitude }
   })
 
-  RelativeSample { values, fraction }
+  Sample { values, limit: :relative(fraction) }
 }
 
 pub fn pick<T: Copy>(edit rng: random.Rng, choices: [T]) -> T { choices[rng.below(choices.size)] }

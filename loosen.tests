@@ -2,10 +2,11 @@
 import crc
 import random
 import tasks
+import ./checks { pack_at }
 import ./fast
 import ./fewerbits { BadLooserLimit, Block, Limit, Packed, Packer, block_size, pack, pack_relative }
 import ./format
-import ./helpers { came_back, pick, reading, relative_sample, sample }
+import ./helpers { came_back, pick, reading, samples }
 import ./plain
 
 // The values (1700 + i % 508) / 100 at a limit of 0.01, as they were saved before format 2.
@@ -171,9 +172,9 @@ test "a list from an earlier version can be loosened" {
   expect outcome(loosened(packed, 0.03, values)) == (8, 0, 1068)
 }
 
-// Loosens a list several times, by steps from the least that there is to a very large one.
-fn expect_loosens_again_and_again(take first: Packed, originals: [F64], seed: u32) {
-  var rng = random.new(seed), packed = first
+// Packs a list and loosens it several times, by steps from the least that there is to a large one.
+fn expect_loosens_again_and_again(originals: [F64], first: Limit, seed: u32) {
+  var rng = random.new(seed), packed = pack_at(originals, first)
   most = if packed.limit is :absolute(_) { F64.max_value() } else { F64(1).nextafter(0.0) }
   for _ in 0..4 {
     from = F64(packed.limit.number())
@@ -193,24 +194,13 @@ fn expect_smaller_or_kept(after: Block, before: Block) {
 }
 
 test "awkward measurements stay within each limit, however often they're loosened" (seed: u32) {
-  measured = sample(seed)
-  packed = pack(measured.values, measured.max_error)
-  expect_loosens_again_and_again(packed, measured.values, seed)
-}
-
-test "so do those with a relative limit" (seed: u32) {
-  measured = relative_sample(seed)
-  packed = pack_relative(measured.values, measured.fraction)
-  expect_loosens_again_and_again(packed, measured.values, seed)
+  for measured in samples(seed) {
+    expect_loosens_again_and_again(measured.values, measured.limit, seed)
+  }
 }
 
 test "so do any floats" (values: List<F64>, limit: Limit, seed: u32) {
-  packed = match limit {
-    :absolute(max_error) => pack(values, max_error)
-    :relative(fraction) => pack_relative(values, fraction)
-  }
-
-  expect_loosens_again_and_again(packed, values, seed)
+  expect_loosens_again_and_again(values, limit, seed)
 }
 
 test "a list isn't restored all at once" {

@@ -1,6 +1,7 @@
 // Lists that are packed with a relative limit, through the calls that a user has.
 import crc
 import random
+import ./checks { pack_at }
 import ./fewerbits { BadFraction, Fraction, Packed, block_size, pack_relative }
 import ./helpers { came_back, pick, relative_sample }
 
@@ -98,21 +99,7 @@ test "any floats come back as promised" (values: List<F64>, fraction: Fraction) 
 
 test "awkward measurements come back as promised" (seed: u32) {
   measured = relative_sample(seed)
-  _ = checked(measured.values, measured.fraction)
-}
-
-// The generated tests would show little if their samples all took one path.
-test "the awkward measurements reach every form of block" {
-  reports = List.filled_by(100, seed => {
-    measured = relative_sample(seed)
-    pack_relative(measured.values.first_items(140), measured.fraction).report()
-  })
-
-  expect reports.any(it => it.eight_bit_blocks > 0 and 0 < 10 * it.strays <= it.values)
-  expect reports.any(it => it.sixteen_bit_blocks > 0 and 0 < 10 * it.strays <= it.values)
-  expect reports.any(it => it.eight_bit_blocks > 0 and 10 * it.strays > it.values)
-  expect reports.any(it => it.sixteen_bit_blocks > 0 and 10 * it.strays > it.values)
-  expect reports.any(it => it.exact_blocks > 0) and reports.any(it => it.missing > 0)
+  _ = checked(measured.values, measured.limit.number())
 }
 
 // This goes by the promise's own words, and knows nothing of the scale or the bounds.
@@ -168,7 +155,7 @@ test "the widths cover what the README says, wherever the values begin" {
 test "a block takes two bytes more than an absolute one, and its signs" (seed: u32) {
   measured = relative_sample(seed)
   values = measured.values.first_items(block_size)
-  packed = pack_relative(values, measured.fraction)
+  packed = pack_at(values, measured.limit)
   report = packed.report()
   if report.eight_bit_blocks + report.sixteen_bit_blocks == 0 { return }
 

@@ -1,6 +1,7 @@
 import ./block { block_size, min_parallel_blocks }
+import ./checks { pack_at }
 import ./fewerbits { pack, pack_relative }
-import ./helpers { sample }
+import ./helpers { samples }
 
 test "a report on one block of each form" {
   var values = List.filled_by(3000, i => F64(i + 1).sqrt() * [1.0, 100.0, 1e6][i / 1024])
@@ -35,12 +36,13 @@ test "a report admits that a short list grew" {
 }
 
 test "a report agrees with the data and its bytes" (seed: u32) {
-  measured = sample(seed)
-  packed = pack(measured.values, measured.max_error)
-  report = packed.report()
-  expect report.values == measured.values.size
-  expect report.missing == measured.values.count(value => value.is_nan())
-  expect report.saved_bytes() == 8 * measured.values.size - packed.to_bytes().size
+  for measured in samples(seed) {
+    packed = pack_at(measured.values, measured.limit)
+    report = packed.report()
+    expect report.values == measured.values.size
+    expect report.missing == measured.values.count(value => value.is_nan())
+    expect report.saved_bytes() == 8 * measured.values.size - packed.to_bytes().size
+  }
 }
 
 test "missing values are counted in many exact blocks" {

@@ -1,7 +1,7 @@
 import random
 import ./block { block_size }
 import ./grid { needs_step }
-import ./helpers { reading, sample }
+import ./helpers { absolute_sample, reading }
 import ./plain
 import ./survey { sorted_sample }
 
@@ -10,10 +10,10 @@ fn is_ruled_out(values: [F64], width: Width, max_error: ErrorLimit, allowed: Int
 }
 
 test "a width is never ruled out by as many strays as it really has" (seed: u32, width: Width) {
-  measured = sample(seed)
+  measured = absolute_sample(seed)
   values = measured.values.first_items(block_size)
-  coded = plain.try_width(values, width, :half, :absolute(measured.max_error)) else return
-  expect not is_ruled_out(values, width, measured.max_error, coded.strays.size)
+  coded = plain.try_width(values, width, :half, measured.limit) else return
+  expect not is_ruled_out(values, width, measured.limit.number(), coded.strays.size)
 }
 
 test "values that are the limit beyond the first and last steps still count as coming back" {

@@ -1,6 +1,6 @@
 import random
 import ./block { block_size }
-import ./helpers { sample }
+import ./helpers { absolute_sample }
 import ./plain
 
 fn expect_same_as_plain(values: [F64], reach: F64) {
@@ -15,9 +15,9 @@ test "any floats get the plain version's bounds" (values: List<F64>, reach: F64)
 }
 
 test "awkward measurements get the plain version's bounds" (seed: u32) {
-  measured = sample(seed)
+  measured = absolute_sample(seed)
   for steps in [100.0, 480.0, 506.0, 131_066.0] {
-    expect_same_as_plain(measured.values.first_items(block_size), steps * measured.max_error)
+    expect_same_as_plain(measured.values.first_items(block_size), steps * measured.limit.number())
   }
 }
 
