@@ -2,32 +2,25 @@ import random
 import sim
 import tasks
 import ./block { min_parallel_blocks }
-import ./checks { pack_at }
-import ./helpers { absolute_sample, came_back, reading, relative_sample, samples }
+import ./checks { checked, outcome, pack_at }
+import ./helpers { absolute_sample, reading, relative_sample, samples }
 
-fn expect_round_trip(values: [F64], max_error: F64) {
-  packed = pack(values, max_error)
-  restored = packed.unpack()
-  expect restored.size == values.size
-  for i, value in values {
-    expect came_back(restored[i], value, :absolute(max_error))
-    expect packed.get(i)?.bits() == restored[i].bits()
-  }
-}
-
-test "any floats come back as promised" (values: List<F64>, max_error: ErrorLimit) {
-  expect_round_trip(values, max_error)
+test "any floats come back as promised" (
+  values: List<F64>,
+  amount: ErrorLimit,
+  fraction: Fraction,
+) {
+  for limit in [Limit.absolute(amount), :relative(fraction)] { _ = checked(values, limit) }
 }
 
 test "awkward measurements come back as promised" (seed: u32) {
-  measured = absolute_sample(seed)
-  expect_round_trip(measured.values, measured.limit.number())
+  for measured in samples(seed) { _ = checked(measured.values, measured.limit) }
 }
 
 test "the largest and smallest floats come back as promised" {
   extremes = [F64.max_value(), F64.min_value(), 5e-324, -5e-324, 1.0, 0.0, -0.0, F64.nan()]
   values = List.filled_by(80, i => extremes[i % 8])
-  expect_round_trip(values, each(0.0, 5e-324, 1.0, 1e306, F64.max_value()))
+  _ = checked(values, :absolute(each(0.0, 5e-324, 1.0, 1e306, F64.max_value())))
 }
 
 test "a value whose error only rounds down to the limit is kept as a stray" {
@@ -47,7 +40,7 @@ test "each block gets its own width" {
   spreads = [1e6, 1.0, 100.0]
   values = List.filled_by(3 * block_size, i => spreads[i / block_size] * rng.float())
   expect pack(values, 0.01).blocks.map(it => it.bits()) == [64, 8, 16]
-  expect_round_trip(values, 0.01)
+  _ = checked(values, :absolute(0.01))
 }
 
 // This goes by the data alone, and knows nothing of how the bounds are chosen.
@@ -71,18 +64,13 @@ test "one value at the very end of a width's reach doesn't widen the block" {
   first = each(100, 1750, 300_000, 1_000_000)
   values = List.filled_by(100, i => F64(first + if i == 7 { last } else { stride * i }) / 100.0)
   for packer in Packer.all { expect pack(values, 0.01, packer).blocks[0].bits() == bits }
-  expect_round_trip(values, 0.01)
+  _ = checked(values, :absolute(0.01))
 }
 
-// Packs one block with both packers, and returns its bits, bounds, strays and saved size.
-fn outcome(values: [F64], max_error: F64 = 0.01) -> (u8, Bounds?, Int, Int) {
-  packed = pack(values, max_error)
-  bytes = packed.to_bytes()
-  expect bytes == pack(values, max_error, :plain).to_bytes()
-  expect Packed.from_bytes(bytes).to_bytes() == bytes and packed.report().packed_bytes == bytes.size
-  expect_round_trip(values, max_error)
-  bounds: Bounds? = if packed.blocks[0] is :coded(coded) { coded.bounds } else { none }
-  (packed.blocks[0].bits(), bounds, packed.report().strays, bytes.size)
+// The outcome of one block under an absolute limit, and its bounds if it has codes.
+fn outcome_and_bounds(values: [F64], max_error: F64 = 0.01) -> ((u8, Int, Int), Bounds?) {
+  packed = checked(values, :absolute(max_error))
+  (outcome(packed), if packed.blocks[0] is :coded(coded) { coded.bounds } else { none })
 }
 
 fn between(low: F64, high: F64) -> Bounds? { Bounds { low, high } }
@@ -90,20 +78,20 @@ fn between(low: F64, high: F64) -> Bounds? { Bounds { low, high } }
 test "closer bounds are used if they give fewer strays, even though the first passed" {
   // The bounds 17 and 22.06 give 72 strays.
   values = List.filled_by(block_size, i => F64(1700 + i % 508) / 100.0)
-  expect outcome(values) == (8, between(17.0, 22.05), 2, 1088)
+  expect outcome_and_bounds(values) == ((8, 2, 1088), between(17.0, 22.05))
 }
 
 test "the first bounds are kept if closer ones give as many strays, or more" {
   counts = List.filled_by(block_size, i => F64(1 + i % 507))
-  expect outcome(counts, 1.0) == (8, between(1.0, 507.0), 0, 1068)
+  expect outcome_and_bounds(counts, 1.0) == ((8, 0, 1068), between(1.0, 507.0))
 
   // The bounds 1 and 506.5 would restore 507 too, so only the infinity is a stray either way.
   odd = [1.0, 506.5, 507.0, F64.infinity()] + List.filled(16, 7.0)
-  expect outcome(odd, 1.0) == (8, between(1.0, 507.0), 1, 74)
+  expect outcome_and_bounds(odd, 1.0) == ((8, 1, 74), between(1.0, 507.0))
 
   // The bounds 1 and 7 would lose 507.
-  expect outcome(odd.filter(value => value != 506.5) + [7.0], 1.0)
-    == (8, between(1.0, 507.0), 1, 74)
+  expect outcome_and_bounds(odd.filter(value => value != 506.5) + [7.0], 1.0)
+    == ((8, 1, 74), between(1.0, 507.0))
 }
 
 fn with_failures(count: Size) -> List<F64> {
@@ -111,42 +99,42 @@ fn with_failures(count: Size) -> List<F64> {
 }
 
 test "a block that fails both widths takes more strays, and keeps its saving" {
-  expect outcome(with_failures(102)) == (8, between(20.0, 20.99), 102, 2088)
-  expect outcome(with_failures(103)) == (8, between(20.0, 20.99), 103, 2098)
-  expect outcome(with_failures(512)) == (8, between(-9999.0, -9999.0), 512, 6190)
-  expect outcome(with_failures(900)) == (8, between(-9999.0, -9999.0), 124, 2308)
+  expect outcome_and_bounds(with_failures(102)) == ((8, 102, 2088), between(20.0, 20.99))
+  expect outcome_and_bounds(with_failures(103)) == ((8, 103, 2098), between(20.0, 20.99))
+  expect outcome_and_bounds(with_failures(512)) == ((8, 512, 6190), between(-9999.0, -9999.0))
+  expect outcome_and_bounds(with_failures(900)) == ((8, 124, 2308), between(-9999.0, -9999.0))
 
   wide = List.filled_by(block_size, i => if i < 200 { 1e9 } else { F64(100 + i) })
-  expect outcome(wide) == (16, between(300.0, 1123.0), 200, 4092)
+  expect outcome_and_bounds(wide) == ((16, 200, 4092), between(300.0, 1123.0))
 }
 
 test "a block keeps its floats if more than half would be strays" {
-  expect outcome(List.filled_by(block_size, i => [-9999.0, 20.0, 9999.0][i % 3]))
-    == (64, none, 0, 8217)
+  expect outcome_and_bounds(List.filled_by(block_size, i => [-9999.0, 20.0, 9999.0][i % 3]))
+    == ((64, 0, 8217), none)
 
   // Half of 1,023 is rounded down.
   for (strays, bits) in [(511, 8), (512, 64)] {
     values = List.filled_by(1023, i => if i < strays { F64.infinity() } else { 20.0 })
-    expect outcome(values).0 == bits
+    expect checked(values, :absolute(0.01)).blocks[0].bits() == bits
   }
 }
 
 test "a short block takes strays only if that makes it smaller" {
   infinity = F64.infinity()
-  expect outcome([1.0, 2.0, 3.0, 4.0, infinity, 1.0, 2.0, 3.0, 4.0])
-    == (8, between(1.0, 4.0), 1, 63)
-  expect outcome([1.0, infinity]) == (64, none, 0, 41)
+  expect outcome_and_bounds([1.0, 2.0, 3.0, 4.0, infinity, 1.0, 2.0, 3.0, 4.0])
+    == ((8, 1, 63), between(1.0, 4.0))
+  expect outcome_and_bounds([1.0, infinity]) == ((64, 0, 41), none)
 }
 
 test "a tie in bytes goes to the narrower form" {
   // At eight bits, these take as many bytes as their floats.
   tied = List.filled(3, F64.infinity()) + List.filled(4, 1.0)
-  expect outcome(tied) == (8, between(1.0, 1.0), 3, 24 + 1 + 8 * 7)
+  expect outcome_and_bounds(tied) == ((8, 3, 24 + 1 + 8 * 7), between(1.0, 1.0))
 
   // Sixteen bits take 100 more bytes for these codes, and ten fewer for each 500 that they hold.
   for (far, bits) in [(10, 8), (11, 16)] {
     values = List.filled(20, 1e9) + List.filled(far, 500.0) + List.filled(80 - far, 1.0)
-    expect outcome(values).0 == bits
+    expect checked(values, :absolute(0.01)).blocks[0].bits() == bits
   }
 }
 
@@ -156,13 +144,13 @@ test "bounds may leave out more than half, if enough of those still come back" {
     + List.filled(200, 507.0)
     + List.filled(150, 507.5)
     + List.filled_by(474, i => 1e6 * F64(i + 1))
-  expect outcome(values, 1.0) == (8, between(1.0, 507.0), 474, 5810)
+  expect outcome_and_bounds(values, 1.0) == ((8, 474, 5810), between(1.0, 507.0))
 }
 
 test "closer bounds are considered for a block that fails both widths" {
   values =
     List.filled_by(block_size, i => if i < 200 { -9999.0 } else { F64(1700 + i % 508) / 100.0 })
-  expect outcome(values) == (8, between(17.0, 22.05), 202, 3088)
+  expect outcome_and_bounds(values) == ((8, 202, 3088), between(17.0, 22.05))
 }
 
 test "whole numbers come back exactly if they're packed at 0.49 and rounded" {

@@ -1,5 +1,5 @@
 import codec
-import ./checks { pack_at }
+import ./checks { bits_of, pack_at }
 import ./fewerbits { Packed, Packer, pack }
 import ./helpers { reading, samples }
 
@@ -54,7 +54,7 @@ test "what's saved loads back the same" (seed: u32) {
     packed = pack_at(measured.values, measured.limit)
     loaded = Packed.from_bytes(packed.to_bytes())
     expect loaded.limit == packed.limit and loaded.to_bytes() == packed.to_bytes()
-    expect loaded.unpack().map(value => value.bits()) == packed.unpack().map(value => value.bits())
+    expect bits_of(loaded) == bits_of(packed)
   }
 }
 

@@ -2,7 +2,7 @@
 import crc
 import random
 import tasks
-import ./checks { pack_at }
+import ./checks { bits_of, loosened, outcome, pack_at }
 import ./fast
 import ./fewerbits { BadLooserLimit, Block, Limit, Packed, Packer, block_size, pack, pack_relative }
 import ./format
@@ -12,34 +12,7 @@ import ./plain
 // The values (1700 + i % 508) / 100 at a limit of 0.01, as they were saved before format 2.
 const saved_earlier: [u8] = embed "golden/format1.fwb"
 
-// Loosens with both packers, and checks the saved list against the values that were first packed.
-fn loosened(packed: Packed, limit: F64, originals: [F64]) -> Packed {
-  bytes = packed.loosen(limit).to_bytes()
-  expect bytes == packed.loosen(limit, :plain).to_bytes() and bytes.size <= packed.to_bytes().size
-
-  wanted: Limit = if packed.limit is :absolute(_) { :absolute(limit) } else { :relative(limit) }
-  loaded = Packed.from_bytes(bytes)
-  expect packed.loosen(limit).limit == wanted and loaded.limit == wanted
-  expect loaded.report().packed_bytes == bytes.size
-
-  restored = loaded.unpack()
-  expect restored.size == originals.size
-  for i, value in originals {
-    expect came_back(restored[i], value, wanted)
-    expect loaded.get(i)?.bits() == restored[i].bits()
-  }
-
-  loaded
-}
-
-// The bits, strays and saved size of a list that's one block.
-fn outcome(packed: Packed) -> (u8, Int, Int) {
-  (packed.blocks[0].bits(), packed.report().strays, packed.to_bytes().size)
-}
-
 fn counting() -> List<F64> { List.filled_by(block_size, i => F64(100 + i)) }
-
-fn bits_of(packed: Packed) -> List<u64> { packed.unpack().map(value => value.bits()) }
 
 test "sixteen bits become eight, and the first list stays as it was" {
   packed = pack(counting(), 1.0)
