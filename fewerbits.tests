@@ -3,7 +3,9 @@ import sim
 import tasks
 import ./block { min_parallel_blocks }
 import ./checks { checked, outcome, pack_at }
-import ./helpers { absolute_sample, reading, relative_sample, samples }
+import ./helpers {
+  absolute_sample, counting, hundredths, reading, relative_sample, samples, with_failures,
+}
 
 test "any floats come back as promised" (
   values: List<F64>,
@@ -77,8 +79,7 @@ fn between(low: F64, high: F64) -> Bounds? { Bounds { low, high } }
 
 test "closer bounds are used if they give fewer strays, even though the first passed" {
   // The bounds 17 and 22.06 give 72 strays.
-  values = List.filled_by(block_size, i => F64(1700 + i % 508) / 100.0)
-  expect outcome_and_bounds(values) == ((8, 2, 1088), between(17.0, 22.05))
+  expect outcome_and_bounds(hundredths()) == ((8, 2, 1088), between(17.0, 22.05))
 }
 
 test "the first bounds are kept if closer ones give as many strays, or more" {
@@ -94,17 +95,13 @@ test "the first bounds are kept if closer ones give as many strays, or more" {
     == ((8, 1, 74), between(1.0, 507.0))
 }
 
-fn with_failures(count: Size) -> List<F64> {
-  List.filled_by(block_size, i => if i < count { -9999.0 } else { reading(i) })
-}
-
 test "a block that fails both widths takes more strays, and keeps its saving" {
   expect outcome_and_bounds(with_failures(102)) == ((8, 102, 2088), between(20.0, 20.99))
   expect outcome_and_bounds(with_failures(103)) == ((8, 103, 2098), between(20.0, 20.99))
   expect outcome_and_bounds(with_failures(512)) == ((8, 512, 6190), between(-9999.0, -9999.0))
   expect outcome_and_bounds(with_failures(900)) == ((8, 124, 2308), between(-9999.0, -9999.0))
 
-  wide = List.filled_by(block_size, i => if i < 200 { 1e9 } else { F64(100 + i) })
+  wide = List.filled(200, 1e9) + counting()[200..]
   expect outcome_and_bounds(wide) == ((16, 200, 4092), between(300.0, 1123.0))
 }
 
@@ -148,8 +145,7 @@ test "bounds may leave out more than half, if enough of those still come back" {
 }
 
 test "closer bounds are considered for a block that fails both widths" {
-  values =
-    List.filled_by(block_size, i => if i < 200 { -9999.0 } else { F64(1700 + i % 508) / 100.0 })
+  values = List.filled(200, -9999.0) + hundredths()[200..]
   expect outcome_and_bounds(values) == ((8, 202, 3088), between(17.0, 22.05))
 }
 

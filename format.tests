@@ -1,18 +1,12 @@
 import codec
 import ./checks { bits_of, pack_at }
 import ./fewerbits { Packed, Packer, pack }
-import ./helpers { reading, samples }
-
-// The values (1700 + i % 508) / 100 at a limit of 0.01, as they were saved before format 2.
-const saved_earlier: [u8] = embed "golden/format1.fwb"
+import ./helpers { body_of, counting, samples, saved_earlier, with_checksum, with_failures }
 
 // An eight-bit block with both zeros, a missing value and a stray.
 fn example() -> List<u8> {
   pack([10.0, 11.2, 0.0, -0.0, F64.nan(), 263.0, 1e9, 12.75, 10.0, 20.0], 0.5).to_bytes()
 }
-
-fn with_checksum(body: [u8]) -> List<u8> { concat([body, crc.crc32c(0, body).le_bytes()]) }
-fn body_of(bytes: [u8]) -> List<u8> { bytes[..bytes.size - 4] }
 
 // Saved data depends on these bytes, so they may only change along with the version.
 test "each form of block, worked by hand" {
@@ -41,8 +35,7 @@ test "what an earlier version saved still loads, with the same values to the las
 
 test "a block that passes its check is saved as it always was" {
   packer = each(Packer.all)
-  failed = List.filled_by(block_size, i => if i < 102 { -9999.0 } else { reading(i) })
-  bytes = pack(failed, 0.01, packer).to_bytes()
+  bytes = pack(with_failures(102), 0.01, packer).to_bytes()
   expect bytes.size == 2088 and bytes.load_le32(2084) == 546_118_297
 
   counts = pack(List.filled_by(block_size, i => F64(1 + i % 507)), 1.0, packer).to_bytes()
@@ -207,7 +200,7 @@ test "a valid checksum doesn't excuse an impossible relative list" {
 }
 
 test "an absolute list keeps its bytes and its version, and says that it's absolute" {
-  bytes = pack(List.filled_by(block_size, i => F64(100 + i)), 1.0, each(Packer.all)).to_bytes()
+  bytes = pack(counting(), 1.0, each(Packer.all)).to_bytes()
   expect bytes.size == 2092 and bytes[3] == 1 and bytes.load_le32(2088) == 496_276_403
 
   loaded = Packed.from_bytes(bytes)

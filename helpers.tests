@@ -1,7 +1,10 @@
-// Judges results from the spec's words alone, with none of the package's code.
+// Makes test data, and judges results from the spec's words alone, with none of the package's code.
+// The helpers that do call the package are in checks.tests.
 import big
+import crc
 import random
 import ./accuracy { Limit }
+import ./block { block_size }
 
 // Whether a value came back as promised, going by arithmetic that doesn't round.
 pub fn came_back(restored: F64, original: F64, limit: Limit) -> Bool {
@@ -30,6 +33,30 @@ pub fn exactly(number: F64) -> big.Integer {
 
 // A thermometer's reading at position `i`, from 20 to 20.99.
 pub fn reading(i: Int) -> F64 { 20.0 + F64(i % 100) / 100.0 }
+
+// A block of readings, of which the first few failed.
+pub fn with_failures(count: Size) -> List<F64> {
+  List.filled_by(block_size, i => if i < count { -9999.0 } else { reading(i) })
+}
+
+// Each block counts up from 100.
+pub fn counting(blocks: Size = 1) -> List<F64> {
+  List.filled_by(blocks * block_size, i => F64(100 + i % block_size))
+}
+
+pub fn negated_where(values: [F64], is_negated: fn(Int) -> Bool) -> List<F64> {
+  List.filled_by(values.size, i => if is_negated(i) { -values[i] } else { values[i] })
+}
+
+// A block that runs from 17 to 22.07, just beyond the reach of eight bits at a limit of 0.01.
+pub fn hundredths() -> List<F64> { List.filled_by(block_size, i => F64(1700 + i % 508) / 100.0) }
+
+// `hundredths()` at a limit of 0.01, as it was saved before format 2.
+pub const saved_earlier: [u8] = embed "golden/format1.fwb"
+
+// Saved bytes are a body and its checksum. These let a test forge them.
+pub fn body_of(bytes: [u8]) -> List<u8> { bytes[..bytes.size - 4] }
+pub fn with_checksum(body: [u8]) -> List<u8> { concat([body, crc.crc32c(0, body).le_bytes()]) }
 
 pub data Sample { values: List<F64>, limit: Limit }
 

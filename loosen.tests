@@ -1,18 +1,15 @@
 // Lists that are loosened, through the calls that a user has.
-import crc
 import random
 import tasks
 import ./checks { bits_of, loosened, outcome, pack_at }
 import ./fast
 import ./fewerbits { BadLooserLimit, Block, Limit, Packed, Packer, block_size, pack, pack_relative }
 import ./format
-import ./helpers { came_back, pick, reading, samples }
+import ./helpers {
+  body_of, came_back, counting, hundredths, pick, samples, saved_earlier, with_checksum,
+  with_failures,
+}
 import ./plain
-
-// The values (1700 + i % 508) / 100 at a limit of 0.01, as they were saved before format 2.
-const saved_earlier: [u8] = embed "golden/format1.fwb"
-
-fn counting() -> List<F64> { List.filled_by(block_size, i => F64(100 + i)) }
 
 test "sixteen bits become eight, and the first list stays as it was" {
   packed = pack(counting(), 1.0)
@@ -45,7 +42,7 @@ test "a relative list is loosened to a fraction, and its report says so" {
 
 test "zeros, missing values and strays are still exact" {
   odd = [0.0, -0.0, F64.nan(), F64.infinity(), 1e30]
-  values = List.filled_by(block_size, i => odd.get(i) else F64(100 + i))
+  values = odd + counting()[5..]
   looser = loosened(pack(values, 1.0), 10.0, values)
   expect outcome(looser) == (8, 2, 1096) and looser.report().missing == 1
   for i in [0, 1, 3, 4] { expect looser.get(i)?.bits() == odd[i].bits() }
@@ -91,7 +88,7 @@ test "an empty list takes the new limit" {
 
 test "a long list is saved, loaded, loosened, and saved and loaded again" {
   set_time_limit(120s)
-  values = List.filled_by(100 * block_size, i => F64(100 + i % block_size))
+  values = counting(blocks: 100)
   looser = loosened(Packed.from_bytes(pack(values, 1.0).to_bytes()), 5.0, values)
   expect looser.report().eight_bit_blocks == 100 and looser.to_bytes().size == 104_424
 }
@@ -123,23 +120,22 @@ test "an exact block gets the whole of the new limit" {
 // Restored values nearly always fall on their own steps again. These don't, as none is the high
 // one.
 test "a coded block never becomes exact, even where floats would be smaller" {
-  var body = pack([1.0, 3.0, 65_534.0], 0.5).to_bytes()
-  body.truncate(body.size - 4)
+  var body = body_of(pack([1.0, 3.0, 65_534.0], 0.5).to_bytes())
   body.store_le16(41, 0xfffe)
-  packed = Packed.from_bytes(concat([body, crc.crc32c(0, body).le_bytes()]))
+  packed = Packed.from_bytes(with_checksum(body))
   expect outcome(packed) == (16, 0, 50) and outcome(pack(packed.unpack(), 1e-9)) == (64, 0, 49)
   expect outcome(loosened(packed, 0.5 + 1e-9, [1.0, 3.0, 65_533.0])) == (16, 0, 50)
 }
 
 test "a list goes back to format 1 once no block has more than a tenth as strays" {
-  values = List.filled_by(block_size, i => if i < 200 { -9999.0 } else { reading(i) })
+  values = with_failures(200)
   packed = pack(values, 0.01)
   expect packed.to_bytes()[3] == 2 and loosened(packed, 0.03, values).to_bytes()[3] == 2
   expect loosened(packed, 0.1, values).to_bytes()[3] == 1
 }
 
 test "a list from an earlier version can be loosened" {
-  values = List.filled_by(block_size, i => F64(1700 + i % 508) / 100.0)
+  values = hundredths()
   packed = Packed.from_bytes(saved_earlier)
   expect loosened(packed, 0.01, values).to_bytes() == saved_earlier
   expect outcome(loosened(packed, 0.03, values)) == (8, 0, 1068)
@@ -178,7 +174,7 @@ test "so do any floats" (values: List<F64>, limit: Limit, seed: u32) {
 
 test "a list isn't restored all at once" {
   set_time_limit(120s)
-  packed = pack(List.filled_by(100 * block_size, i => F64(100 + i % block_size)), 1.0)
+  packed = pack(counting(blocks: 100), 1.0)
   packer = each(Packer.all)
   limits = tasks.Limits { memory: packed.report().original_bytes / 3 }
   expect tasks.isolated(limits, () => packed.loosen(5.0, packer).size) == packed.size

@@ -3,9 +3,7 @@ import crc
 import random
 import ./checks { checked, outcome, pack_at }
 import ./fewerbits { BadFraction, Packed, block_size, pack_relative }
-import ./helpers { pick, relative_sample }
-
-fn counting() -> List<F64> { List.filled_by(block_size, i => F64(100 + i)) }
+import ./helpers { counting, negated_where, pick, relative_sample }
 
 fn thirteen_powers() -> List<F64> {
   List.filled_by(block_size, i => (1.0 + F64(i) / 1024.0) * F64.from_decimal(1, i % 13 - 6))
@@ -15,7 +13,7 @@ test "values within a factor of twelve take eight bits at 1%, and a bit more for
   expect outcome(checked(counting(), :relative(0.01))) == (8, 0, 1070)
   expect pack_relative(counting(), 0.01).get(0) is some(first) and 99.0 <= first <= 101.0
 
-  signed = List.filled_by(block_size, i => F64(100 + i) * if i % 2 == 1 { -1.0 } else { 1.0 })
+  signed = negated_where(counting(), i => i % 2 == 1)
   expect outcome(checked(signed, :relative(0.01))) == (8, 0, 1198)
   for i, value in pack_relative(signed, 0.01).unpack() { expect value.sign() == signed[i].sign() }
 }
@@ -28,11 +26,7 @@ test "thirteen powers of ten take sixteen bits at 0.1%, and keep their floats at
 
 // Both checksums come from a separate model of format.stet and scale.stet, in another language.
 test "a list is saved and restored as the same bits on every machine" {
-  powers = thirteen_powers()
-  packed = checked(
-    List.filled_by(block_size, i => powers[i] * if i % 3 == 0 { -1.0 } else { 1.0 }),
-    :relative(0.001),
-  )
+  packed = checked(negated_where(thirteen_powers(), i => i % 3 == 0), :relative(0.001))
   bytes = packed.to_bytes()
   expect bytes.size == 2222 and bytes.load_le32(2218) == 970_860_030
   expect crc.crc32c(0, packed.unpack().flat_map(value => copy value.bits().le_bytes()[..]))

@@ -1,7 +1,7 @@
 import ./block { block_size, min_parallel_blocks }
 import ./checks { pack_at }
 import ./fewerbits { pack, pack_relative }
-import ./helpers { samples }
+import ./helpers { counting, samples }
 
 test "a report on one block of each form" {
   var values = List.filled_by(3000, i => F64(i + 1).sqrt() * [1.0, 100.0, 1e6][i / 1024])
@@ -18,8 +18,7 @@ test "a report on one block of each form" {
 }
 
 test "a relative list's report ends with its limit" {
-  values = List.filled_by(block_size, i => F64(100 + i))
-  expect "{pack_relative(values, 0.01).report()}" == """
+  expect "{pack_relative(counting(), 0.01).report()}" == """
     values: 1,024 (0 missing, 0 stray)
     bytes:  8,192 -> 1,070 (7,122 saved, ratio 7.66)
     blocks: 1 eight-bit, 0 sixteen-bit, 0 exact
