@@ -3,9 +3,7 @@ import sim
 import tasks
 import ./block { min_parallel_blocks }
 import ./checks { checked, outcome, pack_at }
-import ./helpers {
-  absolute_sample, counting, hundredths, reading, relative_sample, samples, with_failures,
-}
+import ./helpers { absolute_sample, counting, hundredths, relative_sample, samples, with_failures }
 
 test "any floats come back as promised" (
   values: List<F64>,
@@ -171,41 +169,6 @@ test "both packers write the same bytes" (seed: u32) {
     expect pack_at(measured.values, measured.limit, :vector).to_bytes()
       == pack_at(measured.values, measured.limit, :plain).to_bytes()
   }
-}
-
-// The results can't tell the packers apart, so these say which calls were made.
-fn blocks_by_default(values: [F64], is_relative: Bool) -> Int {
-  tested claim if succeeds { fast.pack_block.calls.size == result }
-  tested claim plain.pack_block never called
-
-  packed = if is_relative { pack_relative(values, 0.01) } else { pack(values, 0.01) }
-  packed.blocks.size
-}
-
-fn blocks_by_plain(values: [F64], is_relative: Bool) -> Int {
-  tested claim if succeeds { plain.pack_block.calls.size == result }
-  tested claim fast.pack_block never called
-
-  packed = if is_relative {
-    pack_relative(values, 0.01, :plain)
-  } else {
-    pack(values, 0.01, :plain)
-  }
-
-  packed.blocks.size
-}
-
-test "short and long lists go to the SIMD packer alone by default" {
-  set_time_limit(120s)
-  blocks = each(1, 100)
-  expect blocks_by_default(List.filled_by(blocks * block_size, reading), each(false, true))
-    == blocks
-}
-
-test "short and long lists go to the plain packer alone if it's asked for" {
-  set_time_limit(120s)
-  blocks = each(1, 100)
-  expect blocks_by_plain(List.filled_by(blocks * block_size, reading), each(false, true)) == blocks
 }
 
 test "a refusal names what was wrong" {

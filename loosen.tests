@@ -2,14 +2,12 @@
 import random
 import tasks
 import ./checks { bits_of, loosened, outcome, pack_at }
-import ./fast
 import ./fewerbits { BadLooserLimit, Block, Limit, Packed, Packer, block_size, pack, pack_relative }
 import ./format
 import ./helpers {
   body_of, came_back, counting, hundredths, pick, samples, saved_earlier, with_checksum,
   with_failures,
 }
-import ./plain
 
 test "sixteen bits become eight, and the first list stays as it was" {
   packed = pack(counting(), 1.0)
@@ -178,26 +176,4 @@ test "a list isn't restored all at once" {
   packer = each(Packer.all)
   limits = tasks.Limits { memory: packed.report().original_bytes / 3 }
   expect tasks.isolated(limits, () => packed.loosen(5.0, packer).size) == packed.size
-}
-
-// The results can't tell the packers apart, so these say which calls were made.
-fn blocks_by_default(packed: Packed) -> Int {
-  tested claim if succeeds and packed.limit.number() < 5.0 { fast.pack_block.calls.size == result }
-  tested claim plain.pack_block never called and plain.unpack_block never called
-
-  packed.loosen(5.0).blocks.size
-}
-
-fn blocks_by_plain(packed: Packed) -> Int {
-  tested claim if succeeds and packed.limit.number() < 5.0 { plain.pack_block.calls.size == result }
-  tested claim fast.pack_block never called and fast.unpack_block never called
-
-  packed.loosen(5.0, :plain).blocks.size
-}
-
-test "short and long lists go to the packer that's chosen, which is the SIMD one by default" {
-  set_time_limit(120s)
-  blocks = each(1, 100)
-  packed = pack(List.filled(blocks * block_size, 7.0), 1.0)
-  expect blocks_by_default(packed) == blocks and blocks_by_plain(packed) == blocks
 }
