@@ -33,13 +33,3 @@ test "both versions give up at the same number of strays" {
     expect_same_as_plain(values, :absolute(0.1))
   }
 }
-
-test "unpacking gives the plain version's values, after whatever was there" (seed: u32) {
-  for measured in samples(seed) {
-    block = pack_block(measured.values.first_items(block_size), measured.limit)
-    var unpacked: List<F64> = [1.5], expected: List<F64> = [1.5]
-    unpack_block(block, edit unpacked)
-    plain.unpack_block(block, edit expected)
-    expect unpacked.map(value => value.bits()) == expected.map(value => value.bits())
-  }
-}

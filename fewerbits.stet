@@ -14,6 +14,7 @@ import parallel
 import ./accuracy { is_faithful, is_same_kind }
 import ./block
 import ./fast
+import ./fast_unpack
 import ./format
 import ./grid
 import ./loosening { has_stayed_near, is_loosening, values_of }
@@ -230,12 +231,12 @@ fn loosen_block(before: Block, from: Limit, to: Limit, packer: Packer) -> Block 
 fn unpack_block(packed: Block, packer: Packer) -> List<F64> {
   claim identical(result, values_of(packed))
   claim if packer is :vector { plain.unpack_block never called }
-  claim if packer is :plain { fast.unpack_block never called }
+  claim if packer is :plain { fast_unpack.unpack_block never called }
 
   var values = List<F64>()
   values.reserve_exact(packed.size())
   match packer {
-    :vector => fast.unpack_block(packed, edit values)
+    :vector => fast_unpack.unpack_block(packed, edit values)
     :plain => plain.unpack_block(packed, edit values)
   }
 
@@ -265,7 +266,7 @@ pub fn Packed.unpack(self) -> List<F64> {
     invariant values.size == min(done * block_size, @size)
 
     if @blocks.get(done + 1) is some(next) { next.prefetch() }
-    fast.unpack_block(each, edit values)
+    fast_unpack.unpack_block(each, edit values)
   }
 
   values

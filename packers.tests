@@ -1,5 +1,6 @@
 // Results can't tell the packers apart, so these tests say which calls were made.
 import ./fast
+import ./fast_unpack
 import ./fewerbits { Packed, block_size, pack, pack_relative }
 import ./helpers { reading }
 import ./plain
@@ -29,7 +30,7 @@ fn blocks_by_default(call: Call) -> Int {
 
 fn blocks_by_plain(call: Call) -> Int {
   tested claim if succeeds and call.packs_every_block() { plain.pack_block.calls.size == result }
-  tested claim fast.pack_block never called and fast.unpack_block never called
+  tested claim fast.pack_block never called and fast_unpack.unpack_block never called
 
   made = match call {
     :pack(values) => pack(values, limit, :plain)
