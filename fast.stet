@@ -20,6 +20,12 @@ const groups = block_size / group_size
 // This many comparisons become a mask in very few instructions.
 const row_size = 16
 
+// A block's values and limit, with what each try at a width needs to know about them. The bounds
+// are chosen among the points, and then checked against the values themselves.
+type Surveyed { values: [F64], limit: Limit, points: [F64], survey: Survey }
+  where values.size <= block_size
+  claim identical(@points, Scale.of(@limit).points(@values)) and @survey.is_of(@points)
+
 pub fn pack_block(values: [F64], limit: Limit) -> Block {
   require values.size <= block_size
 
@@ -44,7 +50,6 @@ simd fn logarithmic_points(values: [F64]) -> List<F64> {
   values.map(value => Scale.logarithmic.point(value))
 }
 
-// The bounds are chosen among the points, and then checked against the values themselves.
 fn pack_points(values: [F64], points: [F64], limit: Limit) -> Block {
   require values.size <= block_size
   proved require identical(points, Scale.of(limit).points(values))
@@ -54,97 +59,87 @@ fn pack_points(values: [F64], points: [F64], limit: Limit) -> Block {
   claim is_packing(result, values, limit)
   claim never panics
 
-  survey = Survey.of(points)
+  surveyed = Surveyed { values, limit, points, survey: Survey.of(points) }
   for width in Width.all {
-    if try_width(values, width, :tenth, limit, points, survey) is some(coded) {
-      return :coded(coded)
-    }
+    if surveyed.try_width(width, :tenth) is some(coded) { return :coded(coded) }
   }
 
-  smallest_form(values, limit, points, survey)
+  surveyed.smallest_form()
 }
 
 // The floats are only copied if they're wanted.
-fn smallest_form(values: [F64], limit: Limit, points: [F64], survey: Survey) -> Block {
-  require values.size <= block_size
-  proved require identical(points, Scale.of(limit).points(values)), survey.is_of(points)
-
-  claim packing.is_smallest(result, values, limit)
-  claim every i, value in values { is_faithful(result.at(i), value, limit) }
+fn Surveyed.smallest_form(self) -> Block {
+  claim packing.is_smallest(result, @values, @limit)
+  claim every i, value in @values { is_faithful(result.at(i), value, @limit) }
   claim never panics
 
-  var best: Block? = none, to_beat = format.written_exact_size(values.size) + 1
-  sample = sorted_sample(values)
+  size = @values.size
+  var best: Block? = none, to_beat = format.written_exact_size(size) + 1
+  sample = sorted_sample(@values)
   for width in Width.all {
-    allowed =
-      min(max_strays(values.size, :half), format.room_for_strays(values.size, width, to_beat))
+    allowed = min(max_strays(size, :half), format.room_for_strays(size, width, to_beat))
 
     // This shortcut goes by distances between values, so it's no use under a relative limit.
-    if limit is :absolute(max_error) and is_too_spread(values, sample, width, max_error, allowed) {
-      proof spread.packings_have_more_strays(values, width, max_error, allowed)
+    if @limit is :absolute(max_error)
+        and is_too_spread(@values, sample, width, max_error, allowed) {
+      proof spread.packings_have_more_strays(@values, width, max_error, allowed)
       continue
     }
 
-    tried = try_width(values, width, :half, limit, points, survey)
-    proof packing.only_one_outcome(width, :half, tried, values, limit)
+    tried = @try_width(width, :half)
+    proof packing.only_one_outcome(width, :half, tried, @values, @limit)
     other = Block.coded(tried else continue)
-    size = format.written_block_size(other)
-    if size < to_beat { (best, to_beat) = (other, size) }
+    bytes = format.written_block_size(other)
+    if bytes < to_beat { (best, to_beat) = (other, bytes) }
   }
 
-  best else :exact(values)
+  best else :exact(@values)
 }
 
-inline fn try_width(
-  values: [F64],
-  width: Width,
-  share: Share,
-  limit: Limit,
-  points: [F64],
-  survey: Survey,
-) -> Coded? {
-  require values.size <= block_size
-  proved require identical(points, Scale.of(limit).points(values)), survey.is_of(points)
-
+inline fn Surveyed.try_width(self, width: Width, share: Share) -> Coded? {
   claim if result is some(coded) {
-    is_packing_in(width, share, coded, values, limit)
+    is_packing_in(width, share, coded, @values, @limit)
   } else {
-    is_too_narrow(width, share, values, limit)
+    is_too_narrow(width, share, @values, @limit)
   }
 
-  claim same as plain.try_width
+  claim identical(result, plain.try_width(@values, width, share, @limit))
+  claim never panics
+  claim terminates
 
-  bounds = choose_bounds(points, width.reach(limit.number()), share, survey)
-  is_doubtful = bounds.high - bounds.low > width.reach(limit.number())
-  proof packing.most_bounds_need_one_try(width, share, values, limit, bounds)
-  if is_doubtful and is_sure_to_fail(values, Grid(bounds, width), share, limit) { return none }
-  first = encode(values, bounds, width, share, limit)
+  bounds = @choose_bounds(width.reach(@limit.number()), share)
+  is_doubtful = bounds.high - bounds.low > width.reach(@limit.number())
+  proof packing.most_bounds_need_one_try(width, share, @values, @limit, bounds)
+  if is_doubtful and is_sure_to_fail(@values, Grid(bounds, width), share, @limit) { return none }
+  first = encode(@values, bounds, width, share, @limit)
   prove choice.is_choice(
-    points,
-    width.sure_reach(limit.number()),
+    @points,
+    width.sure_reach(@limit.number()),
     share,
-    plain.choose_bounds(points, width.sure_reach(limit.number()), share),
+    plain.choose_bounds(@points, width.sure_reach(@limit.number()), share),
   )
-  if not width.barely_reaches(bounds, limit.number()) or first?.strays.size == 0 { return first }
+  if not width.barely_reaches(bounds, @limit.number()) or first?.strays.size == 0 { return first }
 
-  closer = choose_bounds(points, width.sure_reach(limit.number()), share, survey)
-  second = encode(values, closer, width, share, limit) else return first
+  closer = @choose_bounds(width.sure_reach(@limit.number()), share)
+  second = encode(@values, closer, width, share, @limit) else return first
   if first is some(coded) and coded.strays.size <= second.strays.size { first } else { second }
 }
 
-inline fn choose_bounds(values: [F64], reach: F64, share: Share, survey: Survey) -> Bounds {
-  proved require survey.is_of(values), values.size <= block_size, reach >= 0.0
+inline fn Surveyed.choose_bounds(self, reach: F64, share: Share) -> Bounds {
+  proved require reach >= 0.0
 
-  claim choice.is_choice(values, reach, share, result)
-  claim same as plain.choose_bounds
+  claim choice.is_choice(@points, reach, share, result)
+  claim identical(result, plain.choose_bounds(@points, reach, share))
+  claim never panics
+  claim terminates
 
-  bounds = survey.choose_bounds(values, reach, share)
+  bounds = @survey.choose_bounds(@points, reach, share)
   proof choice.only_one_choice(
-    values,
+    @points,
     reach,
     share,
     bounds,
-    plain.choose_bounds(values, reach, share),
+    plain.choose_bounds(@points, reach, share),
   )
   bounds
 }
