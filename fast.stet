@@ -74,6 +74,8 @@ fn Surveyed.smallest_form(self) -> Block {
   claim never panics
 
   size = @values.size
+
+  // A tie goes to the narrower form, so codes only have to beat one byte more than the floats take.
   var best: Block? = none, to_beat = format.written_exact_size(size) + 1
   sample = sorted_sample(@values)
   for width in Width.all {
@@ -118,7 +120,10 @@ inline fn Surveyed.try_width(self, width: Width, share: Share) -> Coded? {
     share,
     plain.choose_bounds(@points, width.sure_reach(@limit.number()), share),
   )
-  if not width.barely_reaches(bounds, @limit.number()) or first?.strays.size == 0 { return first }
+  if not width.barely_reaches(bounds, @limit.number()) { return first }
+
+  // Closer bounds are only used if they give fewer strays, and there can't be fewer than none.
+  if first?.strays.size == 0 { return first }
 
   closer = @choose_bounds(width.sure_reach(@limit.number()), share)
   second = encode(@values, closer, width, share, @limit) else return first
@@ -161,7 +166,7 @@ simd fn is_sure_to_fail(values: [F64], grid: Grid, share: Share, limit: Limit) -
       start = group * group_size + row * row_size
       part = values[start..][..row_size]
 
-      // Each kind of limit gets vector code of its own.
+      // As in `encode`, this gives each kind of limit vector code of its own.
       failures += match limit {
         :absolute(max_error) => count_sure_misfits(part, grid, :absolute(max_error))
         :relative(fraction) => count_sure_misfits(part, grid, :relative(fraction))
@@ -232,6 +237,9 @@ simd fn encode(values: [F64], bounds: Bounds, width: Width, share: Share, limit:
     prefetch_next_block(values, group)
     row = load_group(values, start)
     edit row_codes = codes[start..][..group_size]
+
+    // Both arms pass on the same limit. But each names its kind, so that its inlined copy of the
+    // loop is vector code for that kind alone.
     found = match limit {
       :absolute(max_error) => encode_group(row, grid, :absolute(max_error), edit row_codes)
       :relative(fraction) => encode_group(row, grid, :relative(fraction), edit row_codes)

@@ -98,12 +98,13 @@ inline fn put_signs(negated: Positions, edit values: [F64]) {
 }
 
 fn put_strays(strays: [Stray], edit values: [F64]) {
+  proved require every i in 1..strays.size { strays[i - 1].position < strays[i].position }
+
   claim every i, value in values {
     identical(value, strays.first_where(stray => stray.position == i)?.value else (old values)[i])
   }
 
-  // Going backward, the first stray at a position wins, as in `Coded.at`.
-  for stray in reverse strays { values[stray.position] = stray.value }
+  for stray in strays { values[stray.position] = stray.value }
 }
 
 inline fn put_missing(missing: Positions, edit values: [F64]) {
