@@ -4,13 +4,13 @@ import ./accuracy { Limit, is_faithful }
 import ./block { Block, Coded, Codes, Share, Stray, block_size, max_strays }
 import ./choice
 import ./encoding { count_misfits, has_too_many_misfits, is_encoding, is_misfit, strays_before }
-import ./format
 import ./grid { Bounds, Grid, Width, eight_bit_codes_fit }
 import ./packing { is_packing, is_packing_in, is_too_narrow }
 import ./plain
 import ./positions { Positions, group_size, lies_within }
 import ./proofs/bits
 import ./scale { Scale }
+import ./sizes
 import ./spread { is_too_spread }
 import ./survey { Survey, sorted_sample }
 
@@ -76,10 +76,10 @@ fn Surveyed.smallest_form(self) -> Block {
   size = @values.size
 
   // A tie goes to the narrower form, so codes only have to beat one byte more than the floats take.
-  var best: Block? = none, to_beat = format.written_exact_size(size) + 1
+  var best: Block? = none, to_beat = sizes.written_exact_size(size) + 1
   sample = sorted_sample(@values)
   for width in Width.all {
-    allowed = min(max_strays(size, :half), format.room_for_strays(size, width, to_beat))
+    allowed = min(max_strays(size, :half), sizes.room_for_strays(size, width, to_beat))
 
     // This shortcut goes by distances between values, so it's no use under a relative limit.
     if @limit is :absolute(max_error)
@@ -91,7 +91,7 @@ fn Surveyed.smallest_form(self) -> Block {
     tried = @try_width(width, :half)
     proof packing.only_one_outcome(width, :half, tried, @values, @limit)
     other = Block.coded(tried else continue)
-    bytes = format.written_block_size(other)
+    bytes = sizes.written_block_size(other)
     if bytes < to_beat { (best, to_beat) = (other, bytes) }
   }
 

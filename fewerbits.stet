@@ -18,11 +18,12 @@ import ./fast_unpack
 import ./format
 import ./grid
 import ./loosening { has_stayed_near, is_loosening, values_of }
-import ./positions
 import ./packing { is_packing }
 import ./plain
+import ./positions
 import ./report
 import ./scale
+import ./sizes
 
 // How many values each block holds, apart from the last.
 pub const block_size = block.block_size
@@ -224,7 +225,7 @@ fn loosen_block(before: Block, from: Limit, to: Limit, packer: Packer) -> Block 
     :coded(_) => pack_block(unpack_block(before, packer), 0, from.room_until(to), packer)
   }
 
-  is_smaller = format.written_block_size(repacked) < format.written_block_size(before)
+  is_smaller = sizes.written_block_size(repacked) < sizes.written_block_size(before)
   if is_smaller and repacked is :coded(_) { repacked } else { before }
 }
 

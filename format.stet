@@ -35,18 +35,14 @@ import ./block {
 import ./grid { Bounds, Width }
 import ./positions { Positions, group_size }
 import ./scale { Scale }
+import ./sizes {
+  bounds_size, checksum_size, frame_size, header_size, long_count, stray_size, written_block_size,
+  written_coded_size, written_codes_size, written_positions_size, written_size, written_strays_size,
+}
 
 const magic = "FWB"
 const relative_version = 3
 const latest_version = 3
-const checksum_size = 4
-const stray_size = 10
-
-// In place of a count of strays, this byte says that a longer one follows.
-const long_count = 255
-
-// The bytes that aren't in any block.
-const frame_size = 20 + checksum_size
 
 pub type Unreadable = not_packed | unknown_version(u8) | bad_checksum | malformed
 
@@ -75,52 +71,6 @@ fn needs_version_2(block: Block) -> Bool {
   block is :coded(coded) and coded.strays.size > max_strays(block.size(), :tenth)
 }
 
-pub fn written_size(blocks: [Block]) -> Int {
-  proved require any size: Size { is_cut_into_blocks(size, blocks) }
-
-  claim never panics
-
-  proof sum_bounds(blocks, written_block_size, 0, 1 + 8 * block_size)
-  frame_size + blocks.sum(written_block_size)
-}
-
-pub fn written_block_size(block: Block) -> Int {
-  match block {
-    :exact(values) => written_exact_size(values.size)
-    :coded(coded) => 1 + written_coded_size(coded)
-  }
-}
-
-pub fn written_exact_size(size: Size) -> Int { 1 + 8 * size }
-
-// A block of this size and width that has more strays than this takes more than `bytes`.
-pub fn room_for_strays(size: Size, width: Width, bytes: Size) -> Int {
-  require size <= block_size
-
-  claim every coded: Coded {
-    if coded.codes.size() == size and coded.codes.width() == width and coded.strays.size > result {
-      written_block_size(:coded(coded)) > bytes
-    }
-  }
-
-  (bytes - size * (width.bits / 8)) / stray_size
-}
-
-fn written_coded_size(coded: Coded) -> Int {
-  code_bytes = coded.codes.size() * (coded.codes.width().bits / 8)
-  16
-    + code_bytes
-    + written_positions_size(coded.missing)
-    + written_strays_size(coded.strays.size)
-    + if coded.scale is :linear { 0 } else { written_positions_size(coded.negated) }
-}
-
-fn written_positions_size(set: Positions) -> Int { 2 + 8 * set.masks.count(mask => mask != 0) }
-
-fn written_strays_size(count: Size) -> Int {
-  (if count < long_count { 1 } else { 3 }) + stray_size * count
-}
-
 pub fn write(size: Size, limit: Limit, blocks: [Block]) -> List<u8> {
   proved require is_cut_into_blocks(size, blocks)
 
@@ -138,7 +88,7 @@ pub fn write(size: Size, limit: Limit, blocks: [Block]) -> List<u8> {
   prove header == magic.bytes + [version] + le64(u64(size)) + float_bytes(limit.number())
   var checksum = u32(0), summed: Size = 0
   for done, block in blocks {
-    invariant out.size == 20 + blocks[..done].sum(written_block_size)
+    invariant out.size == header_size + blocks[..done].sum(written_block_size)
     invariant out == header + blocks[..done].flat_map(block_bytes)
     invariant summed <= out.size and checksum == crc.crc32c_of(0, out[..summed])
 
@@ -199,7 +149,7 @@ fn write_coded(coded: Coded, edit out: List<u8>) {
   claim out.size == old out.size + written_coded_size(coded)
   claim out == old out + coded_bytes(coded)
 
-  for at in 0..coded.codes.size() * (coded.codes.width().bits / 8) by 64 {
+  for at in 0..written_codes_size(coded.codes.size(), coded.codes.width()) by 64 {
     out.prefetch(out.size + 2048 + at)
   }
 
@@ -211,14 +161,14 @@ fn write_coded(coded: Coded, edit out: List<u8>) {
 }
 
 inline fn write_bounds(bounds: Bounds, edit out: List<u8>) {
-  claim out.size == old out.size + 16 and out == old out + bounds_bytes(bounds)
+  claim out.size == old out.size + bounds_size and out == old out + bounds_bytes(bounds)
 
   out.put_le64(bounds.low.bits())
   out.put_le64(bounds.high.bits())
 }
 
 inline fn write_codes(codes: Codes, edit out: List<u8>) {
-  claim out.size == old out.size + codes.size() * (codes.width().bits / 8)
+  claim out.size == old out.size + written_codes_size(codes.size(), codes.width())
   claim out == old out + codes_bytes(codes)
 
   match codes {

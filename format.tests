@@ -126,7 +126,7 @@ fn with_strays(count: Size) -> Block {
   :coded(Coded { bounds: Bounds { low: 1.0, high: 2.0 }, codes, missing: Positions {}, strays })
 }
 
-const count_at = 20 + 1 + 16 + block_size + 2
+const count_at = header_size + 1 + bounds_size + block_size + 2
 
 test "over a tenth as strays takes version 2, and 255 or more take a longer count" {
   (count, version, count_hex) =

@@ -3,11 +3,11 @@ import random
 import tasks
 import ./checks { bits_of, loosened, outcome, pack_at }
 import ./fewerbits { BadLooserLimit, Block, Limit, Packed, Packer, block_size, pack, pack_relative }
-import ./format
 import ./helpers {
   body_of, came_back, counting, hundredths, pick, samples, saved_earlier, with_checksum,
   with_failures,
 }
+import ./sizes
 
 test "sixteen bits become eight, and the first list stays as it was" {
   packed = pack(counting(), 1.0)
@@ -155,7 +155,7 @@ fn expect_loosens_again_and_again(originals: [F64], first: Limit, seed: u32) {
 }
 
 fn expect_smaller_or_kept(after: Block, before: Block) {
-  if format.written_block_size(after) < format.written_block_size(before) { return }
+  if sizes.written_block_size(after) < sizes.written_block_size(before) { return }
   expect after.bits() == before.bits()
   for i in 0..before.size() { expect after.at(i).bits() == before.at(i).bits() }
 }

@@ -3,8 +3,8 @@ part proofs/loosening
 
 import ./accuracy { Limit, is_faithful }
 import ./block { Block }
-import ./format { written_block_size }
 import ./packing { is_packing }
+import ./sizes { written_block_size }
 
 pub spec fn values_of(block: Block) -> [F64] {
   claim result.size == block.size()

@@ -5,9 +5,9 @@ import ./accuracy { Limit }
 import ./block { Block, Coded, Share }
 import ./choice { is_choice }
 import ./encoding { count_misfits, has_too_many_misfits, is_encoding }
-import ./format { written_block_size }
 import ./grid { Bounds, Grid, Width }
 import ./scale { Scale }
+import ./sizes { written_block_size }
 
 // Whether a width has too many strays, with the best bounds for a reach.
 pub spec fn fails_at(width: Width, reach: F64, share: Share, values: [F64], limit: Limit) -> Bool {

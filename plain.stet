@@ -3,11 +3,11 @@ import ./accuracy { Limit, is_faithful }
 import ./block { Block, Coded, Codes, Share, Stray, block_size, max_strays }
 import ./choice { is_choice, is_enough, takes_at_least }
 import ./encoding { has_too_many_misfits, is_encoding, strays_before }
-import ./format
 import ./grid { Bounds, Grid, Width, eight_bit_codes_fit, needs_step }
 import ./packing { is_packing, is_packing_in, is_too_narrow }
 import ./positions { Positions, lies_within }
 import ./scale { Scale }
+import ./sizes
 
 pub fn pack_block(values: [F64], limit: Limit) -> Block {
   require values.size <= block_size
@@ -38,7 +38,7 @@ fn smallest_form(values: [F64], limit: Limit) -> Block {
     tried = try_width(values, width, :half, limit)
     proof packing.only_one_outcome(width, :half, tried, values, limit)
     other = Block.coded(tried else continue)
-    if format.written_block_size(other) <= format.written_block_size(best) { best = other }
+    if sizes.written_block_size(other) <= sizes.written_block_size(best) { best = other }
   }
 
   best

@@ -1,6 +1,6 @@
 // The rules that take more than one call to state. Nothing runs these, and `stet prove` proves
 // them.
-part proofs/counts, proofs/reach, proofs/sizes
+part proofs/counts, proofs/growth, proofs/reach
 
 import ./accuracy
 import ./block { Coded, Share }
@@ -13,9 +13,10 @@ import ./format
 import ./grid { Bounds, Grid, Width, needs_step }
 import ./loosening
 import ./packing { is_packing }
-import ./positions
 import ./plain
+import ./positions
 import ./report { missing_in }
+import ./sizes
 
 // The SIMD and plain versions produce the same integers, bounds, strays and missing values.
 pub proof fn both_packers_agree(values: [F64], max_error: ErrorLimit) {
@@ -202,7 +203,7 @@ pub proof fn signs_take_little_room(values: [F64], fraction: Fraction, index: Si
       and coded.codes.size() == other.codes.size()
       and coded.missing == other.missing
       and coded.strays.size == other.strays.size {
-    format.written_block_size(:coded(coded)) <= format.written_block_size(:coded(other)) + 2 + room
+    sizes.written_block_size(:coded(coded)) <= sizes.written_block_size(:coded(other)) + 2 + room
   }
 }
 

@@ -2,8 +2,8 @@
 import parallel
 import ./accuracy { Fraction, Limit }
 import ./block { Block, block_size, is_cut_into_blocks, min_parallel_blocks }
-import ./format
 import ./positions { count_is_of_positions }
+import ./sizes { written_size }
 
 pub data Report {
   values: Int,
@@ -24,7 +24,7 @@ internal fn Report.of(values: Size, limit: Limit, blocks: [Block]) -> Report {
   Report {
     values,
     original_bytes: 8 * values,
-    packed_bytes: format.written_size(blocks),
+    packed_bytes: written_size(blocks),
     eight_bit_blocks: blocks.count(block => block.bits() == 8),
     sixteen_bit_blocks: blocks.count(block => block.bits() == 16),
     exact_blocks,

@@ -44,7 +44,7 @@ proof fn half_close_block_is_coded(
   if tried is some(coded) {
     prove packing.is_candidate(:coded(coded), values, :absolute(max_error))
     prove coded.missing.masks.count(mask => mask != 0) <= values.size.ceil_div(64)
-    prove format.written_block_size(:coded(coded)) <= format.written_exact_size(values.size)
+    prove sizes.written_block_size(:coded(coded)) <= sizes.written_exact_size(values.size)
   }
 }
 

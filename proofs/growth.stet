@@ -9,7 +9,7 @@ proof fn no_blocks_grow(blocks: [Block], earlier: [Block], values: [F64], max_er
 
   require every i, each in earlier { was_packing(each, values_in_block(values, i), max_error) }
 
-  claim blocks.sum(format.written_block_size) <= earlier.sum(format.written_block_size)
+  claim blocks.sum(sizes.written_block_size) <= earlier.sum(sizes.written_block_size)
   claim every i, each in blocks { each.bits() <= earlier[i].bits() }
 
   prove every i, each in blocks { has_not_grown(each, earlier[i]) } by {
@@ -18,7 +18,7 @@ proof fn no_blocks_grow(blocks: [Block], earlier: [Block], values: [F64], max_er
 }
 
 spec fn has_not_grown(now: Block, earlier: Block) -> Bool {
-  format.written_block_size(now) <= format.written_block_size(earlier)
+  sizes.written_block_size(now) <= sizes.written_block_size(earlier)
     and now.bits() <= earlier.bits()
 }
 
