@@ -173,7 +173,7 @@ test "both packers write the same bytes" (seed: u32) {
 
 test "a refusal names what was wrong" {
   expect "{BadErrorLimit { max_error: -0.5 }}".ends_with("at least 0, but is -0.5")
-  expect "{Unreadable.unknown_version(7)}".contains("format 7")
+  expect "{Unreadable.unknown_version(7)}".ends_with("in format 7, and the latest known is 3")
 }
 
 // The generated tests would show little if their samples all took one path.

@@ -8,7 +8,7 @@ fn example() -> List<u8> {
   pack([10.0, 11.2, 0.0, -0.0, F64.nan(), 263.0, 1e9, 12.75, 10.0, 20.0], 0.5).to_bytes()
 }
 
-// Saved data depends on these bytes, so they may only change along with the version.
+// Saved data depends on these bytes, so they may only change along with the format.
 test "each form of block, worked by hand" {
   expect codec.hex(body_of(example()))
     == [
@@ -128,23 +128,23 @@ fn with_strays(count: Size) -> Block {
 
 const count_at = header_size + 1 + bounds_size + block_size + 2
 
-test "over a tenth as strays takes version 2, and 255 or more take a longer count" {
-  (count, version, count_hex) =
+test "over a tenth as strays takes format 2, and 255 or more take a longer count" {
+  (count, format, count_hex) =
     each((102, 1, "66"), (103, 2, "67"), (254, 2, "fe"), (255, 2, "ffff00"), (512, 2, "ff0002"))
 
   bytes = write(block_size, :absolute(0.5), [with_strays(count)])
-  expect bytes[3] == version and bytes.size == written_size([with_strays(count)])
+  expect bytes[3] == format and bytes.size == written_size([with_strays(count)])
   expect codec.hex(bytes[count_at..bytes.size - 4 - stray_size * count]) == count_hex
   expect read(bytes).blocks == [with_strays(count)]
 }
 
-test "one block anywhere in a list is enough to need version 2" {
+test "one block anywhere in a list is enough to need format 2" {
   at = each(0..3)
   blocks = List.filled_by(3, i => with_strays(if i == at { 103 } else { 0 }))
   expect write(3 * block_size, :absolute(0.5), blocks)[3] == 2
 }
 
-test "version 1 still can't have over a tenth as strays, or a long count" {
+test "format 1 still can't have over a tenth as strays, or a long count" {
   var body = body_of(write(block_size, :absolute(0.5), [with_strays(each(103, 255))]))
   body[3] = 1
   expect read(with_checksum(body)) fails :malformed
@@ -153,7 +153,7 @@ test "version 1 still can't have over a tenth as strays, or a long count" {
   expect read(with_checksum(concat([empty[..count_at], [u8(255), 0, 0]]))) fails :malformed
 }
 
-test "no version can have over half as strays" {
+test "no format can have over half as strays" {
   var body = body_of(write(block_size, :absolute(0.5), [with_strays(512)]))
   body.store_le16(count_at + 1, 513)
   body.put_le16(512)
@@ -187,7 +187,7 @@ test "a relative list, worked by hand" {
 
 test "a valid checksum doesn't excuse an impossible relative list" {
   (offset, byte) = each(
-    (3, 2),      // Signs in a version that has none.
+    (3, 2),      // Signs in a format that has none.
     (18, 0xf0),  // A limit of 1.
     (19, 0xbf),  // A negative limit.
     (68, 0),     // Bytes after the signs.
@@ -199,7 +199,7 @@ test "a valid checksum doesn't excuse an impossible relative list" {
   expect read(with_checksum(body)) fails :malformed
 }
 
-test "an absolute list keeps its bytes and its version, and says that it's absolute" {
+test "an absolute list keeps its bytes and its format, and says that it's absolute" {
   bytes = pack(counting(), 1.0, each(Packer.all)).to_bytes()
   expect bytes.size == 2092 and bytes[3] == 1 and bytes.load_le32(2088) == 496_276_403
 

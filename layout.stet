@@ -7,11 +7,11 @@ spec fn Contents.is_valid(self) -> Bool {
 }
 
 pub spec fn saved_bytes(size: Size, limit: Limit, blocks: [Block]) -> [u8] {
-  body = magic.bytes + [version_of(limit, blocks)] + contents_bytes(size, limit, blocks)
+  body = magic.bytes + [format_number(limit, blocks)] + contents_bytes(size, limit, blocks)
   body + le32(crc.crc32c_of(0, body))
 }
 
-spec fn version_of(limit: Limit, blocks: [Block]) -> u8 {
+spec fn format_number(limit: Limit, blocks: [Block]) -> u8 {
   fits_first = every block in blocks {
     if block is :coded(coded) { 10 * coded.strays.size <= coded.codes.size() }
   }

@@ -12,15 +12,17 @@ pub fn read(bytes: [u8]) -> Contents fails Unreadable {
     }
   }
 
-  [version, ..] = bytes.strip_prefix(magic) else fail :not_packed
-  if not (1 <= version <= latest_version) { fail :unknown_version(version) }
+  [number, ..] = bytes.strip_prefix(magic) else fail :not_packed
+  format = Format.all.first_where(it => it.number == number) else fail :unknown_version(number)
   if bytes.size < frame_size { fail :bad_checksum }
   end = bytes.size - checksum_size
   if crc.crc32c(0, bytes[..end]) != bytes.load_le32(end) { fail :bad_checksum }
 
-  scale: Scale = if version == relative_version { :logarithmic } else { :linear }
-  found = read_contents(bytes[magic.size + 1..end], scale) catch _ { fail :malformed }
-  if version < version_for(found.limit, found.blocks) { fail :malformed }
+  found = read_contents(bytes[magic.size + 1..end], format.scale) catch _ { fail :malformed }
+
+  // Formats 1 and 2 are read alike, so only this refuses a list that's marked as format 1 but has
+  // too many strays for it. One that's marked as format 2 without needing it does no harm.
+  if number < Format.needed_for(found.limit, found.blocks).number { fail :malformed }
   found
 }
 
@@ -273,7 +275,7 @@ inline fn read_count(edit input: Cursor) -> u16 {
   first = input.u8()
   if first < long_count { return first }
 
-  // Version 1 has no long counts, and this keeps one from passing there.
+  // Format 1 has no long counts, and this keeps one from passing there.
   long = read_u16(edit input)
   if long < long_count { fail Unreadable.malformed }
   long

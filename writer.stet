@@ -7,15 +7,15 @@ pub fn write(size: Size, limit: Limit, blocks: [Block]) -> List<u8> {
   claim result.size == written_size(blocks)
   claim result == saved_bytes(size, limit, blocks)
 
-  version = version_for(limit, blocks)
+  format = Format.needed_for(limit, blocks)
   var out = List<u8>()
   out.reserve_exact(written_size(blocks))
   out.extend(magic)
-  out.push(version)
+  out.push(format.number)
   out.put_le_i64(size)
   out.put_le64(limit.number().bits())
   spec header = out
-  prove header == magic.bytes + [version] + le64(u64(size)) + float_bytes(limit.number())
+  prove header == magic.bytes + [format.number] + le64(u64(size)) + float_bytes(limit.number())
   var checksum = u32(0), summed: Size = 0
   for done, block in blocks {
     invariant out.size == header_size + blocks[..done].sum(written_block_size)
@@ -34,7 +34,7 @@ pub fn write(size: Size, limit: Limit, blocks: [Block]) -> List<u8> {
   }
 
   proof checksum_continues(out, summed)
-  prove out == magic.bytes + [version] + contents_bytes(size, limit, blocks)
+  prove out == magic.bytes + [format.number] + contents_bytes(size, limit, blocks)
   out.put_le32(crc.crc32c(checksum, out[summed..]))
   out
 }
