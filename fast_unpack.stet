@@ -35,9 +35,9 @@ simd fn unpack_coded(coded: Coded, edit out: List<F64>) {
   start = out.size
   grid = coded.grid()
   match coded.scale {
-    :linear => push_unsigned(coded.codes, grid, :linear, edit out)
+    :linear => push_decoded(coded.codes, grid, :linear, edit out)
     :logarithmic => {
-      push_unsigned(coded.codes, grid, :logarithmic, edit out)
+      push_decoded(coded.codes, grid, :logarithmic, edit out)
       put_signs(coded.negated, edit out[start..])
     }
   }
@@ -46,7 +46,8 @@ simd fn unpack_coded(coded: Coded, edit out: List<F64>) {
   put_missing(coded.missing, edit out[start..])
 }
 
-inline fn push_unsigned(codes: Codes, grid: Grid, scale: Scale, edit out: List<F64>) {
+// Adds what each code stands for. On the logarithmic scale, that still lacks the value's sign.
+inline fn push_decoded(codes: Codes, grid: Grid, scale: Scale, edit out: List<F64>) {
   claim out.size == old out.size + codes.size() and identical(out[..old out.size], old out)
   claim every i in 0..codes.size() {
     identical(out[old out.size + i], scale.value_at(grid.restore(codes.at(i)), false))

@@ -39,9 +39,12 @@ pub type Block = block.Block
 pub type Coded = block.Coded
 pub type Codes = block.Codes
 pub type Bounds = grid.Bounds
-pub type Missing = positions.Positions
+pub type Positions = positions.Positions
 pub type Scale = scale.Scale
 pub type Stray = block.Stray
+
+// Another name for `Positions`, which callers may still use. The type holds a block's signs too.
+pub type Missing = Positions
 
 pub type Packed {
   pub readonly size: Size,

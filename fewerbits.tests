@@ -176,6 +176,14 @@ test "a refusal names what was wrong" {
   expect "{Unreadable.unknown_version(7)}".ends_with("in format 7, and the latest known is 3")
 }
 
+test "a block's missing values and signs are both positions, under either name" {
+  :coded(coded) =
+    pack_relative([F64.nan(), -1.0] + counting(), 0.01).blocks[0] else panic("it fits")
+  missing: Missing = coded.missing
+  negated: Positions = coded.negated
+  expect missing.has(0) and missing.count() == 1 and negated.has(1) and negated.count() == 1
+}
+
 // The generated tests would show little if their samples all took one path.
 test "the awkward measurements reach every form of block" {
   awkward = each(List.filled_by(60, absolute_sample), List.filled_by(100, relative_sample))

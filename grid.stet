@@ -21,25 +21,25 @@ pub inline fn End.is_beyond(self, a: F64, b: F64) -> Bool {
   if self is :low { a < b } else { a > b }
 }
 
-// The farthest apart that bounds can be, if every number between them is to be near enough to a
-// step.
-pub fn Width.reach(self, max_error: F64) -> F64 { 2.0 * max_error * @steps }
+// The farthest apart that bounds can be, if every number between them is to be within a tolerance
+// of a step. That's the limit's number, whether it's an amount or a fraction (scale.stet says why).
+pub fn Width.reach(self, tolerance: F64) -> F64 { 2.0 * tolerance * @steps }
 
-// At the full reach, a value that's halfway between two steps is off by the whole limit, and
+// At the full reach, a value that's halfway between two steps is off by the whole tolerance, and
 // rounding may push it over. This leaves room for that.
-pub fn Width.sure_reach(self, max_error: F64) -> F64 { 0.9995 * @reach(max_error) }
+pub fn Width.sure_reach(self, tolerance: F64) -> F64 { 0.9995 * @reach(tolerance) }
 
 // The farthest that a step can be from the low bound. That's the reach, rounded as `restore` would.
-pub fn Width.longest_span(self, max_error: F64) -> F64 { @steps * (@reach(max_error) / @steps) }
+pub fn Width.longest_span(self, tolerance: F64) -> F64 { @steps * (@reach(tolerance) / @steps) }
 
 // Whether bounds are within reach, but leave no room for rounding.
-pub fn Width.barely_reaches(self, bounds: Bounds, max_error: F64) -> Bool {
-  @sure_reach(max_error) < bounds.high - bounds.low <= @reach(max_error)
+pub fn Width.barely_reaches(self, bounds: Bounds, tolerance: F64) -> Bool {
+  @sure_reach(tolerance) < bounds.high - bounds.low <= @reach(tolerance)
 }
 
-// Whether the limit is well above a value's last digit, and far from underflow and overflow.
-pub spec fn has_digits_to_spare(value: F64, max_error: F64) -> Bool {
-  1e-30 <= max_error <= 1e30 and value.abs() <= 2e12 * max_error
+// Whether the tolerance is well above a value's last digit, and far from underflow and overflow.
+pub spec fn has_digits_to_spare(value: F64, tolerance: F64) -> Bool {
+  1e-30 <= tolerance <= 1e30 and value.abs() <= 2e12 * tolerance
 }
 
 // Zeros have codes of their own, and no step is near an infinity or a missing value.

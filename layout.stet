@@ -63,14 +63,14 @@ spec fn positions_bytes(set: Positions) -> [u8] {
   le16(used_groups(set.masks)) + set.masks.flat_map(mask_bytes)
 }
 
-spec fn used_groups(gaps: [u64]) -> u16 {
+spec fn used_groups(group_masks: [u64]) -> u16 {
   claim every k in 0..64 {
-    has_bit(result, k) == (k < min(gaps.size, 16) and gaps[k] != 0)
+    has_bit(result, k) == (k < min(group_masks.size, 16) and group_masks[k] != 0)
   }
 
-  last = gaps.last() else return 0
-  earlier = used_groups(gaps[..gaps.size - 1])
-  if gaps.size > 16 { earlier } else { earlier | (u16(last != 0) << (gaps.size - 1)) }
+  last = group_masks.last() else return 0
+  earlier = used_groups(group_masks[..group_masks.size - 1])
+  if group_masks.size > 16 { earlier } else { earlier | (u16(last != 0) << (group_masks.size - 1)) }
 }
 
 spec fn mask_bytes(mask: u64) -> [u8] {

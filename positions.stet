@@ -1,4 +1,4 @@
-// A set of positions in a block, such as those of its missing values.
+// A set of positions in a block, such as those of its missing values or its negative ones.
 
 part proofs/positions
 

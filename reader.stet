@@ -204,40 +204,40 @@ inline fn read_positions(edit input: Cursor) -> Positions {
     }
   }
 
-  var gaps = [u64(0); block_size / group_size], groups = u64(read_u16(edit input)), used = 0
+  var loaded = [u64(0); block_size / group_size], groups = u64(read_u16(edit input)), used = 0
   spec start = input.rest
   spec all_groups = groups
   while groups != 0 {
     invariant groups <= 0xffff and 0 <= used <= 16
     invariant every set: Positions {
       if are_next_masks(start, all_groups, set) {
-        has_read_masks(set, start, input.rest, groups, gaps, used)
+        has_read_masks(set, start, input.rest, groups, loaded, used)
       }
     }
 
     prove every set: Positions {
       if are_next_masks(start, all_groups, set) {
-        is_ready_for_mask(set, start, input.rest, groups, gaps)
+        is_ready_for_mask(set, start, input.rest, groups, loaded)
       }
     } by {
-      mask_comes_next(set, start, input.rest, groups, gaps, used)
+      mask_comes_next(set, start, input.rest, groups, loaded, used)
     }
 
     group = masks.first_set_bit(groups)
     groups = masks.clear_first_set_bit(groups)
-    gaps[group] = read_word(edit input)
-    if gaps[group] != 0 { used = group + 1 }
+    loaded[group] = read_word(edit input)
+    if loaded[group] != 0 { used = group + 1 }
   }
 
   prove every set: Positions {
     if are_next_masks(start, all_groups, set) {
-      used == set.masks.size and gaps[..used] == set.masks
+      used == set.masks.size and loaded[..used] == set.masks
     }
   } by {
-    all_masks_are_read(set, start, input.rest, gaps, used)
+    all_masks_are_read(set, start, input.rest, loaded, used)
   }
 
-  Positions { masks: gaps[..used] }
+  Positions { masks: loaded[..used] }
 }
 
 inline fn read_strays(edit input: Cursor) -> List<Stray> {

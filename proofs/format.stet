@@ -37,23 +37,23 @@ spec fn are_next_masks(input: [u8], groups: u64, set: Positions) -> Bool {
     and is_next(input, set.masks.flat_map(mask_bytes))
 }
 
-// Whether the first `used` masks have been read from `start` into `gaps`, which leaves `rest`.
+// Whether the first `used` masks have been read from `start` into `loaded`, which leaves `rest`.
 spec fn has_read_masks(
   set: Positions,
   start: [u8],
   rest: [u8],
   groups: u64,
-  gaps: [u64],
+  loaded: [u64],
   used: Int,
 ) -> Bool {
   saved = set.masks
-  0 <= used <= saved.size <= gaps.size
-    and gaps.size == 16
+  0 <= used <= saved.size <= loaded.size
+    and loaded.size == 16
     and (every k in 0..64 {
       has_bit(groups, k) == (used <= k < saved.size and saved[k] != 0)
     })
     and (every k in 0..16 {
-      gaps[k] == if k < used { saved[k] } else { 0 }
+      loaded[k] == if k < used { saved[k] } else { 0 }
     })
     and saved[..used].flat_map(mask_bytes).size <= start.size
     and rest == start[saved[..used].flat_map(mask_bytes).size..]
@@ -65,14 +65,14 @@ spec fn is_ready_for_mask(
   start: [u8],
   rest: [u8],
   groups: u64,
-  gaps: [u64],
+  loaded: [u64],
 ) -> Bool {
   group = masks.first_set_bit(groups)
   mask = set.masks.get(group) else return false
-  if mask == 0 or group >= gaps.size or not is_next(rest, le64(mask)) { return false }
+  if mask == 0 or group >= loaded.size or not is_next(rest, le64(mask)) { return false }
   if rest.size < 8 { return start.size < set.masks.flat_map(mask_bytes).size }
   later = masks.clear_first_set_bit(groups)
-  has_read_masks(set, start, rest[8..], later, gaps.with_item_at(group, mask), group + 1)
+  has_read_masks(set, start, rest[8..], later, loaded.with_item_at(group, mask), group + 1)
 }
 
 proof fn mask_comes_next(
@@ -80,13 +80,13 @@ proof fn mask_comes_next(
   start: [u8],
   rest: [u8],
   groups: u64,
-  gaps: [u64],
+  loaded: [u64],
   used: Int,
 ) {
   require is_next(start, set.masks.flat_map(mask_bytes)), groups != 0
-  require has_read_masks(set, start, rest, groups, gaps, used)
+  require has_read_masks(set, start, rest, groups, loaded, used)
 
-  claim is_ready_for_mask(set, start, rest, groups, gaps)
+  claim is_ready_for_mask(set, start, rest, groups, loaded)
 
   saved = set.masks
   group = masks.first_set_bit(groups)
@@ -98,10 +98,10 @@ proof fn mask_comes_next(
   item_comes_next(start, saved, group, mask_bytes)
 }
 
-proof fn all_masks_are_read(set: Positions, start: [u8], rest: [u8], gaps: [u64], used: Int) {
-  require set.is_within(block_size), has_read_masks(set, start, rest, 0, gaps, used)
+proof fn all_masks_are_read(set: Positions, start: [u8], rest: [u8], loaded: [u64], used: Int) {
+  require set.is_within(block_size), has_read_masks(set, start, rest, 0, loaded, used)
 
-  claim used == set.masks.size and gaps[..used] == set.masks
+  claim used == set.masks.size and loaded[..used] == set.masks
 }
 
 spec fn is_item_next<T: Exact>(input: [u8], items: [T], at: Size, bytes_of: fn(T) -> [u8]) -> Bool {

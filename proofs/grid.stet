@@ -76,47 +76,47 @@ spec fn Grid.level(self, value: F64) -> F64 {
 proof fn nearest_step_is_near(
   bounds: Bounds,
   width: Width,
-  max_error: F64,
+  tolerance: F64,
   value: F64,
   level: F64,
 ) {
-  require has_digits_to_spare(bounds.low, max_error), has_digits_to_spare(bounds.high, max_error)
+  require has_digits_to_spare(bounds.low, tolerance), has_digits_to_spare(bounds.high, tolerance)
   require bounds.low <= value <= bounds.high,
-    bounds.high - bounds.low <= width.sure_reach(max_error)
+    bounds.high - bounds.low <= width.sure_reach(tolerance)
 
   spec grid = Grid(bounds, width)
 
   require level == grid.level(value).round_half_even()
 
-  claim (grid.low + level * grid.step - value).abs() < max_error
+  claim (grid.low + level * grid.step - value).abs() < tolerance
 
   Bounds { low, high } = bounds
-  if high - low < 0.5 * max_error {
-    any_step_is_near(low, high, value, max_error, width.steps, level)
+  if high - low < 0.5 * tolerance {
+    any_step_is_near(low, high, value, tolerance, width.steps, level)
   } else {
-    rounded_step_is_near(low, high, value, max_error, width.steps, grid.level(value), level)
+    rounded_step_is_near(low, high, value, tolerance, width.steps, grid.level(value), level)
   }
 }
 
-proof fn any_step_is_near(low: F64, high: F64, value: F64, max_error: F64, steps: F64, level: F64) {
-  require has_digits_to_spare(low, max_error), has_digits_to_spare(high, max_error)
-  require low <= value <= high, high - low < 0.5 * max_error
+proof fn any_step_is_near(low: F64, high: F64, value: F64, tolerance: F64, steps: F64, level: F64) {
+  require has_digits_to_spare(low, tolerance), has_digits_to_spare(high, tolerance)
+  require low <= value <= high, high - low < 0.5 * tolerance
   require steps == 253.0 or steps == 65_533.0, 0.0 <= level <= steps + 1.0
 
-  claim (low + level * ((high - low) / steps) - value).abs() < max_error by { cases steps == 253.0 }
+  claim (low + level * ((high - low) / steps) - value).abs() < tolerance by { cases steps == 253.0 }
 }
 
 proof fn rounded_step_is_near(
   low: F64,
   high: F64,
   value: F64,
-  max_error: F64,
+  tolerance: F64,
   steps: F64,
   clamped: F64,
   level: F64,
 ) {
-  require has_digits_to_spare(low, max_error), has_digits_to_spare(high, max_error)
-  require low <= value <= high, 0.5 * max_error <= high - low <= 0.9995 * (2.0 * max_error * steps)
+  require has_digits_to_spare(low, tolerance), has_digits_to_spare(high, tolerance)
+  require low <= value <= high, 0.5 * tolerance <= high - low <= 0.9995 * (2.0 * tolerance * steps)
   require steps == 253.0 or steps == 65_533.0
 
   spec step = (high - low) / steps
@@ -125,44 +125,44 @@ proof fn rounded_step_is_near(
   require clamped == if scaled > steps { steps } else if scaled > 0.0 { scaled } else { 0.0 }
   require level == clamped.round_half_even()
 
-  claim (low + level * step - value).abs() < max_error by { cases steps == 253.0 }
+  claim (low + level * step - value).abs() < tolerance by { cases steps == 253.0 }
 
-  prove 1e-6 * max_error <= step <= 1.99901 * max_error by { cases steps == 253.0 }
+  prove 1e-6 * tolerance <= step <= 1.99901 * tolerance by { cases steps == 253.0 }
   prove 0.0 <= value - low <= high - low
-  prove (steps * step - (high - low)).abs() <= 1e-9 * max_error by { cases steps == 253.0 }
-  prove (scaled * step - (value - low)).abs() <= 1e-9 * max_error by { cases steps == 253.0 }
+  prove (steps * step - (high - low)).abs() <= 1e-9 * tolerance by { cases steps == 253.0 }
+  prove (scaled * step - (value - low)).abs() <= 1e-9 * tolerance by { cases steps == 253.0 }
   prove 0.0 <= scaled <= steps + 1e-8 by { cases steps == 253.0 }
   prove (level - scaled).abs() <= 0.500001
-  prove (level * step - (value - low)).abs() <= 0.99951 * max_error
+  prove (level * step - (value - low)).abs() <= 0.99951 * tolerance
 }
 
 pub proof fn close_bounds_restore_their_values(
   bounds: Bounds,
   width: Width,
-  max_error: F64,
+  tolerance: F64,
   value: F64,
 ) {
-  require has_digits_to_spare(bounds.low, max_error), has_digits_to_spare(bounds.high, max_error)
+  require has_digits_to_spare(bounds.low, tolerance), has_digits_to_spare(bounds.high, tolerance)
   require bounds.low <= value <= bounds.high,
-    bounds.high - bounds.low <= width.sure_reach(max_error)
+    bounds.high - bounds.low <= width.sure_reach(tolerance)
   require value != 0.0
 
   spec grid = Grid(bounds, width)
 
-  claim (grid.restore(grid.code(value)) - value).abs() < max_error
+  claim (grid.restore(grid.code(value)) - value).abs() < tolerance
 
   level_survives_its_code(grid.level(value))
-  nearest_step_is_near(bounds, width, max_error, value, F64(grid.code(value)) - first_step_code)
+  nearest_step_is_near(bounds, width, tolerance, value, F64(grid.code(value)) - first_step_code)
 }
 
-pub proof fn steps_stay_in_span(bounds: Bounds, width: Width, max_error: F64, value: F64) {
+pub proof fn steps_stay_in_span(bounds: Bounds, width: Width, tolerance: F64, value: F64) {
   require bounds.low.is_finite(), bounds.low <= bounds.high, value != 0.0
-  require bounds.high - bounds.low <= width.reach(max_error)
+  require bounds.high - bounds.low <= width.reach(tolerance)
 
   spec grid = Grid(bounds, width)
   spec restored = grid.restore(grid.code(value))
 
-  claim restored.is_nan() or bounds.low <= restored <= bounds.low + width.longest_span(max_error)
+  claim restored.is_nan() or bounds.low <= restored <= bounds.low + width.longest_span(tolerance)
 
   level = F64(grid.code(value)) - first_step_code
   level_survives_its_code(grid.level(value))
@@ -171,7 +171,7 @@ pub proof fn steps_stay_in_span(bounds: Bounds, width: Width, max_error: F64, va
   level_stays_in_span(
     bounds.low,
     bounds.high - bounds.low,
-    width.reach(max_error),
+    width.reach(tolerance),
     width.steps,
     level,
   )
