@@ -19,7 +19,7 @@ pub spec fn limit_for(before: Block, from: Limit, to: Limit) -> Limit {
 }
 
 // A block stays just as it was, unless packing it again gives it codes in fewer bytes.
-spec fn better_of(repacked: Block, before: Block) -> Block {
+spec fn repacked_if_smaller(repacked: Block, before: Block) -> Block {
   is_smaller = written_block_size(repacked) < written_block_size(before)
   if repacked is :coded(_) and is_smaller { repacked } else { before }
 }
@@ -27,7 +27,7 @@ spec fn better_of(repacked: Block, before: Block) -> Block {
 pub spec fn is_loosening(after: Block, before: Block, from: Limit, to: Limit) -> Bool {
   any repacked: Block {
     is_packing(repacked, values_of(before), limit_for(before, from, to))
-      and identical(after, better_of(repacked, before))
+      and identical(after, repacked_if_smaller(repacked, before))
   }
 }
 

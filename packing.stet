@@ -35,12 +35,13 @@ pub spec fn are_bounds_for(
     is_choice(Scale.of(limit).points(values), width.reach(limit.number()), share, first)
       and any closer: Bounds {
         is_choice(Scale.of(limit).points(values), width.sure_reach(limit.number()), share, closer)
-          and identical(bounds, better_of(first, closer, width, values, limit))
+          and identical(bounds, bounds_with_fewer_misfits(first, closer, width, values, limit))
       }
   }
 }
 
-pub spec fn better_of(
+// A tie goes to the first.
+pub spec fn bounds_with_fewer_misfits(
   first: Bounds,
   closer: Bounds,
   width: Width,

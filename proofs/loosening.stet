@@ -8,7 +8,7 @@ pub proof fn only_one_loosening(a: Block, b: Block, before: Block, from: Limit, 
 
   prove every repacked: Block {
     if is_packing(repacked, values_of(before), limit_for(before, from, to)) {
-      identical(a, better_of(repacked, before))
+      identical(a, repacked_if_smaller(repacked, before))
     }
   } by {
     any_packing_gives_it(a, repacked, before, from, to)
@@ -27,7 +27,7 @@ proof fn any_packing_gives_it(
 
   require is_loosening(after, before, from, to), is_packing(repacked, values, limit)
 
-  claim identical(after, better_of(repacked, before))
+  claim identical(after, repacked_if_smaller(repacked, before))
 
   prove every other: Block {
     if is_packing(other, values, limit) { identical(other, repacked) }
