@@ -139,32 +139,33 @@ pub fn pack_relative(values: [F64], fraction: F64, packer: Packer = :vector) -> 
 
 fn pack_within(values: [F64], limit: Limit, packer: Packer) -> Packed {
   count = values.size.ceil_div(block_size)
-  blocks = if count < block.min_parallel_blocks {
-    List.filled_by(count, i => pack_block(values, i, limit, packer))
-  } else {
-    parallel.filled_by(count, i => pack_block(values, i, limit, packer))
-  }
-
+  blocks = make_blocks(count, i => pack_block(values_in_block(values, i), limit, packer))
   Packed { size: values.size, limit, blocks }
 }
 
-fn pack_block(values: [F64], index: Size, limit: Limit, packer: Packer) -> Block {
-  require index * block_size <= values.size
+// Makes each of a list's blocks from its index, on several cores if there are enough to share.
+inline fn make_blocks(count: Size, make: pure fn(Int) -> Block) -> List<Block> {
+  if count < block.min_parallel_blocks {
+    List.filled_by(count, i => make(i))
+  } else {
+    parallel.filled_by(count, i => make(i))
+  }
+}
 
-  spec packed = values_in_block(values, index)
+fn pack_block(values: [F64], limit: Limit, packer: Packer) -> Block {
+  require values.size <= block_size
 
-  claim result.size() == packed.size and is_packing(result, packed, limit)
-  claim every i, value in packed { is_faithful(result.at(i), value, limit) }
+  claim result.size() == values.size and is_packing(result, values, limit)
+  claim every i, value in values { is_faithful(result.at(i), value, limit) }
   claim never panics
 
   // Their results can't tell the packers apart, so this says that the other one isn't run.
   claim if packer is :vector { plain.pack_block never called }
   claim if packer is :plain { fast.pack_block never called }
 
-  part = values_in_block(values, index)
   match packer {
-    :vector => fast.pack_block(part, limit)
-    :plain => plain.pack_block(part, limit)
+    :vector => fast.pack_block(values, limit)
+    :plain => plain.pack_block(values, limit)
   }
 }
 
@@ -204,12 +205,7 @@ pub fn Packed.loosen(self, limit: F64, packer: Packer = :vector) -> Packed fails
   looser = @limit.loosened_to(limit) else fail BadLooserLimit { current: @limit, wanted: limit }
   if limit == @limit.number() { return self }
 
-  blocks = if @blocks.size < block.min_parallel_blocks {
-    @blocks.map(each => loosen_block(each, @limit, looser, packer))
-  } else {
-    parallel.map(@blocks, each => loosen_block(each, @limit, looser, packer))
-  }
-
+  blocks = make_blocks(@blocks.size, i => loosen_block(@blocks[i], @limit, looser, packer))
   Packed { size: @size, limit: looser, blocks }
 }
 
@@ -224,8 +220,8 @@ fn loosen_block(before: Block, from: Limit, to: Limit, packer: Packer) -> Block 
   claim never panics
 
   repacked = match before {
-    :exact(values) => pack_block(values, 0, to, packer)
-    :coded(_) => pack_block(unpack_block(before, packer), 0, from.room_until(to), packer)
+    :exact(values) => pack_block(values, to, packer)
+    :coded(_) => pack_block(unpack_block(before, packer), from.room_until(to), packer)
   }
 
   is_smaller = sizes.written_block_size(repacked) < sizes.written_block_size(before)
