@@ -21,7 +21,6 @@
 10. Whatever was saved in format 1 still loads, with the same values to the last bit.
 
 ## Other rules
-- At a limit of 0, every number comes back exactly.
 - An error of exactly the limit is within it.
 - Among bounds that leave out equally few extremes, the lowest are used.
 - A block can be widened by overflow alone, if an absolute limit is below 1e-306, or if its bounds
@@ -32,9 +31,5 @@
 - A relative limit of -0 counts as 0. Loosening a list from 0 to -0, or back, changes nothing.
 - Loosening from a limit of 0 packs every block at the whole new limit. From any other, a block that
   has codes has a ten-billionth of the new limit held back for rounding.
-- Loosening never turns a block's codes into floats, even in a very short block where those would be
-  smaller. A later loosening would take them for the values that were first packed.
 - Every refusal to loosen gives both limits.
 - An exact block keeps its missing values in place. The report counts them all the same.
-- A missing value comes back as a NaN, but its payload bits aren't promised.
-- Packing can take more space than it saves, as for a very short list. The report then says so.

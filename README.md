@@ -1,50 +1,60 @@
 # fewerbits
-Stores lists of measurements as small integers. You give it 64-bit floats and the largest error that you can live with, as an amount or as a fraction of each value. It stores each block of 1,024 values in eight bits apiece if that keeps within your limit, and in sixteen if not. If neither does, it keeps up to half of the block's values aside, or all of them as they are, whichever is smallest.
+This package stores long lists of measurements in less room, by giving up digits that you don't need. You give it a list of 64-bit floats and the largest error that you can live with, which is the *limit*. Every number comes back within that limit, and zeros and infinities come back exactly. Readings that lie close together take about an eighth of the room.
 
-Add it to a project with `stet add PATH/TO/THIS/FOLDER local/fewerbits`, and then:
+## Packing a list
+Add the package to your project with `stet add PATH/TO/THIS/FOLDER local/fewerbits`. This program then packs some temperatures to within 0.01 of a degree, turns them into bytes, and reads them back:
 
 ```stet
 import local/fewerbits { Packed }
 
 fn main() {
-  var celsius = List.filled_by(10_000, i => 20.0 + (F64(i) / 500.0).sin())
-  celsius[7] = F64.nan()  // A missing reading.
-  celsius[8] = -9999.0  // A stray extreme.
+  var readings = List.filled_by(10_000, i => 20.0 + (F64(i) / 500.0).sin())
+  readings[7] = -9999.0  // This sensor sends -9999 when a reading fails.
 
+  // Only a NaN counts as missing, so turn such fill values into NaN before you pack.
+  celsius = readings.map(value => if value == -9999.0 { F64.nan() } else { value })
   packed = fewerbits.pack(celsius, max_error: 0.01)
   Console.print("{packed.report()}")
 
   bytes = packed.to_bytes()  // These are what you'd save or send.
   restored = Packed.from_bytes(bytes).unpack()
-  Console.print("{restored[6].to_fixed(2)} {restored[7]} {restored[8]}")
+  Console.print("{celsius[6].to_fixed(4)} came back as {restored[6].to_fixed(4)}")
+  Console.print("the failed reading came back as {restored[7]}")
 }
 ```
 ```text
-values: 10,000 (1 missing, 1 stray)
-bytes:  80,000 -> 10,242 (69,758 saved, ratio 7.81)
+values: 10,000 (1 missing, 0 stray)
+bytes:  80,000 -> 10,232 (69,768 saved, ratio 7.82)
 blocks: 10 eight-bit, 0 sixteen-bit, 0 exact
-20.01 NaN -9999
+20.0120 came back as 20.0119
+the failed reading came back as NaN
 ```
-
-| Call | What it does |
-|-|-|
-| `pack(values, max_error)` | Packs a list. The limit is in the values' own unit, and may be 0. It fails with `BadErrorLimit` if that's negative or not finite. |
-| `pack(values, max_error, :plain)` | Does the same without the SIMD code. |
-| `pack_relative(values, fraction)` | Packs a list so that each value is within that fraction of itself, so 0.01 means 1%. It fails with `BadFraction` unless that's at least 0 and below 1. It takes `:plain` too. |
-| `packed.loosen(limit)` | Returns a new list with a looser limit of the same kind, in no more bytes. It fails with `BadLooserLimit` if that's tighter than the list's, or if packing would refuse it. It takes `:plain` too. |
-| `packed.limit` | The list's limit, which is `:absolute(max_error)` or `:relative(fraction)`. This replaces `packed.max_error`. |
-| `packed.unpack()` | Restores every value. |
-| `packed.get(index)` | Restores one, or returns none if there's no such index. |
-| `packed.report()` | Gives the bytes before and after, and counts of blocks, strays and missing values, and the limit if it's relative. |
-| `packed.blocks` | The blocks, each with its bounds, integers, strays and missing values (block.stet). In a relative list, the bounds are logarithms (scale.stet), and a block has signs too. |
-| `packed.to_bytes()` | Returns bytes with a checksum. format.stet describes them. |
-| `Packed.from_bytes(bytes)` | Reads them back, or fails with `Unreadable`. |
-
-The limit is on one trip: if you pack restored values again, or narrow them to F32, the errors can add up. `loosen` allows for that. To get whole numbers back exactly, pack them at a limit of 0.49 and round what comes back. At a limit of 0 they'd usually keep their floats.
+The list is cut into *blocks* of 1,024 values. A block stores each value as an eight-bit integer if that keeps within your limit, and tries sixteen bits if it doesn't. Those are the two *widths*. A few values that don't fit, such as spikes, are kept aside just as they are, and are called *strays*. If neither width will do, the block takes more strays or keeps all its floats, whichever is smallest. The report calls a block that kept its floats *exact*.
 
 demo/main.stet is a longer example, which `stet build demo/main.stet -o tmp/demo && tmp/demo` runs.
 
+## The calls
+| Call | What it does |
+|-|-|
+| `pack(values, max_error)` | Packs a list under an *absolute* limit, which is in the values' own unit. It fails with `BadErrorLimit` if that's negative or not finite. |
+| `pack_relative(values, fraction)` | Packs a list under a *relative* limit, so that each value is within that fraction of itself, and 0.01 means 1%. It fails with `BadFraction` unless that's at least 0 and below 1. |
+| `packed.loosen(limit)` | Returns a new list with a looser limit of the same kind, in no more bytes. It fails with `BadLooserLimit` if that's tighter than the list's, or if packing would refuse it. |
+| `packed.unpack()` | Restores every value. |
+| `packed.get(index)` | Restores one value, or returns none if there's no such index. |
+| `packed.to_bytes()` | Returns the bytes to save, which end with a checksum. |
+| `Packed.from_bytes(bytes)` | Reads those bytes back, or fails with `Unreadable`. |
+| `packed.report()` | Gives the bytes before and after, and counts of blocks, strays and missing values. For a relative list, it ends with the limit. |
+| `packed.size` | Says how many values there are. |
+| `packed.limit` | Gives the list's limit, which is `:absolute(max_error)` or `:relative(fraction)`. |
+| `packed.blocks` | Lets you look inside the blocks, which block.stet describes. |
+
+At a limit of 0, every number comes back exactly, but most blocks keep their floats. To store whole numbers exactly in less room, pack them at a limit of 0.49 and round what comes back.
+
+`pack`, `pack_relative` and `loosen` use a packer that's written with vector (SIMD) instructions. Pass `:plain` as a last argument to use the plain packer instead. It gives the same result far more slowly, and is there to check the other against.
+
 ## Relative limits
+`pack_relative` keeps each value within a fraction of itself, however large or small the value is.
+
 ```stet
 import local/fewerbits { Packed }
 
@@ -85,6 +95,8 @@ Zeros and missing values don't count. Up to a tenth of the block may be anything
 A relative block takes two bytes more than an absolute one, and eight more for each group of 64 values that has a negative one.
 
 ## Loosening a limit
+`loosen` makes room when a list that's already packed no longer needs to be so accurate.
+
 ```stet
 import local/fewerbits
 
@@ -102,67 +114,21 @@ Each block is restored and packed again, without restoring the whole list. If th
 
 **The new limit is measured from the values that you first packed.** Restored values may be off by the old limit already, so they're packed within what that leaves: just under 0.009 here, and just under (new - old) / (1 + old) for fractions. A block that kept its floats still has the originals, and gets the whole of the new limit.
 
-So a list may stay larger than if you'd packed the originals at the new limit. And one large step saves more than several small ones, since a list only remembers its latest limit, even for the blocks that stayed as they were.
+So a list may stay larger than if you'd packed the originals at the new limit.
 
-## How a block is packed
-1. Choose a low and a high value. They're the block's least and greatest, unless leaving out a few extremes brings the rest close enough together for this width.
-2. Scale and round each value to one of 254 levels between them, or 65,534 at sixteen bits. The other two codes are 0.0 and -0.0.
-3. Restore each integer and check it. A value that's too far off is a *stray*, and is kept as it is. Missing values (NaNs) are kept in a bit mask.
-4. If the bounds took the last 0.05% of what the width can cover, rounding alone may have made strays. So try closer bounds too, and use those if they give fewer.
-5. If more than a tenth of the values are strays, the check has failed, so try the next width.
-6. If both widths fail, try each again with up to half of the values as strays, and with the bounds that leave out the fewest, however many that is. The block takes whichever saves in the fewest bytes: eight bits, sixteen bits or its floats. A tie goes to the narrower.
-
-So eight bits cover a spread of about 500 times an absolute limit, and sixteen about 131,000 times.
-
-Under a relative limit, the bounds and levels go by a rough base-2 logarithm of each magnitude, and signs are kept in a second bit mask. The logarithm is read straight from the float's bits, so it's the same on every machine. Step 3 still checks the value itself.
-
-A stray costs ten bytes saved and sixteen in memory, on top of its code. A block with 255 or more takes two more bytes to count them. Only the saved bytes decide a block's form, so one that's nearly half strays can take up to a quarter more memory than its floats would.
-
-A relative list is saved in format 3. An absolute one is saved in format 2 if any block has more than a tenth as strays, and otherwise in format 1. This version reads all three, and an earlier one refuses a format that it doesn't know.
-
-## Speed
-A list of 32 blocks or more is packed or loosened on all the cores that are idle, with the same result as on one. The threads take about 8 MB, and `STET_CORES=1` keeps a program to one core. Saving, loading and unpacking use one.
-
-These are nanoseconds a value, for ten million values on four cores of a shared 2 GHz Xeon with AVX-512, where times vary by up to half from run to run. With only AVX2, packing takes up to twice as long. To time your own machine, run `stet build bench/main.stet -o tmp/bench && tmp/bench`.
-
-| Data | Plain pack | SIMD pack | Unpack | Times smaller |
-|-|-:|-:|-:|-:|
-| Fits eight bits | 9 | 0.4 | 1.4 | 7.85 |
-| With many zeros and missing values | 10 | 0.5 | 1.7 | 6.99 |
-| With spikes | 10 | 0.7 | 1.4 | 7.48 |
-| With long tails | 11 | 1.4 | 1.4 | 7.17 |
-| Needs sixteen bits | 19 | 0.5 | 1.4 | 3.96 |
-| A fifth are -9999 | 45 | 3.4 | 1.6 | 2.65 |
-| With tails too long for sixteen bits | 43 | 3.3 | 2.0 | 2.03 |
-| About half fits sixteen bits | 51 | 6.7 | 2.3 | 1.19 |
-| Just over a third fits sixteen bits | 48 | 2.1 | 2.0 | 1.00 |
-| Noise | 39 | 1.1 | 1.9 | 1.00 |
-
-The last five fail the check at both widths. When such blocks simply kept their floats, each took about 23 with the plain packer and 0.7 with SIMD.
-
-Here is data of the same shapes under a relative limit, with half of the values negative. With none negative, it's a little quicker and smaller.
-
-| Data | Plain pack | SIMD pack | Unpack | Times smaller |
-|-|-:|-:|-:|-:|
-| Fits eight bits | 10 | 0.8 | 1.3 | 6.98 |
-| With many zeros and missing values | 11 | 0.7 | 1.6 | 6.29 |
-| With spikes | 11 | 0.9 | 1.3 | 6.68 |
-| With long tails | 12 | 1.6 | 1.4 | 6.44 |
-| Needs sixteen bits | 21 | 0.8 | 1.5 | 3.73 |
-| A fifth are far too small | 54 | 4.9 | 1.6 | 2.54 |
-| With tails too long for sixteen bits | 46 | 9 | 1.7 | 1.97 |
-| About half fits sixteen bits | 58 | 12 | 2.2 | 1.17 |
-| Just over a third fits sixteen bits | 51 | 14 | 1.8 | 1.00 |
-| Noise | 44 | 13 | 1.9 | 1.00 |
-
-So blocks that pass their check take up to about twice as long to pack, and the same goes for unpacking a list that's short enough to stay in the cache. Those that fail both widths take up to twelve times as long, since the shortcut that spares sorting them only works for an absolute limit.
-
-Loosening these lists to five times their limits takes at most about half as long again as packing them did, and less where the blocks get narrower.
-
-Shorter lists unpack faster, at about 0.6 ns a value for 250,000. bench/archive.stet packs, reports on, saves, loads, reads and unpacks 200 such lists 20 times over, which is a billion values, in about 2.3 seconds.
+## What could surprise you
+- **A fill value such as -9999 is an ordinary number.** It's only sure to come back exactly while it's a stray, and loosening can change one that was exact. Among values from 1,000 to 21,460 at a limit of 1%, it comes back as -10034.77. So turn such values into NaN before you pack.
+- **A missing value comes back as a NaN, but its payload may be lost,** even at a limit of 0. So you can't use a NaN's bits to tell kinds of missing value apart.
+- **The limit covers one trip.** If you narrow restored values to F32, or unpack a list and pack it again yourself, you add error that can break the limit. `loosen` allows for the error of its own list, but can't know of any that you added before.
+- **Loosening in small steps may save nothing, and can take longer than packing did.** A list only remembers its latest limit, even for the blocks that stayed as they were. The values 100 to 1,123, packed at 1, still take 2,092 bytes after you loosen them to 2, 3 and so on up to 100. One step from 1 to 100 gives 1,068.
+- **Packing at a looser limit can sometimes take more room.** A block takes the first width at which no more than a tenth of its values are strays, and that isn't always its smallest form. One block with about a tenth as spikes takes 2,098 bytes at 0.005, and 3,112 at 0.01. `loosen` never adds bytes.
+- **Whole numbers far from zero can take more room.** A block of timestamps that start at 1.7e15 and are 60 apart takes 4,132 bytes at a limit of 0.49. If they start at 1,000, it takes 2,092.
+- **A very short list can grow when it's packed.** The report then says so.
+- **The report counts saved bytes, and a list takes more in memory.** A block that's nearly half strays can take up to a quarter more memory than its floats would.
+- **The checksum doesn't stop a forger.** It's there to catch accidents. Someone who changes the bytes on purpose can mend the checksum, and the list may then load with other values.
 
 ## What's proved
-These hold for every input and for both packers, unless memory runs out. They cover both kinds of limit, except where one is named. The claims are in fewerbits.stet and proved.stet.
+These hold for every input and for both packers, unless memory runs out. They cover both kinds of limit, except where one is named. The claims are in fewerbits.stet and proved.stet. [How a block is packed](#how-a-block-is-packed) explains a block's bounds and its check.
 
 Where a number is "within the limit" below, its error and the limit are each rounded to a float. That it holds without that rounding is only tested.
 
@@ -196,7 +162,7 @@ These are about what `pack` and `pack_relative` return. A loosened list may be w
 - **No panics** in `pack`, `pack_relative`, `loosen`, `get`, `unpack`, `report`, `to_bytes` or `from_bytes`, and no input keeps any of them running forever.
 
 ### What the proofs rest on
-The proofs take the standard library's claims as given, such as that its sorts sort. They go by five descriptions that call neither packer, and that have to change if the behavior does: choice.stet for the bounds, encoding.stet for the check, packing.stet for the width, loosening.stet for a loosened block and layout.stet for the bytes. Those share grid.stet's and scale.stet's formulas with the packers, and accuracy.stet's for the room that a looser limit leaves. The lemmas are in proofs/.
+The proofs take the standard library's claims as given, such as that its sorts sort. They go by five descriptions of the behavior that call neither packer, which are listed under [The files](#the-files). Those share grid.stet's and scale.stet's formulas with the packers, and accuracy.stet's for the room that a looser limit leaves.
 
 ## What's only tested
 - The limit holds in exact arithmetic too, where neither the difference nor a fraction of a value is rounded. That only adds something when the difference rounds to the limit itself, as it often does among subnormals under a relative limit. The prover can't follow the tricks that settle that case, so accuracy.tests compares it with big integers, on ties, carries, subnormals and overflows.
@@ -209,9 +175,86 @@ The proofs take the standard library's claims as given, such as that its sorts s
 - The built code gives the same answers with real vector instructions (test/millions.sh), and on any number of cores (test/archive.sh). The proofs are about the source.
 - A packed, loaded or loosened list keeps next to no spare room in memory.
 - The shortcuts are taken on the blocks that they're for. One that never applied would only be slow.
-- The wording of the report and the failures.
+- The sizes and values that are given under "What could surprise you" are today's answers, which edges.tests pins.
+- The report and the failures are worded as they should be.
 
 ## What's checked at run time
-- Damage to several bytes is left to the checksum, which misses about one random change in four billion, and doesn't stop a forger.
-- `stet add` counts 27 unproved guards, since it doesn't use the proofs. None can fail in the eight calls above, and your own code can prove `claim never panics` across them, as slow/no_panics.sh does. But `must not panic` goes by the guards alone, and refuses all but `from_bytes`.
+- Damage to several bytes is left to the checksum, which misses about one random change in four billion.
+- `stet add` counts 27 unproved guards, since it doesn't use the proofs. None can fail in the eight calls that are proved not to panic, and your own code can prove `claim never panics` across them, as slow/no_panics.sh does. But `must not panic` goes by the guards alone, and refuses all but `from_bytes`.
 - You can still cause a panic by asking a block for a position that it doesn't have, or by making up a `Report` whose sizes overflow.
+
+## Speed
+A list of 32 blocks or more is packed or loosened on all the cores that are idle, with the same result as on one. The threads take about 8 MB, and `STET_CORES=1` keeps a program to one core. Saving, loading and unpacking use one.
+
+These are nanoseconds a value, for ten million values on four cores of a shared 2 GHz Xeon with AVX-512, where times vary by up to half from run to run. With only AVX2, packing takes up to twice as long. To time your own machine, run `stet build bench/main.stet -o tmp/bench && tmp/bench`.
+
+| Data | Plain pack | SIMD pack | Unpack | Times smaller |
+|-|-:|-:|-:|-:|
+| Fits eight bits | 9 | 0.4 | 1.4 | 7.85 |
+| With many zeros and missing values | 10 | 0.5 | 1.7 | 6.99 |
+| With spikes | 10 | 0.7 | 1.4 | 7.48 |
+| With long tails | 11 | 1.4 | 1.4 | 7.17 |
+| Needs sixteen bits | 19 | 0.5 | 1.4 | 3.96 |
+| A fifth are -9999 | 45 | 3.4 | 1.6 | 2.65 |
+| With tails too long for sixteen bits | 43 | 3.3 | 2.0 | 2.03 |
+| About half fits sixteen bits | 51 | 6.7 | 2.3 | 1.19 |
+| Just over a third fits sixteen bits | 48 | 2.1 | 2.0 | 1.00 |
+| Noise | 39 | 1.1 | 1.9 | 1.00 |
+
+The last five fail the check at both widths.
+
+Here is data of the same shapes under a relative limit, with half of the values negative. With none negative, it's a little quicker and smaller.
+
+| Data | Plain pack | SIMD pack | Unpack | Times smaller |
+|-|-:|-:|-:|-:|
+| Fits eight bits | 10 | 0.8 | 1.3 | 6.98 |
+| With many zeros and missing values | 11 | 0.7 | 1.6 | 6.29 |
+| With spikes | 11 | 0.9 | 1.3 | 6.68 |
+| With long tails | 12 | 1.6 | 1.4 | 6.44 |
+| Needs sixteen bits | 21 | 0.8 | 1.5 | 3.73 |
+| A fifth are far too small | 54 | 4.9 | 1.6 | 2.54 |
+| With tails too long for sixteen bits | 46 | 9 | 1.7 | 1.97 |
+| About half fits sixteen bits | 58 | 12 | 2.2 | 1.17 |
+| Just over a third fits sixteen bits | 51 | 14 | 1.8 | 1.00 |
+| Noise | 44 | 13 | 1.9 | 1.00 |
+
+So blocks that pass their check take up to about twice as long to pack, and the same goes for unpacking a list that's short enough to stay in the cache. Those that fail both widths take up to twelve times as long, since the shortcut that spares sorting them only works for an absolute limit.
+
+Loosening these lists to five times their limits takes at most about half as long again as packing them did, and less where the blocks get narrower. A small step can be slower: loosening a relative list by a factor of 1.5 or less can take seven times as long as packing it did.
+
+Shorter lists unpack faster, at about 0.6 ns a value for 250,000. bench/archive.stet packs, reports on, saves, loads, reads and unpacks 200 such lists 20 times over, which is a billion values, in about 2.3 seconds.
+
+## How a block is packed
+1. Choose a low and a high value, which are the *bounds*. They're the block's least and greatest, unless leaving out a few extremes brings the rest close enough together for this width.
+2. Scale and round each value to one of 254 levels between them, or 65,534 at sixteen bits. That gives its integer, or *code*. The other two codes stand for 0.0 and -0.0.
+3. Restore each integer and check it. A value that's too far off is a stray, and is kept as it is. Missing values (NaNs) are kept in a bit mask.
+4. If the bounds took the last 0.05% of what the width can cover, rounding alone may have made strays. So try closer bounds too, and use those if they give fewer.
+5. If more than a tenth of the values are strays, the *check* has failed, so try the next width.
+6. If both widths fail, try each again with up to half of the values as strays, and with the bounds that leave out the fewest, however many that is. The block takes whichever saves in the fewest bytes: eight bits, sixteen bits or its floats. A tie goes to the narrower.
+
+So eight bits cover a spread of about 500 times an absolute limit, and sixteen about 131,000 times.
+
+Under a relative limit, the bounds and levels go by a rough base-2 logarithm of each magnitude, and signs are kept in a second bit mask. The logarithm is read straight from the float's bits, so it's the same on every machine. Step 3 still checks the value itself.
+
+A stray costs ten bytes saved and sixteen in memory, on top of its code. A block with 255 or more takes two more bytes to count them. Only the saved bytes decide a block's form.
+
+A relative list is saved in format 3. An absolute one is saved in format 2 if any block has more than a tenth as strays, and otherwise in format 1. `from_bytes` reads all three, and refuses a format that it doesn't know. format.stet describes their bytes.
+
+## The files
+These files are the code:
+
+| File | What it holds |
+|-|-|
+| fewerbits.stet | The calls that you use |
+| plain.stet | The plain packer, which is the one to read first |
+| fast.stet, survey.stet, spread.stet | The SIMD packer, its search for bounds, and a shortcut that rules out a width |
+| fast_unpack.stet | The SIMD code that restores a block |
+| block.stet, positions.stet | A block's forms, and the bit masks for its missing values and signs |
+| grid.stet, scale.stet | The steps between two bounds, and the logarithm for relative limits |
+| accuracy.stet | The limits, and whether a value is within one |
+| format.stet, writer.stet, reader.stet, sizes.stet | The saved bytes, and how many a list takes |
+| report.stet | The report |
+
+These only describe the code for proofs, and never run. choice.stet says which bounds a block gets, encoding.stet when it passes its check, packing.stet which form it takes, loosening.stet what it's loosened into, and layout.stet what bytes it's saved as. Those five have to change if the behavior does. proved.stet states the rules that take more than one call, and proofs/ holds the lemmas.
+
+The tests are in the .tests files, and share the helpers in helpers.tests and checks.tests. The scripts in test/ and slow/ try built programs.

@@ -85,6 +85,9 @@ test "whole numbers far from zero take more room, and still round back exactly" 
   packed = checked(values, :absolute(0.49))
   expect outcome(packed) == (16, 204, 4132) and packed.to_bytes()[3] == 2
   expect packed.unpack().map(value => value.round()) == values
+
+  near_zero = List.filled_by(block_size, i => F64(1000 + 60 * i))
+  expect outcome(checked(near_zero, :absolute(0.49))) == (16, 0, 2092)
 }
 
 test "packing at a looser limit can take more room" {
